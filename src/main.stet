@@ -1,0 +1,38 @@
+// A UDP server that gives each snowplow its next run of road. README.md has the protocol.
+import cli
+import net
+import serving
+import system
+import tasks
+import server/config
+import server/saved_state
+import ./access { Roster }
+import ./state { database }
+import ./talk
+
+// Gives each snowplow its next run of road, over UDP.
+data Options is cli.Cli {
+  listen: net.Address,  // where to receive datagrams
+  tokens: cli.File,     // a line for each sender: its name, role and token
+  data: cli.File,       // the folder for the saved state
+}
+
+fn serve_until_stopped(address: net.Address, roster: Roster) {
+  socket = net.listen_udp(address.host, address.port)
+  Console.line("listening on {address}")
+  was_told_to_stop =
+    tasks.cancel_when(() => talk.serve(socket, roster), () => { _ = Signal.wait_for_term() })
+  if not was_told_to_stop { fail config.exit_error(1, "the socket failed") }
+}
+
+// The exit code is 2 for a bad setting, 3 if the data is in use, 4 if it's damaged, and 1 for any
+// other failure.
+fn main() {
+  system.private_file_modes()
+  options = cli.read<Options>("plow")
+  roster = access.load(options.tokens.path())
+  _serving = serving.begin()
+  with saved_state.Store = database.open_in(options.data.path()) {
+    database.upkeep().run(() => serve_until_stopped(options.listen, roster))
+  }
+}

@@ -1,0 +1,84 @@
+// These tests run the real main on a simulated network, disk and clock.
+import server/scenarios {
+  checkpoint, power_loss, run_command, send_sigterm, start, udp_connect_to, write_bytes,
+}
+
+with scenarios
+
+const arguments: List<Text> = ["--listen", "127.0.0.1:8090", "--tokens", "tokens", "--data", "data"]
+
+const tokens = """
+  ann 0 secret-token-of-ann
+  office 1 secret-token-of-office
+
+  """
+
+fn with_server(scene: fn()) {
+  scenarios.run(main, settings: arguments.map(word => word[..]), files: [("tokens", tokens)], scene)
+}
+
+// Returns the reply, which is empty if there wasn't one.
+fn send_bytes(radio: Str, datagram: [u8]) -> Text {
+  udp_connect_to(radio, 8090)
+  write_bytes(radio, datagram, 10s).bytes().utf8_lossy().trim_end()
+}
+
+fn send(sender: Str, request: Str) -> Text {
+  send_bytes(sender, "secret-token-of-{sender} {request}")
+}
+
+test "only the latest request can be repeated, even after a power failure" {
+  with_server(() => {
+    expect send("office", "1 SNOW 20") == "1 OK"
+    expect send("office", "5 SNOW 30\r\n") == "5 OK"
+
+    power_loss()
+    start([])
+    expect send("office", "5 SNOW 30") == "5 OK"
+    expect send("office", "5 SNOW 31") == "5 ERR reused"
+    expect send("office", "1 SNOW 20") == "1 ERR stale 5"
+  })
+}
+
+test "a refused request doesn't use up its number" {
+  with_server(() => {
+    expect send("ann", "1 SNOW 20") == "1 ERR denied"
+    for request in ["1", "1 SNOW", "1 SNOW 0", "1 SNOW 1001", "1 SNOW 2 2", "1 RAIN 2"] {
+      expect send("office", request) == "1 ERR syntax"
+    }
+
+    expect send("office", "1 SNOW 1000") == "1 OK"
+  })
+}
+
+test "a stranger, or a datagram that isn't a request, gets no reply" {
+  with_server(() => {
+    expect send("mallory", "1 SNOW 20") == ""
+    expect send_bytes("noise", [0xff, 0, 1]) == ""
+    for request in ["", "0 SNOW 20", "10000000000 SNOW 20", "1 SNOW 2{" ".repeat(200)}0"] {
+      expect send("office", request) == ""
+    }
+
+    expect send("office", "1 SNOW 20") == "1 OK"
+  })
+}
+
+test "a shutdown is prompt and clean" {
+  with_server(() => {
+    expect send("office", "1 SNOW 20") == "1 OK"
+    since = checkpoint()
+    send_sigterm()
+    expect since.exit_codes() == [0] and checkpoint().at - since.at < 1000
+  })
+}
+
+test "the server doesn't start with a name that's too long or has no single role" {
+  lines = each(
+    "ann 2 secret-token-of-ann\n",
+    "ann 0 secret-token-of-ann\nann 1 another-token-of-ann\n",
+    "{"a".repeat(33)} 0 secret-token-of-ann\n",
+  )
+  scenarios.run(main, autostart: false, files: [("tokens", lines)], () => {
+    expect run_command(arguments.join(" ")).exit_code == 2
+  })
+}

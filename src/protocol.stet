@@ -1,0 +1,46 @@
+// The text of the datagrams. README.md describes them.
+import ./messages { Answer, Command, Refusal, RequestNumber, SnowMillimeters }
+
+// The most that the radio carries in one message, in either direction.
+pub const max_message_size = 160
+
+// A datagram that has the shape of a request. `command` is none if the rest makes no sense.
+pub data Envelope { token: Text, number: RequestNumber, command: Command? }
+
+pub fn parse(datagram: [u8]) -> Envelope? {
+  words = (try datagram.utf8()).words().list()
+  [token, number, ..] = words[..] else return none
+  Envelope {
+    token,
+    number: try RequestNumber.of(try number.parse_digits(10)),
+    command: parse_command(words[2..]),
+  }
+}
+
+fn parse_command(words: [Str]) -> Command? {
+  match words {
+    ["SNOW", depth] => :snow(try SnowMillimeters.of(try depth.parse_digits(10)))
+    else => none
+  }
+}
+
+pub fn answer_text(answer: Answer) -> Text {
+  match answer {
+    :ok => "OK"
+  }
+}
+
+pub fn refusal_text(refusal: Refusal) -> Text {
+  match refusal {
+    :syntax => "ERR syntax"
+    :denied => "ERR denied"
+    :stale(latest) => "ERR stale {latest}"
+    :reused => "ERR reused"
+  }
+}
+
+// The request may or may not have been saved, so the sender has to repeat it.
+pub const down_text = "ERR down"
+
+// A reply begins with its request's number, so that a late one can be told from the one that's due.
+pub fn reply(number: RequestNumber, text: Str) -> Text { "{number} {text}\n" }

@@ -1,0 +1,63 @@
+// Receives datagrams, and sends at most one reply to each. An answer is sent only once it's on
+// disk.
+import error
+import net
+import tasks
+import server/rules
+import ./access { Caller, Roster }
+import ./messages { Refusal, Request }
+import ./protocol { Envelope }
+import ./state { database }
+
+// While this many requests are in progress, more wait in the socket's buffer or are dropped.
+const max_requests_at_once = 256
+
+data Datagram { peer: net.Peer, bytes: List<u8> }
+
+// Returns true if it was canceled, and false if the socket failed.
+pub fn serve(socket: net.Socket, roster: Roster) -> Bool {
+  tasks.workers<Datagram>(
+    max_tasks: max_requests_at_once,
+    limits: tasks.request_limits,
+    () => receive(socket),
+    datagram => handle_datagram(socket, roster, datagram),
+  )
+  tasks.is_canceled()
+}
+
+fn receive(socket: net.Socket) -> tasks.Next<Datagram> {
+  var bytes = List<u8>()
+  match Udp.receive(socket, edit bytes, protocol.max_message_size) {
+    :ok(_, peer) => :ok(Datagram { peer, bytes })
+    :refused | :timed_out => :not_yet
+    :closed | :canceled | :malformed => :done
+  }
+}
+
+fn handle_datagram(socket: net.Socket, roster: Roster, datagram: Datagram) {
+  // A stranger gets no reply, since its address may be forged.
+  envelope = protocol.parse(datagram.bytes) else return
+  caller = roster.caller(envelope.token) else return
+
+  text = respond(caller, envelope) catch e {
+    match e {
+      Refusal(refusal) => protocol.refusal_text(refusal)
+      error.Error(failure) => {
+        Log.line("can't save a request from {caller.name}: {failure}")
+        protocol.down_text
+      }
+    }
+  }
+
+  // If the reply is lost, here or on the air, the sender repeats its request.
+  _ = Udp.reply(socket, datagram.peer, protocol.reply(envelope.number, text))
+}
+
+fn respond(caller: Caller, envelope: Envelope) -> Text {
+  command = envelope.command else fail Refusal.syntax
+  if caller.role != access.role_for(command) { fail Refusal.denied }
+
+  request = Request { number: envelope.number, command }
+  answer = database.change(rules.no_caller(), (state, _) => state.handle(caller.name, request))
+  protocol.answer_text(answer)
+}
