@@ -1,5 +1,6 @@
 // A UDP server that gives each snowplow its next run of road. README.md has the protocol.
 import cli
+import io
 import net
 import serving
 import system
@@ -7,14 +8,21 @@ import tasks
 import server/config
 import server/saved_state
 import ./access { Roster }
+import ./county { County }
+import ./map_file
 import ./state { database }
 import ./talk
 
 // Gives each snowplow its next run of road, over UDP.
 data Options is cli.Cli {
   listen: net.Address,  // where to receive datagrams
+  map: cli.File,        // the county's junctions, depots and roads
   tokens: cli.File,     // a line for each sender: its name, role and token
   data: cli.File,       // the folder for the saved state
+}
+
+fn load_map(file: Path) -> County {
+  map_file.parse(io.read_text(file)) catch e { fail config.invalid("--map", "{e}") }
 }
 
 fn serve_until_stopped(address: net.Address, roster: Roster) {
@@ -30,6 +38,8 @@ fn serve_until_stopped(address: net.Address, roster: Roster) {
 fn main() {
   system.private_file_modes()
   options = cli.read<Options>("plow")
+  county = load_map(options.map.path())
+  Log.line("the map has {county.lanes.size} lanes")
   roster = access.load(options.tokens.path())
   _serving = serving.begin()
   with saved_state.Store = database.open_in(options.data.path()) {

@@ -5,7 +5,9 @@ import server/scenarios {
 
 with scenarios
 
-const arguments: List<Text> = ["--listen", "127.0.0.1:8090", "--tokens", "tokens", "--data", "data"]
+const arguments: List<Text> = [
+  "--listen", "127.0.0.1:8090", "--map", "map", "--tokens", "tokens", "--data", "data",
+]
 
 const tokens = """
   ann 0 secret-token-of-ann
@@ -13,8 +15,27 @@ const tokens = """
 
   """
 
+//   1 ==== 2 ==== 3     The main road is doubled, and the depot is at 1.
+//          |
+//          4
+const map = """
+  junction 1 0 0
+  junction 2 1000 0
+  junction 3 2000 0
+  junction 4 1000 -1000
+  depot 1
+  road 1 2 main 1000
+  road 2 3 main 1000
+  road 2 4 local 1000
+  """
+
 fn with_server(scene: fn()) {
-  scenarios.run(main, settings: arguments.map(word => word[..]), files: [("tokens", tokens)], scene)
+  scenarios.run(
+    main,
+    settings: arguments.map(word => word[..]),
+    files: [("map", map), ("tokens", tokens)],
+    scene,
+  )
 }
 
 // Returns the reply, which is empty if there wasn't one.
@@ -78,7 +99,15 @@ test "the server doesn't start with a name that's too long or has no single role
     "ann 0 secret-token-of-ann\nann 1 another-token-of-ann\n",
     "{"a".repeat(33)} 0 secret-token-of-ann\n",
   )
-  scenarios.run(main, autostart: false, files: [("tokens", lines)], () => {
+  scenarios.run(main, autostart: false, files: [("map", map), ("tokens", lines)], () => {
     expect run_command(arguments.join(" ")).exit_code == 2
+  })
+}
+
+test "the server doesn't start with a bad map, and says where it's wrong" {
+  scenarios.run(main, autostart: false, files: [("map", "depot 1"), ("tokens", tokens)], () => {
+    result = run_command(arguments.join(" "))
+    expect result.exit_code == 2
+    expect result.stderr.contains("line 1: junction 1 isn't listed above")
   })
 }

@@ -1,0 +1,106 @@
+// The county's roads, which don't change while the server runs.
+import graph
+
+// Five digits keep the directions short.
+pub type JunctionId = Int where 1 <= it <= 99_999
+pub type Coordinate = Int where -10_000_000 <= it <= 10_000_000
+pub type RoadMeters = Int where 1 <= it <= 100_000
+
+// `weight` is how much a meter of such a road matters, and `salt_per_km` is in kilograms.
+pub table Priority | weight: u8 | salt_per_km: u8 {
+  main             | 9          | 60
+  secondary        | 3          | 45
+  local            | 1          | 30
+}
+
+// A place, in meters from any origin.
+pub data Point { east: Coordinate, north: Coordinate }
+
+// A lane is one direction of a road. It's saved by its ends, so its history outlasts edits to the
+// map.
+pub data LaneId { from: JunctionId, to: JunctionId }
+pub LaneId is Ordered
+
+pub data Lane { id: LaneId, priority: Priority, meters: RoadMeters }
+
+// The salt that one pass takes, in kilograms.
+pub fn Lane.salt(self) -> Int {
+  // It's the least whole number that covers the lane.
+  claim 0 <= result * 1000 - @meters * @priority.salt_per_km < 1000
+
+  (Int(@meters) * @priority.salt_per_km).ceil_div(1000)
+}
+
+// A truck can drive from any junction to any other, and there's at least one depot.
+pub type County {
+  points: Map<JunctionId, Point>,
+  depots: List<JunctionId>,
+  pub readonly lanes: List<Lane>,
+  // Its nodes are the junctions' numbers, and its edges are positions in `lanes` and `lengths`.
+  network: graph.Network,
+  lengths: List<u32>,
+}
+
+pub type LayoutError = no_depot | no_way(from: JunctionId, to: JunctionId)
+
+pub fn County.new(
+  take points: Map<JunctionId, Point>,
+  take depots: List<JunctionId>,
+  take lanes: List<Lane>,
+) -> County fails LayoutError {
+  require depots.all(depot => points.has(depot))
+  require lanes.all(lane => points.has(lane.id.from) and points.has(lane.id.to))
+
+  depot = depots.first() else fail :no_depot
+  node_count = 1 + (points.keys().max() else panic("a depot is a junction"))
+  ends = lanes.map(lane => (Int(lane.id.from), Int(lane.id.to)))
+  network = graph.Network.from_edges(node_count, ends) else panic("a lane joins two junctions")
+
+  is_reached = network.graph.reached([depot])
+  can_return = network.graph.reversed().reached([depot])
+  for junction, _ in points {
+    if not is_reached[junction] { fail :no_way(from: depot, to: junction) }
+    if not can_return[junction] { fail :no_way(from: junction, to: depot) }
+  }
+
+  lengths = lanes.map(lane => u32(lane.meters))
+  County { points, depots, lanes, network, lengths }
+}
+
+pub fn County.has_junction(self, junction: JunctionId) -> Bool { @points.has(junction) }
+
+// The lanes that leave a junction.
+pub fn County.exits(self, junction: JunctionId) -> List<Lane> {
+  claim every lane in result { @lanes.has(lane) }
+
+  @network.out_edges(junction).map(edge => @lanes[edge])
+}
+
+// How far east and north of its start a lane ends, in meters.
+pub fn County.heading(self, lane: Lane) -> (Int, Int) {
+  from = @points[lane.id.from]
+  to = @points[lane.id.to]
+  (to.east - from.east, to.north - from.north)
+}
+
+// The shortest ways from one junction to all the others.
+pub type Ways { county: read County, paths: graph.ShortestPaths }
+
+pub fn County.ways_from(self, junction: JunctionId) -> Ways {
+  require @has_junction(junction)
+
+  Ways { county: self, paths: @network.shortest_paths([junction], @lengths) }
+}
+
+pub fn Ways.meters_to(self, junction: JunctionId) -> Int {
+  @paths.cost(junction) else panic("every junction can be reached")
+}
+
+pub fn Ways.lanes_to(self, junction: JunctionId) -> List<Lane> {
+  path = @paths.path(junction) else panic("every junction can be reached")
+  path.edges.map(edge => @county.lanes[edge])
+}
+
+pub fn Ways.nearest_depot(self) -> JunctionId {
+  @county.depots.min_by(depot => @meters_to(depot)) else panic("a county has a depot")
+}
