@@ -1,0 +1,101 @@
+// Turns a list of lanes into the few turns that a driver needs.
+import ./county { County, JunctionId, Lane }
+
+// This many legs always fit in one message.
+pub const max_legs = 16
+
+// The first leg begins with a point of the compass, since the truck could be facing any way.
+pub table Turn | letter: Str {
+  north        | "N"
+  east         | "E"
+  south        | "S"
+  west         | "W"
+  ahead        | "A"
+  left         | "L"
+  right        | "R"
+  back         | "U"
+}
+
+// Make this turn, and keep to the road until you reach junction `to`.
+pub data Leg { turn: Turn, to: JunctionId }
+
+// The legs to drive with the blade up, then those to plow, and the lanes that the latter cover.
+pub data Directions { drive: List<Leg>, plow: List<Leg>, plowed: List<Lane> }
+
+// Describes as much as fits of driving `approach` and then plowing `stretch`.
+pub fn describe(county: County, approach: [Lane], stretch: [Lane]) -> Directions {
+  claim result.drive.size + result.plow.size <= max_legs
+  claim result.plowed.size <= stretch.size and result.plowed == stretch[..result.plowed.size]
+
+  (drive, _) = first_legs(county, none, approach, max_legs)
+  (plow, lane_count) = first_legs(county, approach.last(), stretch, max_legs - drive.size)
+  Directions { drive, plow, plowed: copy stretch[..lane_count] }
+}
+
+// Returns at most `limit` legs, and how many of the lanes they cover. They cover all of the lanes
+// unless they reach the limit. `arrival` is the lane that the truck comes in on.
+fn first_legs(county: County, arrival: Lane?, lanes: [Lane], limit: Size) -> (List<Leg>, Size) {
+  claim result.0.size <= limit and result.1 <= lanes.size
+
+  var legs = List<Leg>(), covered = 0, previous = arrival
+  while covered < lanes.size and legs.size < limit {
+    first = lanes[covered]
+    turn = turn_onto(county, previous, first)
+
+    // If two roads leave on that side, the leg stops at the next junction, to show which is meant.
+    alike = county.exits(first.id.from).count(exit => turn_onto(county, previous, exit) == turn)
+    covered += if alike > 1 { 1 } else { leg_size(county, lanes[covered..]) }
+
+    last = lanes[covered - 1]
+    legs.push(Leg { turn, to: last.id.to })
+    previous = last
+  }
+
+  (legs, covered)
+}
+
+// How many of these lanes a driver follows by keeping to the road. A leg never reaches a junction
+// twice, since the driver would stop there the first time.
+fn leg_size(county: County, lanes: [Lane]) -> Size {
+  require not lanes.is_empty()
+  claim 1 <= result <= lanes.size
+
+  var reached = Set.of([lanes[0].id.to])
+  for at in 1..lanes.size {
+    if onward(county, lanes[at - 1]) != lanes[at] or not reached.add(lanes[at].id.to) { return at }
+  }
+
+  lanes.size
+}
+
+// Where the road goes on after a lane: the only way that isn't back, or else the only one ahead.
+fn onward(county: County, arrival: Lane) -> Lane? {
+  var choices = county.exits(arrival.id.to)
+  choices.retain(exit => exit.id.to != arrival.id.from)
+  if choices.size > 1 {
+    choices.retain(exit => turn_onto(county, arrival, exit) is :ahead)
+  }
+
+  if choices.size == 1 { choices[0] } else { none }
+}
+
+fn turn_onto(county: County, arrival: Lane?, lane: Lane) -> Turn {
+  (east, north) = county.heading(lane)
+  (was_east, was_north) = county.heading(arrival else return compass_point(east, north))
+  forward = was_east * east + was_north * north
+  leftward = was_east * north - was_north * east
+
+  // Ahead is less than 45 degrees to either side.
+  if forward > leftward.abs() { return :ahead }
+  if leftward > 0 { :left } else if leftward < 0 { :right } else { :back }
+}
+
+fn compass_point(east: Int, north: Int) -> Turn {
+  if east.abs() > north.abs() {
+    return if east > 0 { :east } else { :west }
+  }
+
+  if north > 0 { :north } else { :south }
+}
+
+pub fn text(legs: [Leg]) -> Text { legs.map(leg => "{leg.turn.letter}{leg.to}").join(" ") }

@@ -1,0 +1,102 @@
+// Generated maps, and a driver who follows directions across them as README.md says to. Nothing
+// here calls the server's code.
+
+// The junctions of a town are a grid of four by four, numbered by rows from the south-west.
+pub type Corner = Int where 1 <= it <= 16
+pub type Class = main | secondary | local
+pub type Hundreds = Int where 1 <= it <= 40
+
+pub data Street { from: Corner, to: Corner, class: Class, length: Hundreds, is_two_way: Bool }
+
+// Each way that can be driven, by its ends.
+pub data Town { ways: Map<(Int, Int), Way> }
+pub data Way { class: Class, meters: Int }
+
+pub const depots = [1, 11]
+
+// A one-way ring joins all of the junctions, and the streets may cut across at any angle.
+pub fn Town.new(streets: [Street]) -> Town {
+  var ways = Map<(Int, Int), Way>()
+  ring = [1, 2, 3, 4, 8, 7, 6, 10, 11, 12, 16, 15, 14, 13, 9, 5, 1]
+  for at in 1..ring.size {
+    ways[(ring[at - 1], ring[at])] = Way { class: :local, meters: 510 }
+  }
+
+  for street in streets {
+    if street.from == street.to { continue }
+    way = Way { class: street.class, meters: street.length * 100 + 7 }
+    ways[(street.from, street.to)] = way
+    if street.is_two_way { ways[(street.to, street.from)] = way }
+  }
+
+  Town { ways }
+}
+
+fn place(junction: Int) -> (Int, Int) { ((junction - 1) % 4 * 500, (junction - 1) / 4 * 500) }
+
+pub fn Town.map_text(self) -> Text {
+  var text = ""
+  for id in 1..=16 { text.add("junction {id} {place(id).0} {place(id).1}\n") }
+  for id in depots { text.add("depot {id}\n") }
+  for (from, to), way in @ways {
+    text.add("oneway {from} {to} {way.class.name} {way.meters}\n")
+  }
+
+  text
+}
+
+// In degrees, clockwise from north.
+fn bearing(from: Int, to: Int) -> F64 {
+  F64(place(to).0 - place(from).0).atan2(F64(place(to).1 - place(from).1)).to_degrees()
+}
+
+pub data Driver { at: Int, came_from: Int? = none }
+
+// The letter for the way from here to a neighboring junction.
+fn Driver.letter_for(self, next: Int) -> Str {
+  facing = if @came_from is some(previous) { bearing(previous, @at) } else { 0.0 }
+  degrees = (bearing(@at, next) - facing).round().to_int() else panic("it's an angle")
+  clockwise = degrees.floor_mod(360)
+  if @came_from is none {
+    return match clockwise {
+      46..=134 => "E"
+      135..=225 => "S"
+      226..=314 => "W"
+      else => "N"
+    }
+  }
+
+  match clockwise {
+    45..=179 => "R"
+    180 => "U"
+    181..=315 => "L"
+    else => "A"
+  }
+}
+
+fn Town.neighbors(self, junction: Int) -> List<Int> {
+  @ways.keys().filter(((from, _)) => from == junction).map(((_, to)) => to)
+}
+
+// Follows legs such as "L12", and returns the ways that were driven. It panics on a leg that leaves
+// the driver in doubt.
+pub fn Driver.follow(edit self, town: Town, legs: [Str]) -> List<(Int, Int)> {
+  var driven = List<(Int, Int)>()
+  for leg in legs {
+    goal = leg[1..].to_int() else panic("a leg ends with a junction")
+    var choices = town.neighbors(@at).filter(next => @letter_for(next) == leg[..1])
+    if choices.size > 1 { choices.retain(next => next == goal) }
+    loop {
+      [next] = choices[..] else panic("the driver can't tell which way to go")
+      driven.push((@at, next))
+      @came_from = @at
+      @at = next
+      if @at == goal { break }
+      if driven.size > 1000 { panic("the driver is going in circles") }
+      choices = town.neighbors(@at).filter(other => other != @came_from)
+      if choices.size > 1 { choices.retain(other => @letter_for(other) == "A") }
+    }
+  }
+
+  driven
+}
