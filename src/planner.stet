@@ -1,0 +1,108 @@
+// Chooses the stretch that clears the most need for each meter that the truck has to drive.
+//
+// It tries the most promising first lanes, and grows a few stretches from each, a lane at a time.
+// So it finds a good run quickly, but not always the best one.
+import ./county { County, Lane, LaneId, Ways }
+
+// The lanes that may be given out, each with how badly a meter of it needs plowing.
+pub type Needs = Map<LaneId, F64>
+
+// Drive `approach` with the blade up, and then plow `stretch`.
+pub data Plan { approach: List<Lane>, stretch: List<Lane> }
+
+data Extent { meters: Int, lanes: Int }
+
+// A run is kept to about half an hour, so that it doesn't hold lanes that others could reach first.
+// Plowing on the way there may add a little.
+const search_extent = Extent { meters: 15_000, lanes: 60 }
+const full_extent = Extent { meters: 20_000, lanes: 80 }
+
+// What it costs to stop and radio for a run, and to turn a truck around, as meters of driving.
+const stop_cost = 2_000
+const u_turn_cost = 300
+
+// How widely to search.
+const promising_starts = 24
+const nearby_starts = 8
+const beam_width = 6
+
+// What a stretch has to be made of.
+type Supply { needs: read Needs, salt: Int }
+
+// `cost` is in meters, and includes getting there.
+data Stretch { lanes: List<Lane> = [], salt: Int = 0, meters: Int = 0, cost: Int, benefit: F64 = 0 }
+
+// Returns none only if the salt doesn't cover any lane that's in need.
+pub fn plan(county: County, ways: Ways, needs: Needs, salt: Int) -> Plan? {
+  supply = Supply { needs, salt }
+  stretches = first_lanes(county, ways, supply).map(lane => best_from(county, ways, supply, lane))
+  var best = try copy stretches.max_by(stretch => stretch.score())
+
+  // A truck shouldn't drive up to its run through snow that it could be plowing.
+  var approach = ways.lanes_to(best.lanes[0].id.from)
+  while approach.last() is some(lane) and best.can_take(lane, supply, full_extent) {
+    best.lanes.insert(0, lane)
+    best.add_totals(lane, supply)
+    approach.truncate(approach.size - 1)
+  }
+
+  Plan { approach, stretch: best.lanes }
+}
+
+// The nearest lanes are always tried, since the promising ones may all turn out to be short scraps.
+fn first_lanes(county: County, ways: Ways, supply: Supply) -> List<Lane> {
+  var lanes = county.lanes.filter(lane => supply.needs.has(lane.id) and lane.salt() <= supply.salt)
+  lanes.sort_by_int(lane => ways.meters_to(lane.id.from))
+
+  var ranked = lanes.map(lane => (promise(ways, supply, lane), lane))
+  ranked[min(nearby_starts, ranked.size)..].sort_by(((promise, _)) => -promise)
+  ranked.first_items(nearby_starts + promising_starts).map(((_, lane)) => lane)
+}
+
+// Ranks a lane as if a whole run of such lanes began with it.
+fn promise(ways: Ways, supply: Supply, lane: Lane) -> F64 {
+  supply.needs[lane.id] / F64(ways.meters_to(lane.id.from) + search_extent.meters)
+}
+
+// A beam search: each round adds a lane to each stretch in every way, and keeps the best few.
+fn best_from(county: County, ways: Ways, supply: Supply, first: Lane) -> Stretch {
+  var best = Stretch { cost: stop_cost + ways.meters_to(first.id.from) }.followed_by(first, supply)
+  var beam: List<Stretch> = [best]
+  loop {
+    beam = beam.flat_map(stretch => stretch.extensions(county, supply))
+    beam.sort_by(stretch => -stretch.score())
+    beam.truncate(beam_width)
+    leader = beam.first() else return best
+    if leader.score() > best.score() { best = leader }
+  }
+}
+
+fn Stretch.score(self) -> F64 { @benefit / F64(@cost) }
+
+fn Stretch.extensions(self, county: County, supply: Supply) -> List<Stretch> {
+  county.exits(@lanes[@lanes.size - 1].id.to)
+    .filter(lane => @can_take(lane, supply, search_extent))
+    .map(lane => @followed_by(lane, supply))
+}
+
+fn Stretch.can_take(self, lane: Lane, supply: Supply, extent: Extent) -> Bool {
+  supply.needs.has(lane.id)
+    and @salt + lane.salt() <= supply.salt
+    and @meters + lane.meters <= extent.meters
+    and @lanes.size < extent.lanes
+    and not @lanes.has(lane)
+}
+
+fn Stretch.followed_by(take self, lane: Lane, supply: Supply) -> Stretch {
+  if @lanes.last()?.id.from == lane.id.to { @cost += u_turn_cost }
+  @lanes.push(lane)
+  @add_totals(lane, supply)
+  self
+}
+
+fn Stretch.add_totals(edit self, lane: Lane, supply: Supply) {
+  @salt += lane.salt()
+  @meters += lane.meters
+  @cost += lane.meters
+  @benefit += supply.needs[lane.id] * F64(lane.meters)
+}

@@ -1,0 +1,86 @@
+import ./county { JunctionId }
+import ./map_file
+import ./towns { Corner, Street, Town }
+
+// A straight main road through junctions 1 to 41, which are a kilometer apart.
+fn highway() -> County {
+  var text = "junction 1 1000 0\ndepot 1\n"
+  for id in 2..=41 {
+    text.add("junction {id} {id * 1000} 0\nroad {id - 1} {id} main 1000\n")
+  }
+
+  map_file.parse(text)
+}
+
+// Gives each lane from `from` up to `to` the same need.
+fn eastbound(from: JunctionId, to: JunctionId, need: F64) -> List<(LaneId, F64)> {
+  List.filled_by(to - from, at => (LaneId { from: from + at, to: from + at + 1 }, need))
+}
+
+// Returns the junctions at which the plowing starts and ends.
+fn planned(start: JunctionId, needs: List<(LaneId, F64)>, salt: Int = 9_000) -> (Int, Int)? {
+  county = highway()
+  stretch = (try plan(county, county.ways_from(start), Map.of_pairs(needs), salt)).stretch
+  (stretch[0].id.from, stretch[stretch.size - 1].id.to)
+}
+
+test "of two stretches in equal need, the nearer is chosen" {
+  needs = eastbound(5, 8, 1) + eastbound(30, 33, 1)
+  expect planned(12, needs) == (5, 8)
+  expect planned(24, needs) == (30, 33)
+}
+
+test "a much greater need is worth a drive, and a slightly greater one isn't" {
+  expect planned(5, eastbound(5, 8, 1) + eastbound(20, 23, 9)) == (20, 23)
+  expect planned(5, eastbound(5, 8, 1) + eastbound(20, 23, 1.5)) == (5, 8)
+}
+
+test "a run ends where the salt would run out, or after 15 km" {
+  needs = eastbound(1, 41, 1)
+  expect planned(1, needs, salt: 180) == (1, 4)
+  expect planned(1, needs, salt: 179) == (1, 3)
+  expect planned(1, needs, salt: 59) is none
+  expect planned(1, needs) == (1, 16)
+}
+
+test "snow on the way to a run is plowed too, if there's salt to spare" {
+  needs = eastbound(1, 4, 0.1) + eastbound(4, 19, 9)
+  expect planned(1, needs) == (1, 19)
+  expect planned(1, needs, salt: 900) == (4, 19)
+}
+
+test "a lane that's longer than any run still gets plowed" {
+  county = map_file.parse("junction 1 0 0\njunction 2 9 0\ndepot 1\nroad 1 2 local 100000")
+  needs = Map.of(county.lanes, lane => (lane.id, 1.0))
+  expect plan(county, county.ways_from(1), needs, 3_000)?.stretch == [county.lanes[0]]
+}
+
+test "a plan is one unbroken route, and there's one whenever a lane in need can be salted" (
+  streets: List<Street>,
+  start: Corner,
+  levels: [u8; 23],
+  salt: u8,
+) {
+  county = map_file.parse(Town(streets).map_text())
+  var needs = Needs()
+  for at, lane in county.lanes {
+    level = levels[at % levels.size]
+    if level % 4 != 1 { needs[lane.id] = F64(level) + 1 }
+  }
+
+  aboard = Int(salt) * 4
+  Plan { approach, stretch } = plan(county, county.ways_from(start), needs, aboard) else {
+    expect county.lanes.all(lane => not needs.has(lane.id) or lane.salt() > aboard)
+    return
+  }
+
+  var at = Int(start)
+  for lane in approach + stretch {
+    expect lane.id.from == at
+    at = lane.id.to
+  }
+
+  expect not stretch.is_empty()
+  expect stretch.all(lane => needs.has(lane.id) and stretch.count(other => other == lane) == 1)
+  expect stretch.sum(lane => lane.salt()) <= aboard
+}
