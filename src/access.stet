@@ -37,4 +37,7 @@ pub fn Roster.caller(self, token: Str) -> Caller? {
   Caller { name, role: @roles.get(name) else panic("load gives every name a role") }
 }
 
-pub table role_for(command: Command) -> Role { :snow(_) => :office }
+pub table role_for(command: Command) -> Role {
+  :next(_) => :truck
+  :snow(_) => :office
+}

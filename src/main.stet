@@ -25,11 +25,13 @@ fn load_map(file: Path) -> County {
   map_file.parse(io.read_text(file)) catch e { fail config.invalid("--map", "{e}") }
 }
 
-fn serve_until_stopped(address: net.Address, roster: Roster) {
+fn serve_until_stopped(address: net.Address, county: County, roster: Roster) {
   socket = net.listen_udp(address.host, address.port)
   Console.line("listening on {address}")
-  was_told_to_stop =
-    tasks.cancel_when(() => talk.serve(socket, roster), () => { _ = Signal.wait_for_term() })
+  was_told_to_stop = tasks.cancel_when(
+    () => talk.serve(socket, county, roster),
+    () => { _ = Signal.wait_for_term() },
+  )
   if not was_told_to_stop { fail config.exit_error(1, "the socket failed") }
 }
 
@@ -39,10 +41,9 @@ fn main() {
   system.private_file_modes()
   options = cli.read<Options>("plow")
   county = load_map(options.map.path())
-  Log.line("the map has {county.lanes.size} lanes")
   roster = access.load(options.tokens.path())
   _serving = serving.begin()
   with saved_state.Store = database.open_in(options.data.path()) {
-    database.upkeep().run(() => serve_until_stopped(options.listen, roster))
+    database.upkeep().run(() => serve_until_stopped(options.listen, county, roster))
   }
 }

@@ -11,6 +11,7 @@ const arguments: List<Text> = [
 
 const tokens = """
   ann 0 secret-token-of-ann
+  bob 0 secret-token-of-bob
   office 1 secret-token-of-office
 
   """
@@ -109,5 +110,29 @@ test "the server doesn't start with a bad map, and says where it's wrong" {
     result = run_command(arguments.join(" "))
     expect result.exit_code == 2
     expect result.stderr.contains("line 1: junction 1 isn't listed above")
+  })
+}
+
+test "trucks get different lanes, and the same ones again after a power failure" {
+  with_server(() => {
+    expect send("ann", "1 NEXT - 1 2000") == "1 WAIT"
+    expect send("office", "1 SNOW 20") == "1 OK"
+    expect send("ann", "2 NEXT - 1 2000") == "2 RUN 240kg PLOW E3 U1"
+
+    power_loss()
+    start([])
+    expect send("bob", "1 NEXT - 1 2000") == "1 RUN 60kg DRIVE E2 PLOW R4 U2"
+    expect send("ann", "2 NEXT - 1 2000") == "2 RUN 240kg PLOW E3 U1"
+    expect send("ann", "3 NEXT 2 1 1760") == "3 WAIT"
+  })
+}
+
+test "a bad report is refused" {
+  with_server(() => {
+    expect send("office", "1 NEXT - 1 2000") == "1 ERR denied"
+    expect send("ann", "1 NEXT - 5 2000") == "1 ERR junction"
+    for fields in ["- 1", "0 1 9", "- 0 9", "- 100000 9", "- 1 -9", "- 1 100000"] {
+      expect send("ann", "1 NEXT {fields}") == "1 ERR syntax"
+    }
   })
 }

@@ -1,4 +1,7 @@
 // What a sender can ask, and what it can be told. protocol.stet turns these into text and back.
+import ./county { JunctionId, Lane }
+import ./directions { Leg }
+import ./need { Reading }
 
 // The name of a truck, or of someone in the office.
 pub type Sender = Text
@@ -8,15 +11,29 @@ pub type RequestNumber = Int where 1 <= it <= 9_999_999_999
 
 pub type SnowMillimeters = Int where 1 <= it <= 1_000
 
-pub type Command = snow(SnowMillimeters)
+pub type Kilograms = Int where 0 <= it <= 99_999
+
+// A run goes by the number of the request that got it. `finished` is none if the truck had no run,
+// or is giving it up.
+pub data Report { finished: RequestNumber?, position: JunctionId, salt: Kilograms }
+
+pub type Command = next(Report) | snow(SnowMillimeters)
 
 pub data Request { number: RequestNumber, command: Command }
 
-pub type Answer = ok
+// `drive` leads to the stretch, and `plow` along its `lanes`, which take `salt` kilograms.
+pub data Run { drive: List<Leg>, plow: List<Leg>, lanes: List<Lane>, salt: Int, issued: Reading }
+
+pub type Answer =
+  | ok
+  | run(Run)
+  | drive(List<Leg>)  // The run is too many turns away, so go this far and ask again.
+  | wait              // No lane needs this truck now.
 
 // A refused request changes nothing, and doesn't use up its number.
 pub type Refusal =
   | syntax
   | denied                        // The command is for the other role.
+  | junction                      // The position isn't on the map.
   | stale(latest: RequestNumber)  // The sender has since made a later request.
   | reused                        // The number was used for a different request.

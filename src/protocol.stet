@@ -1,5 +1,7 @@
 // The text of the datagrams. README.md describes them.
-import ./messages { Answer, Command, Refusal, RequestNumber, SnowMillimeters }
+import ./county { JunctionId }
+import ./directions { Leg }
+import ./messages { Kilograms, Report, Answer, Command, Refusal, RequestNumber, SnowMillimeters }
 
 // The most that the radio carries in one message, in either direction.
 pub const max_message_size = 160
@@ -10,15 +12,18 @@ pub data Envelope { token: Text, number: RequestNumber, command: Command? }
 pub fn parse(datagram: [u8]) -> Envelope? {
   words = (try datagram.utf8()).words().list()
   [token, number, ..] = words[..] else return none
-  Envelope {
-    token,
-    number: try RequestNumber.of(try number.parse_digits(10)),
-    command: parse_command(words[2..]),
-  }
+  Envelope { token, number: try parse_number(number), command: parse_command(words[2..]) }
 }
+
+fn parse_number(word: Str) -> RequestNumber? { RequestNumber.of(try word.parse_digits(10)) }
 
 fn parse_command(words: [Str]) -> Command? {
   match words {
+    ["NEXT", finished, position, salt] => :next(Report {
+      finished: if finished == "-" { none } else { try parse_number(finished) },
+      position: try JunctionId.of(try position.parse_digits(10)),
+      salt: try Kilograms.of(try salt.parse_digits(10)),
+    })
     ["SNOW", depth] => :snow(try SnowMillimeters.of(try depth.parse_digits(10)))
     else => none
   }
@@ -27,13 +32,21 @@ fn parse_command(words: [Str]) -> Command? {
 pub fn answer_text(answer: Answer) -> Text {
   match answer {
     :ok => "OK"
+    :run(run) => "RUN {run.salt}kg{drive_text(run.drive)} PLOW {directions.text(run.plow)}"
+    :drive(legs) => "DRIVE {directions.text(legs)}"
+    :wait => "WAIT"
   }
+}
+
+fn drive_text(legs: [Leg]) -> Text {
+  if legs.is_empty() { "" } else { " DRIVE {directions.text(legs)}" }
 }
 
 pub fn refusal_text(refusal: Refusal) -> Text {
   match refusal {
     :syntax => "ERR syntax"
     :denied => "ERR denied"
+    :junction => "ERR junction"
     :stale(latest) => "ERR stale {latest}"
     :reused => "ERR reused"
   }

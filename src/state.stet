@@ -1,15 +1,33 @@
 // The saved state, and what each request does to it.
 import server/saved_state
 import server/store
-import ./messages { Answer, Refusal, Request, Sender }
+import ./county { County, LaneId }
+import ./dispatch
+import ./messages { Answer, Refusal, Request, RequestNumber, Run, Sender }
+import ./need { Reading }
+import ./planner { Needs }
 
-// A sender's latest request, and the answer that it got.
+// A sender's latest request, and the answer that it got. If that's a run, the truck holds its lanes
+// for as long as this is its latest exchange. So a run that can be repeated is always still held.
 data Exchange { request: Request, answer: Answer }
+
+data ExchangeIndexes { held_lane: store.Index<LaneId> }
+
+ExchangeIndexes is store.Indexes<Sender, Exchange> {
+  fn add_keys(edit self, _sender: Sender, exchange: Exchange) {
+    // The store refuses any change that would leave one lane with two trucks.
+    if exchange.answer is :run(run) {
+      for lane in run.lanes { @held_lane.add_unique(lane.id) }
+    }
+  }
+}
 
 pub type State {
   // All the snow that has ever been reported, in millimeters.
-  pub readonly snowfall: Int = 0,
-  exchanges: store.Table<Sender, Exchange> = store.Table(),
+  snowfall: Int = 0,
+  exchanges: store.Table<Sender, Exchange, store.InMemory, ExchangeIndexes> = store.Table(),
+  // A lane that has never been plowed has no row.
+  last_passes: store.Table<LaneId, Reading> = store.Table(),
 }
 
 pub State is store.Tables
@@ -23,7 +41,13 @@ pub State is saved_state.Stored {
 }
 
 // Carries out a request, unless it's a repeat, which gets the answer that it got before.
-pub fn State.handle(edit self, sender: Sender, request: Request) -> Answer fails Refusal {
+pub fn State.handle(
+  edit self,
+  county: County,
+  sender: Sender,
+  request: Request,
+  now: Moment,
+) -> Answer fails Refusal {
   if @exchanges.get(sender) is some(latest) {
     if request == latest.request { return latest.answer }
     if request.number == latest.request.number { fail :reused }
@@ -31,6 +55,12 @@ pub fn State.handle(edit self, sender: Sender, request: Request) -> Answer fails
   }
 
   answer: Answer = match request.command {
+    :next(report) => {
+      if not county.has_junction(report.position) { fail :junction }
+      @record_passes(sender, report.finished)
+      reading = Reading { at: now, snowfall: @snowfall }
+      dispatch.next_move(county, @needs_open_to(county, sender, reading), report, reading)
+    }
     :snow(depth) => {
       @snowfall += depth
       :ok
@@ -39,4 +69,41 @@ pub fn State.handle(edit self, sender: Sender, request: Request) -> Answer fails
 
   @exchanges.put(sender, Exchange { request, answer })
   answer
+}
+
+// Returns the truck's run, if it still holds the one with this number.
+fn State.held_run(self, truck: Sender, number: RequestNumber) -> Run? {
+  latest = try @exchanges.get(truck)
+  if latest.request.number == number and latest.answer is :run(run) { run } else { none }
+}
+
+// Nobody knows just when the truck passed each lane, so a pass dates from when the run was given
+// out. Snow that fell during the run is then still counted as lying there.
+fn State.record_passes(edit self, truck: Sender, finished: RequestNumber?) {
+  run = @held_run(truck, finished else return) else return
+  for lane in run.lanes { @last_passes.put(lane.id, run.issued) }
+}
+
+// The lanes that have snow on them and that no other truck holds. A truck that asks for a new run
+// gives up its old one.
+fn State.needs_open_to(self, county: County, truck: Sender, now: Reading) -> Needs {
+  held = @held_by_others(truck)
+  var needs = Needs()
+  for lane in county.lanes {
+    if held.has(lane.id) { continue }
+    needs[lane.id] = need.of_lane(lane.priority, @last_passes.get(lane.id), now) else continue
+  }
+
+  needs
+}
+
+fn State.held_by_others(self, truck: Sender) -> Set<LaneId> {
+  var held = Set<LaneId>()
+  for (sender, exchange) in @exchanges.all().to_list() {
+    if sender != truck and exchange.answer is :run(run) {
+      for lane in run.lanes { held.add(lane.id) }
+    }
+  }
+
+  held
 }

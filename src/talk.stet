@@ -5,6 +5,7 @@ import net
 import tasks
 import server/rules
 import ./access { Caller, Roster }
+import ./county { County }
 import ./messages { Refusal, Request }
 import ./protocol { Envelope }
 import ./state { database }
@@ -15,12 +16,12 @@ const max_requests_at_once = 256
 data Datagram { peer: net.Peer, bytes: List<u8> }
 
 // Returns true if it was canceled, and false if the socket failed.
-pub fn serve(socket: net.Socket, roster: Roster) -> Bool {
+pub fn serve(socket: net.Socket, county: County, roster: Roster) -> Bool {
   tasks.workers<Datagram>(
     max_tasks: max_requests_at_once,
     limits: tasks.request_limits,
     () => receive(socket),
-    datagram => handle_datagram(socket, roster, datagram),
+    datagram => handle_datagram(socket, county, roster, datagram),
   )
   tasks.is_canceled()
 }
@@ -34,12 +35,12 @@ fn receive(socket: net.Socket) -> tasks.Next<Datagram> {
   }
 }
 
-fn handle_datagram(socket: net.Socket, roster: Roster, datagram: Datagram) {
+fn handle_datagram(socket: net.Socket, county: County, roster: Roster, datagram: Datagram) {
   // A stranger gets no reply, since its address may be forged.
   envelope = protocol.parse(datagram.bytes) else return
   caller = roster.caller(envelope.token) else return
 
-  text = respond(caller, envelope) catch e {
+  text = respond(county, caller, envelope) catch e {
     match e {
       Refusal(refusal) => protocol.refusal_text(refusal)
       error.Error(failure) => {
@@ -53,11 +54,14 @@ fn handle_datagram(socket: net.Socket, roster: Roster, datagram: Datagram) {
   _ = Udp.reply(socket, datagram.peer, protocol.reply(envelope.number, text))
 }
 
-fn respond(caller: Caller, envelope: Envelope) -> Text {
+fn respond(county: County, caller: Caller, envelope: Envelope) -> Text {
   command = envelope.command else fail Refusal.syntax
   if caller.role != access.role_for(command) { fail Refusal.denied }
 
   request = Request { number: envelope.number, command }
-  answer = database.change(rules.no_caller(), (state, _) => state.handle(caller.name, request))
+  answer = database.change(rules.no_caller(), (state, tx) => {
+    state.handle(county, caller.name, request, tx.now)
+  })
+
   protocol.answer_text(answer)
 }

@@ -1,0 +1,106 @@
+import ./map_file
+import ./protocol
+
+// Four roads of 4 km meet at junction 1. One lane of a main road takes 240 kg of salt.
+//          3
+//          |
+//   4 ---- 1 ==== 2     The main roads are doubled.
+//          ‖
+//          5
+const map = """
+  junction 1 0 0
+  junction 2 4000 0
+  junction 3 0 4000
+  junction 4 -4000 0
+  junction 5 0 -4000
+  depot 1
+  road 1 4 local 4000
+  road 1 3 secondary 4000
+  road 1 2 main 4000
+  road 1 5 main 4000
+  """
+
+type Desk { county: County, state: State = State {}, now: Moment = Moment.epoch() }
+
+fn after_snow(map_text: Str = map) -> Desk {
+  var desk = Desk { county: map_file.parse(map_text) }
+  expect desk.ask("office", "1 SNOW 20") == "OK"
+  desk
+}
+
+fn Desk.ask(edit self, sender: Str, text: Str) -> Text {
+  envelope = protocol.parse("token {text}") else panic("the test's request has a number")
+  request = Request { number: envelope.number, command: envelope.command else panic("and a verb") }
+  answer = @state.handle(@county, sender, request, @now) catch refusal {
+    return protocol.refusal_text(refusal)
+  }
+
+  protocol.answer_text(answer)
+}
+
+fn Desk.cleared(self) -> List<Text> {
+  @state.last_passes.all().keys().map(id => "{id.from}>{id.to}")
+}
+
+test "main roads come first, and local ones last" {
+  var desk = after_snow()
+  expect desk.ask("ann", "1 NEXT - 1 500") == "RUN 480kg PLOW E2 U1"
+  expect desk.ask("bob", "1 NEXT - 1 500") == "RUN 480kg PLOW S5 U1"
+  expect desk.ask("cy", "1 NEXT - 1 400") == "RUN 360kg PLOW N3 U1"
+  expect desk.ask("di", "1 NEXT - 1 400") == "RUN 240kg PLOW W4 U1"
+  expect desk.ask("ed", "1 NEXT - 1 400") == "WAIT"
+}
+
+test "of two roads with the same snow, the one that has waited longer comes first" {
+  (later, due) = each(("bob", "E2"), ("ann", "S5"))
+  var desk = after_snow()
+  expect desk.ask("ann", "1 NEXT - 1 500") == "RUN 480kg PLOW E2 U1"
+  expect desk.ask("bob", "1 NEXT - 1 500") == "RUN 480kg PLOW S5 U1"
+
+  // One of them starts its road over, an hour later.
+  desk.now += 1h
+  expect desk.ask(later, "2 NEXT - 1 500").starts_with("RUN 480kg PLOW")
+  for truck in ["ann", "bob"] {
+    _ = desk.ask(truck, "3 NEXT {if truck == later { 2 } else { 1 }} 1 0")
+  }
+
+  expect desk.cleared() == ["1>2", "1>5", "2>1", "5>1"]
+  expect desk.ask("office", "2 SNOW 200") == "OK"
+  expect desk.ask("cy", "1 NEXT - 1 500") == "RUN 480kg PLOW {due} U1"
+}
+
+test "plowing one direction leaves the other to be plowed" {
+  var desk = after_snow()
+  expect desk.ask("ann", "1 NEXT - 1 240") == "RUN 240kg PLOW E2"
+  expect desk.cleared().is_empty()
+  expect desk.ask("ann", "2 NEXT 1 2 240") == "RUN 240kg PLOW W1"
+  expect desk.cleared() == ["1>2"]
+}
+
+test "a run that isn't reported as finished is given out again" {
+  var desk = after_snow()
+  expect desk.ask("ann", "5 NEXT - 1 240") == "RUN 240kg PLOW E2"
+  expect desk.ask("ann", "6 NEXT {each("-", "4", "6")} 5 240") == "RUN 240kg PLOW N1"
+  expect desk.cleared().is_empty()
+  expect desk.ask("bob", "1 NEXT - 1 240") == "RUN 240kg PLOW E2"
+}
+
+test "snow that falls during a run is still there after it" {
+  var desk = after_snow("junction 1 0 0\njunction 2 9 0\ndepot 1\nroad 1 2 main 1000")
+  expect desk.ask("ann", "1 NEXT - 1 900") == "RUN 120kg PLOW E2 U1"
+  expect desk.ask("office", "2 SNOW 5") == "OK"
+  expect desk.ask("ann", "2 NEXT 1 1 780") == "RUN 120kg PLOW E2 U1"
+  expect desk.ask("ann", "3 NEXT 2 1 660") == "WAIT"
+}
+
+test "a repeated snow report is counted once" {
+  var desk = after_snow()
+  expect desk.ask("office", "1 SNOW 20") == "OK"
+  expect desk.state.snowfall == 20
+}
+
+test "a number that's reused with less salt doesn't get the run" {
+  var desk = after_snow()
+  expect desk.ask("ann", "1 NEXT - 1 500") == "RUN 480kg PLOW E2 U1"
+  expect desk.ask("ann", "1 NEXT - 1 300") == "ERR reused"
+}
