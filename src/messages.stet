@@ -28,7 +28,9 @@ pub type Answer =
   | ok
   | run(Run)
   | drive(List<Leg>)  // The run is too many turns away, so go this far and ask again.
-  | wait              // No lane needs this truck now.
+  // Load at least `salt` kilograms at this depot. If `drive` ends short of it, ask again there.
+  | refill(depot: JunctionId, salt: Int, drive: List<Leg>)
+  | wait  // No lane needs this truck now.
 
 // A refused request changes nothing, and doesn't use up its number.
 pub type Refusal =

@@ -34,6 +34,7 @@ pub fn answer_text(answer: Answer) -> Text {
     :ok => "OK"
     :run(run) => "RUN {run.salt}kg{drive_text(run.drive)} PLOW {directions.text(run.plow)}"
     :drive(legs) => "DRIVE {directions.text(legs)}"
+    :refill(depot, salt, drive) => "REFILL {depot} {salt}kg{drive_text(drive)}"
     :wait => "WAIT"
   }
 }

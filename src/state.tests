@@ -61,7 +61,7 @@ test "of two roads with the same snow, the one that has waited longer comes firs
   desk.now += 1h
   expect desk.ask(later, "2 NEXT - 1 500").starts_with("RUN 480kg PLOW")
   for truck in ["ann", "bob"] {
-    _ = desk.ask(truck, "3 NEXT {if truck == later { 2 } else { 1 }} 1 0")
+    expect desk.ask(truck, "3 NEXT {if truck == later { 2 } else { 1 }} 1 0") == "REFILL 1 200kg"
   }
 
   expect desk.cleared() == ["1>2", "1>5", "2>1", "5>1"]
