@@ -38,6 +38,6 @@ pub fn Roster.caller(self, token: Str) -> Caller? {
 }
 
 pub table role_for(command: Command) -> Role {
-  :next(_) => :truck
-  :snow(_) => :office
+  :next(_) or :park(_)                     => :truck
+  :snow(_) or :release(_, _) or :status(_) => :office
 }

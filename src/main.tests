@@ -64,7 +64,11 @@ test "only the latest request can be repeated, even after a power failure" {
 
 test "a refused request doesn't use up its number" {
   with_server(() => {
-    expect send("ann", "1 SNOW 20") == "1 ERR denied"
+    for request in ["1 SNOW 20", "1 RELEASE bob 1", "1 STATUS"] {
+      expect send("ann", request) == "1 ERR denied"
+    }
+
+    expect send("office", "1 PARK -") == "1 ERR denied"
     for request in ["1", "1 SNOW", "1 SNOW 0", "1 SNOW 1001", "1 SNOW 2 2", "1 RAIN 2"] {
       expect send("office", request) == "1 ERR syntax"
     }

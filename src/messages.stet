@@ -17,12 +17,23 @@ pub type Kilograms = Int where 0 <= it <= 99_999
 // or is giving it up.
 pub data Report { finished: RequestNumber?, position: JunctionId, salt: Kilograms }
 
-pub type Command = next(Report) | snow(SnowMillimeters)
+pub type Command =
+  | next(Report)
+  | park(finished: RequestNumber?)  // The truck wants no more runs for now.
+  | snow(SnowMillimeters)
+  | release(truck: Sender, run: RequestNumber)  // The office takes a run back.
+  | status(truck: Sender?)
 
 pub data Request { number: RequestNumber, command: Command }
 
 // `drive` leads to the stretch, and `plow` along its `lanes`, which take `salt` kilograms.
 pub data Run { drive: List<Leg>, plow: List<Leg>, lanes: List<Lane>, salt: Int, issued: Reading }
+
+pub data HeldRun { truck: Sender, number: RequestNumber, minutes: Int }
+
+// `waiting` counts the lanes with snow that nobody holds. `run` is that of the truck that was asked
+// about, or else the one that has been out longest.
+pub data Status { waiting: Size, held: Size, run: HeldRun? }
 
 pub type Answer =
   | ok
@@ -30,12 +41,15 @@ pub type Answer =
   | drive(List<Leg>)  // The run is too many turns away, so go this far and ask again.
   // Load at least `salt` kilograms at this depot. If `drive` ends short of it, ask again there.
   | refill(depot: JunctionId, salt: Int, drive: List<Leg>)
-  | wait  // No lane needs this truck now.
+  | wait      // No lane needs this truck now.
+  | canceled  // This takes the place of a run that the office took back.
+  | status(Status)
 
 // A refused request changes nothing, and doesn't use up its number.
 pub type Refusal =
   | syntax
   | denied                        // The command is for the other role.
   | junction                      // The position isn't on the map.
+  | unheld                        // The truck doesn't hold that run.
   | stale(latest: RequestNumber)  // The sender has since made a later request.
   | reused                        // The number was used for a different request.

@@ -1,7 +1,9 @@
 // The text of the datagrams. README.md describes them.
 import ./county { JunctionId }
 import ./directions { Leg }
-import ./messages { Kilograms, Report, Answer, Command, Refusal, RequestNumber, SnowMillimeters }
+import ./messages {
+  Kilograms, Report, Status, Answer, Command, Refusal, RequestNumber, SnowMillimeters,
+}
 
 // The most that the radio carries in one message, in either direction.
 pub const max_message_size = 160
@@ -17,14 +19,23 @@ pub fn parse(datagram: [u8]) -> Envelope? {
 
 fn parse_number(word: Str) -> RequestNumber? { RequestNumber.of(try word.parse_digits(10)) }
 
+// A dash stands for no run.
+fn parse_finished(word: Str) -> RequestNumber?? {
+  if word == "-" { some(none) } else { some(try parse_number(word)) }
+}
+
 fn parse_command(words: [Str]) -> Command? {
   match words {
     ["NEXT", finished, position, salt] => :next(Report {
-      finished: if finished == "-" { none } else { try parse_number(finished) },
+      finished: try parse_finished(finished),
       position: try JunctionId.of(try position.parse_digits(10)),
       salt: try Kilograms.of(try salt.parse_digits(10)),
     })
+    ["PARK", finished] => :park(try parse_finished(finished))
     ["SNOW", depth] => :snow(try SnowMillimeters.of(try depth.parse_digits(10)))
+    ["RELEASE", truck, run] => :release(truck, try parse_number(run))
+    ["STATUS"] => :status(none)
+    ["STATUS", truck] => :status(truck)
     else => none
   }
 }
@@ -36,6 +47,8 @@ pub fn answer_text(answer: Answer) -> Text {
     :drive(legs) => "DRIVE {directions.text(legs)}"
     :refill(depot, salt, drive) => "REFILL {depot} {salt}kg{drive_text(drive)}"
     :wait => "WAIT"
+    :canceled => "CANCELED"
+    :status(status) => status_text(status)
   }
 }
 
@@ -43,11 +56,18 @@ fn drive_text(legs: [Leg]) -> Text {
   if legs.is_empty() { "" } else { " DRIVE {directions.text(legs)}" }
 }
 
+fn status_text(status: Status) -> Text {
+  lanes = "LANES {status.waiting} waiting {status.held} held"
+  run = status.run else return lanes
+  "{lanes} RUN {run.truck} {run.number} {run.minutes}min"
+}
+
 pub fn refusal_text(refusal: Refusal) -> Text {
   match refusal {
     :syntax => "ERR syntax"
     :denied => "ERR denied"
     :junction => "ERR junction"
+    :unheld => "ERR unheld"
     :stale(latest) => "ERR stale {latest}"
     :reused => "ERR reused"
   }

@@ -3,7 +3,7 @@ import server/saved_state
 import server/store
 import ./county { County, LaneId }
 import ./dispatch
-import ./messages { Answer, Refusal, Request, RequestNumber, Run, Sender }
+import ./messages { Answer, HeldRun, Status, Refusal, Request, RequestNumber, Run, Sender }
 import ./need { Reading }
 import ./planner { Needs }
 
@@ -54,17 +54,26 @@ pub fn State.handle(
     if request.number < latest.request.number { fail :stale(latest.request.number) }
   }
 
+  reading = Reading { at: now, snowfall: @snowfall }
   answer: Answer = match request.command {
     :next(report) => {
       if not county.has_junction(report.position) { fail :junction }
       @record_passes(sender, report.finished)
-      reading = Reading { at: now, snowfall: @snowfall }
       dispatch.next_move(county, @needs_open_to(county, sender, reading), report, reading)
+    }
+    :park(finished) => {
+      @record_passes(sender, finished)
+      :ok
     }
     :snow(depth) => {
       @snowfall += depth
       :ok
     }
+    :release(truck, number) => {
+      @release(truck, number)
+      :ok
+    }
+    :status(truck) => :status(@status(county, sender, truck, reading))
   }
 
   @exchanges.put(sender, Exchange { request, answer })
@@ -82,6 +91,28 @@ fn State.held_run(self, truck: Sender, number: RequestNumber) -> Run? {
 fn State.record_passes(edit self, truck: Sender, finished: RequestNumber?) {
   run = @held_run(truck, finished else return) else return
   for lane in run.lanes { @last_passes.put(lane.id, run.issued) }
+}
+
+// The run is named, so that a request that was delayed can't take back a later one.
+fn State.release(edit self, truck: Sender, number: RequestNumber) {
+  if @held_run(truck, number) is none { fail Refusal.unheld }
+  _ = @exchanges.update(truck, exchange => { exchange.answer = :canceled })
+}
+
+fn State.status(self, county: County, asker: Sender, truck: Sender?, now: Reading) -> Status {
+  var runs = List<HeldRun>()
+  for (sender, exchange) in @exchanges.all().to_list() {
+    if exchange.answer is :run(run) and (truck is none or truck == sender) {
+      minutes = (now.at - run.issued.at).seconds() / 60
+      runs.push(HeldRun { truck: sender, number: exchange.request.number, minutes })
+    }
+  }
+
+  Status {
+    waiting: @needs_open_to(county, asker, now).size,
+    held: @held_by_others(asker).size,
+    run: runs.max_by(run => run.minutes),
+  }
 }
 
 // The lanes that have snow on them and that no other truck holds. A truck that asks for a new run

@@ -104,3 +104,29 @@ test "a number that's reused with less salt doesn't get the run" {
   expect desk.ask("ann", "1 NEXT - 1 500") == "RUN 480kg PLOW E2 U1"
   expect desk.ask("ann", "1 NEXT - 1 300") == "ERR reused"
 }
+
+test "a truck that parks gets no new run, and its last one counts only if it finished" {
+  (finished, waiting) = each(("1", 6), ("-", 8))
+  var desk = after_snow()
+  expect desk.ask("ann", "1 NEXT - 1 500") == "RUN 480kg PLOW E2 U1"
+  expect desk.ask("ann", "2 PARK {finished}") == "OK"
+  expect desk.ask("office", "2 STATUS") == "LANES {waiting} waiting 0 held"
+}
+
+test "a run stays with a silent truck until the office takes it back" {
+  var desk = after_snow()
+  expect desk.ask("ann", "1 NEXT - 1 500") == "RUN 480kg PLOW E2 U1"
+  desk.now += 100h
+  expect desk.ask("bob", "7 NEXT - 1 500") == "RUN 480kg PLOW S5 U1"
+  expect desk.ask("office", "2 STATUS") == "LANES 4 waiting 4 held RUN ann 1 6000min"
+  expect desk.ask("office", "3 STATUS bob") == "LANES 4 waiting 4 held RUN bob 7 0min"
+  expect desk.ask("office", "4 RELEASE ann 7") == "ERR unheld"
+  expect desk.ask("office", "4 RELEASE ann 1") == "OK"
+  expect desk.ask("cy", "1 NEXT - 1 500") == "RUN 480kg PLOW E2 U1"
+
+  // The run is now cy's, so ann can neither get it again nor clear it.
+  expect desk.ask("ann", "1 NEXT - 1 500") == "CANCELED"
+  expect desk.ask("ann", "2 PARK 1") == "OK"
+  expect desk.cleared().is_empty()
+  expect desk.ask("office", "5 STATUS ann") == "LANES 4 waiting 4 held"
+}
