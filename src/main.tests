@@ -1,6 +1,6 @@
 // These tests run the real main on a simulated network, disk and clock.
 import server/scenarios {
-  checkpoint, power_loss, run_command, send_sigterm, start, udp_connect_to, write_bytes,
+  checkpoint, power_loss, run_command, send_sigterm, start, udp_connect_to, wait, write_bytes,
 }
 
 with scenarios
@@ -138,5 +138,15 @@ test "a bad report is refused" {
     for fields in ["- 1", "0 1 9", "- 0 9", "- 100000 9", "- 1 -9", "- 1 100000"] {
       expect send("ann", "1 NEXT {fields}") == "1 ERR syntax"
     }
+  })
+}
+
+test "a sender that floods the server is ignored for a while, and the others aren't" {
+  with_server(() => {
+    for _ in 0..60 { expect send("ann", "1 NEXT - 1 2000") == "1 WAIT" }
+    expect send("ann", "1 NEXT - 1 2000") == ""
+    expect send("bob", "1 NEXT - 1 2000") == "1 WAIT"
+    wait(1m)
+    expect send("ann", "1 NEXT - 1 2000") == "1 WAIT"
   })
 }

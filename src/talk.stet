@@ -3,6 +3,7 @@
 import error
 import net
 import tasks
+import server/rate
 import server/rules
 import ./access { Caller, Roster }
 import ./county { County }
@@ -12,6 +13,9 @@ import ./state { database }
 
 // While this many requests are in progress, more wait in the socket's buffer or are dropped.
 const max_requests_at_once = 256
+
+// This is far more than a radio manages. It keeps one faulty sender from holding up the rest.
+const sender_rate = rate.Rate { name: "requests", n: 60, per: 1m }
 
 data Datagram { peer: net.Peer, bytes: List<u8> }
 
@@ -39,6 +43,7 @@ fn handle_datagram(socket: net.Socket, county: County, roster: Roster, datagram:
   // A stranger gets no reply, since its address may be forged.
   envelope = protocol.parse(datagram.bytes) else return
   caller = roster.caller(envelope.token) else return
+  if not rate.spend(sender_rate, caller.name, 1) { return }
 
   text = respond(county, caller, envelope) catch e {
     match e {
