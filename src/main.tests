@@ -1,6 +1,8 @@
 // These tests run the real main on a simulated network, disk and clock.
+import tasks
 import server/scenarios {
-  checkpoint, power_loss, run_command, send_sigterm, start, udp_connect_to, wait, write_bytes,
+  checkpoint, power_loss, run_command, send_sigterm, set_disk_fault, start, udp_connect_to, wait,
+  write_bytes,
 }
 
 with scenarios
@@ -148,5 +150,74 @@ test "a sender that floods the server is ignored for a while, and the others are
     expect send("bob", "1 NEXT - 1 2000") == "1 WAIT"
     wait(1m)
     expect send("ann", "1 NEXT - 1 2000") == "1 WAIT"
+  })
+}
+
+// ## Races and failures
+
+const main_road = "1 RUN 240kg PLOW E3 U1"
+const side_road = "1 RUN 60kg DRIVE E2 PLOW R4 U2"
+
+test "trucks that ask at once get different lanes, and copies of a request get the same ones" {
+  with_server(() => {
+    expect send("office", "1 SNOW 20") == "1 OK"
+    trucks = ["ann", "bob", "ann", "bob"]
+    replies = simulate(only: [], () => tasks.map_index(4, at => {
+      send_bytes("radio-{at}", "secret-token-of-{trucks[at]} 1 NEXT - 1 2000")
+    }))
+
+    expect replies[..2].sorted() == [main_road, side_road]
+    expect replies[2..] == replies[..2]
+  })
+}
+
+test "a run that can't be saved isn't sent" {
+  with_server(() => {
+    expect send("office", "1 SNOW 20") == "1 OK"
+    set_disk_fault(:full)
+    expect send("ann", "1 NEXT - 1 2000") == "1 ERR down"
+
+    set_disk_fault(:ok)
+    expect send("bob", "1 NEXT - 1 2000") == main_road
+    expect send("ann", "1 NEXT - 1 2000") == side_road
+  })
+}
+
+test "a repeat isn't answered while the first copy is still being saved" {
+  with_server(() => {
+    expect send("office", "1 SNOW 20") == "1 OK"
+    set_disk_fault(:slow(5s))
+    udp_connect_to("ann", 8090)
+    for _ in 0..2 {
+      expect write_bytes("ann", "secret-token-of-ann 1 NEXT - 1 2000", 1s).bytes().is_empty()
+    }
+
+    for _ in 0..2 { expect send_bytes("ann", []) == main_road }
+  })
+}
+
+// This runs many times, with a crash, a power loss or a bad disk at each step in turn.
+test "whatever fails, a run that was sent is still that truck's alone" {
+  with_server(() => {
+    expect send("office", "1 SNOW 20") == "1 OK"
+    first = simulate(() => send("ann", "1 NEXT - 1 2000"))
+
+    other = send("bob", "1 NEXT - 1 2000")
+    repeat = send("ann", "1 NEXT - 1 2000")
+    expect [other, repeat].sorted() == [main_road, side_road]
+    expect first == repeat or first == "" or first == "1 ERR down"
+  })
+}
+
+test "whatever fails, a finished run is cleared once its report has been repeated" {
+  with_server(() => {
+    expect send("office", "1 SNOW 20") == "1 OK"
+    expect send("ann", "1 NEXT - 1 2000") == main_road
+    _ = simulate(() => send("ann", "2 PARK 1"))
+
+    expect send("ann", "2 PARK 1") == "2 OK"
+    power_loss()
+    start([])
+    expect send("office", "2 STATUS") == "2 LANES 2 waiting 0 held"
   })
 }

@@ -1,5 +1,6 @@
 import ./map_file
 import ./protocol
+import ./towns { Corner, Driver, Street, Town }
 
 // Four roads of 4 km meet at junction 1. One lane of a main road takes 240 kg of salt.
 //          3
@@ -129,4 +130,114 @@ test "a run stays with a silent truck until the office takes it back" {
   expect desk.ask("ann", "2 PARK 1") == "OK"
   expect desk.cleared().is_empty()
   expect desk.ask("office", "5 STATUS ann") == "LANES 4 waiting 4 held"
+}
+
+// ## A model
+// It knows only what a driver would: the map, and the text of the answers.
+
+type Truck = ann | bob | cy
+
+type Event =
+  | ask(Truck, has_finished: Bool, position: Corner, extra_salt: u8)
+  | repeat(Truck)
+  | park(Truck, has_finished: Bool)
+  | release(Truck)
+  | snow
+
+data Cab { number: Int, request: Text, answer: Text, lanes: List<(Int, Int)>, falls_seen: Int }
+
+// `cleared` has the number of snowfalls that each lane has been cleared of.
+type Model {
+  town: Town,
+  cabs: Map<Text, Cab> = Map(),
+  falls: Int = 1,
+  cleared: Map<(Int, Int), Int> = Map(),
+}
+
+fn Model.salt(self, lane: (Int, Int)) -> Int {
+  way = @town.ways[lane]
+  per_km = match way.class {
+    :main => 60
+    :secondary => 45
+    :local => 30
+  }
+
+  (way.meters * per_km + 999) / 1000
+}
+
+fn Model.waiting(self) -> List<(Int, Int)> {
+  @town.ways.keys().filter(lane => {
+    (@cleared.get(lane) else 0) < @falls and not @cabs.any((_, cab) => cab.lanes.has(lane))
+  })
+}
+
+// Returns what the truck says about the run that it had.
+fn Model.end_run(edit self, truck: Truck, has_finished: Bool) -> Text {
+  cab = @cabs.swap_remove(truck.name) else return "-"
+  if not has_finished { return "-" }
+  for lane in cab.lanes { @cleared[lane] = cab.falls_seen }
+  "{cab.number}"
+}
+
+// Checks the answer to a NEXT, and returns the lanes that it has the truck plow.
+fn Model.check_answer(self, answer: Str, position: Int, salt: Int) -> List<(Int, Int)> {
+  waiting = @waiting()
+  can_plow = salt >= 200 and waiting.any(lane => @salt(lane) <= salt)
+  (start, plow) = answer.cut_text(" PLOW ")
+  (head, drive) = start.cut_text(" DRIVE ")
+  var driver = Driver { at: position }
+  _ = driver.follow(@town, (drive else "").words().list())
+  lanes = driver.follow(@town, (plow else "").words().list())
+
+  match head.words().list() {
+    ["RUN", needed] => {
+      expect can_plow and not lanes.is_empty()
+      expect lanes.all(lane => waiting.has(lane) and lanes.count(other => other == lane) == 1)
+      used = lanes.sum(lane => @salt(lane))
+      expect used <= salt and needed == "{used}kg"
+    }
+    ["REFILL", depot, _] => {
+      expect not can_plow and (salt < 200 or not waiting.is_empty())
+      expect towns.depots.has(driver.at) and depot == "{driver.at}"
+    }
+    else => expect answer == "WAIT" and salt >= 200 and waiting.is_empty()
+  }
+
+  lanes
+}
+
+test "the rules hold through any series of requests" (streets: List<Street>, events: List<Event>) {
+  var model = Model { town: Town(streets) }
+  var desk = after_snow(model.town.map_text())
+  for at, event in events {
+    number = 2 * at + 2
+    desk.now += 10m
+    match event {
+      :ask(truck, has_finished, position, extra_salt) => {
+        salt = 190 + Int(extra_salt) * 5
+        request = "{number} NEXT {model.end_run(truck, has_finished)} {position} {salt}"
+        answer = desk.ask(truck.name, request)
+        lanes = model.check_answer(answer, position, salt)
+        model.cabs[truck.name] = Cab { number, request, answer, lanes, falls_seen: model.falls }
+      }
+      :repeat(truck) => if model.cabs.get(truck.name) is some(cab) {
+        expect desk.ask(truck.name, cab.request) == cab.answer
+      }
+      :park(truck, has_finished) =>
+        expect desk.ask(truck.name, "{number} PARK {model.end_run(truck, has_finished)}") == "OK"
+      :release(truck) => if edit model.cabs.get(truck.name) is some(cab) {
+        answer = desk.ask("office", "{number} RELEASE {truck.name} {cab.number}")
+        expect answer == if cab.lanes.is_empty() { "ERR unheld" } else { "OK" }
+        if answer == "OK" { cab = Cab { ..cab, answer: "CANCELED", lanes: [] } }
+      }
+      :snow => {
+        expect desk.ask("office", "{number} SNOW 7") == "OK"
+        model.falls += 1
+      }
+    }
+
+    held = model.cabs.values().sum(cab => cab.lanes.size)
+    expect desk.ask("office", "{number + 1} STATUS")
+      .starts_with("LANES {model.waiting().size} waiting {held} held")
+  }
 }

@@ -1,0 +1,28 @@
+import ./messages { HeldRun, Run }
+import ./access
+import ./need { Reading }
+
+test "the longest answers fit in one message" {
+  number: RequestNumber = 9_999_999_999
+  legs = List.filled(directions.max_legs, Leg { turn: :left, to: 99_999 })
+  issued = Reading { at: Moment.epoch(), snowfall: 1 }
+  held_run = HeldRun { truck: "n".repeat(access.max_name_size), number, minutes: Int.min_value() }
+  answers: List<Answer> = [
+    :run(Run { drive: copy legs[..1], plow: copy legs[1..], lanes: [], salt: 99_999, issued }),
+    :drive(legs),
+    :refill(depot: 99_999, salt: 6_000, drive: legs),
+    :status(Status { waiting: 1 << 48, held: 1 << 48, run: held_run }),
+  ]
+  for answer in answers { expect reply(number, answer_text(answer)).size <= 160 }
+}
+
+test "a report is read field by field" (report: Report, number: RequestNumber) {
+  finished = if report.finished is some(run) { "{run}" } else { "-" }
+  expect parse("key {number} NEXT {finished} {report.position} {report.salt}\n")
+    == Envelope { token: "key", number, command: :next(report) }
+}
+
+test "no datagram makes the parser panic" (bytes: List<u8>, rest: Text) {
+  _ = parse(bytes)
+  _ = parse("key 1 {rest}")
+}
