@@ -1,0 +1,140 @@
+#!/usr/bin/env python3
+# Runs the built server over real sockets: a fleet clears a county across a kill, and then trucks
+# ask for runs on the largest map. The test runner sets PROGRAM and PORT.
+import contextlib, os, socket, subprocess, time
+
+ADDRESS = ("127.0.0.1", int(os.environ["PORT"]))
+SALT_PER_KM = {"main": 60, "secondary": 45, "local": 30}
+FULL_LOAD = 3000
+
+
+class Radio:
+    def __init__(self, name):
+        self.name, self.number = name, 0
+        self.position, self.salt, self.finished = 1, FULL_LOAD, "-"
+        self.socket = socket.socket(socket.AF_INET, socket.SOCK_DGRAM)
+        self.socket.settimeout(60)
+
+    def send(self, command):
+        self.number += 1
+        self.request = f"secret-token-of-{self.name} {self.number} {command}".encode()
+        self.repeat()
+
+    def send_report(self):
+        self.send(f"NEXT {self.finished} {self.position} {self.salt}")
+
+    def repeat(self):
+        self.socket.sendto(self.request, ADDRESS)
+
+    def receive(self):
+        reply = self.socket.recv(2000)
+        assert len(reply) <= 160, reply
+        number, *words = reply.decode().split()
+        assert int(number) == self.number, reply
+        return words
+
+    def ask(self, command):
+        self.send(command)
+        return " ".join(self.receive())
+
+    def obey(self, words):
+        """Does as the answer says, and returns the salt that it spreads."""
+        assert words[0] in ("RUN", "DRIVE", "REFILL", "WAIT"), words
+        if "DRIVE" in words or "PLOW" in words:
+            self.position = int(words[-1][1:])
+        if words[0] == "REFILL" and self.position == int(words[1]):
+            self.salt = FULL_LOAD
+        self.finished = self.number if words[0] == "RUN" else "-"
+        spread = int(words[1][:-2]) if words[0] == "RUN" else 0
+        assert spread <= self.salt, words
+        self.salt -= spread
+        return spread
+
+
+def write_grid(width, height):
+    """Writes a map, and returns the salt that all of its lanes take."""
+    lines = [f"junction {i + 1} {i % width * 400} {i // width * 400}" for i in range(width * height)]
+    lines += ["depot 1", f"depot {width * height}"]
+    salt = 0
+    for i in range(width * height):
+        x, y = i % width, i // width
+        for is_inside, step, row in [(x + 1 < width, 1, y), (y + 1 < height, width, x)]:
+            if is_inside:
+                priority = "main" if row % 8 == 0 else "secondary" if row % 4 == 0 else "local"
+                meters = 400 + i * 7919 % 50
+                lines.append(f"road {i + 1} {i + 1 + step} {priority} {meters}")
+                salt += 2 * -(-meters * SALT_PER_KM[priority] // 1000)
+    with open("map", "w") as file:
+        file.write("\n".join(lines))
+    return salt
+
+
+def new_radios(truck_count):
+    trucks = [Radio(f"plow{i}") for i in range(truck_count)]
+    with open("tokens", "w") as file:
+        file.write("office 1 secret-token-of-office\n")
+        file.writelines(f"{truck.name} 0 secret-token-of-{truck.name}\n" for truck in trucks)
+    return Radio("office"), trucks
+
+
+@contextlib.contextmanager
+def server(data):
+    options = ["--listen", "%s:%d" % ADDRESS, "--map", "map", "--tokens", "tokens", "--data", data]
+    process = subprocess.Popen([os.environ["PROGRAM"], *options], stdout=subprocess.PIPE)
+    try:
+        assert process.stdout.readline().startswith(b"listening on")
+        yield process
+    finally:
+        process.kill()
+        process.wait()
+
+
+def ask_together(trucks):
+    for truck in trucks:
+        truck.send_report()
+    return [truck.receive() for truck in trucks]
+
+
+def clear_a_county():
+    salt_needed = write_grid(30, 30)
+    office, trucks = new_radios(30)
+    with server("county"):
+        assert office.ask("SNOW 50") == "OK"
+        answers = ask_together(trucks)
+
+    with server("county") as process:
+        for truck, answer in zip(trucks, answers):
+            truck.repeat()
+            assert truck.receive() == answer
+
+        salt_spread = 0
+        while any(answer != ["WAIT"] for answer in answers):
+            assert trucks[0].number < 50, "the county is taking too long to clear"
+            salt_spread += sum(truck.obey(answer) for truck, answer in zip(trucks, answers))
+            answers = ask_together(trucks)
+
+        # Every lane was plowed, and none twice.
+        assert office.ask("STATUS") == "LANES 0 waiting 0 held"
+        assert salt_spread == salt_needed
+        process.terminate()
+        assert process.wait(10) == 0
+
+
+def use_the_largest_map():
+    write_grid(369, 271)  # 99,999 junctions
+    office, trucks = new_radios(10)
+    with server("largest"):
+        assert office.ask("SNOW 1000") == "OK"
+        for i, truck in enumerate(trucks):
+            truck.position, truck.salt = 99_999 - 11_000 * i, 99_999
+        trucks[-1].salt = 0
+
+        began = time.monotonic()
+        kinds = [answer[0] for answer in ask_together(trucks)]
+        print(f"ten requests on the largest map took {time.monotonic() - began:.1f} s")
+        assert kinds == ["RUN"] * 9 + ["REFILL"], kinds
+        assert office.ask("STATUS").startswith("LANES ")
+
+
+clear_a_county()
+use_the_largest_map()
