@@ -79,7 +79,7 @@ fn onward(county: County, arrival: Lane) -> Lane? {
   if choices.size == 1 { choices[0] } else { none }
 }
 
-fn turn_onto(county: County, arrival: Lane?, lane: Lane) -> Turn {
+pub fn turn_onto(county: County, arrival: Lane?, lane: Lane) -> Turn {
   (east, north) = county.heading(lane)
   (was_east, was_north) = county.heading(arrival else return compass_point(east, north))
   forward = was_east * east + was_north * north

@@ -3,6 +3,7 @@
 // It tries the most promising first lanes, and grows a few stretches from each, a lane at a time.
 // So it finds a good run quickly, but not always the best one.
 import ./county { County, Lane, LaneId, Ways }
+import ./directions { Turn }
 
 // The lanes that may be given out, each with how badly a meter of it needs plowing.
 pub type Needs = Map<LaneId, F64>
@@ -17,9 +18,16 @@ data Extent { meters: Int, lanes: Int }
 const search_extent = Extent { meters: 15_000, lanes: 60 }
 const full_extent = Extent { meters: 20_000, lanes: 80 }
 
-// What it costs to stop and radio for a run, and to turn a truck around, as meters of driving.
+// What it costs to stop and radio for a run, as meters of driving.
 const stop_cost = 2_000
-const u_turn_cost = 300
+
+// The same for a turn. A zigzag fills the message early, and leaves scraps of road for later
+// trucks.
+table turn_cost(turn: Turn) -> Int {
+  :left or :right => 150
+  :back           => 500
+  else            => 0
+}
 
 // How widely to search.
 const promising_starts = 24
@@ -66,7 +74,8 @@ fn promise(ways: Ways, supply: Supply, lane: Lane) -> F64 {
 
 // A beam search: each round adds a lane to each stretch in every way, and keeps the best few.
 fn best_from(county: County, ways: Ways, supply: Supply, first: Lane) -> Stretch {
-  var best = Stretch { cost: stop_cost + ways.meters_to(first.id.from) }.followed_by(first, supply)
+  var best =
+    Stretch { cost: stop_cost + ways.meters_to(first.id.from) }.followed_by(county, first, supply)
   var beam: List<Stretch> = [best]
   loop {
     beam = beam.flat_map(stretch => stretch.extensions(county, supply))
@@ -82,7 +91,7 @@ fn Stretch.score(self) -> F64 { @benefit / F64(@cost) }
 fn Stretch.extensions(self, county: County, supply: Supply) -> List<Stretch> {
   county.exits(@lanes[@lanes.size - 1].id.to)
     .filter(lane => @can_take(lane, supply, search_extent))
-    .map(lane => @followed_by(lane, supply))
+    .map(lane => @followed_by(county, lane, supply))
 }
 
 fn Stretch.can_take(self, lane: Lane, supply: Supply, extent: Extent) -> Bool {
@@ -93,8 +102,8 @@ fn Stretch.can_take(self, lane: Lane, supply: Supply, extent: Extent) -> Bool {
     and not @lanes.has(lane)
 }
 
-fn Stretch.followed_by(take self, lane: Lane, supply: Supply) -> Stretch {
-  if @lanes.last()?.id.from == lane.id.to { @cost += u_turn_cost }
+fn Stretch.followed_by(take self, county: County, lane: Lane, supply: Supply) -> Stretch {
+  @cost += turn_cost(directions.turn_onto(county, @lanes.last(), lane))
   @lanes.push(lane)
   @add_totals(lane, supply)
   self

@@ -84,3 +84,24 @@ test "a plan is one unbroken route, and there's one whenever a lane in need can 
   expect stretch.all(lane => needs.has(lane.id) and stretch.count(other => other == lane) == 1)
   expect stretch.sum(lane => lane.salt()) <= aboard
 }
+
+test "a run goes straight on, unless a turn is worth it" {
+  county = map_file.parse("""
+    junction 1 0 0
+    junction 2 1000 0
+    junction 3 1000 1000
+    junction 4 2000 0
+    depot 1
+    road 1 2 main 1000
+    road 2 3 main 1000
+    road 2 4 main 1000
+    """)
+  (need_on_left, end) = each((1.01, 4), (1.2, 3))
+  needs = Map.of_pairs([
+    (LaneId { from: 1, to: 2 }, 1.0),
+    (LaneId { from: 2, to: 3 }, need_on_left),
+    (LaneId { from: 2, to: 4 }, 1.0),
+  ])
+  stretch = plan(county, county.ways_from(1), needs, 900)?.stretch else []
+  expect stretch.map(lane => lane.id.to) == [2, end]
+}
