@@ -1,6 +1,9 @@
 // Reads the county's map from its text. README.md describes the lines.
 import ./county { Coordinate, County, JunctionId, Lane, LaneId, Point, Priority, RoadMeters }
 
+// No real junction comes near this, and the planner's work grows with it.
+const max_exits = 16
+
 pub data MapError { message: Text }
 
 pub MapError is Shown {
@@ -14,6 +17,7 @@ type Draft {
   points: Map<JunctionId, Point> = Map(),
   depots: List<JunctionId> = [],
   lanes: Map<LaneId, Lane> = Map(),
+  exit_counts: Map<JunctionId, Int> = Map(),
 }
 
 pub fn parse(text: Str) -> County fails MapError {
@@ -63,6 +67,11 @@ fn Draft.add_lane(edit self, lane: Lane) {
 
   if @lanes.has(lane.id) {
     fail MapError { message: "two lanes run from {from} to {to}, so put a junction on one" }
+  }
+
+  @exit_counts.increment(from)
+  if @exit_counts[from] > max_exits {
+    fail MapError { message: "over {max_exits} lanes leave junction {from}" }
   }
 
   @lanes[lane.id] = lane

@@ -46,3 +46,11 @@ test "a map on which a truck could be stranded is refused" {
   expect problem("{two_junctions}oneway 1 2 main 5") == "there's no way from junction 2 to 1"
   expect problem("{two_junctions}oneway 2 1 main 5") == "there's no way from junction 1 to 2"
 }
+
+test "sixteen lanes may leave a junction, and no more" {
+  var star = "junction 1 0 0\ndepot 1\n"
+  for id in 2..=17 { star.add("junction {id} {id} 9\nroad 1 {id} local 9\n") }
+  expect problem(star) == "none"
+  expect problem("{star}junction 18 0 9\nroad 18 1 local 9")
+    == "line 36: over 16 lanes leave junction 1"
+}
