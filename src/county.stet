@@ -84,10 +84,11 @@ pub fn County.heading(self, lane: Lane) -> (Int, Int) {
 }
 
 // The shortest ways from one junction to all the others.
-pub type Ways { county: read County, paths: graph.ShortestPaths }
+pub type Ways { pub readonly county: read County, paths: graph.ShortestPaths }
 
 pub fn County.ways_from(self, junction: JunctionId) -> Ways {
   require @has_junction(junction)
+  claim result.county.lanes == @lanes
 
   Ways { county: self, paths: @network.shortest_paths([junction], @lengths) }
 }
@@ -97,6 +98,8 @@ pub fn Ways.meters_to(self, junction: JunctionId) -> Int {
 }
 
 pub fn Ways.lanes_to(self, junction: JunctionId) -> List<Lane> {
+  claim every lane in result { @county.lanes.has(lane) }
+
   path = @paths.path(junction) else panic("every junction can be reached")
   path.edges.map(edge => @county.lanes[edge])
 }

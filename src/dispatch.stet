@@ -1,5 +1,5 @@
 // Decides what a truck does next, given the lanes that it could have.
-import ./county { County, Ways }
+import ./county { County, JunctionId }
 import ./directions { Directions }
 import ./messages { Answer, Report, Run }
 import ./need { Reading }
@@ -10,11 +10,22 @@ const reserve_salt = 200
 
 pub fn next_move(county: County, needs: Needs, report: Report, now: Reading) -> Answer {
   require county.has_junction(report.position)
+  claim if result is :run(run) {
+    planner.is_allowed(run.lanes, county, needs, report.salt)
+      and run.salt == run.lanes.sum(lane => lane.salt())
+      and run.issued == now
+  }
 
-  ways = county.ways_from(report.position)
-  if report.salt < reserve_salt { return refill(county, ways, needs) }
+  // A truck isn't left idle, or sent back to a depot, while there's a lane that it could plow.
+  claim if report.salt >= 200
+      and county.lanes.any(lane => needs.has(lane.id) and lane.salt() <= report.salt) {
+    result is :run(_) | :drive(_)
+  }
+
+  Report { position, salt, .. } = report
+  if salt < reserve_salt { return refill(county, position, needs) }
   if needs.is_empty() { return :wait }
-  plan = planner.plan(county, ways, needs, report.salt) else return refill(county, ways, needs)
+  plan = planner.plan(county, position, needs, salt) else return refill(county, position, needs)
 
   // The run is only what the driver is told to plow.
   Directions { drive, plow, plowed } = directions.describe(county, plan.approach, plan.stretch)
@@ -23,8 +34,9 @@ pub fn next_move(county: County, needs: Needs, report: Report, now: Reading) -> 
 }
 
 // Says how much salt it takes to get a run, or a driver could be sent back again and again.
-fn refill(county: County, ways: Ways, needs: Needs) -> Answer {
+fn refill(county: County, position: JunctionId, needs: Needs) -> Answer {
   least = county.lanes.filter(lane => needs.has(lane.id)).map(lane => lane.salt()).min()
+  ways = county.ways_from(position)
   depot = ways.nearest_depot()
   drive = directions.describe(county, ways.lanes_to(depot), []).drive
   :refill(depot: depot, salt: max(reserve_salt, least else 0), drive: drive)

@@ -1,4 +1,3 @@
-import ./county { JunctionId }
 import ./map_file
 import ./messages { Kilograms }
 import ./protocol

@@ -2,7 +2,7 @@
 //
 // It tries the most promising first lanes, and grows a few stretches from each, a lane at a time.
 // So it finds a good run quickly, but not always the best one.
-import ./county { County, Lane, LaneId, Ways }
+import ./county { County, JunctionId, Lane, LaneId, Ways }
 import ./directions { Turn }
 
 // The lanes that may be given out, each with how badly a meter of it needs plowing.
@@ -40,8 +40,28 @@ type Supply { needs: read Needs, salt: Int }
 // `cost` is in meters, and includes getting there.
 data Stretch { lanes: List<Lane> = [], salt: Int = 0, meters: Int = 0, cost: Int, benefit: F64 = 0 }
 
+// Every lane is one of the county's that may be given out, and the salt covers them all.
+pub spec fn is_allowed(lanes: [Lane], county: County, needs: Needs, salt: Int) -> Bool {
+  lanes.sum(lane => lane.salt()) <= salt
+    and every lane in lanes { county.lanes.has(lane) and needs.has(lane.id) }
+}
+
+spec fn can_start(lane: Lane, county: County, supply: Supply) -> Bool {
+  county.lanes.has(lane) and supply.needs.has(lane.id) and lane.salt() <= supply.salt
+}
+
+spec fn Stretch.is_sound(self, county: County, supply: Supply) -> Bool {
+  @salt == @lanes.sum(lane => lane.salt()) and is_allowed(@lanes, county, supply.needs, supply.salt)
+}
+
 // Returns none only if the salt doesn't cover any lane that's in need.
-pub fn plan(county: County, ways: Ways, needs: Needs, salt: Int) -> Plan? {
+pub fn plan(county: County, position: JunctionId, needs: Needs, salt: Int) -> Plan? {
+  claim if result is some(chosen) { is_allowed(chosen.stretch, county, needs, salt) }
+  claim if result is none {
+    every lane in county.lanes { not needs.has(lane.id) or lane.salt() > salt }
+  }
+
+  ways = county.ways_from(position)
   supply = Supply { needs, salt }
   stretches = first_lanes(county, ways, supply).map(lane => best_from(county, ways, supply, lane))
   var best = try copy stretches.max_by(stretch => stretch.score())
@@ -49,6 +69,9 @@ pub fn plan(county: County, ways: Ways, needs: Needs, salt: Int) -> Plan? {
   // A truck shouldn't drive up to its run through snow that it could be plowing.
   var approach = ways.lanes_to(best.lanes[0].id.from)
   while approach.last() is some(lane) and best.can_take(lane, supply, full_extent) {
+    invariant best.is_sound(county, supply)
+    invariant every step in approach { county.lanes.has(step) }
+
     best.lanes.insert(0, lane)
     best.add_totals(lane, supply)
     approach.truncate(approach.size - 1)
@@ -59,6 +82,11 @@ pub fn plan(county: County, ways: Ways, needs: Needs, salt: Int) -> Plan? {
 
 // The nearest lanes are always tried, since the promising ones may all turn out to be short scraps.
 fn first_lanes(county: County, ways: Ways, supply: Supply) -> List<Lane> {
+  claim every lane in result { can_start(lane, county, supply) }
+  claim if result.is_empty() {
+    every lane in county.lanes { not supply.needs.has(lane.id) or lane.salt() > supply.salt }
+  }
+
   var lanes = county.lanes.filter(lane => supply.needs.has(lane.id) and lane.salt() <= supply.salt)
   lanes.sort_by_int(lane => ways.meters_to(lane.id.from))
 
@@ -74,10 +102,16 @@ fn promise(ways: Ways, supply: Supply, lane: Lane) -> F64 {
 
 // A beam search: each round adds a lane to each stretch in every way, and keeps the best few.
 fn best_from(county: County, ways: Ways, supply: Supply, first: Lane) -> Stretch {
+  claim if can_start(first, county, supply) { result.is_sound(county, supply) }
+
   var best =
     Stretch { cost: stop_cost + ways.meters_to(first.id.from) }.followed_by(county, first, supply)
   var beam: List<Stretch> = [best]
   loop {
+    invariant if can_start(first, county, supply) {
+      best.is_sound(county, supply) and every stretch in beam { stretch.is_sound(county, supply) }
+    }
+
     beam = beam.flat_map(stretch => stretch.extensions(county, supply))
     beam.sort_by(stretch => -stretch.score())
     beam.truncate(beam_width)
@@ -89,6 +123,10 @@ fn best_from(county: County, ways: Ways, supply: Supply, first: Lane) -> Stretch
 fn Stretch.score(self) -> F64 { @benefit / F64(@cost) }
 
 fn Stretch.extensions(self, county: County, supply: Supply) -> List<Stretch> {
+  claim if @is_sound(county, supply) {
+    every longer in result { longer.is_sound(county, supply) }
+  }
+
   county.exits(@lanes[@lanes.size - 1].id.to)
     .filter(lane => @can_take(lane, supply, search_extent))
     .map(lane => @followed_by(county, lane, supply))

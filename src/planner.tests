@@ -1,4 +1,3 @@
-import ./county { JunctionId }
 import ./map_file
 import ./towns { Corner, Street, Town }
 
@@ -20,7 +19,7 @@ fn eastbound(from: JunctionId, to: JunctionId, need: F64) -> List<(LaneId, F64)>
 // Returns the junctions at which the plowing starts and ends.
 fn planned(start: JunctionId, needs: List<(LaneId, F64)>, salt: Int = 9_000) -> (Int, Int)? {
   county = highway()
-  stretch = (try plan(county, county.ways_from(start), Map.of_pairs(needs), salt)).stretch
+  stretch = (try plan(county, start, Map.of_pairs(needs), salt)).stretch
   (stretch[0].id.from, stretch[stretch.size - 1].id.to)
 }
 
@@ -52,7 +51,7 @@ test "snow on the way to a run is plowed too, if there's salt to spare" {
 test "a lane that's longer than any run still gets plowed" {
   county = map_file.parse("junction 1 0 0\njunction 2 9 0\ndepot 1\nroad 1 2 local 100000")
   needs = Map.of(county.lanes, lane => (lane.id, 1.0))
-  expect plan(county, county.ways_from(1), needs, 3_000)?.stretch == [county.lanes[0]]
+  expect plan(county, 1, needs, 3_000)?.stretch == [county.lanes[0]]
 }
 
 test "a plan is one unbroken route, and there's one whenever a lane in need can be salted" (
@@ -69,7 +68,7 @@ test "a plan is one unbroken route, and there's one whenever a lane in need can 
   }
 
   aboard = Int(salt) * 4
-  Plan { approach, stretch } = plan(county, county.ways_from(start), needs, aboard) else {
+  Plan { approach, stretch } = plan(county, start, needs, aboard) else {
     expect county.lanes.all(lane => not needs.has(lane.id) or lane.salt() > aboard)
     return
   }
@@ -102,6 +101,6 @@ test "a run goes straight on, unless a turn is worth it" {
     (LaneId { from: 2, to: 3 }, need_on_left),
     (LaneId { from: 2, to: 4 }, 1.0),
   ])
-  stretch = plan(county, county.ways_from(1), needs, 900)?.stretch else []
+  stretch = plan(county, 1, needs, 900)?.stretch else []
   expect stretch.map(lane => lane.id.to) == [2, end]
 }
