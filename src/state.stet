@@ -37,8 +37,41 @@ pub const database = saved_state.Database<State>.new()
 pub State is saved_state.Stored {
   fn rules(before: State, after: State, edit tx: saved_state.Tx) {
     tx.guard_rule("the total snowfall never goes down", after.snowfall >= before.snowfall)
+
+    // The index tests this on every change. This proves that it never has to refuse one.
+    if not tx.skips_proof {
+      proved require if before.shares_no_lane() { after.shares_no_lane() }
+    }
   }
 }
+
+// ## Terms for the claims
+
+spec fn State.holds(self, truck: Sender, id: LaneId) -> Bool {
+  @exchanges.row(truck) is some(latest)
+    and latest.answer is :run(run)
+    and run.lanes.any(lane => lane.id == id)
+}
+
+spec fn State.shares_no_lane(self) -> Bool {
+  every one: Sender, other: Sender, id: LaneId {
+    if @holds(one, id) and @holds(other, id) { one == other }
+  }
+}
+
+pub proof fn a_new_state_shares_no_lane() { claim State {}.shares_no_lane() }
+
+// Whether this request is new, and says that the truck has finished the run that it holds.
+spec fn State.is_finishing(self, truck: Sender, request: Request) -> Bool {
+  latest = @exchanges.row(truck) else return false
+  request.number > latest.request.number and match request.command {
+    :next(report) => report.finished == latest.request.number
+    :park(finished) => finished == latest.request.number
+    else => false
+  }
+}
+
+// ## Requests
 
 // Carries out a request, unless it's a repeat, which gets the answer that it got before.
 pub fn State.handle(
@@ -48,6 +81,55 @@ pub fn State.handle(
   request: Request,
   now: Moment,
 ) -> Answer fails Refusal {
+  // **Repeats.** An answer is kept, and a repeat gets it again and changes nothing.
+  claim if succeeds {
+    @exchanges.row(sender) == Exchange { request, answer: result }
+  }
+
+  claim if (old self).exchanges.row(sender) is some(latest) and latest.request == request {
+    succeeds and result == latest.answer and identical(self, old self)
+  }
+
+  // Any other request whose number isn't new is refused, and a new report from the map isn't.
+  spec previous = (old self).exchanges.row(sender)?.request
+  spec is_new = request.number > (previous?.number else 0)
+
+  claim if not is_new and previous != request { fails }
+  claim if is_new and request.command is :next(report) and county.has_junction(report.position) {
+    succeeds
+  }
+
+  // Nobody else's request changes it, unless that takes its run back.
+  claim every other: Sender {
+    if other != sender and not (request.command is :release(truck, _) and truck == other) {
+      @exchanges.row(other) == (old self).exchanges.row(other)
+    }
+  }
+
+  // **Lanes.** No lane comes to be held by two trucks.
+  claim if (old self).shares_no_lane() { @shares_no_lane() }
+
+  // **Salt.** A new run is made of the map's lanes, and the salt that was reported covers them.
+  claim if succeeds and result is :run(run) and is_new {
+    request.command is :next(report)
+      and run.lanes.all(lane => county.lanes.has(lane))
+      and run.salt == run.lanes.sum(lane => lane.salt())
+      and run.salt <= report.salt
+  }
+
+  // **Passes.** Only the very lanes of a finished run are cleared, and so not those that go the
+  // other way. They're cleared of the snow that had fallen when the run was given out.
+  claim if succeeds {
+    every id: LaneId {
+      if (old self).is_finishing(sender, request) and (old self).holds(sender, id) {
+        (old self).exchanges.row(sender)?.answer is some(:run(run))
+          and @last_passes.row(id) == run.issued
+      } else {
+        @last_passes.row(id) == (old self).last_passes.row(id)
+      }
+    }
+  }
+
   if @exchanges.get(sender) is some(latest) {
     if request == latest.request { return latest.answer }
     if request.number == latest.request.number { fail :reused }
@@ -118,6 +200,10 @@ fn State.status(self, county: County, asker: Sender, truck: Sender?, now: Readin
 // The lanes that have snow on them and that no other truck holds. A truck that asks for a new run
 // gives up its old one.
 fn State.needs_open_to(self, county: County, truck: Sender, now: Reading) -> Needs {
+  claim every other: Sender, id: LaneId {
+    if other != truck and @holds(other, id) { not result.has(id) }
+  }
+
   held = @held_by_others(truck)
   var needs = Needs()
   for lane in county.lanes {
@@ -129,10 +215,19 @@ fn State.needs_open_to(self, county: County, truck: Sender, now: Reading) -> Nee
 }
 
 fn State.held_by_others(self, truck: Sender) -> Set<LaneId> {
+  claim every other: Sender, id: LaneId {
+    if other != truck and @holds(other, id) { result.has(id) }
+  }
+
   var held = Set<LaneId>()
-  for (sender, exchange) in @exchanges.all().to_list() {
+  rows = @exchanges.all().to_list()
+  for done, (sender, exchange) in rows {
+    invariant every (earlier, row) in rows[..done] {
+      if earlier != truck and row.answer is :run(run) { run.lanes.all(lane => held.has(lane.id)) }
+    }
+
     if sender != truck and exchange.answer is :run(run) {
-      for lane in run.lanes { held.add(lane.id) }
+      held.extend(run.lanes.map(lane => lane.id))
     }
   }
 

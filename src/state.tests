@@ -132,6 +132,13 @@ test "a run stays with a silent truck until the office takes it back" {
   expect desk.ask("office", "5 STATUS ann") == "LANES 4 waiting 4 held"
 }
 
+test "the store itself won't let a second truck hold a lane" {
+  var desk = after_snow()
+  expect desk.ask("ann", "1 NEXT - 1 500") == "RUN 480kg PLOW E2 U1"
+  exchange = desk.state.exchanges.get("ann") else panic("ann has asked")
+  expect desk.state.exchanges.has_conflict("bob", exchange)
+}
+
 // ## A model
 // It knows only what a driver would: the map, and the text of the answers.
 
