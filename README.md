@@ -16,7 +16,7 @@ Once it says that it's listening:
     ask() { echo "$*" >&3; timeout 5 dd bs=200 count=1 status=none <&3; }
     ask $office 1 SNOW 40         # 1 OK
     ask $truck 1 NEXT - 1 700     # 1 RUN 698kg PLOW N6 U5 L2 U8
-    ask $truck 2 NEXT 1 8 2      # 2 REFILL 9 200kg DRIVE E9
+    ask $truck 2 NEXT 1 8 2       # 2 REFILL 9 200kg DRIVE E9
     ask $office 2 STATUS          # 2 LANES 18 waiting 0 held
 
 Each line of the tokens file has a name (up to 32 bytes), a role (0 for a truck, 1 for the office) and a random token. **Tokens and replies aren't encrypted or signed,** so run it on the radio's private network. The map and the tokens are read at startup. SIGTERM stops it.
