@@ -2,7 +2,7 @@
 import tasks
 import server/scenarios {
   checkpoint, power_loss, run_command, send_sigterm, set_disk_fault, start, udp_connect_to, wait,
-  write_bytes,
+  write_bytes, write_file,
 }
 
 with scenarios
@@ -219,5 +219,86 @@ test "whatever fails, a finished run is cleared once its report has been repeate
     power_loss()
     start([])
     expect send("office", "2 STATUS") == "2 LANES 2 waiting 0 held"
+  })
+}
+
+// ## Editing the map
+
+fn restart_with_map(text: Str) {
+  if each(true, false) { send_sigterm() } else { power_loss() }
+  write_file("map", text)
+  start([])
+}
+
+// The lines are in another order, every road has another length or priority, and 3 to 5 is new.
+const resurveyed_map = """
+  junction 5 3000 0
+  junction 4 1000 -1000
+  junction 3 2000 0
+  junction 2 1000 0
+  junction 1 0 0
+  depot 5
+  road 5 3 local 1000
+  road 4 2 secondary 2000
+  road 3 2 local 900
+  road 2 1 main 1500
+  """
+
+// Junction 1 and its road are gone.
+const smaller_map = """
+  junction 2 1000 0
+  junction 3 2000 0
+  junction 4 1000 -1000
+  depot 2
+  road 2 3 main 1000
+  road 2 4 local 1000
+  """
+
+test "a lane keeps its history when the map is edited, and a new lane has all the snow" {
+  with_server(() => {
+    expect send("office", "1 SNOW 20") == "1 OK"
+    expect send("ann", "1 NEXT - 1 2000") == main_road
+    expect send("ann", "2 PARK 1") == "2 OK"
+
+    restart_with_map(resurveyed_map)
+    expect send("office", "2 STATUS") == "2 LANES 4 waiting 0 held"
+    expect send("ann", "3 NEXT - 2 2000") == "3 RUN 180kg PLOW S4 U2"
+    expect send("ann", "4 NEXT 3 2 1820") == "4 RUN 60kg DRIVE E3 PLOW A5 U3"
+    expect send("ann", "5 NEXT 4 3 1760") == "5 WAIT"
+    expect send("ann", "6 NEXT - 3 0") == "6 REFILL 5 200kg DRIVE E5"
+  })
+}
+
+test "a run that's out stays as it was when the map is edited" {
+  with_server(() => {
+    expect send("office", "1 SNOW 20") == "1 OK"
+    expect send("ann", "1 NEXT - 1 2000") == main_road
+
+    restart_with_map(resurveyed_map)
+    expect send("ann", "1 NEXT - 1 2000") == main_road
+    expect send("bob", "1 NEXT - 2 2000") == "1 RUN 180kg PLOW S4 U2"
+    expect send("bob", "2 NEXT 1 2 1820") == "2 RUN 60kg DRIVE E3 PLOW A5 U3"
+    expect send("bob", "3 NEXT 2 3 1760") == "3 WAIT"
+
+    (request, waiting) = each(("2 PARK 1", 0), ("2 PARK -", 4))
+    expect send("ann", request) == "2 OK"
+    expect send("office", "2 STATUS") == "2 LANES {waiting} waiting 0 held"
+  })
+}
+
+test "a run can be repeated and finished after some of its lanes have left the map" {
+  with_server(() => {
+    expect send("office", "1 SNOW 20") == "1 OK"
+    expect send("ann", "1 NEXT - 1 2000") == main_road
+
+    restart_with_map(smaller_map)
+    expect send("ann", "1 NEXT - 1 2000") == main_road
+    expect send("ann", "2 NEXT 1 1 1760") == "2 ERR junction"
+    expect send("office", "2 STATUS") == "2 LANES 2 waiting 4 held RUN ann 1 0min"
+    expect send("ann", "2 NEXT 1 2 1760") == "2 RUN 60kg PLOW S4 U2"
+
+    // The road that comes back is still known to be plowed.
+    restart_with_map(map)
+    expect send("bob", "1 NEXT - 1 2000") == "1 WAIT"
   })
 }
