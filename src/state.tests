@@ -1,6 +1,6 @@
 import ./map_file
 import ./protocol
-import ./towns { Corner, Driver, Street, Town }
+import ./towns { Driver, Place, Street, Town, Valley }
 
 // Four roads of 4 km meet at junction 1. One lane of a main road takes 240 kg of salt.
 //          3
@@ -145,13 +145,17 @@ test "the store itself won't let a second truck hold a lane" {
 type Truck = ann | bob | cy
 
 type Event =
-  | ask(Truck, has_finished: Bool, position: Corner, extra_salt: u8)
+  | ask(Truck, has_finished: Bool, position: Place, extra_salt: u8)
+  | obey(Truck)  // It does as it was told, and asks again from there.
   | repeat(Truck)
   | park(Truck, has_finished: Bool)
   | release(Truck)
   | snow
 
-data Cab { number: Int, request: Text, answer: Text, lanes: List<(Int, Int)>, falls_seen: Int }
+// What comes of obeying an answer: the lanes that are plowed, and then the truck's place and salt.
+data Outcome { lanes: List<(Int, Int)>, position: Int, salt: Int }
+
+data Cab { number: Int, request: Text, answer: Text, outcome: Outcome, falls_seen: Int }
 
 // `cleared` has the number of snowfalls that each lane has been cleared of.
 type Model {
@@ -174,7 +178,7 @@ fn Model.salt(self, lane: (Int, Int)) -> Int {
 
 fn Model.waiting(self) -> List<(Int, Int)> {
   @town.ways.keys().filter(lane => {
-    (@cleared.get(lane) else 0) < @falls and not @cabs.any((_, cab) => cab.lanes.has(lane))
+    (@cleared.get(lane) else 0) < @falls and not @cabs.any((_, cab) => cab.outcome.lanes.has(lane))
   })
 }
 
@@ -182,69 +186,159 @@ fn Model.waiting(self) -> List<(Int, Int)> {
 fn Model.end_run(edit self, truck: Truck, has_finished: Bool) -> Text {
   cab = @cabs.swap_remove(truck.name) else return "-"
   if not has_finished { return "-" }
-  for lane in cab.lanes { @cleared[lane] = cab.falls_seen }
+  for lane in cab.outcome.lanes { @cleared[lane] = cab.falls_seen }
   "{cab.number}"
 }
 
-// Checks the answer to a NEXT, and returns the lanes that it has the truck plow.
-fn Model.check_answer(self, answer: Str, position: Int, salt: Int) -> List<(Int, Int)> {
+// Checks the answer to a NEXT.
+fn Model.check_answer(self, answer: Str, position: Int, salt: Int) -> Outcome {
   waiting = @waiting()
   can_plow = salt >= 200 and waiting.any(lane => @salt(lane) <= salt)
   (start, plow) = answer.cut_text(" PLOW ")
-  (head, drive) = start.cut_text(" DRIVE ")
+  (head, drive) = start.cut_text("DRIVE ")
+  drive_legs = (drive else "").words().list()
   var driver = Driver { at: position }
-  _ = driver.follow(@town, (drive else "").words().list())
-  lanes = driver.follow(@town, (plow else "").words().list())
+  driven = @town.meters(driver.follow(@town, drive_legs))
+
+  // Empty driving always takes a shortest way.
+  from_start = @town.distances_from(position)
+  from_end = @town.distances_from(driver.at)
+  expect driven == from_start[driver.at]
 
   match head.words().list() {
     ["RUN", needed] => {
+      lanes = driver.follow(@town, (plow else "").words().list())
       expect can_plow and not lanes.is_empty()
       expect lanes.all(lane => waiting.has(lane) and lanes.count(other => other == lane) == 1)
+      expect lanes.size <= 80 and @town.meters(lanes) <= 20_000
       used = lanes.sum(lane => @salt(lane))
       expect used <= salt and needed == "{used}kg"
+      return Outcome { lanes, position: driver.at, salt: salt - used }
     }
-    ["REFILL", depot, _] => {
+    ["REFILL", depot_text, needed] => {
       expect not can_plow and (salt < 200 or not waiting.is_empty())
-      expect towns.depots.has(driver.at) and depot == "{driver.at}"
+      enough = max(200, waiting.map(lane => @salt(lane)).min() else 0)
+      expect needed == "{enough}kg"
+
+      depot = depot_text.to_int() else panic("a depot is a junction")
+      expect @town.depots.has(depot)
+      expect @town.depots.all(other => from_start[other] >= driven + from_end[depot])
+      if driver.at == depot { return Outcome { lanes: [], position: depot, salt: enough } }
+      expect drive_legs.size == 16
+    }
+    [] => {
+      expect can_plow and plow is none and drive_legs.size == 16
+      expect waiting.any(lane => {
+        @salt(lane) <= salt and driven + from_end[lane.0] == from_start[lane.0]
+      })
     }
     else => expect answer == "WAIT" and salt >= 200 and waiting.is_empty()
   }
 
-  lanes
+  Outcome { lanes: [], position: driver.at, salt }
+}
+
+// The real state and the model, side by side. `number` is that of the latest request from anyone.
+type Trial { desk: Desk, model: Model, number: Int = 1 }
+
+fn Trial.new(town: Town) -> Trial {
+  Trial { desk: after_snow(town.map_text()), model: Model { town } }
+}
+
+// Begins with every lane plowed but those that leave these junctions, so the work may be far off.
+fn Trial.leave_snow_at(edit self, junctions: [Place]) {
+  for lane in @desk.county.lanes {
+    if junctions.has(lane.id.from) { continue }
+    @desk.state.last_passes.put(lane.id, Reading { at: @desk.now, snowfall: @desk.state.snowfall })
+    @model.cleared[(lane.id.from, lane.id.to)] = @model.falls
+  }
+}
+
+fn Trial.send(edit self, sender: Str, command: Str) -> Text {
+  @number += 1
+  @desk.ask(sender, "{@number} {command}")
+}
+
+fn Trial.next(edit self, truck: Truck, has_finished: Bool, position: Int, salt: Int) {
+  command = "NEXT {@model.end_run(truck, has_finished)} {position} {salt}"
+  answer = @send(truck.name, command)
+  @model.cabs[truck.name] = Cab {
+    number: @number,
+    request: "{@number} {command}",
+    answer,
+    outcome: @model.check_answer(answer, position, salt),
+    falls_seen: @model.falls,
+  }
+}
+
+fn Trial.play(edit self, event: Event) {
+  @desk.now += 10m
+  match event {
+    :ask(truck, has_finished, position, extra_salt) => {
+      junction = 1 + (position - 1) % @model.town.junction_count
+      @next(truck, has_finished, junction, 190 + Int(extra_salt) * 5)
+    }
+    :obey(truck) => if @model.cabs.get(truck.name) is some(cab) {
+      @next(truck, true, cab.outcome.position, cab.outcome.salt)
+    }
+    :repeat(truck) => if @model.cabs.get(truck.name) is some(cab) {
+      expect @desk.ask(truck.name, cab.request) == cab.answer
+    }
+    :park(truck, has_finished) => {
+      finished = @model.end_run(truck, has_finished)
+      expect @send(truck.name, "PARK {finished}") == "OK"
+    }
+    :release(truck) => if copy @model.cabs.get(truck.name) is some(cab) {
+      answer = @send("office", "RELEASE {truck.name} {cab.number}")
+      expect answer == if cab.outcome.lanes.is_empty() { "ERR unheld" } else { "OK" }
+      if answer == "OK" {
+        outcome = Outcome { ..cab.outcome, lanes: [] }
+        @model.cabs[truck.name] = Cab { ..cab, answer: "CANCELED", outcome }
+      }
+    }
+    :snow => {
+      expect @send("office", "SNOW 7") == "OK"
+      @model.falls += 1
+    }
+  }
+
+  held = @model.cabs.values().sum(cab => cab.outcome.lanes.size)
+  expect @send("office", "STATUS").starts_with("LANES {@model.waiting().size} waiting {held} held")
 }
 
 test "the rules hold through any series of requests" (streets: List<Street>, events: List<Event>) {
-  var model = Model { town: Town(streets) }
-  var desk = after_snow(model.town.map_text())
-  for at, event in events {
-    number = 2 * at + 2
-    desk.now += 10m
-    match event {
-      :ask(truck, has_finished, position, extra_salt) => {
-        salt = 190 + Int(extra_salt) * 5
-        request = "{number} NEXT {model.end_run(truck, has_finished)} {position} {salt}"
-        answer = desk.ask(truck.name, request)
-        lanes = model.check_answer(answer, position, salt)
-        model.cabs[truck.name] = Cab { number, request, answer, lanes, falls_seen: model.falls }
-      }
-      :repeat(truck) => if model.cabs.get(truck.name) is some(cab) {
-        expect desk.ask(truck.name, cab.request) == cab.answer
-      }
-      :park(truck, has_finished) =>
-        expect desk.ask(truck.name, "{number} PARK {model.end_run(truck, has_finished)}") == "OK"
-      :release(truck) => if edit model.cabs.get(truck.name) is some(cab) {
-        answer = desk.ask("office", "{number} RELEASE {truck.name} {cab.number}")
-        expect answer == if cab.lanes.is_empty() { "ERR unheld" } else { "OK" }
-        if answer == "OK" { cab = Cab { ..cab, answer: "CANCELED", lanes: [] } }
-      }
-      :snow => {
-        expect desk.ask("office", "{number} SNOW 7") == "OK"
-        model.falls += 1
-      }
-    }
+  var trial = Trial(Town(streets))
+  for event in events { trial.play(event) }
+}
 
-    held = model.cabs.values().sum(cab => cab.lanes.size)
-    expect desk.ask("office", "{number + 1} STATUS")
-      .starts_with("LANES {model.waiting().size} waiting {held} held")
+type FewEvents = List<Event> where it.size <= 12
+
+test "the rules hold where work and depots may be several messages away" (
+  streets: List<Street>,
+  valley: Valley,
+  snowy: [Place; 3],
+  events: FewEvents,
+) {
+  var trial = Trial(Town(streets).with_valley(valley))
+  trial.leave_snow_at(snowy)
+  for event in events { trial.play(event) }
+}
+
+// Generated events don't always lead far enough from the work to meet a DRIVE.
+test "a lone truck that does as it's told clears the whole county" (
+  streets: List<Street>,
+  valley: Valley,
+  snowy: [Place; 3],
+  start: Place,
+) {
+  var trial = Trial(Town(streets).with_valley(valley))
+  trial.leave_snow_at(snowy + [136])
+  trial.play(:ask(:ann, false, start, 0))
+  while trial.model.cabs["ann"].answer != "WAIT" {
+    // Each lane may take four messages to a depot, four back and one for the run.
+    expect trial.number < 20 * trial.model.town.ways.size
+    trial.play(:obey(:ann))
   }
+
+  expect trial.model.town.ways.keys().all(lane => trial.model.cleared.has(lane))
 }

@@ -9,10 +9,16 @@ pub type Hundreds = Int where 1 <= it <= 40
 pub data Street { from: Corner, to: Corner, class: Class, length: Hundreds, is_two_way: Bool }
 
 // Each way that can be driven, by its ends.
-pub data Town { ways: Map<(Int, Int), Way> }
+pub data Town { ways: Map<(Int, Int), Way>, junction_count: Int = 16, depots: List<Int> = [1, 11] }
 pub data Way { class: Class, meters: Int }
 
-pub const depots = [1, 11]
+// A valley road zigzags away from junction 16, through the bends 17 to 76. Each bend has a dead
+// end, whose number is 60 higher. So each takes a leg, and the whole road takes four messages.
+pub type Bend = Int where 17 <= it <= 76
+pub type Place = Int where 1 <= it <= 136
+
+// Its roads take their classes and lengths from `roads`, in rotation.
+pub data Valley { roads: [(Class, Hundreds); 5], depot: Bend? }
 
 // A one-way ring joins all of the junctions, and the streets may cut across at any angle.
 pub fn Town.new(streets: [Street]) -> Town {
@@ -32,18 +38,51 @@ pub fn Town.new(streets: [Street]) -> Town {
   Town { ways }
 }
 
-fn place(junction: Int) -> (Int, Int) { ((junction - 1) % 4 * 500, (junction - 1) / 4 * 500) }
+pub fn Town.with_valley(take self, valley: Valley) -> Town {
+  for bend in 17..=76 {
+    for other in [bend - 1, bend + 60] {
+      (class, length) = valley.roads[(bend + other) % valley.roads.size]
+      @ways[(bend, other)] = Way { class, meters: length * 100 + 7 }
+      @ways[(other, bend)] = Way { class, meters: length * 100 + 7 }
+    }
+  }
+
+  @junction_count = 136
+  if valley.depot is some(bend) { @depots.push(bend) }
+  self
+}
+
+fn place(junction: Int) -> (Int, Int) {
+  match junction {
+    1..=16 => ((junction - 1) % 4 * 500, (junction - 1) / 4 * 500)
+    17..=76 => (1500 + (junction - 15) / 2 * 500, 1500 + (junction - 16) / 2 * 500)
+    else => (place(junction - 60).0 + 100, place(junction - 60).1 - 100)
+  }
+}
 
 pub fn Town.map_text(self) -> Text {
   var text = ""
-  for id in 1..=16 { text.add("junction {id} {place(id).0} {place(id).1}\n") }
-  for id in depots { text.add("depot {id}\n") }
+  for id in 1..=@junction_count { text.add("junction {id} {place(id).0} {place(id).1}\n") }
+  for id in @depots { text.add("depot {id}\n") }
   for (from, to), way in @ways {
     text.add("oneway {from} {to} {way.class.name} {way.meters}\n")
   }
 
   text
 }
+
+// How far it is by road to each junction, by trying every way until none is a shortcut.
+pub fn Town.distances_from(self, start: Int) -> List<Int> {
+  var meters = List.filled(@junction_count + 1, 1 << 40)
+  meters[start] = 0
+  loop {
+    before = copy meters
+    for (from, to), way in @ways { meters[to] = min(meters[to], meters[from] + way.meters) }
+    if meters == before { return meters }
+  }
+}
+
+pub fn Town.meters(self, route: [(Int, Int)]) -> Int { route.sum(ends => @ways[ends].meters) }
 
 // In degrees, clockwise from north.
 fn bearing(from: Int, to: Int) -> F64 {
