@@ -12,11 +12,13 @@
 4. A lane counts as cleared only when the truck that had it says that it finished. Plowing one direction never clears the other.
 5. The turns that I'm sent can be driven from where I am, and plow exactly the lanes of my run.
 6. An answer is one short message.
+7. If I do as I'm told, I get to a run or a depot. I'm never sent around in circles.
 
 ## Other rules
 - A kilometer of lane takes 60 kg of salt on a main road, 45 on a secondary one and 30 on a local one. Each lane is rounded up to a whole kilogram.
 - A truck is sent to refill if it has under 200 kg, even when there's no snow, or if lanes are waiting and it can salt none of them. The nearest depot is the nearest by road.
 - A run is at most 15 km and 60 lanes, or 20 km and 80 with what's plowed on the way to it. A single lane that's longer is still given out.
+- A DRIVE holds no lane. A truck that asks again where it ends is kept on its way to the same lane, even if a better run has come up, unless that lane has been taken or the truck can no longer salt it.
 - Trucks may drive over each other's lanes with the blade up, and may turn around at any junction.
 - A pass dates from when its run was given out, so snow that's reported during a run has to be plowed again.
 - A run is finished whole or not at all. A report of a run that the truck no longer holds clears nothing, and is otherwise answered as usual.

@@ -1,5 +1,5 @@
 // Decides what a truck does next, given the lanes that it could have.
-import ./county { County, JunctionId }
+import ./county { County, JunctionId, LaneId }
 import ./directions { Directions }
 import ./messages { Answer, Report, Run }
 import ./need { Reading }
@@ -8,7 +8,14 @@ import ./planner { Needs }
 // With fewer kilograms than this, a truck could only be sent after scraps.
 const reserve_salt = 200
 
-pub fn next_move(county: County, needs: Needs, report: Report, now: Reading) -> Answer {
+// `goal` is the lane that the truck is already on its way to, if any.
+pub fn next_move(
+  county: County,
+  needs: Needs,
+  report: Report,
+  goal: LaneId?,
+  now: Reading,
+) -> Answer {
   require county.has_junction(report.position)
   claim if result is :run(run) {
     planner.is_allowed(run.lanes, county, needs, report.salt)
@@ -19,17 +26,18 @@ pub fn next_move(county: County, needs: Needs, report: Report, now: Reading) -> 
   // A truck isn't left idle, or sent back to a depot, while there's a lane that it could plow.
   claim if report.salt >= 200
       and county.lanes.any(lane => needs.has(lane.id) and lane.salt() <= report.salt) {
-    result is :run(_) | :drive(_)
+    result is :run(_) | :drive_toward(_, _)
   }
 
   Report { position, salt, .. } = report
   if salt < reserve_salt { return refill(county, position, needs) }
   if needs.is_empty() { return :wait }
-  plan = planner.plan(county, position, needs, salt) else return refill(county, position, needs)
+  plan =
+    planner.plan(county, position, needs, salt, goal) else return refill(county, position, needs)
 
   // The run is only what the driver is told to plow.
   Directions { drive, plow, plowed } = directions.describe(county, plan.approach, plan.stretch)
-  if plowed.is_empty() { return :drive(drive) }
+  if plowed.is_empty() { return :drive_toward(goal: plan.goal, drive: drive) }
   :run(Run { drive, plow, lanes: plowed, salt: plowed.sum(lane => lane.salt()), issued: now })
 }
 

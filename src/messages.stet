@@ -1,5 +1,5 @@
 // What a sender can ask, and what it can be told. protocol.stet turns these into text and back.
-import ./county { JunctionId, Lane }
+import ./county { JunctionId, Lane, LaneId }
 import ./directions { Leg }
 import ./need { Reading }
 
@@ -38,7 +38,9 @@ pub data Status { waiting: Size, held: Size, run: HeldRun? }
 pub type Answer =
   | ok
   | run(Run)
-  | drive(List<Leg>)  // The run is too many turns away, so go this far and ask again.
+  // A run on the lane `goal` is too many turns away, so go this far and ask again.
+  | drive_toward(goal: LaneId, drive: List<Leg>)
+  | drive(List<Leg>)  // The same, as it was saved before goals were kept.
   // Load at least `salt` kilograms at this depot. If `drive` ends short of it, ask again there.
   | refill(depot: JunctionId, salt: Int, drive: List<Leg>)
   | wait      // No lane needs this truck now.

@@ -8,8 +8,9 @@ import ./directions { Turn }
 // The lanes that may be given out, each with how badly a meter of it needs plowing.
 pub type Needs = Map<LaneId, F64>
 
-// Drive `approach` with the blade up, and then plow `stretch`.
-pub data Plan { approach: List<Lane>, stretch: List<Lane> }
+// Drive `approach` with the blade up, and then plow `stretch`, which was grown from the lane
+// `goal`.
+pub data Plan { approach: List<Lane>, stretch: List<Lane>, goal: LaneId }
 
 data Extent { meters: Int, lanes: Int }
 
@@ -55,7 +56,16 @@ spec fn Stretch.is_sound(self, county: County, supply: Supply) -> Bool {
 }
 
 // Returns none only if the salt doesn't cover any lane that's in need.
-pub fn plan(county: County, position: JunctionId, needs: Needs, salt: Int) -> Plan? {
+//
+// A truck that's on its way to a `goal` keeps to it while it can. The search tries other lanes from
+// each place, so a fresh one could send the truck back and forth between two runs forever.
+pub fn plan(
+  county: County,
+  position: JunctionId,
+  needs: Needs,
+  salt: Int,
+  goal: LaneId? = none,
+) -> Plan? {
   claim if result is some(chosen) { is_allowed(chosen.stretch, county, needs, salt) }
   claim if result is none {
     every lane in county.lanes { not needs.has(lane.id) or lane.salt() > salt }
@@ -63,11 +73,13 @@ pub fn plan(county: County, position: JunctionId, needs: Needs, salt: Int) -> Pl
 
   ways = county.ways_from(position)
   supply = Supply { needs, salt }
-  stretches = first_lanes(county, ways, supply).map(lane => best_from(county, ways, supply, lane))
+  starts = first_lanes(county, ways, supply, goal)
+  stretches = starts.map(lane => best_from(county, ways, supply, lane))
   var best = try copy stretches.max_by(stretch => stretch.score())
+  first = best.lanes[0].id
 
   // A truck shouldn't drive up to its run through snow that it could be plowing.
-  var approach = ways.lanes_to(best.lanes[0].id.from)
+  var approach = ways.lanes_to(first.from)
   while approach.last() is some(lane) and best.can_take(lane, supply, full_extent) {
     invariant best.is_sound(county, supply)
     invariant every step in approach { county.lanes.has(step) }
@@ -77,17 +89,18 @@ pub fn plan(county: County, position: JunctionId, needs: Needs, salt: Int) -> Pl
     approach.truncate(approach.size - 1)
   }
 
-  Plan { approach, stretch: best.lanes }
+  Plan { approach, stretch: best.lanes, goal: first }
 }
 
 // The nearest lanes are always tried, since the promising ones may all turn out to be short scraps.
-fn first_lanes(county: County, ways: Ways, supply: Supply) -> List<Lane> {
+fn first_lanes(county: County, ways: Ways, supply: Supply, goal: LaneId?) -> List<Lane> {
   claim every lane in result { can_start(lane, county, supply) }
   claim if result.is_empty() {
     every lane in county.lanes { not supply.needs.has(lane.id) or lane.salt() > supply.salt }
   }
 
   var lanes = county.lanes.filter(lane => supply.needs.has(lane.id) and lane.salt() <= supply.salt)
+  if lanes.first_where(lane => lane.id == goal) is some(lane) { return [lane] }
   lanes.sort_by_int(lane => ways.meters_to(lane.id.from))
 
   var ranked = lanes.map(lane => (promise(ways, supply, lane), lane))

@@ -68,7 +68,7 @@ test "a plan is one unbroken route, and there's one whenever a lane in need can 
   }
 
   aboard = Int(salt) * 4
-  Plan { approach, stretch } = plan(county, start, needs, aboard) else {
+  Plan { approach, stretch, .. } = plan(county, start, needs, aboard) else {
     expect county.lanes.all(lane => not needs.has(lane.id) or lane.salt() > aboard)
     return
   }

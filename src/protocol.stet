@@ -44,7 +44,7 @@ pub fn answer_text(answer: Answer) -> Text {
   match answer {
     :ok => "OK"
     :run(run) => "RUN {run.salt}kg{drive_text(run.drive)} PLOW {directions.text(run.plow)}"
-    :drive(legs) => "DRIVE {directions.text(legs)}"
+    :drive_toward(_, legs) | :drive(legs) => "DRIVE {directions.text(legs)}"
     :refill(depot, salt, drive) => "REFILL {depot} {salt}kg{drive_text(drive)}"
     :wait => "WAIT"
     :canceled => "CANCELED"

@@ -1,5 +1,6 @@
 import ./messages { HeldRun, Run }
 import ./access
+import ./county { LaneId }
 import ./need { Reading }
 
 test "the longest answers fit in one message" {
@@ -10,6 +11,7 @@ test "the longest answers fit in one message" {
   answers: List<Answer> = [
     :run(Run { drive: copy legs[..1], plow: copy legs[1..], lanes: [], salt: 99_999, issued }),
     :drive(legs),
+    :drive_toward(goal: LaneId { from: 1, to: 2 }, drive: legs),
     :refill(depot: 99_999, salt: 6_000, drive: legs),
     :status(Status { waiting: 1 << 48, held: 1 << 48, run: held_run }),
   ]

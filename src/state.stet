@@ -1,7 +1,7 @@
 // The saved state, and what each request does to it.
 import server/saved_state
 import server/store
-import ./county { County, LaneId }
+import ./county { County, JunctionId, LaneId }
 import ./dispatch
 import ./messages { Answer, HeldRun, Status, Refusal, Request, RequestNumber, Run, Sender }
 import ./need { Reading }
@@ -141,7 +141,8 @@ pub fn State.handle(
     :next(report) => {
       if not county.has_junction(report.position) { fail :junction }
       @record_passes(sender, report.finished)
-      dispatch.next_move(county, @needs_open_to(county, sender, reading), report, reading)
+      needs = @needs_open_to(county, sender, reading)
+      dispatch.next_move(county, needs, report, @goal_of(sender, report.position), reading)
     }
     :park(finished) => {
       @record_passes(sender, finished)
@@ -166,6 +167,12 @@ pub fn State.handle(
 fn State.held_run(self, truck: Sender, number: RequestNumber) -> Run? {
   latest = try @exchanges.get(truck)
   if latest.request.number == number and latest.answer is :run(run) { run } else { none }
+}
+
+// The lane that the truck was sent toward, if it's now where that DRIVE ended.
+fn State.goal_of(self, truck: Sender, position: JunctionId) -> LaneId? {
+  :drive_toward(goal, legs) = (try @exchanges.get(truck)).answer else return none
+  if legs.last()?.to == position { goal } else { none }
 }
 
 // Nobody knows just when the truck passed each lane, so a pass dates from when the run was given

@@ -43,6 +43,14 @@ fn Desk.cleared(self) -> List<Text> {
   @state.last_passes.all().keys().map(id => "{id.from}>{id.to}")
 }
 
+// Records that every other lane has just been plowed.
+fn Desk.leave_snow_on(edit self, has_snow: fn(LaneId) -> Bool) {
+  for lane in @county.lanes {
+    if has_snow(lane.id) { continue }
+    @state.last_passes.put(lane.id, Reading { at: @now, snowfall: @state.snowfall })
+  }
+}
+
 test "main roads come first, and local ones last" {
   var desk = after_snow()
   expect desk.ask("ann", "1 NEXT - 1 500") == "RUN 480kg PLOW E2 U1"
@@ -130,6 +138,66 @@ test "a run stays with a silent truck until the office takes it back" {
   expect desk.ask("ann", "2 PARK 1") == "OK"
   expect desk.cleared().is_empty()
   expect desk.ask("office", "5 STATUS ann") == "LANES 4 waiting 4 held"
+}
+
+// A zigzag road runs from 1 to 60, and each bend has a dead end. Snow lies only on a long road from
+// 60, a short main one from 1, and a side street of many short lanes from 18. Seen from 2, the long
+// road is the best run. Seen from 18, the short lanes crowd it out of the search, and the best is
+// the one from 1.
+fn between_two_runs() -> Desk {
+  var text = "junction 1 0 0\ndepot 1\n"
+  for id in 2..=60 {
+    (east, north) = (id / 2 * 1000, (id - 1) / 2 * 1000)
+    text.add("junction {id} {east} {north}\njunction {id + 100} {east + 20} {north - 20}\n")
+    text.add("road {id - 1} {id} local 1000\nroad {id} {id + 100} local 30\n")
+  }
+
+  text.add("junction 200 30000 44000\nroad 60 200 secondary 15000\n")
+  text.add("junction 201 -200 0\nroad 1 201 main 200\n")
+  for id in 300..316 {
+    text.add("junction {id} {8995 - (id - 300) * 5} 8005\n")
+    text.add("road {if id == 300 { 18 } else { id - 1 }} {id} local 5\n")
+  }
+
+  var desk = after_snow(text)
+  desk.leave_snow_on(id => id.to >= 200 or id.from >= 300)
+  desk
+}
+
+// Has ann obey each DRIVE, for at most ten requests. Returns where she asks, and the last answer.
+fn Desk.drive_on(edit self, start: Int) -> (List<Int>, Text) {
+  var stops: List<Int> = [start]
+  loop {
+    answer = @ask("ann", "{stops.size} NEXT - {stops[stops.size - 1]} 5000")
+    if not answer.starts_with("DRIVE") or stops.size == 10 { return (stops, answer) }
+    last_leg = answer.cut_last(' ').1 else panic("a DRIVE has legs")
+    stops.push(last_leg[1..].to_int() else panic("a leg ends with a junction"))
+  }
+}
+
+test "a truck that obeys DRIVE isn't sent back and forth between two runs" {
+  var desk = between_two_runs()
+  (stops, answer) = desk.drive_on(2)
+  expect stops == [2, 18, 34, 50]
+  expect answer.starts_with("RUN 675kg") and answer.ends_with("PLOW L200")
+}
+
+test "a truck that leaves its way is planned for afresh" {
+  var desk = between_two_runs()
+  expect desk.ask("ann", "1 NEXT - 2 5000").ends_with(" R18")
+  expect desk.ask("ann", "2 NEXT - 17 5000").ends_with(" R1")
+}
+
+test "a DRIVE holds no lane, and a truck whose goal is gone gets other work" {
+  var desk = between_two_runs()
+  expect desk.ask("ann", "1 NEXT - 2 5000").ends_with(" R18")
+
+  is_taken = each(true, false)
+  if is_taken {
+    expect desk.ask("bob", "1 NEXT - 60 5000") == "RUN 675kg PLOW N200"
+  }
+
+  expect desk.ask("ann", "2 NEXT - 18 {if is_taken { 5000 } else { 674 }}").ends_with(" L2")
 }
 
 test "the store itself won't let a second truck hold a lane" {
@@ -247,10 +315,9 @@ fn Trial.new(town: Town) -> Trial {
 
 // Begins with every lane plowed but those that leave these junctions, so the work may be far off.
 fn Trial.leave_snow_at(edit self, junctions: [Place]) {
-  for lane in @desk.county.lanes {
-    if junctions.has(lane.id.from) { continue }
-    @desk.state.last_passes.put(lane.id, Reading { at: @desk.now, snowfall: @desk.state.snowfall })
-    @model.cleared[(lane.id.from, lane.id.to)] = @model.falls
+  @desk.leave_snow_on(id => junctions.has(id.from))
+  for lane in @model.town.ways.keys() {
+    if not junctions.any(junction => junction == lane.0) { @model.cleared[lane] = @model.falls }
   }
 }
 
