@@ -61,6 +61,12 @@ spec fn State.shares_no_lane(self) -> Bool {
 
 pub proof fn a_new_state_shares_no_lane() { claim State {}.shares_no_lane() }
 
+spec fn State.has_run(self, truck: Sender, number: RequestNumber) -> Bool {
+  @exchanges.row(truck) is some(latest)
+    and latest.request.number == number
+    and latest.answer is :run(_)
+}
+
 // Whether this request is new, and says that the truck has finished the run that it holds.
 spec fn State.is_finishing(self, truck: Sender, request: Request) -> Bool {
   latest = @exchanges.row(truck) else return false
@@ -90,21 +96,41 @@ pub fn State.handle(
     succeeds and result == latest.answer and identical(self, old self)
   }
 
-  // Any other request whose number isn't new is refused, and a new report from the map isn't.
+  // **Refusals.** Any other request whose number isn't new is refused. A new one is refused only if
+  // it names a junction or a run that isn't there. A refusal changes nothing.
   spec previous = (old self).exchanges.row(sender)?.request
   spec is_new = request.number > (previous?.number else 0)
 
   claim if not is_new and previous != request { fails }
-  claim if is_new and request.command is :next(report) and county.has_junction(report.position) {
-    succeeds
-  }
-
-  // Nobody else's request changes it, unless that takes its run back.
-  claim every other: Sender {
-    if other != sender and not (request.command is :release(truck, _) and truck == other) {
-      @exchanges.row(other) == (old self).exchanges.row(other)
+  claim if is_new {
+    succeeds == match request.command {
+      :next(report) => county.has_junction(report.position)
+      :release(truck, number) => (old self).has_run(truck, number)
+      :park(_) | :snow(_) | :status(_) => true
     }
   }
+
+  claim if fails { identical(self, old self) }
+
+  // **Releases.** Nobody else's request changes a sender's answer, unless it's a new RELEASE of
+  // that very run. Then the answer becomes CANCELED, and the request stays as it was.
+  claim every other: Sender {
+    if other != sender {
+      was = (old self).exchanges.row(other)
+      if is_new
+          and request.command is :release(truck, number)
+          and truck == other
+          and (old self).has_run(truck, number) {
+        was is some(held) and @exchanges.row(other) == Exchange { ..held, answer: :canceled }
+      } else {
+        @exchanges.row(other) == was
+      }
+    }
+  }
+
+  // **Snow.** A new report adds its depth, and nothing else changes the total.
+  claim @snowfall
+    == old @snowfall + if is_new and request.command is :snow(depth) { depth } else { 0 }
 
   // **Lanes.** No lane comes to be held by two trucks.
   claim if (old self).shares_no_lane() { @shares_no_lane() }
@@ -119,6 +145,10 @@ pub fn State.handle(
 
   // **Passes.** Only the very lanes of a finished run are cleared, and so not those that go the
   // other way. They're cleared of the snow that had fallen when the run was given out.
+  claim if succeeds and result is :run(run) and is_new {
+    run.issued == Reading { at: now, snowfall: old @snowfall }
+  }
+
   claim if succeeds {
     every id: LaneId {
       if (old self).is_finishing(sender, request) and (old self).holds(sender, id) {
