@@ -8,6 +8,12 @@ import ./planner { Needs }
 // With fewer kilograms than this, a truck could only be sent after scraps.
 const reserve_salt = 200
 
+// Whether a truck with this much salt would be given work, if there is any.
+spec fn is_enough(load: Int, county: County, needs: Needs) -> Bool {
+  load >= 200
+    and (needs.is_empty() or county.lanes.any(lane => needs.has(lane.id) and lane.salt() <= load))
+}
+
 // `goal` is the lane that the truck is already on its way to, if any.
 pub fn next_move(
   county: County,
@@ -17,6 +23,7 @@ pub fn next_move(
   now: Reading,
 ) -> Answer {
   require county.has_junction(report.position)
+  proved require every id, _ in needs { county.lanes.any(lane => lane.id == id) }
   claim if result is :run(run) {
     planner.is_allowed(run.lanes, county, needs, report.salt)
       and run.salt == run.lanes.sum(lane => lane.salt())
@@ -24,10 +31,18 @@ pub fn next_move(
   }
 
   // A truck isn't left idle, or sent back to a depot, while there's a lane that it could plow.
-  claim if report.salt >= 200
-      and county.lanes.any(lane => needs.has(lane.id) and lane.salt() <= report.salt) {
-    result is :run(_) | :drive_toward(_, _)
+  spec can_work = report.salt >= 200
+    and county.lanes.any(lane => needs.has(lane.id) and lane.salt() <= report.salt)
+
+  claim match result {
+    :run(_) => can_work
+    :drive_toward(toward, _) => can_work and needs.has(toward)
+    :refill(_, load, _) => not can_work and load > report.salt and is_enough(load, county, needs)
+    :wait => report.salt >= 200 and needs.is_empty()
+    else => false
   }
+
+  claim if report.salt >= 200 and needs.is_empty() { result is :wait }
 
   Report { position, salt, .. } = report
   if salt < reserve_salt { return refill(county, position, needs) }

@@ -10,6 +10,8 @@ pub data Reading { at: Moment, snowfall: Int }
 
 // The need of one meter of a lane, or none if no snow has fallen since its last pass.
 pub fn of_lane(priority: Priority, last_pass: Reading?, now: Reading) -> F64? {
+  claim (result is none) == (now.snowfall <= (last_pass?.snowfall else 0))
+
   snow = now.snowfall - (last_pass?.snowfall else 0)
   if snow <= 0 { return none }
   F64(priority.weight) * F64(snow) * (1 + neglect(last_pass, now))

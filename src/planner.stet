@@ -67,9 +67,9 @@ pub fn plan(
   goal: LaneId? = none,
 ) -> Plan? {
   claim if result is some(chosen) { is_allowed(chosen.stretch, county, needs, salt) }
-  claim if result is none {
-    every lane in county.lanes { not needs.has(lane.id) or lane.salt() > salt }
-  }
+  claim if result is some(chosen) { needs.has(chosen.goal) }
+  claim (result is none)
+    == every lane in county.lanes { not needs.has(lane.id) or lane.salt() > salt }
 
   ways = county.ways_from(position)
   supply = Supply { needs, salt }

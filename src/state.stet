@@ -61,6 +61,12 @@ spec fn State.shares_no_lane(self) -> Bool {
 
 pub proof fn a_new_state_shares_no_lane() { claim State {}.shares_no_lane() }
 
+// Whether snow has fallen on the lane since its last pass, and no other truck holds it.
+spec fn State.is_open_to(self, truck: Sender, id: LaneId) -> Bool {
+  @snowfall > (@last_passes.row(id)?.snowfall else 0)
+    and every other: Sender { other == truck or not @holds(other, id) }
+}
+
 spec fn State.has_run(self, truck: Sender, number: RequestNumber) -> Bool {
   @exchanges.row(truck) is some(latest)
     and latest.request.number == number
@@ -143,6 +149,32 @@ pub fn State.handle(
       and run.salt <= report.salt
   }
 
+  // **Work.** A run has only lanes with snow on them, and no such lane is overlooked. A truck with
+  // 200 kg waits only if there's none, and refills only if there are some and it can salt none.
+  claim if succeeds and is_new and request.command is :next(report) {
+    has_work = any lane in county.lanes { @is_open_to(sender, lane.id) }
+    can_work = report.salt >= 200
+      and any lane in county.lanes { @is_open_to(sender, lane.id) and lane.salt() <= report.salt }
+
+    match result {
+      :run(run) => can_work and every lane in run.lanes { @is_open_to(sender, lane.id) }
+      :drive_toward(goal, _) => can_work and @is_open_to(sender, goal)
+      :refill(_, _, _) => not can_work and (has_work or report.salt < 200)
+      :wait => not has_work and report.salt >= 200
+      else => false
+    }
+  }
+
+  // The load that a REFILL names is more than the truck has, and is enough to get work.
+  claim if succeeds and is_new and result is :refill(_, load, _) {
+    request.command is :next(report)
+      and load > report.salt
+      and load >= 200
+      and if any lane in county.lanes { @is_open_to(sender, lane.id) } {
+        any lane in county.lanes { @is_open_to(sender, lane.id) and lane.salt() <= load }
+      }
+  }
+
   // **Passes.** Only the very lanes of a finished run are cleared, and so not those that go the
   // other way. They're cleared of the snow that had fallen when the run was given out.
   claim if succeeds and result is :run(run) and is_new {
@@ -219,6 +251,8 @@ fn State.release(edit self, truck: Sender, number: RequestNumber) {
 }
 
 fn State.status(self, county: County, asker: Sender, truck: Sender?, now: Reading) -> Status {
+  proved require now.snowfall == @snowfall
+
   var runs = List<HeldRun>()
   for (sender, exchange) in @exchanges.all().to_list() {
     if exchange.answer is :run(run) and (truck is none or truck == sender) {
@@ -237,13 +271,18 @@ fn State.status(self, county: County, asker: Sender, truck: Sender?, now: Readin
 // The lanes that have snow on them and that no other truck holds. A truck that asks for a new run
 // gives up its old one.
 fn State.needs_open_to(self, county: County, truck: Sender, now: Reading) -> Needs {
-  claim every other: Sender, id: LaneId {
-    if other != truck and @holds(other, id) { not result.has(id) }
+  proved require now.snowfall == @snowfall
+  claim every id: LaneId {
+    result.has(id) == (county.lanes.any(lane => lane.id == id) and @is_open_to(truck, id))
   }
 
   held = @held_by_others(truck)
   var needs = Needs()
-  for lane in county.lanes {
+  for done, lane in county.lanes {
+    invariant every id: LaneId {
+      needs.has(id) == (county.lanes[..done].any(lane => lane.id == id) and @is_open_to(truck, id))
+    }
+
     if held.has(lane.id) { continue }
     needs[lane.id] = need.of_lane(lane.priority, @last_passes.get(lane.id), now) else continue
   }
@@ -252,8 +291,8 @@ fn State.needs_open_to(self, county: County, truck: Sender, now: Reading) -> Nee
 }
 
 fn State.held_by_others(self, truck: Sender) -> Set<LaneId> {
-  claim every other: Sender, id: LaneId {
-    if other != truck and @holds(other, id) { result.has(id) }
+  claim every id: LaneId {
+    result.has(id) == any other: Sender { other != truck and @holds(other, id) }
   }
 
   var held = Set<LaneId>()
@@ -263,9 +302,20 @@ fn State.held_by_others(self, truck: Sender) -> Set<LaneId> {
       if earlier != truck and row.answer is :run(run) { run.lanes.all(lane => held.has(lane.id)) }
     }
 
+    invariant every id in held {
+      any (earlier, row) in rows[..done] {
+        earlier != truck and row.answer is :run(run) and run.lanes.any(lane => lane.id == id)
+      }
+    }
+
     if sender != truck and exchange.answer is :run(run) {
       held.extend(run.lanes.map(lane => lane.id))
     }
+  }
+
+  prove every (sender, exchange) in rows { @exchanges.row(sender) == exchange }
+  prove every id in held {
+    any (sender, _) in rows { sender != truck and @holds(sender, id) }
   }
 
   held
