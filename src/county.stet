@@ -31,6 +31,21 @@ pub fn Lane.salt(self) -> Int {
   (Int(@meters) * @priority.salt_per_km).ceil_div(1000)
 }
 
+// Where a truck ends up that drives these lanes from `start`.
+pub spec fn end_of(lanes: [Lane], start: Int) -> Int {
+  if lanes.size == 0 { start } else { lanes[lanes.size - 1].id.to }
+}
+
+// The first lane leaves `start`, and each later one begins where the one before it ends.
+pub spec fn is_unbroken(lanes: [Lane], start: Int) -> Bool {
+  (lanes.size == 0 or lanes[0].id.from == start)
+    and every at in 1..lanes.size { lanes[at].id.from == lanes[at - 1].id.to }
+}
+
+spec fn ends_of(lanes: [Lane]) -> [(Int, Int)] {
+  lanes.map(lane => (Int(lane.id.from), Int(lane.id.to)))
+}
+
 // A truck can drive from any junction to any other, and there's at least one depot.
 pub type County {
   points: Map<JunctionId, Point>,
@@ -40,6 +55,15 @@ pub type County {
   network: graph.Network,
   lengths: List<u32>,
 }
+  claim every one in @lanes {
+    every other in @lanes {
+      if one.id == other.id { one == other }
+    }
+  }
+  claim @network.edge_count == @lanes.size and @network.has_only_edges(ends_of(@lanes), false)
+  claim every edge, lane in @lanes { @network.has_numbered_edge(lane.id.from, lane.id.to, edge) }
+  claim @lengths.size == @lanes.size
+    and every edge, lane in @lanes { @lengths[edge] == lane.meters }
 
 pub type LayoutError = no_depot | no_way(from: JunctionId, to: JunctionId)
 
@@ -50,6 +74,11 @@ pub fn County.new(
 ) -> County fails LayoutError {
   require depots.all(depot => points.has(depot))
   require lanes.all(lane => points.has(lane.id.from) and points.has(lane.id.to))
+  proved require every one in lanes {
+    every other in lanes {
+      if one.id == other.id { one == other }
+    }
+  }
 
   depot = depots.first() else fail :no_depot
   node_count = 1 + (points.keys().max() else panic("a depot is a junction"))
@@ -71,7 +100,10 @@ pub fn County.has_junction(self, junction: JunctionId) -> Bool { @points.has(jun
 
 // The lanes that leave a junction.
 pub fn County.exits(self, junction: JunctionId) -> List<Lane> {
-  claim every lane in result { @lanes.has(lane) }
+  claim every lane in result { @lanes.has(lane) and lane.id.from == junction }
+  claim every lane in @lanes {
+    if lane.id.from == junction { result.has(lane) }
+  }
 
   @network.out_edges(junction).map(edge => @lanes[edge])
 }
@@ -84,13 +116,23 @@ pub fn County.heading(self, lane: Lane) -> (Int, Int) {
 }
 
 // The shortest ways from one junction to all the others.
-pub type Ways { pub readonly county: read County, paths: graph.ShortestPaths }
+pub type Ways {
+  pub readonly county: read County,
+  pub readonly start: JunctionId,
+  paths: graph.ShortestPaths,
+}
+  claim @paths.node_count == @county.network.graph.node_count
+  claim every node in 0..@county.network.graph.node_count {
+    if @paths.has_path(node) and node != @start {
+      @county.network.has_valid_last_edge(@paths, node, @county.lengths)
+    }
+  }
 
 pub fn County.ways_from(self, junction: JunctionId) -> Ways {
   require @has_junction(junction)
-  claim result.county.lanes == @lanes
+  claim identical(result.county, self) and result.start == junction
 
-  Ways { county: self, paths: @network.shortest_paths([junction], @lengths) }
+  Ways { county: self, start: junction, paths: @network.shortest_paths([junction], @lengths) }
 }
 
 pub fn Ways.meters_to(self, junction: JunctionId) -> Int {
@@ -99,9 +141,36 @@ pub fn Ways.meters_to(self, junction: JunctionId) -> Int {
 
 pub fn Ways.lanes_to(self, junction: JunctionId) -> List<Lane> {
   claim every lane in result { @county.lanes.has(lane) }
+  claim is_unbroken(result, @start) and end_of(result, @start) == junction
 
-  path = @paths.path(junction) else panic("every junction can be reached")
-  path.edges.map(edge => @county.lanes[edge])
+  var lanes = List<Lane>(), at = junction
+  while at != @start {
+    invariant every lane in lanes { @county.lanes.has(lane) }
+    invariant if lanes.is_empty() {
+      at == junction
+    } else {
+      lanes[0].id.to == junction and lanes[lanes.size - 1].id.from == at
+    }
+
+    invariant every i in 1..lanes.size { lanes[i].id.to == lanes[i - 1].id.from }
+
+    lane = @last_lane_to(at)
+    lanes.push(lane)
+    at = lane.id.from
+  }
+
+  lanes.reverse()
+  lanes
+}
+
+fn Ways.last_lane_to(self, junction: JunctionId) -> Lane {
+  require junction != @start
+  claim @county.lanes.has(result) and result.id.to == junction
+  claim @paths.cost_spec(junction) == @paths.cost_spec(result.id.from) + result.meters
+
+  _ = @meters_to(junction)
+  (_, edge) = @paths.last_step(junction) else panic("every junction can be reached")
+  @county.lanes[edge]
 }
 
 pub fn Ways.nearest_depot(self) -> JunctionId {

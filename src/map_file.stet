@@ -19,6 +19,7 @@ type Draft {
   lanes: Map<LaneId, Lane> = Map(),
   exit_counts: Map<JunctionId, Int> = Map(),
 }
+  claim every id, lane in @lanes { lane.id == id }
 
 pub fn parse(text: Str) -> County fails MapError {
   var draft = Draft {}
