@@ -96,6 +96,11 @@ pub fn County.new(
   County { points, depots, lanes, network, lengths }
 }
 
+// Whether these are lanes of the map, which can be driven in this order from `start`.
+pub spec fn County.is_route(self, lanes: [Lane], start: Int) -> Bool {
+  is_unbroken(lanes, start) and every lane in lanes { @lanes.has(lane) }
+}
+
 pub fn County.has_junction(self, junction: JunctionId) -> Bool { @points.has(junction) }
 
 // The lanes that leave a junction.
@@ -140,8 +145,7 @@ pub fn Ways.meters_to(self, junction: JunctionId) -> Int {
 }
 
 pub fn Ways.lanes_to(self, junction: JunctionId) -> List<Lane> {
-  claim every lane in result { @county.lanes.has(lane) }
-  claim is_unbroken(result, @start) and end_of(result, @start) == junction
+  claim @county.is_route(result, @start) and end_of(result, @start) == junction
 
   var lanes = List<Lane>(), at = junction
   while at != @start {

@@ -1,5 +1,5 @@
 // Turns a list of lanes into the few turns that a driver needs.
-import ./county { County, JunctionId, Lane }
+import ./county { County, JunctionId, Lane, end_of }
 
 // This many legs always fit in one message.
 pub const max_legs = 16
@@ -22,10 +22,23 @@ pub data Leg { turn: Turn, to: JunctionId }
 // The legs to drive with the blade up, then those to plow, and the lanes that the latter cover.
 pub data Directions { drive: List<Leg>, plow: List<Leg>, plowed: List<Lane> }
 
+// Where a driver stops who follows these legs from `start`.
+pub spec fn stop_of(legs: [Leg], start: Int) -> Int {
+  if legs.size == 0 { start } else { legs[legs.size - 1].to }
+}
+
 // Describes as much as fits of driving `approach` and then plowing `stretch`.
 pub fn describe(county: County, approach: [Lane], stretch: [Lane]) -> Directions {
   claim result.drive.size + result.plow.size <= max_legs
   claim result.plowed.size <= stretch.size and result.plowed == stretch[..result.plowed.size]
+  claim if not result.plowed.is_empty() {
+    every start: JunctionId {
+      stop_of(result.drive, start) == end_of(approach, start)
+        and stop_of(result.plow, start) == end_of(result.plowed, start)
+    }
+  }
+
+  claim result.plow.is_empty() == result.plowed.is_empty()
 
   (drive, _) = first_legs(county, none, approach, max_legs)
   (plow, lane_count) = first_legs(county, approach.last(), stretch, max_legs - drive.size)
@@ -36,9 +49,14 @@ pub fn describe(county: County, approach: [Lane], stretch: [Lane]) -> Directions
 // unless they reach the limit. `arrival` is the lane that the truck comes in on.
 fn first_legs(county: County, arrival: Lane?, lanes: [Lane], limit: Size) -> (List<Leg>, Size) {
   claim result.0.size <= limit and result.1 <= lanes.size
+  claim result.0.size <= result.1 and (result.1 == lanes.size or result.0.size == limit)
+  claim if result.1 > 0 { result.0.last()?.to == lanes[result.1 - 1].id.to }
 
   var legs = List<Leg>(), covered = 0, previous = arrival
   while covered < lanes.size and legs.size < limit {
+    invariant legs.size <= covered <= lanes.size
+    invariant if covered > 0 { legs.last()?.to == lanes[covered - 1].id.to }
+
     first = lanes[covered]
     turn = turn_onto(county, previous, first)
 

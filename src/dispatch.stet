@@ -28,6 +28,7 @@ pub fn next_move(
     planner.is_allowed(run.lanes, county, needs, report.salt)
       and run.salt == run.lanes.sum(lane => lane.salt())
       and run.issued == now
+      and run.is_connected(report.position)
   }
 
   // A truck isn't left idle, or sent back to a depot, while there's a lane that it could plow.

@@ -2,6 +2,7 @@
 import ./county { JunctionId, Lane, LaneId }
 import ./directions { Leg }
 import ./need { Reading }
+import ./planner
 
 // The name of a truck, or of someone in the office.
 pub type Sender = Text
@@ -28,6 +29,14 @@ pub data Request { number: RequestNumber, command: Command }
 
 // `drive` leads to the stretch, and `plow` along its `lanes`, which take `salt` kilograms.
 pub data Run { drive: List<Leg>, plow: List<Leg>, lanes: List<Lane>, salt: Int, issued: Reading }
+
+// Its lanes are one stretch that starts where the drive ends, and the last leg stops at its end.
+pub spec fn Run.is_connected(self, position: JunctionId) -> Bool {
+  start = directions.stop_of(@drive, position)
+  planner.is_stretch(@lanes, start)
+    and @plow.size > 0
+    and directions.stop_of(@plow, start) == county.end_of(@lanes, start)
+}
 
 pub data HeldRun { truck: Sender, number: RequestNumber, minutes: Int }
 

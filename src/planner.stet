@@ -2,7 +2,7 @@
 //
 // It tries the most promising first lanes, and grows a few stretches from each, a lane at a time.
 // So it finds a good run quickly, but not always the best one.
-import ./county { County, JunctionId, Lane, LaneId, Ways }
+import ./county { County, JunctionId, Lane, LaneId, Ways, end_of, is_unbroken }
 import ./directions { Turn }
 
 // The lanes that may be given out, each with how badly a meter of it needs plowing.
@@ -47,12 +47,20 @@ pub spec fn is_allowed(lanes: [Lane], county: County, needs: Needs, salt: Int) -
     and every lane in lanes { county.lanes.has(lane) and needs.has(lane.id) }
 }
 
+// It has at least one lane and none twice, and can be driven from `start` without a gap.
+pub spec fn is_stretch(lanes: [Lane], start: Int) -> Bool {
+  lanes.size > 0 and is_unbroken(lanes, start) and lanes.all_distinct(lane => lane.id)
+}
+
 spec fn can_start(lane: Lane, county: County, supply: Supply) -> Bool {
   county.lanes.has(lane) and supply.needs.has(lane.id) and lane.salt() <= supply.salt
 }
 
-spec fn Stretch.is_sound(self, county: County, supply: Supply) -> Bool {
-  @salt == @lanes.sum(lane => lane.salt()) and is_allowed(@lanes, county, supply.needs, supply.salt)
+spec fn Stretch.is_sound(self, county: County, supply: Supply, first: Lane) -> Bool {
+  @salt == @lanes.sum(lane => lane.salt())
+    and is_allowed(@lanes, county, supply.needs, supply.salt)
+    and is_stretch(@lanes, first.id.from)
+    and @lanes[0] == first
 }
 
 // Returns none only if the salt doesn't cover any lane that's in need.
@@ -67,6 +75,11 @@ pub fn plan(
   goal: LaneId? = none,
 ) -> Plan? {
   claim if result is some(chosen) { is_allowed(chosen.stretch, county, needs, salt) }
+  claim if result is some(chosen) {
+    county.is_route(chosen.approach, position)
+      and is_stretch(chosen.stretch, end_of(chosen.approach, position))
+  }
+
   claim if result is some(chosen) { needs.has(chosen.goal) }
   claim (result is none)
     == every lane in county.lanes { not needs.has(lane.id) or lane.salt() > salt }
@@ -81,8 +94,9 @@ pub fn plan(
   // A truck shouldn't drive up to its run through snow that it could be plowing.
   var approach = ways.lanes_to(first.from)
   while approach.last() is some(lane) and best.can_take(lane, supply, full_extent) {
-    invariant best.is_sound(county, supply)
-    invariant every step in approach { county.lanes.has(step) }
+    invariant best.lanes.size > 0 and best.is_sound(county, supply, best.lanes[0])
+    invariant county.is_route(approach, position)
+    invariant end_of(approach, position) == best.lanes[0].id.from
 
     best.lanes.insert(0, lane)
     best.add_totals(lane, supply)
@@ -115,14 +129,15 @@ fn promise(ways: Ways, supply: Supply, lane: Lane) -> F64 {
 
 // A beam search: each round adds a lane to each stretch in every way, and keeps the best few.
 fn best_from(county: County, ways: Ways, supply: Supply, first: Lane) -> Stretch {
-  claim if can_start(first, county, supply) { result.is_sound(county, supply) }
+  claim if can_start(first, county, supply) { result.is_sound(county, supply, first) }
 
   var best =
     Stretch { cost: stop_cost + ways.meters_to(first.id.from) }.followed_by(county, first, supply)
   var beam: List<Stretch> = [best]
   loop {
     invariant if can_start(first, county, supply) {
-      best.is_sound(county, supply) and every stretch in beam { stretch.is_sound(county, supply) }
+      best.is_sound(county, supply, first)
+        and every stretch in beam { stretch.is_sound(county, supply, first) }
     }
 
     beam = beam.flat_map(stretch => stretch.extensions(county, supply))
@@ -136,8 +151,8 @@ fn best_from(county: County, ways: Ways, supply: Supply, first: Lane) -> Stretch
 fn Stretch.score(self) -> F64 { @benefit / F64(@cost) }
 
 fn Stretch.extensions(self, county: County, supply: Supply) -> List<Stretch> {
-  claim if @is_sound(county, supply) {
-    every longer in result { longer.is_sound(county, supply) }
+  claim if @lanes.size > 0 and @is_sound(county, supply, @lanes[0]) {
+    every longer in result { longer.is_sound(county, supply, @lanes[0]) }
   }
 
   county.exits(@lanes[@lanes.size - 1].id.to)

@@ -149,6 +149,11 @@ pub fn State.handle(
       and run.salt <= report.salt
   }
 
+  // **Shape.** A new run is one unbroken stretch with no lane twice, from where its drive ends.
+  claim if succeeds and result is :run(run) and is_new {
+    request.command is :next(report) and run.is_connected(report.position)
+  }
+
   // **Work.** A run has only lanes with snow on them, and no such lane is overlooked. A truck with
   // 200 kg waits only if there's none, and refills only if there are some and it can salt none.
   claim if succeeds and is_new and request.command is :next(report) {
