@@ -115,8 +115,17 @@ pub fn County.exits(self, junction: JunctionId) -> List<Lane> {
 
 // How far east and north of its start a lane ends, in meters.
 pub fn County.heading(self, lane: Lane) -> (Int, Int) {
+  claim result == @offset(lane)
+
   from = @points[lane.id.from]
   to = @points[lane.id.to]
+  (to.east - from.east, to.north - from.north)
+}
+
+// The same for claims, which need a value even for a lane that isn't on the map.
+pub spec fn County.offset(self, lane: Lane) -> (Int, Int) {
+  from = @points.get(lane.id.from) else return (0, 0)
+  to = @points.get(lane.id.to) else return (0, 0)
   (to.east - from.east, to.north - from.north)
 }
 

@@ -1,5 +1,6 @@
 // Turns a list of lanes into the few turns that a driver needs.
 import ./county { County, JunctionId, Lane, end_of }
+import ./driving
 
 // This many legs always fit in one message.
 pub const max_legs = 16
@@ -29,6 +30,7 @@ pub spec fn stop_of(legs: [Leg], start: Int) -> Int {
 
 // Describes as much as fits of driving `approach` and then plowing `stretch`.
 pub fn describe(county: County, approach: [Lane], stretch: [Lane]) -> Directions {
+  proved require every lane in approach + stretch { county.lanes.has(lane) }
   claim result.drive.size + result.plow.size <= max_legs
   claim result.plowed.size <= stretch.size and result.plowed == stretch[..result.plowed.size]
   claim if not result.plowed.is_empty() {
@@ -39,6 +41,10 @@ pub fn describe(county: County, approach: [Lane], stretch: [Lane]) -> Directions
   }
 
   claim result.plow.is_empty() == result.plowed.is_empty()
+  claim if not result.plowed.is_empty() {
+    driving.are_legs(county, none, result.drive, approach)
+      and driving.are_legs(county, approach.last(), result.plow, result.plowed)
+  }
 
   (drive, _) = first_legs(county, none, approach, max_legs)
   (plow, lane_count) = first_legs(county, approach.last(), stretch, max_legs - drive.size)
@@ -48,15 +54,20 @@ pub fn describe(county: County, approach: [Lane], stretch: [Lane]) -> Directions
 // Returns at most `limit` legs, and how many of the lanes they cover. They cover all of the lanes
 // unless they reach the limit. `arrival` is the lane that the truck comes in on.
 fn first_legs(county: County, arrival: Lane?, lanes: [Lane], limit: Size) -> (List<Leg>, Size) {
+  proved require every lane in lanes { county.lanes.has(lane) }
   claim result.0.size <= limit and result.1 <= lanes.size
   claim result.0.size <= result.1 and (result.1 == lanes.size or result.0.size == limit)
   claim if result.1 > 0 { result.0.last()?.to == lanes[result.1 - 1].id.to }
+  claim driving.are_legs(county, arrival, result.0, lanes[..result.1])
 
   var legs = List<Leg>(), covered = 0, previous = arrival
   while covered < lanes.size and legs.size < limit {
     invariant legs.size <= covered <= lanes.size
     invariant if covered > 0 { legs.last()?.to == lanes[covered - 1].id.to }
+    invariant previous == driving.arrival_after(arrival, lanes[..covered])
+    invariant driving.are_legs(county, arrival, legs, lanes[..covered])
 
+    spec cut = covered
     first = lanes[covered]
     turn = turn_onto(county, previous, first)
 
@@ -65,6 +76,9 @@ fn first_legs(county: County, arrival: Lane?, lanes: [Lane], limit: Size) -> (Li
     covered += if alike > 1 { 1 } else { leg_size(county, lanes[covered..]) }
 
     last = lanes[covered - 1]
+    prove driving.turns_onto(county, previous, Leg { turn, to: last.id.to }, first)
+    prove driving.is_leg(county, previous, Leg { turn, to: last.id.to }, lanes[cut..covered])
+    prove lanes[..covered][..cut] == lanes[..cut] and lanes[..covered][cut..] == lanes[cut..covered]
     legs.push(Leg { turn, to: last.id.to })
     previous = last
   }
@@ -77,9 +91,15 @@ fn first_legs(county: County, arrival: Lane?, lanes: [Lane], limit: Size) -> (Li
 fn leg_size(county: County, lanes: [Lane]) -> Size {
   require not lanes.is_empty()
   claim 1 <= result <= lanes.size
+  claim every at in 1..result { driving.keeps_to_road(county, lanes[at - 1], lanes[at]) }
+  claim lanes[..result].all_distinct(lane => lane.id.to)
 
   var reached = Set.of([lanes[0].id.to])
   for at in 1..lanes.size {
+    invariant every i in 1..at { driving.keeps_to_road(county, lanes[i - 1], lanes[i]) }
+    invariant every lane in lanes[..at] { reached.has(lane.id.to) }
+    invariant lanes[..at].all_distinct(lane => lane.id.to)
+
     if onward(county, lanes[at - 1]) != lanes[at] or not reached.add(lanes[at].id.to) { return at }
   }
 
@@ -88,6 +108,8 @@ fn leg_size(county: County, lanes: [Lane]) -> Size {
 
 // Where the road goes on after a lane: the only way that isn't back, or else the only one ahead.
 fn onward(county: County, arrival: Lane) -> Lane? {
+  claim if result is some(lane) { driving.keeps_to_road(county, arrival, lane) }
+
   var choices = county.exits(arrival.id.to)
   choices.retain(exit => exit.id.to != arrival.id.from)
   if choices.size > 1 {
@@ -98,6 +120,8 @@ fn onward(county: County, arrival: Lane) -> Lane? {
 }
 
 pub fn turn_onto(county: County, arrival: Lane?, lane: Lane) -> Turn {
+  claim result == driving.letter_for(county, arrival, lane)
+
   (east, north) = county.heading(lane)
   (was_east, was_north) = county.heading(arrival else return compass_point(east, north))
   forward = was_east * east + was_north * north

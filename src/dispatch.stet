@@ -29,6 +29,7 @@ pub fn next_move(
       and run.salt == run.lanes.sum(lane => lane.salt())
       and run.issued == now
       and run.is_connected(report.position)
+      and run.is_described(county, report.position)
   }
 
   // A truck isn't left idle, or sent back to a depot, while there's a lane that it could plow.

@@ -1,6 +1,7 @@
 // What a sender can ask, and what it can be told. protocol.stet turns these into text and back.
-import ./county { JunctionId, Lane, LaneId }
+import ./county { County, JunctionId, Lane, LaneId, end_of }
 import ./directions { Leg }
+import ./driving
 import ./need { Reading }
 import ./planner
 
@@ -35,7 +36,15 @@ pub spec fn Run.is_connected(self, position: JunctionId) -> Bool {
   start = directions.stop_of(@drive, position)
   planner.is_stretch(@lanes, start)
     and @plow.size > 0
-    and directions.stop_of(@plow, start) == county.end_of(@lanes, start)
+    and directions.stop_of(@plow, start) == end_of(@lanes, start)
+}
+
+// A driver at `position` who follows its legs plows exactly its lanes, in order.
+pub spec fn Run.is_described(self, county: County, position: JunctionId) -> Bool {
+  any approach: List<Lane> {
+    driving.leads_over(county, position, none, @drive, approach)
+      and driving.leads_over(county, end_of(approach, position), approach.last(), @plow, @lanes)
+  }
 }
 
 pub data HeldRun { truck: Sender, number: RequestNumber, minutes: Int }

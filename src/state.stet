@@ -150,8 +150,11 @@ pub fn State.handle(
   }
 
   // **Shape.** A new run is one unbroken stretch with no lane twice, from where its drive ends.
+  // Its legs lead a driver over exactly those lanes.
   claim if succeeds and result is :run(run) and is_new {
-    request.command is :next(report) and run.is_connected(report.position)
+    request.command is :next(report)
+      and run.is_connected(report.position)
+      and run.is_described(county, report.position)
   }
 
   // **Work.** A run has only lanes with snow on them, and no such lane is overlooked. A truck with

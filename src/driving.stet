@@ -1,0 +1,135 @@
+// What legs mean to a driver, as README.md tells it. These are terms for claims, and never run.
+import ./county { County, Lane, end_of }
+import ./directions { Leg, Turn }
+
+// Whether a driver at `start`, who came in on `arrival`, drives just these lanes by following the
+// legs.
+pub spec fn leads_over(
+  county: County,
+  start: Int,
+  arrival: Lane?,
+  legs: [Leg],
+  lanes: [Lane],
+) -> Bool {
+  county.is_route(lanes, start) and are_legs(county, arrival, legs, lanes)
+}
+
+// The lane that a driver last came in on, after driving these.
+pub spec fn arrival_after(arrival: Lane?, lanes: [Lane]) -> Lane? {
+  if lanes.size == 0 { arrival } else { lanes[lanes.size - 1] }
+}
+
+// The lanes can be cut into a part for each leg.
+pub spec fn are_legs(county: County, arrival: Lane?, legs: [Leg], lanes: [Lane]) -> Bool {
+  leg = legs.last() else return lanes.size == 0
+  any cut in 0..lanes.size {
+    are_legs(county, arrival, legs[..legs.size - 1], lanes[..cut])
+      and is_leg(county, arrival_after(arrival, lanes[..cut]), leg, lanes[cut..])
+  }
+}
+
+// The driver makes the turn, keeps to the road, and stops on first reaching the leg's junction.
+pub spec fn is_leg(county: County, arrival: Lane?, leg: Leg, lanes: [Lane]) -> Bool {
+  lanes.size > 0
+    and turns_onto(county, arrival, leg, lanes[0])
+    and (every at in 1..lanes.size { keeps_to_road(county, lanes[at - 1], lanes[at]) })
+    and every at, lane in lanes { (lane.id.to == leg.to) == (at == lanes.size - 1) }
+}
+
+// Where two roads fit a leg's letter, it names the very next junction on the right one.
+pub spec fn turns_onto(county: County, arrival: Lane?, leg: Leg, lane: Lane) -> Bool {
+  letter_for(county, arrival, lane) == leg.turn
+    and (lane.id.to == leg.to or every other in county.lanes {
+      if other.id.from == lane.id.from and letter_for(county, arrival, other) == leg.turn {
+        other == lane
+      }
+    })
+}
+
+// It's the only way that isn't back, or else the only one ahead.
+pub spec fn keeps_to_road(county: County, arrival: Lane, lane: Lane) -> Bool {
+  goes_on(arrival, lane) and every other in county.lanes {
+    if goes_on(arrival, other) and other != lane {
+      letter_for(county, arrival, lane) is :ahead
+        and letter_for(county, arrival, other) is not :ahead
+    }
+  }
+}
+
+spec fn goes_on(arrival: Lane, lane: Lane) -> Bool {
+  lane.id.from == arrival.id.to and lane.id.to != arrival.id.from
+}
+
+pub spec fn letter_for(county: County, arrival: Lane?, lane: Lane) -> Turn {
+  (east, north) = county.offset(lane)
+  came_on = arrival else {
+    if east > north.abs() { return :east }
+    if -east > north.abs() { return :west }
+    return if north > 0 { :north } else { :south }
+  }
+
+  (was_east, was_north) = county.offset(came_on)
+  forward = east * was_east + north * was_north
+  rightward = east * was_north - north * was_east
+  if -forward < rightward < forward { return :ahead }
+  if rightward == 0 { :back } else if rightward > 0 { :right } else { :left }
+}
+
+// The legs leave the driver in no doubt: there's only one route that they lead over.
+pub proof fn legs_fit_one_route(
+  county: County,
+  start: Int,
+  arrival: Lane?,
+  legs: [Leg],
+  one: [Lane],
+  other: [Lane],
+) {
+  require leads_over(county, start, arrival, legs, one)
+  require leads_over(county, start, arrival, legs, other)
+  claim one == other
+
+  if legs.last() is some(leg) {
+    earlier = legs[..legs.size - 1]
+    prove every a in 0..one.size {
+      every b in 0..other.size {
+        if are_legs(county, arrival, earlier, one[..a])
+            and is_leg(county, arrival_after(arrival, one[..a]), leg, one[a..])
+            and are_legs(county, arrival, earlier, other[..b])
+            and is_leg(county, arrival_after(arrival, other[..b]), leg, other[b..]) {
+          one == other
+        }
+      }
+    } by {
+      legs_fit_one_route(county, start, arrival, earlier, one[..a], other[..b])
+      leg_fits_one_route(
+        county,
+        end_of(one[..a], start),
+        arrival_after(arrival, one[..a]),
+        leg,
+        one[a..],
+        other[b..],
+      )
+    }
+  }
+}
+
+proof fn leg_fits_one_route(
+  county: County,
+  start: Int,
+  arrival: Lane?,
+  leg: Leg,
+  one: [Lane],
+  other: [Lane],
+) {
+  require county.is_route(one, start) and is_leg(county, arrival, leg, one)
+  require county.is_route(other, start) and is_leg(county, arrival, leg, other)
+  claim one == other
+
+  prove one[0] == other[0]
+  prove every at in 1..min(one.size, other.size) {
+    if one[at - 1] == other[at - 1] { one[at] == other[at] }
+  }
+
+  prove every at in 0..min(one.size, other.size) { one[at] == other[at] }
+  prove one.size == other.size
+}
