@@ -42,6 +42,8 @@ pub spec fn is_unbroken(lanes: [Lane], start: Int) -> Bool {
     and every at in 1..lanes.size { lanes[at].id.from == lanes[at - 1].id.to }
 }
 
+spec fn meters_of(lanes: [Lane]) -> Int { lanes.sum(lane => lane.meters) }
+
 spec fn ends_of(lanes: [Lane]) -> [(Int, Int)] {
   lanes.map(lane => (Int(lane.id.from), Int(lane.id.to)))
 }
@@ -49,7 +51,7 @@ spec fn ends_of(lanes: [Lane]) -> [(Int, Int)] {
 // A truck can drive from any junction to any other, and there's at least one depot.
 pub type County {
   points: Map<JunctionId, Point>,
-  depots: List<JunctionId>,
+  pub readonly depots: List<JunctionId>,
   pub readonly lanes: List<Lane>,
   // Its nodes are the junctions' numbers, and its edges are positions in `lanes` and `lengths`.
   network: graph.Network,
@@ -101,6 +103,31 @@ pub spec fn County.is_route(self, lanes: [Lane], start: Int) -> Bool {
   is_unbroken(lanes, start) and every lane in lanes { @lanes.has(lane) }
 }
 
+spec fn County.joins(self, route: [Lane], start: Int, goals: [JunctionId]) -> Bool {
+  @is_route(route, start) and any goal in goals { goal == end_of(route, start) }
+}
+
+// Whether no route from `start` to any of the goals is shorter than this.
+spec fn County.takes_at_least(self, meters: Int, start: Int, goals: [JunctionId]) -> Bool {
+  every route: List<Lane> {
+    if @joins(route, start, goals) { meters_of(route) >= meters }
+  }
+}
+
+// Whether it's less far by road from `near` to the nearest of the goals than it is from `far`.
+// Roads are whole meters long, so a truck can't come nearer forever.
+pub spec fn County.is_nearer(self, near: Int, far: Int, goals: [JunctionId]) -> Bool {
+  any route: List<Lane> {
+    @joins(route, near, goals) and @takes_at_least(meters_of(route) + 1, far, goals)
+  }
+}
+
+pub spec fn County.is_nearest_depot(self, depot: JunctionId, start: Int) -> Bool {
+  @depots.has(depot) and any route: List<Lane> {
+    @joins(route, start, [depot]) and @takes_at_least(meters_of(route), start, @depots)
+  }
+}
+
 pub fn County.has_junction(self, junction: JunctionId) -> Bool { @points.has(junction) }
 
 // The lanes that leave a junction.
@@ -135,6 +162,12 @@ pub type Ways {
   pub readonly start: JunctionId,
   paths: graph.ShortestPaths,
 }
+  claim @paths.cost_spec(@start) == 0
+  claim every node in 0..@county.network.graph.node_count {
+    if @paths.has_path(node) {
+      @county.network.out_edges_are_relaxed(@paths, node, @county.lengths)
+    }
+  }
   claim @paths.node_count == @county.network.graph.node_count
   claim every node in 0..@county.network.graph.node_count {
     if @paths.has_path(node) and node != @start {
@@ -155,6 +188,8 @@ pub fn Ways.meters_to(self, junction: JunctionId) -> Int {
 
 pub fn Ways.lanes_to(self, junction: JunctionId) -> List<Lane> {
   claim @county.is_route(result, @start) and end_of(result, @start) == junction
+  claim meters_of(result) == @paths.cost_spec(junction)
+  claim every lane in result { @county.is_nearer(lane.id.to, @start, [junction]) }
 
   var lanes = List<Lane>(), at = junction
   while at != @start {
@@ -166,6 +201,7 @@ pub fn Ways.lanes_to(self, junction: JunctionId) -> List<Lane> {
     }
 
     invariant every i in 1..lanes.size { lanes[i].id.to == lanes[i - 1].id.from }
+    invariant @paths.cost_spec(at) + meters_of(lanes) == @paths.cost_spec(junction)
 
     lane = @last_lane_to(at)
     lanes.push(lane)
@@ -173,6 +209,8 @@ pub fn Ways.lanes_to(self, junction: JunctionId) -> List<Lane> {
   }
 
   lanes.reverse()
+  proof no_route_is_shorter(self, meters_of(lanes), [junction])
+  proof each_lane_leads_nearer(@county, lanes, @start, [junction])
   lanes
 }
 
@@ -186,6 +224,52 @@ fn Ways.last_lane_to(self, junction: JunctionId) -> Lane {
   @county.lanes[edge]
 }
 
-pub fn Ways.nearest_depot(self) -> JunctionId {
-  @county.depots.min_by(depot => @meters_to(depot)) else panic("a county has a depot")
+// Returns the nearest depot, and the lanes that lead to it.
+pub fn Ways.to_nearest_depot(self) -> (JunctionId, List<Lane>) {
+  claim @county.is_nearest_depot(result.0, @start)
+  claim @county.is_route(result.1, @start) and end_of(result.1, @start) == result.0
+  claim every lane in result.1 { @county.is_nearer(lane.id.to, @start, @county.depots) }
+
+  depot = @county.depots.min_by(depot => @meters_to(depot)) else panic("a county has a depot")
+  lanes = @lanes_to(depot)
+  proof no_route_is_shorter(self, meters_of(lanes), @county.depots)
+  proof each_lane_leads_nearer(@county, lanes, @start, @county.depots)
+  prove @county.joins(lanes, @start, [depot])
+  (depot, lanes)
+}
+
+// ## Why the ways are the shortest
+
+proof fn no_route_is_shorter(ways: Ways, meters: Int, goals: [JunctionId]) {
+  require every goal in goals { meters <= ways.paths.cost_spec(goal) }
+  claim ways.county.takes_at_least(meters, ways.start, goals)
+
+  prove every route: List<Lane> {
+    if ways.county.is_route(route, ways.start) {
+      ways.paths.cost_spec(end_of(route, ways.start)) <= meters_of(route)
+    }
+  } by {
+    route_bounds_cost(ways, route)
+  }
+}
+
+proof fn route_bounds_cost(ways: Ways, route: [Lane]) {
+  require ways.county.is_route(route, ways.start)
+  claim ways.paths.cost_spec(end_of(route, ways.start)) <= meters_of(route)
+
+  if route.last() is some(lane) {
+    route_bounds_cost(ways, route[..route.size - 1])
+    prove ways.paths.cost_spec(lane.id.to) <= ways.paths.cost_spec(lane.id.from) + lane.meters
+  }
+}
+
+proof fn each_lane_leads_nearer(county: County, way: List<Lane>, start: Int, goals: [JunctionId]) {
+  require county.joins(way, start, goals) and county.takes_at_least(meters_of(way), start, goals)
+  claim every lane in way { county.is_nearer(lane.id.to, start, goals) }
+
+  prove every at in 0..way.size { county.is_nearer(way[at].id.to, start, goals) } by {
+    prove county.joins(way[at + 1..], way[at].id.to, goals)
+    prove meters_of(way[at + 1..]) < meters_of(way)
+    prove county.takes_at_least(meters_of(way[at + 1..]) + 1, start, goals)
+  }
 }

@@ -14,7 +14,7 @@ test "the nearest depot is the nearest by road, keeping to one-way roads" {
     road 4 2 local 1200
     """)
   ways = county.ways_from(1)
-  expect ways.nearest_depot() == 4
+  expect ways.to_nearest_depot() == (4, ways.lanes_to(4))
   expect ways.meters_to(4) == 1800 and ways.meters_to(2) == 3000
   expect ways.lanes_to(4).map(lane => lane.id.to) == [3, 4]
   expect ways.lanes_to(1).is_empty()

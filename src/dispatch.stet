@@ -61,8 +61,7 @@ pub fn next_move(
 // Says how much salt it takes to get a run, or a driver could be sent back again and again.
 fn refill(county: County, position: JunctionId, needs: Needs) -> Answer {
   least = county.lanes.filter(lane => needs.has(lane.id)).map(lane => lane.salt()).min()
-  ways = county.ways_from(position)
-  depot = ways.nearest_depot()
-  drive = directions.describe(county, ways.lanes_to(depot), []).drive
+  (depot, way) = county.ways_from(position).to_nearest_depot()
+  drive = directions.describe(county, way, []).drive
   :refill(depot: depot, salt: max(reserve_salt, least else 0), drive: drive)
 }
