@@ -41,6 +41,16 @@ pub fn describe(county: County, approach: [Lane], stretch: [Lane]) -> Directions
   }
 
   claim result.plow.is_empty() == result.plowed.is_empty()
+
+  // The drive covers at least the start of the approach, and stops short only for lack of room.
+  claim result.drive.is_empty() == approach.is_empty()
+  claim any covered in 0..=approach.size {
+    driving.are_legs(county, none, result.drive, approach[..covered])
+      and result.drive.last()?.to == approach[..covered].last()?.id.to
+      and (covered == approach.size or result.drive.size == max_legs)
+  }
+
+  claim if result.plowed.is_empty() { stretch.is_empty() or result.drive.size == max_legs }
   claim if not result.plowed.is_empty() {
     driving.are_legs(county, none, result.drive, approach)
       and driving.are_legs(county, approach.last(), result.plow, result.plowed)
@@ -57,12 +67,13 @@ fn first_legs(county: County, arrival: Lane?, lanes: [Lane], limit: Size) -> (Li
   proved require every lane in lanes { county.lanes.has(lane) }
   claim result.0.size <= limit and result.1 <= lanes.size
   claim result.0.size <= result.1 and (result.1 == lanes.size or result.0.size == limit)
+  claim result.0.is_empty() == (result.1 == 0)
   claim if result.1 > 0 { result.0.last()?.to == lanes[result.1 - 1].id.to }
   claim driving.are_legs(county, arrival, result.0, lanes[..result.1])
 
   var legs = List<Leg>(), covered = 0, previous = arrival
   while covered < lanes.size and legs.size < limit {
-    invariant legs.size <= covered <= lanes.size
+    invariant legs.size <= covered <= lanes.size and legs.is_empty() == (covered == 0)
     invariant if covered > 0 { legs.last()?.to == lanes[covered - 1].id.to }
     invariant previous == driving.arrival_after(arrival, lanes[..covered])
     invariant driving.are_legs(county, arrival, legs, lanes[..covered])

@@ -1,6 +1,6 @@
 // What legs mean to a driver, as README.md tells it. These are terms for claims, and never run.
-import ./county { County, Lane, end_of }
-import ./directions { Leg, Turn }
+import ./county { County, JunctionId, Lane, end_of }
+import ./directions { Leg, Turn, stop_of }
 
 // Whether a driver at `start`, who came in on `arrival`, drives just these lanes by following the
 // legs.
@@ -12,6 +12,13 @@ pub spec fn leads_over(
   lanes: [Lane],
 ) -> Bool {
   county.is_route(lanes, start) and are_legs(county, arrival, legs, lanes)
+}
+
+// Whether the legs can be followed from `start`, and end nearer to the goals than that is.
+pub spec fn leads_nearer(county: County, start: Int, legs: [Leg], goals: [JunctionId]) -> Bool {
+  legs.size > 0
+    and (any lanes: List<Lane> { leads_over(county, start, none, legs, lanes) })
+    and county.is_nearer(stop_of(legs, start), start, goals)
 }
 
 // The lane that a driver last came in on, after driving these.

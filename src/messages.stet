@@ -65,6 +65,18 @@ pub type Answer =
   | canceled  // This takes the place of a run that the office took back.
   | status(Status)
 
+// Whether a DRIVE or a REFILL gets a truck at `position` nearer to where it's being sent. A REFILL
+// sends it to the nearest depot, and ends short of that only if the message is full.
+pub spec fn Answer.makes_headway(self, county: County, position: JunctionId) -> Bool {
+  match self {
+    :drive_toward(goal, legs) => driving.leads_nearer(county, position, legs, [goal.from])
+    :refill(depot, _, legs) => county.is_nearest_depot(depot, position)
+      and (legs.size == 0 or driving.leads_nearer(county, position, legs, county.depots))
+      and (directions.stop_of(legs, position) == depot or legs.size == 16)
+    else => true
+  }
+}
+
 // A refused request changes nothing, and doesn't use up its number.
 pub type Refusal =
   | syntax

@@ -52,6 +52,13 @@ pub spec fn is_stretch(lanes: [Lane], start: Int) -> Bool {
   lanes.size > 0 and is_unbroken(lanes, start) and lanes.all_distinct(lane => lane.id)
 }
 
+// Whether the goal is still a lane that may be given out, and the salt covers it.
+pub spec fn can_keep_to(goal: LaneId?, county: County, needs: Needs, salt: Int) -> Bool {
+  any lane in county.lanes {
+    lane.id == goal and needs.has(lane.id) and lane.salt() <= salt
+  }
+}
+
 spec fn can_start(lane: Lane, county: County, supply: Supply) -> Bool {
   county.lanes.has(lane) and supply.needs.has(lane.id) and lane.salt() <= supply.salt
 }
@@ -80,7 +87,13 @@ pub fn plan(
       and is_stretch(chosen.stretch, end_of(chosen.approach, position))
   }
 
-  claim if result is some(chosen) { needs.has(chosen.goal) }
+  claim if result is some(chosen) {
+    needs.has(chosen.goal) and every lane in chosen.approach {
+      county.is_nearer(lane.id.to, position, [chosen.goal.from])
+    }
+  }
+
+  claim if result is some(chosen) and can_keep_to(goal, county, needs, salt) { chosen.goal == goal }
   claim (result is none)
     == every lane in county.lanes { not needs.has(lane.id) or lane.salt() > salt }
 
@@ -96,6 +109,7 @@ pub fn plan(
   while approach.last() is some(lane) and best.can_take(lane, supply, full_extent) {
     invariant best.lanes.size > 0 and best.is_sound(county, supply, best.lanes[0])
     invariant county.is_route(approach, position)
+    invariant every step in approach { county.is_nearer(step.id.to, position, [first.from]) }
     invariant end_of(approach, position) == best.lanes[0].id.from
 
     best.lanes.insert(0, lane)
@@ -109,6 +123,10 @@ pub fn plan(
 // The nearest lanes are always tried, since the promising ones may all turn out to be short scraps.
 fn first_lanes(county: County, ways: Ways, supply: Supply, goal: LaneId?) -> List<Lane> {
   claim every lane in result { can_start(lane, county, supply) }
+  claim if can_keep_to(goal, county, supply.needs, supply.salt) {
+    every lane in result { lane.id == goal }
+  }
+
   claim if result.is_empty() {
     every lane in county.lanes { not supply.needs.has(lane.id) or lane.salt() > supply.salt }
   }

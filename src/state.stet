@@ -183,6 +183,23 @@ pub fn State.handle(
       }
   }
 
+  // **Headway.** Each DRIVE or REFILL ends nearer to its goal than the truck is. A truck that obeys
+  // a DRIVE is given no other goal, for as long as it could plow that one. So it gets there.
+  claim if succeeds and is_new and request.command is :next(report) {
+    result.makes_headway(county, report.position)
+  }
+
+  claim if succeeds
+      and is_new
+      and request.command is :next(report)
+      and (old self).exchanges.row(sender)?.answer is some(:drive_toward(goal, legs))
+      and legs.last()?.to == report.position
+      and @is_open_to(sender, goal)
+      and report.salt >= 200
+      and any lane in county.lanes { lane.id == goal and lane.salt() <= report.salt } {
+    result is :run(_) or result is :drive_toward(same, _) and same == goal
+  }
+
   // **Passes.** Only the very lanes of a finished run are cleared, and so not those that go the
   // other way. They're cleared of the snow that had fallen when the run was given out.
   claim if succeeds and result is :run(run) and is_new {
