@@ -151,4 +151,16 @@ fn compass_point(east: Int, north: Int) -> Turn {
   if north > 0 { :north } else { :south }
 }
 
-pub fn text(legs: [Leg]) -> Text { legs.map(leg => "{leg.turn.letter}{leg.to}").join(" ") }
+pub fn text(legs: [Leg]) -> Text {
+  claim result.size <= max(7 * legs.size - 1, 0)
+
+  var words = ""
+  for done, leg in legs {
+    invariant words.size <= max(7 * done - 1, 0)
+
+    if done > 0 { words.push(' ') }
+    words.add("{leg.turn.letter}{leg.to}")
+  }
+
+  words
+}

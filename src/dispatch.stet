@@ -45,7 +45,7 @@ pub fn next_move(
   }
 
   claim if report.salt >= 200 and needs.is_empty() { result is :wait }
-  claim result.makes_headway(county, report.position)
+  claim result.makes_headway(county, report.position) and result.is_short()
   claim if result is :drive_toward(toward, _)
       and planner.can_keep_to(goal, county, needs, report.salt) {
     toward == goal
@@ -65,7 +65,7 @@ pub fn next_move(
 
 // Says how much salt it takes to get a run, or a driver could be sent back again and again.
 fn refill(county: County, position: JunctionId, needs: Needs) -> Answer {
-  claim result.makes_headway(county, position)
+  claim result.makes_headway(county, position) and result.is_short()
 
   least = county.lanes.filter(lane => needs.has(lane.id)).map(lane => lane.salt()).min()
   (depot, way) = county.ways_from(position).to_nearest_depot()

@@ -77,6 +77,17 @@ pub spec fn Answer.makes_headway(self, county: County, position: JunctionId) -> 
   }
 }
 
+// Whether it has few enough legs and digits for one message. A status isn't covered.
+pub spec fn Answer.is_short(self) -> Bool {
+  match self {
+    :run(run) => run.drive.size + run.plow.size <= directions.max_legs and 0 <= run.salt <= 99_999
+    :drive_toward(_, legs) | :drive(legs) => legs.size <= directions.max_legs
+    :refill(_, load, legs) => legs.size <= directions.max_legs and 0 <= load <= 99_999
+    :ok | :wait | :canceled => true
+    :status(_) => false
+  }
+}
+
 // A refused request changes nothing, and doesn't use up its number.
 pub type Refusal =
   | syntax

@@ -78,3 +78,8 @@ pub const down_text = "ERR down"
 
 // A reply begins with its request's number, so that a late one can be told from the one that's due.
 pub fn reply(number: RequestNumber, text: Str) -> Text { "{number} {text}\n" }
+
+pub proof fn a_short_answer_fits_one_message(number: RequestNumber, answer: Answer) {
+  require answer.is_short()
+  claim reply(number, answer_text(answer)).size <= 160
+}

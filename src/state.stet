@@ -200,6 +200,9 @@ pub fn State.handle(
     result is :run(_) or result is :drive_toward(same, _) and same == goal
   }
 
+  // **Size.** protocol.stet shows that such an answer fits in one message.
+  claim if succeeds and is_new and request.command is not :status(_) { result.is_short() }
+
   // **Passes.** Only the very lanes of a finished run are cleared, and so not those that go the
   // other way. They're cleared of the snow that had fallen when the run was given out.
   claim if succeeds and result is :run(run) and is_new {
