@@ -13,6 +13,9 @@ import ./map_file
 import ./state { database }
 import ./talk
 
+// Nothing gets past the test of the caller's role.
+claim never uses state.State.handle except [talk.respond]
+
 // Gives each snowplow its next run of road, over UDP.
 data Options is cli.Cli {
   listen: net.Address,  // where to receive datagrams

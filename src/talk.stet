@@ -5,11 +5,12 @@ import net
 import tasks
 import server/rate
 import server/rules
+import server/saved_state
 import ./access { Caller, Roster }
 import ./county { County }
-import ./messages { Refusal, Request }
+import ./messages { Answer, Refusal, Request }
 import ./protocol { Envelope }
-import ./state { database }
+import ./state { State, database }
 
 // While this many requests are in progress, more wait in the socket's buffer or are dropped.
 const max_requests_at_once = 256
@@ -60,6 +61,21 @@ fn handle_datagram(socket: net.Socket, county: County, roster: Roster, datagram:
 }
 
 fn respond(county: County, caller: Caller, envelope: Envelope) -> Text {
+  // Only what the caller sent is carried out, in its own name, and only if its role allows it.
+  claim before State.handle(_, _, sender, request, _) {
+    sender == caller.name
+      and request.number == envelope.number
+      and request.command == envelope.command
+      and (caller.role is :truck) == (request.command is :next(_) | :park(_))
+  }
+
+  // The text is that of an answer that the store has saved.
+  claim if succeeds {
+    any saved_state.Database<State>.change<Answer>(_, _) returned saved {
+      result == protocol.answer_text(saved)
+    }
+  }
+
   command = envelope.command else fail Refusal.syntax
   if caller.role != access.role_for(command) { fail Refusal.denied }
 
