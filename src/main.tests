@@ -1,8 +1,8 @@
 // These tests run the real main on a simulated network, disk and clock.
 import tasks
 import server/scenarios {
-  checkpoint, power_loss, run_command, send_sigterm, set_disk_fault, start, udp_connect_to, wait,
-  write_bytes, write_file,
+  checkpoint, count_files_containing, power_loss, run_command, send_sigterm, set_disk_fault, start,
+  udp_connect_to, wait, write_bytes, write_file,
 }
 
 with scenarios
@@ -91,6 +91,24 @@ test "a stranger, or a datagram that isn't a request, gets no reply" {
   })
 }
 
+test "a token that's nearly right gets no reply, and no token is saved or sent back" {
+  with_server(() => {
+    for token in [
+      "secret-token-of-offic", "secret-token-of-office2", "SECRET-TOKEN-OF-OFFICE", "office",
+    ] {
+      expect send_bytes("mallory", "{token} 1 SNOW 20") == ""
+    }
+
+    expect send("office", "1 SNOW 20") == "1 OK"
+    expect send("ann", "1 NEXT - 1 2000") == main_road
+    expect send("office", "2 STATUS") == "2 LANES 2 waiting 4 held RUN ann 1 0min"
+    send_sigterm()
+
+    // That's the file of tokens itself.
+    expect count_files_containing("secret-token") == 1
+  })
+}
+
 test "a shutdown is prompt and clean" {
   with_server(() => {
     expect send("office", "1 SNOW 20") == "1 OK"
@@ -171,6 +189,21 @@ test "trucks that ask at once get different lanes, and copies of a request get t
   })
 }
 
+test "a RELEASE that races with the truck's report takes back that run or nothing" {
+  with_server(() => {
+    expect send("office", "1 SNOW 20") == "1 OK"
+    expect send("ann", "1 NEXT - 1 2000") == main_road
+    requests = [("office", "2 RELEASE ann 1"), ("ann", "2 NEXT 1 1 1760")]
+    replies = simulate(only: [], () => tasks.map(requests, ((sender, text)) => send(sender, text)))
+
+    // If the run was taken back first, the report clears nothing and the road is given out again.
+    expect replies == ["2 OK", "2 RUN 240kg PLOW E3 U1"]
+      or replies == ["2 ERR unheld", "2 RUN 60kg DRIVE E2 PLOW R4 U2"]
+    expect send("ann", "2 NEXT 1 1 1760") == replies[1]
+    expect send("bob", "1 NEXT - 1 2000") == if replies[0] == "2 OK" { side_road } else { "1 WAIT" }
+  })
+}
+
 test "a run that can't be saved isn't sent" {
   with_server(() => {
     expect send("office", "1 SNOW 20") == "1 OK"
@@ -219,6 +252,23 @@ test "whatever fails, a finished run is cleared once its report has been repeate
     power_loss()
     start([])
     expect send("office", "2 STATUS") == "2 LANES 2 waiting 0 held"
+  })
+}
+
+test "whatever fails, a run that the office was told it took back stays taken back" {
+  with_server(() => {
+    expect send("office", "1 SNOW 20") == "1 OK"
+    expect send("ann", "1 NEXT - 1 2000") == main_road
+    first = simulate(() => send("office", "2 RELEASE ann 1"))
+    if first != "2 OK" {
+      expect first == "" or first == "2 ERR down"
+      expect send("office", "2 RELEASE ann 1") == "2 OK"
+    }
+
+    power_loss()
+    start([])
+    expect send("ann", "1 NEXT - 1 2000") == "1 CANCELED"
+    expect send("bob", "1 NEXT - 1 2000") == main_road
   })
 }
 

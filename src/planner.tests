@@ -48,6 +48,20 @@ test "snow on the way to a run is plowed too, if there's salt to spare" {
   expect planned(1, needs, salt: 900) == (4, 19)
 }
 
+test "a run has at most 60 lanes or 15 km, and 80 or 20 km with those on the way to it" {
+  (meters, grown, whole) = each((10, 60, 80), (500, 30, 40))
+  var text = "junction 1 10 0\ndepot 1\n"
+  for id in 2..=200 {
+    text.add("junction {id} {id * 10} 0\nroad {id - 1} {id} local {meters}\n")
+  }
+
+  county = map_file.parse(text)
+
+  expect plan(county, 1, Map.of_pairs(eastbound(1, 200, 1)), 9_000)?.stretch.size == grown
+  needs = Map.of_pairs(eastbound(1, 50, 0.01) + eastbound(50, 200, 9))
+  expect plan(county, 1, needs, 9_000)?.stretch.size == whole
+}
+
 test "a lane that's longer than any run still gets plowed" {
   county = map_file.parse("junction 1 0 0\njunction 2 9 0\ndepot 1\nroad 1 2 local 100000")
   needs = Map.of(county.lanes, lane => (lane.id, 1.0))

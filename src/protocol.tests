@@ -24,6 +24,14 @@ test "a report is read field by field" (report: Report, number: RequestNumber) {
     == Envelope { token: "key", number, command: :next(report) }
 }
 
+test "the other commands are read field by field" (run: RequestNumber, depth: SnowMillimeters) {
+  expect parse("key 1 PARK {run}")?.command == some(:park(run))
+  expect parse("key 1 PARK -")?.command == some(:park(none))
+  expect parse("key 1 SNOW {depth}")?.command == some(:snow(depth))
+  expect parse("key 1 RELEASE ann {run}")?.command == some(:release("ann", run))
+  expect parse("key 1 STATUS ann")?.command == some(:status("ann"))
+}
+
 test "no datagram makes the parser panic" (bytes: List<u8>, rest: Text) {
   _ = parse(bytes)
   _ = parse("key 1 {rest}")
