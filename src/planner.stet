@@ -112,8 +112,7 @@ pub fn plan(
     invariant every step in approach { county.is_nearer(step.id.to, position, [first.from]) }
     invariant end_of(approach, position) == best.lanes[0].id.from
 
-    best.lanes.insert(0, lane)
-    best.add_totals(lane, supply)
+    best.begin_with(county, lane, supply)
     approach.truncate(approach.size - 1)
   }
 
@@ -191,6 +190,16 @@ fn Stretch.followed_by(take self, county: County, lane: Lane, supply: Supply) ->
   @lanes.push(lane)
   @add_totals(lane, supply)
   self
+}
+
+fn Stretch.begin_with(edit self, county: County, lane: Lane, supply: Supply) {
+  proved require @lanes.size > 0 and @is_sound(county, supply, @lanes[0])
+  proved require county.lanes.has(lane) and lane.id.to == @lanes[0].id.from
+  proved require @can_take(lane, supply, full_extent)
+  claim @is_sound(county, supply, lane)
+
+  @lanes.insert(0, lane)
+  @add_totals(lane, supply)
 }
 
 fn Stretch.add_totals(edit self, lane: Lane, supply: Supply) {
