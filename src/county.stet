@@ -233,8 +233,6 @@ pub fn Ways.to_nearest_depot(self) -> (JunctionId, List<Lane>) {
   depot = @county.depots.min_by(depot => @meters_to(depot)) else panic("a county has a depot")
   lanes = @lanes_to(depot)
   proof no_route_is_shorter(self, meters_of(lanes), @county.depots)
-  proof each_lane_leads_nearer(@county, lanes, @start, @county.depots)
-  prove @county.joins(lanes, @start, [depot])
   (depot, lanes)
 }
 
@@ -257,10 +255,7 @@ proof fn route_bounds_cost(ways: Ways, route: [Lane]) {
   require ways.county.is_route(route, ways.start)
   claim ways.paths.cost_spec(end_of(route, ways.start)) <= meters_of(route)
 
-  if route.last() is some(lane) {
-    route_bounds_cost(ways, route[..route.size - 1])
-    prove ways.paths.cost_spec(lane.id.to) <= ways.paths.cost_spec(lane.id.from) + lane.meters
-  }
+  if route.last() is some(lane) { route_bounds_cost(ways, route[..route.size - 1]) }
 }
 
 proof fn each_lane_leads_nearer(county: County, way: List<Lane>, start: Int, goals: [JunctionId]) {
@@ -268,8 +263,8 @@ proof fn each_lane_leads_nearer(county: County, way: List<Lane>, start: Int, goa
   claim every lane in way { county.is_nearer(lane.id.to, start, goals) }
 
   prove every at in 0..way.size { county.is_nearer(way[at].id.to, start, goals) } by {
+    // The rest of the way leads to a goal too, and it's shorter than the whole.
     prove county.joins(way[at + 1..], way[at].id.to, goals)
     prove meters_of(way[at + 1..]) < meters_of(way)
-    prove county.takes_at_least(meters_of(way[at + 1..]) + 1, start, goals)
   }
 }

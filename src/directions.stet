@@ -73,12 +73,10 @@ fn first_legs(county: County, arrival: Lane?, lanes: [Lane], limit: Size) -> (Li
 
   var legs = List<Leg>(), covered = 0, previous = arrival
   while covered < lanes.size and legs.size < limit {
-    invariant legs.size <= covered <= lanes.size and legs.is_empty() == (covered == 0)
-    invariant if covered > 0 { legs.last()?.to == lanes[covered - 1].id.to }
-    invariant previous == driving.arrival_after(arrival, lanes[..covered])
+    // The legs so far lead over the lanes that are covered, and the driver comes in on the last.
     invariant driving.are_legs(county, arrival, legs, lanes[..covered])
+    invariant previous == driving.arrival_after(arrival, lanes[..covered])
 
-    spec cut = covered
     first = lanes[covered]
     turn = turn_onto(county, previous, first)
 
@@ -88,8 +86,6 @@ fn first_legs(county: County, arrival: Lane?, lanes: [Lane], limit: Size) -> (Li
 
     last = lanes[covered - 1]
     prove driving.turns_onto(county, previous, Leg { turn, to: last.id.to }, first)
-    prove driving.is_leg(county, previous, Leg { turn, to: last.id.to }, lanes[cut..covered])
-    prove lanes[..covered][..cut] == lanes[..cut] and lanes[..covered][cut..] == lanes[cut..covered]
     legs.push(Leg { turn, to: last.id.to })
     previous = last
   }
@@ -107,9 +103,7 @@ fn leg_size(county: County, lanes: [Lane]) -> Size {
 
   var reached = Set.of([lanes[0].id.to])
   for at in 1..lanes.size {
-    invariant every i in 1..at { driving.keeps_to_road(county, lanes[i - 1], lanes[i]) }
     invariant every lane in lanes[..at] { reached.has(lane.id.to) }
-    invariant lanes[..at].all_distinct(lane => lane.id.to)
 
     if onward(county, lanes[at - 1]) != lanes[at] or not reached.add(lanes[at].id.to) { return at }
   }
@@ -156,8 +150,6 @@ pub fn text(legs: [Leg]) -> Text {
 
   var words = ""
   for done, leg in legs {
-    invariant words.size <= max(7 * done - 1, 0)
-
     if done > 0 { words.push(' ') }
     words.add("{leg.turn.letter}{leg.to}")
   }

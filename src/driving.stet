@@ -136,7 +136,4 @@ proof fn leg_fits_one_route(
   prove every at in 1..min(one.size, other.size) {
     if one[at - 1] == other[at - 1] { one[at] == other[at] }
   }
-
-  prove every at in 0..min(one.size, other.size) { one[at] == other[at] }
-  prove one.size == other.size
 }

@@ -109,7 +109,6 @@ pub fn plan(
   while approach.last() is some(lane) and best.can_take(lane, supply, full_extent) {
     invariant best.lanes.size > 0 and best.is_sound(county, supply, best.lanes[0])
     invariant county.is_route(approach, position)
-    invariant every step in approach { county.is_nearer(step.id.to, position, [first.from]) }
     invariant end_of(approach, position) == best.lanes[0].id.from
 
     best.begin_with(county, lane, supply)

@@ -342,9 +342,6 @@ fn State.held_by_others(self, truck: Sender) -> Set<LaneId> {
   }
 
   prove every (sender, exchange) in rows { @exchanges.row(sender) == exchange }
-  prove every id in held {
-    any (sender, _) in rows { sender != truck and @holds(sender, id) }
-  }
 
   held
 }
