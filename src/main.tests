@@ -129,6 +129,16 @@ test "the server doesn't start with a name that's too long or has no single role
   })
 }
 
+test "a name may have 32 bytes" {
+  name = "a".repeat(32)
+  files: List<(Str, [u8])> = [("map", map), ("tokens", "{tokens}{name} 0 secret-token-of-long\n")]
+  scenarios.run(main, settings: arguments.map(word => word[..]), files: files, () => {
+    expect send("office", "1 SNOW 20") == "1 OK"
+    expect send("long", "1 NEXT - 1 2000") == main_road
+    expect send("office", "2 STATUS") == "2 LANES 2 waiting 4 held RUN {name} 1 0min"
+  })
+}
+
 test "the server doesn't start with a bad map, and says where it's wrong" {
   scenarios.run(main, autostart: false, files: [("map", "depot 1"), ("tokens", tokens)], () => {
     result = run_command(arguments.join(" "))

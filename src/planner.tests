@@ -34,6 +34,16 @@ test "a much greater need is worth a drive, and a slightly greater one isn't" {
   expect planned(5, eastbound(5, 8, 1) + eastbound(20, 23, 1.5)) == (5, 8)
 }
 
+test "a good run nearby isn't crowded out by scraps that are in greater need" {
+  var needs = eastbound(1, 16, 1)
+  for from in 17..41 by 2 {
+    needs.push((LaneId { from, to: from + 1 }, 4))
+    needs.push((LaneId { from: from + 1, to: from }, 4))
+  }
+
+  expect planned(1, needs) == (1, 16)
+}
+
 test "a run ends where the salt would run out, or after 15 km" {
   needs = eastbound(1, 41, 1)
   expect planned(1, needs, salt: 180) == (1, 4)
