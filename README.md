@@ -66,14 +66,35 @@ Turns are worked out from the junctions' places, so put a junction at a sharp be
 A lane's need is its priority (main 9, secondary 3, local 1) times the snow since its last pass, and up to twice that as it's neglected. The server looks for the unbroken stretch that clears the most need for each meter driven, counting the empty drive to it. It finds a good one, and not always the best. That takes about 30 ms on a map of 40,000 lanes, and about a second and 250 MB on the largest that's allowed.
 
 ## What's proved
-These are about the answers that the server works out and saves. They rely on the store's library.
-- A repeat of a sender's latest request gets the same answer and changes nothing. Nobody else's request changes that answer, except a RELEASE. An older or reused number is refused.
+These hold for every map and every request.
+
+**Requests**
+- A repeat of a sender's latest request gets the same answer and changes nothing. An older or reused number is refused.
+- A request is carried out only in its sender's name, and only if its role allows it. Such a request with a new number is refused only if it names a junction or a run that isn't there. A refusal changes nothing.
+- Nobody else's request changes a sender's answer, except a RELEASE of that very run, which turns it into CANCELED.
+- A SNOW adds its depth once, and nothing else changes the total. The store also checks on every change that it never goes down.
+
+**Runs**
 - No lane is ever held by two trucks. The store also checks this on every change.
 - A run's lanes never take more salt than the truck reported, and the run states just what they take.
-- When a truck finishes the run that it holds, exactly that run's lanes are recorded as plowed, each in its own direction. No other request records a pass.
-- A truck with at least 200 kg gets a run, or is sent toward one, if its salt covers any of the waiting lanes that were found. Finding them is only tested.
+- A run is one unbroken stretch of the map that starts where its drive ends. It has at least one lane, none twice, and only lanes with snow on them.
+- A driver who follows a run's legs from the reported junction, by the rules under Legs, plows exactly its lanes. The legs fit no other route.
+- When a truck finishes the run that it holds, exactly that run's lanes are recorded as plowed, each in its own direction, as of when the run was given out. No other request records a pass.
+
+**Getting work**
+- A truck with at least 200 kg gets a RUN or a DRIVE if its salt covers any lane that has snow and that no other truck holds. It's told to WAIT only if every lane with snow is held by another truck.
+- The legs of a DRIVE can be followed, and end nearer by road to a lane that's waiting. A truck that asks again there gets a run, or is brought nearer to the same lane, for as long as it could plow that lane. So it can't be sent around in circles.
+- A REFILL names the nearest depot by road. Its legs end there, or else fill the message and end nearer to a depot than the truck was. Its load is more than the truck has, and enough for one of the lanes that are waiting, if any are.
+- The reply to a NEXT or a PARK that's carried out has at most 160 bytes.
+
+### Where the proofs stop
+- They begin with the map, the request and its sender once those have been read, and end with the answer that's saved. Of the reply's text, only its size is proved.
+- What's said of a run is about the map as it was when the run was given out. A repeat gets the same legs even if the map has been edited since.
+- They say nothing of a request that panics or never ends, which gets no reply.
+- They rely on the libraries for the store and for shortest paths.
 
 ## What's only tested
-- That a run is connected, and that its legs lead a driver over exactly its lanes. A simulated driver follows them on generated maps.
-- The choice of run and of depot, the text of the messages and their size, the map's checks, tokens and roles.
-- That an answer that was sent survives a crash, a power failure or a bad disk, and that trucks may ask at the same time.
+- Which of the waiting lanes make up a run, its limits in length, that the drive to it is the shortest, and the preference for main roads and neglected ones.
+- Reading requests, tokens and the map, the check that no truck can be stranded, the text of the replies, what STATUS says, and the size of a STATUS reply or an ERR. A model that knows only the map and the replies' text follows series of requests on generated maps of 16 and 136 junctions.
+- That an answer that was sent survives a crash, a power failure or a bad disk, that requests may come at the same time, and the limit on a sender's rate.
+- That history and held runs outlast an edit to the map.
