@@ -239,16 +239,41 @@ test "a repeat isn't answered while the first copy is still being saved" {
   })
 }
 
+// The network may repeat a request, and each copy is answered. Returns the first reply, if there
+// was one, and all that follow it, so that none is taken for the reply to a later request.
+fn all_replies(sender: Str, first: Str) -> List<Text> {
+  var replies: List<Text> = if first.is_empty() { [] } else { [first] }
+  loop {
+    reply = send_bytes(sender, [])
+    if reply.is_empty() { return replies }
+    replies.push(reply)
+  }
+}
+
+fn expect_that_ann_keeps_her_run(first: Str) {
+  replies = all_replies("ann", first)
+  other = send("bob", "1 NEXT - 1 2000")
+  repeat = send("ann", "1 NEXT - 1 2000")
+  expect [other, repeat].sorted() == [main_road, side_road]
+  expect replies.all(reply => reply == repeat or reply == "1 ERR down")
+}
+
 // This runs many times, with a crash, a power loss or a bad disk at each step in turn.
 test "whatever fails, a run that was sent is still that truck's alone" {
   with_server(() => {
     expect send("office", "1 SNOW 20") == "1 OK"
-    first = simulate(() => send("ann", "1 NEXT - 1 2000"))
+    expect_that_ann_keeps_her_run(simulate(() => send("ann", "1 NEXT - 1 2000")))
+  })
+}
 
-    other = send("bob", "1 NEXT - 1 2000")
-    repeat = send("ann", "1 NEXT - 1 2000")
-    expect [other, repeat].sorted() == [main_road, side_road]
-    expect first == repeat or first == "" or first == "1 ERR down"
+test "a request that arrives twice while the disk is full can be sent again" {
+  with_server(() => {
+    expect send("office", "1 SNOW 20") == "1 OK"
+    first = simulate(replay: "disk_full(write, 1), repeated(datagram, 2)", () => {
+      send("ann", "1 NEXT - 1 2000")
+    })
+
+    expect_that_ann_keeps_her_run(first)
   })
 }
 
@@ -256,7 +281,8 @@ test "whatever fails, a finished run is cleared once its report has been repeate
   with_server(() => {
     expect send("office", "1 SNOW 20") == "1 OK"
     expect send("ann", "1 NEXT - 1 2000") == main_road
-    _ = simulate(() => send("ann", "2 PARK 1"))
+    replies = all_replies("ann", simulate(() => send("ann", "2 PARK 1")))
+    expect replies.all(reply => reply == "2 OK" or reply == "2 ERR down")
 
     expect send("ann", "2 PARK 1") == "2 OK"
     power_loss()
@@ -269,11 +295,9 @@ test "whatever fails, a run that the office was told it took back stays taken ba
   with_server(() => {
     expect send("office", "1 SNOW 20") == "1 OK"
     expect send("ann", "1 NEXT - 1 2000") == main_road
-    first = simulate(() => send("office", "2 RELEASE ann 1"))
-    if first != "2 OK" {
-      expect first == "" or first == "2 ERR down"
-      expect send("office", "2 RELEASE ann 1") == "2 OK"
-    }
+    replies = all_replies("office", simulate(() => send("office", "2 RELEASE ann 1")))
+    expect replies.all(reply => reply == "2 OK" or reply == "2 ERR down")
+    if not replies.has("2 OK") { expect send("office", "2 RELEASE ann 1") == "2 OK" }
 
     power_loss()
     start([])
