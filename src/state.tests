@@ -140,6 +140,22 @@ test "a run stays with a silent truck until the office takes it back" {
   expect desk.ask("office", "5 STATUS ann") == "LANES 4 waiting 4 held"
 }
 
+test "STATUS names the run that's been out longest, even by a second" {
+  (early, late) = each(("ann", "bob"), ("bob", "ann"))
+  var desk = after_snow()
+  expect desk.ask(early, "1 NEXT - 1 500") == "RUN 480kg PLOW E2 U1"
+  desk.now += 1s
+  expect desk.ask(late, "1 NEXT - 1 500") == "RUN 480kg PLOW S5 U1"
+  desk.now += 1h
+  expect desk.ask("office", "2 STATUS") == "LANES 4 waiting 4 held RUN {early} 1 60min"
+}
+
+test "STATUS leaves out the run that it ends, if a truck's name has moved to the office" {
+  var desk = after_snow()
+  expect desk.ask("ann", "1 NEXT - 1 500") == "RUN 480kg PLOW E2 U1"
+  expect desk.ask("ann", "2 STATUS") == "LANES 8 waiting 0 held"
+}
+
 // A zigzag road runs from 1 to 60, and each bend has a dead end. Snow lies only on a long road from
 // 60, a short main one from 1, and a side street of many short lanes from 18. Seen from 2, the long
 // road is the best run. Seen from 18, the short lanes crowd it out of the search, and the best is
