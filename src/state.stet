@@ -73,6 +73,12 @@ spec fn State.has_run(self, truck: Sender, number: RequestNumber) -> Bool {
     and latest.answer is :run(_)
 }
 
+// When the truck was given its run, if it holds one.
+spec fn State.out_since(self, truck: Sender) -> Moment? {
+  latest = @exchanges.row(truck) else return none
+  if latest.answer is :run(run) { run.issued.at } else { none }
+}
+
 // Whether this request is new, and says that the truck has finished the run that it holds.
 spec fn State.is_finishing(self, truck: Sender, request: Request) -> Bool {
   latest = @exchanges.row(truck) else return false
@@ -218,6 +224,19 @@ pub fn State.handle(
         @last_passes.row(id) == (old self).last_passes.row(id)
       }
     }
+  }
+
+  // **Status.** It shows a run that's held, and no truck that was asked about has an older one.
+  claim if succeeds and is_new and request.command is :status(asked) {
+    result is :status(status)
+      and (if status.run is some(shown) {
+        @has_run(shown.truck, shown.number) and (asked is none or asked == shown.truck)
+      })
+      and every truck: Sender {
+        if (asked is none or asked == truck) and @out_since(truck) is some(since) {
+          status.run is some(shown) and @out_since(shown.truck) is some(oldest) and oldest <= since
+        }
+      }
   }
 
   if @exchanges.get(sender) is some(latest) {
