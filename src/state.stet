@@ -300,19 +300,35 @@ fn State.release(edit self, truck: Sender, number: RequestNumber) {
 fn State.status(self, county: County, asker: Sender, truck: Sender?, now: Reading) -> Status {
   proved require now.snowfall == @snowfall
 
-  var runs = List<HeldRun>()
-  for (sender, exchange) in @exchanges.all().to_list() {
-    if exchange.answer is :run(run) and (truck is none or truck == sender) {
-      minutes = (now.at - run.issued.at).seconds() / 60
-      runs.push(HeldRun { truck: sender, number: exchange.request.number, minutes })
-    }
-  }
-
   Status {
     waiting: @needs_open_to(county, asker, now).size,
     held: @held_by_others(asker).size,
-    run: runs.max_by(run => run.minutes),
+    run: @oldest_run(asker, truck, now.at),
   }
+}
+
+// Looks at every truck unless one is named. The asker is left out, since a request ends its run.
+fn State.oldest_run(self, asker: Sender, named: Sender?, now: Moment) -> HeldRun? {
+  claim if result is some(shown) {
+    @has_run(shown.truck, shown.number)
+      and shown.truck != asker
+      and (named is none or named == shown.truck)
+  }
+
+  claim every truck: Sender {
+    if truck != asker and (named is none or named == truck) and @out_since(truck) is some(since) {
+      result is some(shown) and @out_since(shown.truck) is some(oldest) and oldest <= since
+    }
+  }
+
+  runs = @exchanges.all().to_list().filter_map(((truck, exchange)) => {
+    :run(run) = exchange.answer else return none
+    if truck == asker or (named is not none and named != truck) { return none }
+    some((run.issued.at, truck, exchange.request.number))
+  })
+
+  (since, truck, number) = try runs.min_by(((since, _, _)) => since)
+  HeldRun { truck, number, minutes: (now - since).seconds() / 60 }
 }
 
 // The lanes that have snow on them and that no other truck holds. A truck that asks for a new run
