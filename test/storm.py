@@ -1,7 +1,7 @@
 #!/usr/bin/env python3
 # Runs the built server over real sockets: a fleet clears a county across a kill, and then trucks
 # ask for runs on the largest map. The test runner sets PROGRAM and PORT.
-import contextlib, os, socket, subprocess, time
+import contextlib, os, select, socket, subprocess, time
 
 ADDRESS = ("127.0.0.1", int(os.environ["PORT"]))
 SALT_PER_KM = {"main": 60, "secondary": 45, "local": 30}
@@ -134,6 +134,19 @@ def use_the_largest_map():
         print(f"ten requests on the largest map took {time.monotonic() - began:.1f} s")
         assert kinds == ["RUN"] * 9 + ["REFILL"], kinds
         assert office.ask("STATUS").startswith("LANES ")
+        ask_behind_a_faulty_radio(trucks[0], trucks[1])
+
+
+def ask_behind_a_faulty_radio(faulty, other):
+    for _ in range(20):
+        faulty.send_report()
+    assert other.ask("PARK -") == "OK"
+
+    served_first = 0
+    while select.select([faulty.socket], [], [], 0)[0]:
+        faulty.socket.recv(2000)
+        served_first += 1
+    assert served_first < 10, f"a truck waited for {served_first} of another's requests"
 
 
 clear_a_county()
