@@ -239,6 +239,24 @@ test "a repeat isn't answered while the first copy is still being saved" {
   })
 }
 
+test "whatever a sender sends at once, only two requests are taken on, and others are served" {
+  (sender, command) = each(("ann", "NEXT - 1 2000"), ("ann", "PARK -"), ("office", "STATUS"))
+  count = each(2, 3, 20)
+  is_repeat = each(true, false)
+  with_server(() => {
+    set_disk_fault(:slow(2s))
+    replies = tasks.map_index(count + 1, at => {
+      if at == count { return send("bob", "1 PARK -") }
+      number = if is_repeat { 1 } else { at + 1 }
+      send_bytes("radio-{at}", "secret-token-of-{sender} {number} {command}")
+    })
+
+    expect replies[..count].count(reply => not reply.is_empty()) == 2
+    expect replies[count] == "1 OK"
+    expect send(sender, "30 {command}").starts_with("30 ")
+  })
+}
+
 // The network may repeat a request, and each copy is answered. Returns the first reply, if there
 // was one, and all that follow it, so that none is taken for the reply to a later request.
 fn all_replies(sender: Str, first: Str) -> List<Text> {
