@@ -47,7 +47,7 @@ A run goes by the number of the request that got it. FINISHED is that number, or
 | `ERR syntax`, `denied`, `junction`, `unheld` | A bad command, the wrong role, no such junction, or the truck doesn't hold that run. Nothing changed. |
 | `ERR down` | It may or may not have been saved. Send it again. |
 
-A datagram with no valid token or number gets no reply, and nor do a sender's requests past 60 a minute.
+A datagram with no valid token or number gets no reply, and nor does a request past a sender's 60 a minute, or while two of its others are in progress.
 
 ### Legs
 `L18` means "turn left, and keep to the road until junction 18". The first leg starts with `N`, `E`, `S` or `W`. Later ones start with `L`, `R`, `A` (ahead, less than 45° to either side) or `U` (turn back). To keep to the road at a junction, take the only way that isn't back, or else the one ahead. Where two roads fit a leg's letter, it names the very next junction on the right one. An answer has at most 16 legs.
@@ -96,5 +96,5 @@ These hold for every map and every request.
 ## What's only tested
 - Which of the waiting lanes make up a run, its limits in length, that the drive to it is the shortest, and the preference for main roads and neglected ones.
 - Reading requests, tokens and the map, the check that no truck can be stranded, the text of the replies, what STATUS says, and the size of a STATUS reply or an ERR. A model that knows only the map and the replies' text follows series of requests on generated maps of 16 and 136 junctions.
-- That an answer that was sent survives a crash, a power failure or a bad disk, that requests may come at the same time, and the limit on a sender's rate.
+- That an answer that was sent survives a crash, a power failure or a bad disk, that requests may come at the same time, and the limits on one sender's requests.
 - That history and held runs outlast an edit to the map.

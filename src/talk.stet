@@ -6,6 +6,7 @@ import tasks
 import server/rate
 import server/rules
 import server/saved_state
+import server/slots
 import ./access { Caller, Roster }
 import ./county { County }
 import ./messages { Answer, Refusal, Request }
@@ -15,8 +16,9 @@ import ./state { State, database }
 // While this many requests are in progress, more wait in the socket's buffer or are dropped.
 const max_requests_at_once = 256
 
-// This is far more than a radio manages. It keeps one faulty sender from holding up the rest.
+// These are more than a radio needs. They keep one faulty sender from holding up the rest.
 const sender_rate = rate.Rate { name: "requests", n: 60, per: 1m }
+const sender_slots = slots.Limit { name: "requests in progress", max_per_key: 2 }
 
 data Datagram { peer: net.Peer, bytes: List<u8> }
 
@@ -45,8 +47,15 @@ fn handle_datagram(socket: net.Socket, county: County, roster: Roster, datagram:
   envelope = protocol.parse(datagram.bytes) else return
   caller = roster.caller(envelope.token) else return
   if not rate.spend(sender_rate, caller.name, 1) { return }
+  text =
+    slots.try_run(sender_slots, caller.name, () => reply_text(county, caller, envelope)) else return
 
-  text = respond(county, caller, envelope) catch e {
+  // If the reply is lost, here or on the air, the sender repeats its request.
+  _ = Udp.reply(socket, datagram.peer, protocol.reply(envelope.number, text))
+}
+
+fn reply_text(county: County, caller: Caller, envelope: Envelope) -> Text {
+  respond(county, caller, envelope) catch e {
     match e {
       Refusal(refusal) => protocol.refusal_text(refusal)
       error.Error(failure) => {
@@ -55,9 +64,6 @@ fn handle_datagram(socket: net.Socket, county: County, roster: Roster, datagram:
       }
     }
   }
-
-  // If the reply is lost, here or on the air, the sender repeats its request.
-  _ = Udp.reply(socket, datagram.peer, protocol.reply(envelope.number, text))
 }
 
 fn respond(county: County, caller: Caller, envelope: Envelope) -> Text {
