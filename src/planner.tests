@@ -44,6 +44,42 @@ test "a good run nearby isn't crowded out by scraps that are in greater need" {
   expect planned(1, needs) == (1, 16)
 }
 
+// The lines for a road of five-meter lanes that leads from a junction through `count` new ones.
+fn scraps(from: Int, first_id: Int, count: Int) -> Text {
+  var text = ""
+  for id in first_id..first_id + count {
+    text.add("junction {id} {id} -9\n")
+    text.add("road {if id == first_id { from } else { id - 1 }} {id} local 5\n")
+  }
+
+  text
+}
+
+test "a truck isn't sent 20 km for scraps while a long road waits 500 m away" {
+  county = map_file.parse("""
+    junction 1 0 0
+    junction 2 20000 0
+    junction 3 0 500
+    junction 4 0 15500
+    depot 1
+    road 1 2 local 20000
+    road 1 3 local 500
+    road 3 4 local 15000
+    {scraps(1, 10, 4)}{scraps(2, 20, 13)}
+    """)
+  var needs = Needs()
+  for lane in county.lanes {
+    needs[lane.id] = match max(lane.id.from, lane.id.to) {
+      1..=3 => continue
+      4 => 3
+      10..=19 => 1
+      else => 9
+    }
+  }
+
+  expect plan(county, 1, needs, 3_000)?.goal == LaneId { from: 3, to: 4 }
+}
+
 test "a run ends where the salt would run out, or after 15 km" {
   needs = eastbound(1, 41, 1)
   expect planned(1, needs, salt: 180) == (1, 4)
