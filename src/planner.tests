@@ -2,13 +2,13 @@ import ./map_file
 import ./towns { Corner, Street, Town }
 
 // A straight main road through junctions 1 to 41, which are a kilometer apart.
-fn highway() -> County {
+fn highway() -> Text {
   var text = "junction 1 1000 0\ndepot 1\n"
   for id in 2..=41 {
     text.add("junction {id} {id * 1000} 0\nroad {id - 1} {id} main 1000\n")
   }
 
-  map_file.parse(text)
+  text
 }
 
 // Gives each lane from `from` up to `to` the same need.
@@ -18,7 +18,7 @@ fn eastbound(from: JunctionId, to: JunctionId, need: F64) -> List<(LaneId, F64)>
 
 // Returns the junctions at which the plowing starts and ends.
 fn planned(start: JunctionId, needs: List<(LaneId, F64)>, salt: Int = 9_000) -> (Int, Int)? {
-  county = highway()
+  county = map_file.parse(highway())
   stretch = (try plan(county, start, Map.of_pairs(needs), salt)).stretch
   (stretch[0].id.from, stretch[stretch.size - 1].id.to)
 }
@@ -78,6 +78,35 @@ test "a truck isn't sent 20 km for scraps while a long road waits 500 m away" {
   }
 
   expect plan(county, 1, needs, 3_000)?.goal == LaneId { from: 3, to: 4 }
+}
+
+type Milepost = Int where 1 <= it <= 40
+type ScrapCount = Int where 1 <= it <= 20
+
+test "a plan is never worse than driving to any one lane and plowing just that" (
+  start: Milepost,
+  side_roads: [(Milepost, ScrapCount, u8); 4],
+  snowy: [(Milepost, u8); 2],
+) {
+  var text = highway(), needs = Needs()
+  for at, (from, count, _) in side_roads { text.add(scraps(from, 100 * (at + 1), count)) }
+  county = map_file.parse(text)
+  for (from, level) in snowy { needs[LaneId { from, to: from + 1 }] = F64(level) + 1 }
+  for lane in county.lanes {
+    if side_roads.get(max(lane.id.from, lane.id.to) / 100 - 1) is some((_, _, level)) {
+      needs[lane.id] = F64(level) + 1
+    }
+  }
+
+  // A plan's worth is the need that it clears for each meter driven. A stop counts as 2 km.
+  chosen = plan(county, start, needs, 9_000) else panic("there's work")
+  worth = chosen.stretch.sum(lane => needs[lane.id] * F64(lane.meters))
+    / F64(2_000 + (chosen.approach + chosen.stretch).sum(lane => Int(lane.meters)))
+  ways = county.ways_from(start)
+  for lane in county.lanes {
+    cleared = (needs.get(lane.id) else continue) * F64(lane.meters)
+    expect worth >= cleared / F64(2_000 + ways.meters_to(lane.id.from) + lane.meters)
+  }
 }
 
 test "a run ends where the salt would run out, or after 15 km" {
