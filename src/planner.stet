@@ -118,7 +118,8 @@ pub fn plan(
   Plan { approach, stretch: best.lanes, goal: first }
 }
 
-// The nearest lanes are always tried, since the promising ones may all turn out to be short scraps.
+// The promising lanes may all turn out to be short scraps. So the nearest ones are always tried
+// too, and the one that makes the best run by itself.
 fn first_lanes(county: County, ways: Ways, supply: Supply, goal: LaneId?) -> List<Lane> {
   claim every lane in result { can_start(lane, county, supply) }
   claim if can_keep_to(goal, county, supply.needs, supply.salt) {
@@ -135,7 +136,18 @@ fn first_lanes(county: County, ways: Ways, supply: Supply, goal: LaneId?) -> Lis
 
   var ranked = lanes.map(lane => (promise(ways, supply, lane), lane))
   ranked[min(nearby_starts, ranked.size)..].sort_by(((promise, _)) => -promise)
-  ranked.first_items(nearby_starts + promising_starts).map(((_, lane)) => lane)
+  var starts = ranked.first_items(nearby_starts + promising_starts).map(((_, lane)) => lane)
+  if lanes.max_by(lane => score_alone(ways, supply, lane)) is some(lane) {
+    starts.push_unique(lane)
+  }
+
+  starts
+}
+
+// The score of a stretch that has just this lane.
+fn score_alone(ways: Ways, supply: Supply, lane: Lane) -> F64 {
+  cost = stop_cost + ways.meters_to(lane.id.from) + lane.meters
+  supply.needs[lane.id] * F64(lane.meters) / F64(cost)
 }
 
 // Ranks a lane as if a whole run of such lanes began with it.

@@ -35,10 +35,11 @@ test "a much greater need is worth a drive, and a slightly greater one isn't" {
 }
 
 test "a good run nearby isn't crowded out by scraps that are in greater need" {
+  need = each(4.0, 7.0)
   var needs = eastbound(1, 16, 1)
   for from in 17..41 by 2 {
-    needs.push((LaneId { from, to: from + 1 }, 4))
-    needs.push((LaneId { from: from + 1, to: from }, 4))
+    needs.push((LaneId { from, to: from + 1 }, need))
+    needs.push((LaneId { from: from + 1, to: from }, need))
   }
 
   expect planned(1, needs) == (1, 16)

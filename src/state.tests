@@ -158,9 +158,9 @@ test "STATUS leaves out the run that it ends, if a truck's name has moved to the
 
 // A zigzag road runs from 1 to 60, and each bend has a dead end. Snow lies only on a long road from
 // 60, a short main one from 1, and a side street of many short lanes from 18. Seen from 2, the long
-// road is the best run. Seen from 18, the short lanes crowd it out of the search, and the best is
-// the one from 1.
-fn between_two_runs() -> Desk {
+// road is the best run. Seen from 18, the short lanes crowd it out of the search if it's in many
+// `pieces`, and the best is the one from 1.
+fn between_two_runs(pieces: Int = 15) -> Desk {
   var text = "junction 1 0 0\ndepot 1\n"
   for id in 2..=60 {
     (east, north) = (id / 2 * 1000, (id - 1) / 2 * 1000)
@@ -168,8 +168,13 @@ fn between_two_runs() -> Desk {
     text.add("road {id - 1} {id} local 1000\nroad {id} {id + 100} local 30\n")
   }
 
-  text.add("junction 200 30000 44000\nroad 60 200 secondary 15000\n")
-  text.add("junction 201 -200 0\nroad 1 201 main 200\n")
+  for piece in 1..=pieces {
+    id = 200 + pieces - piece
+    text.add("junction {id} 30000 {29_000 + piece * 15_000 / pieces}\n")
+    text.add("road {if piece == 1 { 60 } else { id + 1 }} {id} secondary {15_000 / pieces}\n")
+  }
+
+  text.add("junction 250 -200 0\nroad 1 250 main 200\n")
   for id in 300..316 {
     text.add("junction {id} {8995 - (id - 300) * 5} 8005\n")
     text.add("road {if id == 300 { 18 } else { id - 1 }} {id} local 5\n")
@@ -205,7 +210,7 @@ test "a truck that leaves its way is planned for afresh" {
 }
 
 test "a DRIVE holds no lane, and a truck whose goal is gone gets other work" {
-  var desk = between_two_runs()
+  var desk = between_two_runs(pieces: 1)
   expect desk.ask("ann", "1 NEXT - 2 5000").ends_with(" R18")
 
   is_taken = each(true, false)
