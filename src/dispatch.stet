@@ -38,7 +38,7 @@ pub fn next_move(
 
   claim match result {
     :run(_) => can_work
-    :drive_toward(toward, _) => can_work and needs.has(toward)
+    :drive_toward(toward, _) => can_work and planner.can_keep_to(toward, county, needs, report.salt)
     :refill(_, load, _) => not can_work and load > report.salt and is_enough(load, county, needs)
     :wait => report.salt >= 200 and needs.is_empty()
     else => false

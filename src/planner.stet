@@ -88,7 +88,7 @@ pub fn plan(
   }
 
   claim if result is some(chosen) {
-    needs.has(chosen.goal) and every lane in chosen.approach {
+    can_keep_to(chosen.goal, county, needs, salt) and every lane in chosen.approach {
       county.is_nearer(lane.id.to, position, [chosen.goal.from])
     }
   }

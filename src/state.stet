@@ -124,6 +124,11 @@ pub fn State.handle(
 
   claim if fails { identical(self, old self) }
 
+  // **Receipts.** A request that asks for nothing back is answered OK, and no other is.
+  claim if succeeds and is_new {
+    (result is :ok) == (request.command is :park(_) | :snow(_) | :release(_, _))
+  }
+
   // **Releases.** Nobody else's request changes a sender's answer, unless it's a new RELEASE of
   // that very run. Then the answer becomes CANCELED, and the request stays as it was.
   claim every other: Sender {
@@ -165,6 +170,7 @@ pub fn State.handle(
 
   // **Work.** A run has only lanes with snow on them, and no such lane is overlooked. A truck with
   // 200 kg waits only if there's none, and refills only if there are some and it can salt none.
+  // A DRIVE leads toward one that it can salt.
   claim if succeeds and is_new and request.command is :next(report) {
     has_work = any lane in county.lanes { @is_open_to(sender, lane.id) }
     can_work = report.salt >= 200
@@ -172,7 +178,9 @@ pub fn State.handle(
 
     match result {
       :run(run) => can_work and every lane in run.lanes { @is_open_to(sender, lane.id) }
-      :drive_toward(goal, _) => can_work and @is_open_to(sender, goal)
+      :drive_toward(goal, _) => can_work
+        and @is_open_to(sender, goal)
+        and any lane in county.lanes { lane.id == goal and lane.salt() <= report.salt }
       :refill(_, _, _) => not can_work and (has_work or report.salt < 200)
       :wait => not has_work and report.salt >= 200
       else => false
