@@ -226,6 +226,16 @@ test "a run that can't be saved isn't sent" {
   })
 }
 
+test "a run that was saved can be repeated while the disk is full" {
+  with_server(() => {
+    expect send("office", "1 SNOW 20") == "1 OK"
+    expect send("ann", "1 NEXT - 1 2000") == main_road
+    set_disk_fault(:full)
+    expect send("bob", "1 NEXT - 1 2000") == "1 ERR down"
+    expect send("ann", "1 NEXT - 1 2000") == main_road
+  })
+}
+
 test "a repeat isn't answered while the first copy is still being saved" {
   with_server(() => {
     expect send("office", "1 SNOW 20") == "1 OK"
