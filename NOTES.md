@@ -4,6 +4,11 @@
 - **When does a silent truck lose its run?** The spec doesn't say. A truck that's out of radio range may still be plowing, so a run never expires. The office takes it back by hand, and until then nobody else plows its lanes.
 - **What does a repeat get once its run is over?** The same run could by then be another truck's. So only a sender's latest request can be repeated, and only until the office takes its run back. Any other repeat is told so, and gets no run.
 - **Where does the snow come from?** The spec names no source. The office reports each fall, as one figure for the whole county. Snow never melts: it stays on a lane until that lane is plowed.
+- **May the map change under a run that's out?** For now it may. A repeat then gets its old legs, even over a road that's gone. And a road that's split or renumbered counts as new lanes, so a second truck can be given it, despite rules 2 and 5. The server could instead refuse to start on such a map until those runs have ended, which could delay closing a road.
+- **Should a truck refill rather than drive far for a scrap?** For now, one with 200 kg is sent to any lane that it can salt, however far off, even from a depot beside a main road that needs 300 kg. To weigh a refill against that, the server would have to know how much each truck holds.
+- **Should a DRIVE reserve its lane?** It doesn't, so several far-off trucks can be sent toward the last lane, all but one for nothing. If it did, a nearer truck would have to leave that lane waiting.
+- **May one name have two tokens?** It may, which helps in changing a token. But two trucks that are listed under one name by mistake count as one, and can get the same run. The server could refuse such a file.
+- **How does a radio start its numbers over?** It can't, so one that has used 9999999999 needs a new name and a restart. The office could have a command for it, but a delayed old request could then be carried out again.
 
 ## Rules that must always hold
 1. If I send my request again, I get the same run, even if the server has restarted.

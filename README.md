@@ -19,7 +19,9 @@ Once it says that it's listening:
     ask $truck 2 NEXT 1 8 2       # 2 REFILL 9 200kg DRIVE E9
     ask $office 2 STATUS          # 2 LANES 18 waiting 0 held
 
-Each line of the tokens file has a name (up to 32 bytes), a role (0 for a truck, 1 for the office) and a random token. **Tokens and replies aren't encrypted or signed,** so run it on the radio's private network. The map and the tokens are read at startup. SIGTERM stops it.
+Each line of the tokens file has a name (up to 32 bytes), a role (0 for a truck, 1 for the office) and a random token. Give each truck its own name, and make the tokens as above, since nothing slows down guesses. **Tokens and replies aren't encrypted or signed,** so run it on the radio's private network. The map and the tokens are read at startup. SIGTERM stops it.
+
+After the first start, set `DATA_THERE=1`. The server then refuses to start if its data is missing, and so can't forget who holds which lanes.
 
 ## The protocol
 A request is one datagram, `TOKEN NUMBER COMMAND`, and its reply is one datagram, `NUMBER ANSWER`. Neither is over 160 bytes. Each sender numbers its requests upward, from 1 to 9999999999, and may skip. If no reply comes, send the very same request again. Ignore a reply with any other number.
@@ -62,8 +64,10 @@ See sample/county.map. A `#` starts a comment, and a junction has to come before
 
 Turns are worked out from the junctions' places, so put a junction at a sharp bend. Only one lane can run from one junction to another, and at most 16 can leave one. The server won't start if a truck could be stranded.
 
+Before you remove, split or renumber a road, let any run on it end, or RELEASE it. The server knows a lane only by its two junctions.
+
 ## How a run is chosen
-A lane's need is its priority (main 9, secondary 3, local 1) times the snow since its last pass, and up to twice that as it's neglected. The server looks for the unbroken stretch that clears the most need for each meter driven, counting the empty drive to it. It finds a good one, and not always the best. That takes about 30 ms on a map of 40,000 lanes, and about a second and 250 MB on the largest that's allowed.
+A lane's need is its priority (main 9, secondary 3, local 1) times the snow since its last pass, and up to twice that as it's neglected. The server looks for the unbroken stretch that clears the most need for each meter driven, counting the empty drive to it. It finds a good one, and not always the best. That takes about 30 ms on a map of 40,000 lanes, and about a second and 300 MB on the largest that's allowed.
 
 ## What's proved
 These hold for every map and every request.
@@ -72,6 +76,8 @@ These hold for every map and every request.
 - A repeat of a sender's latest request gets the same answer and changes nothing. An older or reused number is refused.
 - A request is carried out only in its sender's name, and only if its role allows it. Such a request with a new number is refused only if it names a junction or a run that isn't there. A refusal changes nothing.
 - Nobody else's request changes a sender's answer, except a RELEASE of that very run, which turns it into CANCELED.
+- A PARK, a SNOW or a RELEASE that's carried out is answered OK.
+- STATUS shows the run that the named truck holds, or with no name, the one that's been out longest. It shows none only if there's none.
 - A SNOW adds its depth once, and nothing else changes the total. The store also checks on every change that it never goes down.
 
 **Runs**
@@ -83,18 +89,20 @@ These hold for every map and every request.
 
 **Getting work**
 - A truck with at least 200 kg gets a RUN or a DRIVE if its salt covers any lane that has snow and that no other truck holds. It's told to WAIT only if every lane with snow is held by another truck.
-- The legs of a DRIVE can be followed, and end nearer by road to a lane that's waiting. A truck that asks again there gets a run, or is brought nearer to the same lane, for as long as it could plow that lane. So it can't be sent around in circles.
+- The legs of a DRIVE can be followed, and end nearer by road to a lane that's waiting and that the truck can salt. A truck that asks again there gets a run, or is brought nearer to the same lane, for as long as it could plow that lane. So it can't be sent around in circles.
 - A REFILL names the nearest depot by road. Its legs end there, or else fill the message and end nearer to a depot than the truck was. Its load is more than the truck has, and enough for one of the lanes that are waiting, if any are.
 - The reply to a NEXT or a PARK that's carried out has at most 160 bytes.
 
 ### Where the proofs stop
 - They begin with the map, the request and its sender once those have been read, and end with the answer that's saved. Of the reply's text, only its size is proved.
 - What's said of a run is about the map as it was when the run was given out. A repeat gets the same legs even if the map has been edited since.
+- A truck is a name in the tokens file, and a lane is a pair of junctions. Two trucks under one name, or a road that's split or renumbered while it's held, can put two trucks on one road.
 - They say nothing of a request that panics or never ends, which gets no reply.
 - They rely on the libraries for the store and for shortest paths.
 
 ## What's only tested
-- Which of the waiting lanes make up a run, its limits in length, that the drive to it is the shortest, and the preference for main roads and neglected ones.
-- Reading requests, tokens and the map, the check that no truck can be stranded, the text of the replies, what STATUS says, and the size of a STATUS reply or an ERR. A model that knows only the map and the replies' text follows series of requests on generated maps of 16 and 136 junctions.
+- Which of the waiting lanes make up a run, its limits in length, that the drive to it is the shortest, the preference for main roads and neglected ones, and that a fresh search does at least as well as any single lane.
+- How much salt a kilometer of each kind of road takes.
+- Reading requests, tokens and the map, the check that no truck can be stranded, the text of the replies, the counts and minutes in STATUS, and the size of a STATUS reply or an ERR. A model that knows only the map and the replies' text follows series of requests on generated maps of 16 and 136 junctions.
 - That an answer that was sent survives a crash, a power failure or a bad disk, that requests may come at the same time, and the limits on one sender's requests.
 - That history and held runs outlast an edit to the map.
