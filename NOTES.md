@@ -1,14 +1,9 @@
 # Notes
 
 ## Open questions
-- **When does a silent truck lose its run?** The spec doesn't say. A truck that's out of radio range may still be plowing, so a run never expires. The office takes it back by hand, and until then nobody else plows its lanes.
-- **What does a repeat get once its run is over?** The same run could by then be another truck's. So only a sender's latest request can be repeated, and only until the office takes its run back. Any other repeat is told so, and gets no run.
-- **Where does the snow come from?** The spec names no source. The office reports each fall, as one figure for the whole county. Snow never melts: it stays on a lane until that lane is plowed.
 - **May the map change under a run that's out?** For now it may. A repeat then gets its old legs, even over a road that's gone. And a road that's split or renumbered counts as new lanes, so a second truck can be given it, despite rules 2 and 5. The server could instead refuse to start on such a map until those runs have ended, which could delay closing a road.
 - **Should a truck refill rather than drive far for a scrap?** For now, one with 200 kg is sent to any lane that it can salt, however far off, even from a depot beside a main road that needs 300 kg. To weigh a refill against that, the server would have to know how much each truck holds.
-- **Should a DRIVE reserve its lane?** It doesn't, so several far-off trucks can be sent toward the last lane, all but one for nothing. If it did, a nearer truck would have to leave that lane waiting.
 - **May one name have two tokens?** It may, which helps in changing a token. But two trucks that are listed under one name by mistake count as one, and can get the same run. The server could refuse such a file.
-- **How does a radio start its numbers over?** It can't, so one that has used 9999999999 needs a new name and a restart. The office could have a command for it, but a delayed old request could then be carried out again.
 
 ## Rules that must always hold
 1. If I send my request again, I get the same run, even if the server has restarted.
@@ -20,10 +15,15 @@
 7. If I do as I'm told, I get to a run or a depot. I'm never sent around in circles.
 
 ## Other rules
+- A run never expires, since a truck that's out of radio range may still be plowing. The office takes it back by hand, and until then nobody else plows its lanes.
+- Only a sender's latest request can be repeated, and it gets its run only until the office takes that back. Any other repeat is told so, and gets no run.
+- The office reports each fall of snow, as one figure for the whole county. Snow never melts: it stays on a lane until that lane is plowed.
+- A radio can't start its numbers over. One that has used 9999999999 needs a new name and a restart.
 - A kilometer of lane takes 60 kg of salt on a main road, 45 on a secondary one and 30 on a local one. Each lane is rounded up to a whole kilogram.
 - A truck is sent to refill if it has under 200 kg, even when there's no snow, or if lanes are waiting and it can salt none of them. The nearest depot is the nearest by road.
 - A run is at most 15 km and 60 lanes, or 20 km and 80 with what's plowed on the way to it. A single lane that's longer is still given out.
-- A DRIVE holds no lane. A truck that asks again where it ends is kept on its way to the same lane, even if a better run has come up, unless that lane has been taken or the truck can no longer salt it.
+- A DRIVE reserves nothing, so several far-off trucks can be sent toward the same lane.
+- A truck that asks again where its DRIVE ends is kept on its way to the same lane, even if a better run has come up, unless that lane has been taken or the truck can no longer salt it.
 - Trucks may drive over each other's lanes with the blade up, and may turn around at any junction.
 - A pass dates from when its run was given out, so snow that's reported during a run has to be plowed again.
 - A run is finished whole or not at all. A report of a run that the truck no longer holds clears nothing, and is otherwise answered as usual.
