@@ -2,7 +2,7 @@
 import tasks
 import server/scenarios {
   checkpoint, count_files_containing, power_loss, run_command, send_sigterm, set_disk_fault, start,
-  udp_connect_to, wait, write_bytes, write_file,
+  start_command, stored_rows, udp_connect_to, wait, write_bytes, write_file,
 }
 
 with scenarios
@@ -412,5 +412,74 @@ test "a run can be repeated and finished after some of its lanes have left the m
     // The road that comes back is still known to be plowed.
     restart_with_map(map)
     expect send("bob", "1 NEXT - 1 2000") == "1 WAIT"
+  })
+}
+
+const map_a = """
+  junction 1 0 0
+  junction 2 2000 0
+  depot 1
+  road 1 2 main 2000
+  """
+
+const run_on_map_a = "1 RUN 240kg PLOW E2 U1"
+
+fn after_snow_on(text: Str, scene: fn()) {
+  files: List<(Str, [u8])> = [("map", text), ("tokens", tokens)]
+  scenarios.run(main, settings: arguments.map(word => word[..]), files: files, () => {
+    expect send("office", "1 SNOW 40") == "1 OK"
+    scene()
+  })
+}
+
+// Expects the stopped server to refuse a start and leave its data alone. Returns its errors.
+fn refused_start() -> Text {
+  saved = stored_rows()
+  process = start_command(arguments.join(" "))
+  expect process.wait_for_exit(10s) == 2
+  expect process.stdout().is_empty() and stored_rows() == saved
+  process.stderr()
+}
+
+test "the server won't start with a held road split, until that run is taken back" {
+  split_map =
+    map_a.replace("road 1 2 main 2000", "junction 3 1000 0\nroad 1 3 main 1000\nroad 3 2 main 1000")
+  after_snow_on(map_a, () => {
+    expect send("ann", "1 NEXT - 1 1000") == run_on_map_a
+    if each(true, false) { send_sigterm() } else { power_loss() }
+    write_file("map", split_map)
+    expect refused_start().contains("run 1 of ann")
+
+    restart_with_map(map_a)
+    expect send("ann", "1 NEXT - 1 1000") == run_on_map_a
+    expect send("office", "2 RELEASE ann 1") == "2 OK"
+
+    restart_with_map(split_map)
+    expect send("ann", "1 NEXT - 1 1000") == "1 CANCELED"
+    expect send("bob", "1 NEXT - 1 1000") == run_on_map_a
+  })
+}
+
+test "the server won't start if a held run would take other salt, or lead nowhere" {
+  (before, after) = each(
+    ("main 2000", "main 4000"),
+    ("main 2000", "main 1000"),
+    ("main", "local"),
+    ("2 2000 0", "2 0 2000"),
+  )
+  after_snow_on(map_a, () => {
+    expect send("ann", "1 NEXT - 1 1000") == run_on_map_a
+    send_sigterm()
+    write_file("map", map_a.replace(before, after))
+    expect refused_start().contains("run 1 of ann")
+  })
+}
+
+test "a road may be added beside a held run" {
+  after_snow_on(map_a, () => {
+    expect send("ann", "1 NEXT - 1 1000") == run_on_map_a
+    restart_with_map("{map_a}\njunction 3 0 1000\nroad 1 3 local 1000")
+    expect send("ann", "1 NEXT - 1 1000") == run_on_map_a
+    expect send("bob", "1 NEXT - 1 1000") == "1 RUN 60kg PLOW N3 U1"
   })
 }
