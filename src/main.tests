@@ -4,6 +4,7 @@ import server/scenarios {
   checkpoint, count_files_containing, power_loss, run_command, send_sigterm, set_disk_fault, start,
   start_command, stored_rows, udp_connect_to, wait, write_bytes, write_file,
 }
+import ./towns { Corner, Driver, MapEdit, Street, Town }
 
 with scenarios
 
@@ -481,5 +482,54 @@ test "a road may be added beside a held run" {
     restart_with_map("{map_a}\njunction 3 0 1000\nroad 1 3 local 1000")
     expect send("ann", "1 NEXT - 1 1000") == run_on_map_a
     expect send("bob", "1 NEXT - 1 1000") == "1 RUN 60kg PLOW N3 U1"
+  })
+}
+
+data Trip { driven: List<(Int, Int)>, plowed: List<(Int, Int)>, salt: Int }
+
+// What comes of obeying a RUN in this town, or none if the driver would get lost.
+fn trip(town: Town, position: Int, reply: Str) -> Trip? {
+  (head, plow) = reply.cut_text(" PLOW ")
+  var driver = Driver { at: position }
+  driven = try driver.try_follow(town, (head.cut_text(" DRIVE ").1 else "").words().list())
+  plowed = try driver.try_follow(town, (plow else panic("it's a RUN")).words().list())
+  Trip { driven, plowed, salt: plowed.sum(lane => town.salt(lane)) }
+}
+
+test "after any edit, the server starts just if each driver would plow the same for the same salt" (
+  streets: List<Street>,
+  positions: [Corner; 2],
+  changes: [MapEdit; 6],
+) {
+  town = Town(streets)
+  trucks = ["ann", "bob"]
+  after_snow_on(town.map_text(), () => {
+    replies = List.filled_by(2, at => send(trucks[at], "1 NEXT - {positions[at]} 250"))
+    holders = [0, 1].filter(at => replies[at].starts_with("1 RUN"))
+    told = holders.map(at => trip(town, positions[at], replies[at]) else panic("a new run fits"))
+    for change in changes {
+      edited = town.edited(change, told.flat_map(was => was.driven + was.plowed) + [(1, 2)])
+      var lost = List<Text>()
+      for index, at in holders {
+        now = trip(edited, positions[at], replies[at])
+        if now?.plowed != told[index].plowed or now?.salt != told[index].salt {
+          lost.push(trucks[at])
+        }
+      }
+
+      send_sigterm()
+      write_file("map", edited.map_text())
+      if lost.is_empty() {
+        start([])
+        for at in 0..2 {
+          expect send(trucks[at], "1 NEXT - {positions[at]} 250") == replies[at]
+        }
+      } else {
+        errors = refused_start()
+        for truck in trucks {
+          expect errors.contains("run 1 of {truck}") == lost.has(truck)
+        }
+      }
+    }
   })
 }

@@ -254,17 +254,6 @@ type Model {
   cleared: Map<(Int, Int), Int> = Map(),
 }
 
-fn Model.salt(self, lane: (Int, Int)) -> Int {
-  way = @town.ways[lane]
-  per_km = match way.class {
-    :main => 60
-    :secondary => 45
-    :local => 30
-  }
-
-  (way.meters * per_km + 999) / 1000
-}
-
 fn Model.waiting(self) -> List<(Int, Int)> {
   @town.ways.keys().filter(lane => {
     (@cleared.get(lane) else 0) < @falls and not @cabs.any((_, cab) => cab.outcome.lanes.has(lane))
@@ -282,7 +271,7 @@ fn Model.end_run(edit self, truck: Truck, has_finished: Bool) -> Text {
 // Checks the answer to a NEXT.
 fn Model.check_answer(self, answer: Str, position: Int, salt: Int) -> Outcome {
   waiting = @waiting()
-  can_plow = salt >= 200 and waiting.any(lane => @salt(lane) <= salt)
+  can_plow = salt >= 200 and waiting.any(lane => @town.salt(lane) <= salt)
   (start, plow) = answer.cut_text(" PLOW ")
   (head, drive) = start.cut_text("DRIVE ")
   drive_legs = (drive else "").words().list()
@@ -300,13 +289,13 @@ fn Model.check_answer(self, answer: Str, position: Int, salt: Int) -> Outcome {
       expect can_plow and not lanes.is_empty()
       expect lanes.all(lane => waiting.has(lane) and lanes.count(other => other == lane) == 1)
       expect lanes.size <= 80 and @town.meters(lanes) <= 20_000
-      used = lanes.sum(lane => @salt(lane))
+      used = lanes.sum(lane => @town.salt(lane))
       expect used <= salt and needed == "{used}kg"
       return Outcome { lanes, position: driver.at, salt: salt - used }
     }
     ["REFILL", depot_text, needed] => {
       expect not can_plow and (salt < 200 or not waiting.is_empty())
-      enough = max(200, waiting.map(lane => @salt(lane)).min() else 0)
+      enough = max(200, waiting.map(lane => @town.salt(lane)).min() else 0)
       expect needed == "{enough}kg"
 
       depot = depot_text.to_int() else panic("a depot is a junction")
@@ -318,7 +307,7 @@ fn Model.check_answer(self, answer: Str, position: Int, salt: Int) -> Outcome {
     [] => {
       expect can_plow and plow is none and drive_legs.size == 16
       expect waiting.any(lane => {
-        @salt(lane) <= salt and driven + from_end[lane.0] == from_start[lane.0]
+        @town.salt(lane) <= salt and driven + from_end[lane.0] == from_start[lane.0]
       })
     }
     else => expect answer == "WAIT" and salt >= 200 and waiting.is_empty()
