@@ -1,7 +1,6 @@
 # Notes
 
 ## Open questions
-- **May the map change under a run that's out?** For now it may. A repeat then gets its old legs, even over a road that's gone. And a road that's split or renumbered counts as new lanes, so a second truck can be given it, despite rules 2 and 5. The server could instead refuse to start on such a map until those runs have ended, which could delay closing a road.
 - **Should a truck refill rather than drive far for a scrap?** For now, one with 200 kg is sent to any lane that it can salt, however far off, even from a depot beside a main road that needs 300 kg. To weigh a refill against that, the server would have to know how much each truck holds.
 - **May one name have two tokens?** It may, which helps in changing a token. But two trucks that are listed under one name by mistake count as one, and can get the same run. The server could refuse such a file.
 
@@ -10,7 +9,7 @@
 2. No other truck is given a lane of my run while I have it.
 3. My run never needs more salt than I said I had.
 4. A lane counts as cleared only when the truck that had it says that it finished. Plowing one direction never clears the other.
-5. The turns that I'm sent can be driven from where I am, and plow exactly the lanes of my run.
+5. Whenever the server is running, the run that I hold can be driven on its map just as I was told. Its turns plow exactly its lanes, for the salt that I was told.
 6. An answer is one short message.
 7. If I do as I'm told, I get to a run or a depot. I'm never sent around in circles.
 
@@ -28,4 +27,6 @@
 - A pass dates from when its run was given out, so snow that's reported during a run has to be plowed again.
 - A run is finished whole or not at all. A report of a run that the truck no longer holds clears nothing, and is otherwise answered as usual.
 - Neglect adds half to a lane's need after 6 hours, and approaches double. A lane that has never been plowed counts double, and has all the snow that was ever reported.
-- The map may be edited between restarts. A lane keeps its history as long as its two junctions keep their numbers, and runs that are out stay as they were.
+- The map may be edited between restarts. A lane keeps its history as long as its two junctions keep their numbers.
+- A run that would now take less salt than it states doesn't fit the map either. One whose lanes have changed in length or priority still fits if their total salt is the same.
+- A run has to fit the map even if its truck has left the tokens file. The office can still RELEASE it.

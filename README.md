@@ -64,7 +64,12 @@ See sample/county.map. A `#` starts a comment, and a junction has to come before
 
 Turns are worked out from the junctions' places, so put a junction at a sharp bend. Only one lane can run from one junction to another, and at most 16 can leave one. The server won't start if a truck could be stranded.
 
-Before you remove, split or renumber a road, let any run on it end, or RELEASE it. The server knows a lane only by its two junctions.
+### Editing it
+The server won't start on a map that no longer fits a held run. A run fits if its legs, DRIVE and PLOW, can still be followed from the junction that the truck reported, and plow exactly its lanes, for the salt that it states. Otherwise the server names each such truck and run on standard error, changes nothing that's saved, and exits with code 2. A DRIVE or a REFILL holds nothing, so it never stops a start, and a repeat gets its old legs.
+
+**Keep the old map.** If the new one is refused, start on the old one, and end or RELEASE those runs. A truck should end its run with PARK, since a NEXT may get it another on the same road.
+
+**A junction is known only by its number.** If you give a held run's numbers to other places, and its legs and salt still work out, the server takes that for the same road. A second truck can then be given the real one.
 
 ## How a run is chosen
 A lane's need is its priority (main 9, secondary 3, local 1) times the snow since its last pass, and up to twice that as it's neglected. The server looks for the unbroken stretch that clears the most need for each meter driven, counting the empty drive to it. It finds a good one, and not always the best. That takes about 30 ms on a map of 40,000 lanes, and about a second and 300 MB on the largest that's allowed.
@@ -85,6 +90,7 @@ These hold for every map and every request.
 - A run's lanes never take more salt than the truck reported, and the run states just what they take.
 - A run is one unbroken stretch of the map that starts where its drive ends. It has at least one lane, none twice, and only lanes with snow on them.
 - A driver who follows a run's legs from the reported junction, by the rules under Legs, plows exactly its lanes. The legs fit no other route.
+- The check at startup finds exactly the held runs that don't fit the map, and nothing is served unless it found none. No request leaves a truck with a run that doesn't fit.
 - When a truck finishes the run that it holds, exactly that run's lanes are recorded as plowed, each in its own direction, as of when the run was given out. No other request records a pass.
 
 **Getting work**
@@ -95,8 +101,8 @@ These hold for every map and every request.
 
 ### Where the proofs stop
 - They begin with the map, the request and its sender once those have been read, and end with the answer that's saved. Of the reply's text, only its size is proved.
-- What's said of a run is about the map as it was when the run was given out. A repeat gets the same legs even if the map has been edited since.
-- A truck is a name in the tokens file, and a lane is a pair of junctions. Two trucks under one name, or a road that's split or renumbered while it's held, can put two trucks on one road.
+- Apart from a held run's fit, what's said of an answer is about the map as it was when the answer was given.
+- A truck is a name in the tokens file, and a lane is a pair of junctions. Two trucks under one name, or a junction's number that's given to another place, can put two trucks on one road.
 - They say nothing of a request that panics or never ends, which gets no reply.
 - They rely on the libraries for the store and for shortest paths.
 
@@ -105,4 +111,4 @@ These hold for every map and every request.
 - How much salt a kilometer of each kind of road takes.
 - Reading requests, tokens and the map, the check that no truck can be stranded, the text of the replies, the counts and minutes in STATUS, and the size of a STATUS reply or an ERR. A model that knows only the map and the replies' text follows series of requests on generated maps of 16 and 136 junctions.
 - That an answer that was sent survives a crash, a power failure or a bad disk, that requests may come at the same time, and the limits on one sender's requests.
-- That history and held runs outlast an edit to the map.
+- That history and held runs outlast an edit to the map, that the check at startup is given the saved runs, and that a refused start names them, exits with 2 and saves nothing.

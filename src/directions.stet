@@ -1,4 +1,4 @@
-// Turns a list of lanes into the few turns that a driver needs.
+// Turns a list of lanes into the few turns that a driver needs, and back.
 import ./county { County, JunctionId, Lane, end_of }
 import ./driving
 
@@ -111,17 +111,100 @@ fn leg_size(county: County, lanes: [Lane]) -> Size {
   lanes.size
 }
 
-// Where the road goes on after a lane: the only way that isn't back, or else the only one ahead.
-fn onward(county: County, arrival: Lane) -> Lane? {
-  claim if result is some(lane) { driving.keeps_to_road(county, arrival, lane) }
-
-  var choices = county.exits(arrival.id.to)
-  choices.retain(exit => exit.id.to != arrival.id.from)
-  if choices.size > 1 {
-    choices.retain(exit => turn_onto(county, arrival, exit) is :ahead)
+// The lanes that the legs lead over from `start`, or none if a driver couldn't follow them.
+pub fn follow(county: County, start: JunctionId, arrival: Lane?, legs: [Leg]) -> List<Lane>? {
+  claim terminates
+  claim if result is some(lanes) { driving.leads_over(county, start, arrival, legs, lanes) }
+  claim every lanes: List<Lane> {
+    if driving.leads_over(county, start, arrival, legs, lanes) { result == lanes }
   }
 
-  if choices.size == 1 { choices[0] } else { none }
+  leg = legs.last() else return []
+
+  // allow(deep-input): an answer has at most 16 legs.
+  earlier = try follow(county, start, arrival, legs[..legs.size - 1])
+  earlier
+    + try follow_leg(county, earlier.last()?.id.to else start, earlier.last() else arrival, leg)
+}
+
+fn follow_leg(county: County, start: JunctionId, arrival: Lane?, leg: Leg) -> List<Lane>? {
+  claim if result is some(lanes) {
+    county.is_route(lanes, start) and driving.is_leg(county, arrival, leg, lanes)
+  }
+
+  claim every lanes: List<Lane> {
+    if county.is_route(lanes, start) and driving.is_leg(county, arrival, leg, lanes) {
+      result == lanes
+    }
+  }
+
+  prove every lanes: List<Lane> {
+    if county.is_route(lanes, start) and driving.is_leg(county, arrival, leg, lanes) {
+      lanes.all_distinct(lane => lane.id)
+    }
+  } by {
+    driving.leg_repeats_no_lane(county, arrival, leg, lanes)
+  }
+
+  choices = county.exits(start).filter(exit => turn_onto(county, arrival, exit) == leg.turn)
+  var lane = try (choices.first_where(exit => exit.id.to == leg.to) else only(choices))
+  var driven: List<Lane> = [lane], seen = Set.of([lane.id])
+  while lane.id.to != leg.to {
+    invariant county.is_route(driven, start) and driven.last() == lane
+    invariant driving.turns_onto(county, arrival, leg, driven[0])
+    invariant every at in 1..driven.size {
+      driving.keeps_to_road(county, driven[at - 1], driven[at])
+    }
+
+    invariant every at in 0..driven.size - 1 { driven[at].id.to != leg.to }
+    invariant every id in seen { driven.any(earlier => earlier.id == id) }
+    invariant every lanes: List<Lane> {
+      if county.is_route(lanes, start) and driving.is_leg(county, arrival, leg, lanes) {
+        driven.size <= lanes.size and lanes[..driven.size] == driven
+      }
+    }
+
+    decreases county.lanes.count(other => not seen.has(other.id))
+
+    lane = try onward(county, lane)
+
+    // The road may be a ring that never reaches the leg's junction.
+    if not seen.add(lane.id) { return none }
+    driven.push(lane)
+  }
+
+  driven
+}
+
+// Where the road goes on after a lane: the only way that isn't back, or else the only one ahead.
+fn onward(county: County, arrival: Lane) -> Lane? {
+  claim if result is some(lane) {
+    county.lanes.has(lane) and driving.keeps_to_road(county, arrival, lane)
+  }
+
+  claim every lane in county.lanes {
+    if driving.keeps_to_road(county, arrival, lane) { result == lane }
+  }
+
+  choices = county.exits(arrival.id.to).filter(exit => exit.id.to != arrival.id.from)
+  if only(choices) is some(lane) { return lane }
+  only(choices.filter(exit => turn_onto(county, arrival, exit) is :ahead))
+}
+
+// The lane to take, if these leave no choice.
+fn only(choices: [Lane]) -> Lane? {
+  claim if result is some(lane) {
+    choices.has(lane) and every other in choices { other == lane }
+  }
+
+  claim if result is none {
+    every lane in choices {
+      any other in choices { other != lane }
+    }
+  }
+
+  first = try choices.first()
+  if choices.all(lane => lane == first) { first } else { none }
 }
 
 pub fn turn_onto(county: County, arrival: Lane?, lane: Lane) -> Turn {

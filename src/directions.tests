@@ -66,6 +66,25 @@ test "a route with too many turns is cut short" {
   expect describe(county, shuttle[..18], shuttle[18..]).plowed.is_empty()
 }
 
+test "a leg can't be followed around a ring that never reaches its junction" {
+  county = map_file.parse("""
+    junction 1 0 0
+    junction 2 1000 0
+    junction 3 2000 0
+    junction 4 1000 1000
+    junction 5 1000 -1000
+    depot 1
+    road 1 2 main 1000
+    road 2 3 main 1000
+    road 3 4 main 1400
+    road 4 1 main 1400
+    road 2 5 main 1000
+    """)
+  expect follow(county, 1, none, [Leg { turn: :east, to: 5 }]) is none
+  expect follow(county, 1, none, [Leg { turn: :east, to: 1 }])
+    == lanes_through(county, [1, 2, 3, 4, 1])
+}
+
 test "a driver who follows the legs drives exactly the lanes that were described" (
   streets: List<Street>,
   start: Corner,

@@ -137,3 +137,33 @@ proof fn leg_fits_one_route(
     if one[at - 1] == other[at - 1] { one[at] == other[at] }
   }
 }
+
+// A driver who came to the same lane twice would go around forever.
+pub proof fn leg_repeats_no_lane(county: County, arrival: Lane?, leg: Leg, lanes: [Lane]) {
+  require is_leg(county, arrival, leg, lanes) and every lane in lanes { county.lanes.has(lane) }
+  claim lanes.all_distinct(lane => lane.id)
+
+  prove every late in 0..lanes.size {
+    every early in 0..late { lanes[early].id != lanes[late].id }
+  } by {
+    lanes_differ(county, arrival, leg, lanes, early, late)
+  }
+}
+
+proof fn lanes_differ(
+  county: County,
+  arrival: Lane?,
+  leg: Leg,
+  lanes: [Lane],
+  early: Int,
+  late: Int,
+) {
+  require is_leg(county, arrival, leg, lanes) and every lane in lanes { county.lanes.has(lane) }
+  require 0 <= early < late < lanes.size
+  claim lanes[early].id != lanes[late].id
+  decreases lanes.size - late
+
+  if late + 1 < lanes.size {
+    lanes_differ(county, arrival, leg, lanes, early + 1, late + 1)
+  }
+}

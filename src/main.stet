@@ -16,6 +16,13 @@ import ./talk
 // Nothing gets past the test of the caller's role.
 claim never uses state.State.handle except [talk.respond]
 
+// Requests are served only on a map that every held run was found to fit.
+claim before talk.serve(_, served, _) {
+  any state.State.misfits(_, checked) returned runs {
+    identical(checked, served) and runs.is_empty()
+  }
+}
+
 // Gives each snowplow its next run of road, over UDP.
 data Options is cli.Cli {
   listen: net.Address,  // where to receive datagrams
@@ -26,6 +33,14 @@ data Options is cli.Cli {
 
 fn load_map(file: Path) -> County {
   map_file.parse(io.read_text(file)) catch e { fail config.invalid("--map", "{e}") }
+}
+
+// Each run gets a line of its own, since a long line would be cut short.
+fn check_held_runs(county: County) {
+  misfits = database.state().misfits(county)
+  if misfits.is_empty() { return }
+  for (truck, number) in misfits { Log.line("the map doesn't fit run {number} of {truck}") }
+  fail config.invalid("--map", "start on the old map, and end or RELEASE those runs first")
 }
 
 fn serve_until_stopped(address: net.Address, county: County, roster: Roster) {
@@ -47,6 +62,7 @@ fn main() {
   roster = access.load(options.tokens.path())
   _serving = serving.begin()
   with saved_state.Store = database.open_in(options.data.path()) {
+    check_held_runs(county)
     database.upkeep().run(() => serve_until_stopped(options.listen, county, roster))
   }
 }

@@ -344,6 +344,7 @@ fn restart_with_map(text: Str) {
 }
 
 // The lines are in another order, every road has another length or priority, and 3 to 5 is new.
+// The lanes of `main_road` still take 240 kg between them.
 const resurveyed_map = """
   junction 5 3000 0
   junction 4 1000 -1000
@@ -353,7 +354,7 @@ const resurveyed_map = """
   depot 5
   road 5 3 local 1000
   road 4 2 secondary 2000
-  road 3 2 local 900
+  road 3 2 local 1000
   road 2 1 main 1500
   """
 
@@ -399,16 +400,24 @@ test "a run that's out stays as it was when the map is edited" {
   })
 }
 
-test "a run can be repeated and finished after some of its lanes have left the map" {
+test "a held road can leave the map once its run is finished" {
   with_server(() => {
     expect send("office", "1 SNOW 20") == "1 OK"
     expect send("ann", "1 NEXT - 1 2000") == main_road
+    send_sigterm()
+    write_file("map", smaller_map)
+    expect refused_start().contains("run 1 of ann")
 
+    write_file("map", map)
+    start([])
+    expect send("ann", "2 NEXT 1 3 0") == "2 REFILL 1 200kg DRIVE W1"
+
+    // A REFILL holds nothing, so it doesn't matter that its depot is gone.
     restart_with_map(smaller_map)
-    expect send("ann", "1 NEXT - 1 2000") == main_road
-    expect send("ann", "2 NEXT 1 1 1760") == "2 ERR junction"
-    expect send("office", "2 STATUS") == "2 LANES 2 waiting 4 held RUN ann 1 0min"
-    expect send("ann", "2 NEXT 1 2 1760") == "2 RUN 60kg PLOW S4 U2"
+    expect send("ann", "2 NEXT 1 3 0") == "2 REFILL 1 200kg DRIVE W1"
+    expect send("ann", "3 NEXT - 1 1760") == "3 ERR junction"
+    expect send("office", "2 STATUS") == "2 LANES 2 waiting 0 held"
+    expect send("ann", "3 NEXT - 2 1760") == "3 RUN 60kg PLOW S4 U2"
 
     // The road that comes back is still known to be plowed.
     restart_with_map(map)
@@ -451,7 +460,8 @@ test "the server won't start with a held road split, until that run is taken bac
     write_file("map", split_map)
     expect refused_start().contains("run 1 of ann")
 
-    restart_with_map(map_a)
+    write_file("map", map_a)
+    start([])
     expect send("ann", "1 NEXT - 1 1000") == run_on_map_a
     expect send("office", "2 RELEASE ann 1") == "2 OK"
 
@@ -485,6 +495,33 @@ test "a road may be added beside a held run" {
   })
 }
 
+test "every run that doesn't fit is named, even if its junction or its truck's token is gone" {
+  with_server(() => {
+    expect send("office", "1 SNOW 20") == "1 OK"
+    expect send("ann", "1 NEXT - 1 2000") == main_road
+    expect send("bob", "7 NEXT - 4 2000") == "7 RUN 60kg PLOW N2 U4"
+    send_sigterm()
+    write_file("map", map_a)
+    write_file("tokens", tokens.replace("bob", "cy"))
+    errors = refused_start()
+    expect errors.contains("run 1 of ann") and errors.contains("run 7 of bob")
+  })
+}
+
+test "a road that a run only drives over may be split or lengthened, but not turned another way" {
+  road = "junction 1 0 0\njunction 2 9000 0\njunction 3 9900 0\ndepot 3\nroad 2 3 local 900\n"
+  reply = "1 RUN 54kg DRIVE E2 PLOW A3 U2"
+  after_snow_on("{road}road 1 2 main 9000", () => {
+    expect send("ann", "1 NEXT - 1 200") == reply
+    restart_with_map("{road}junction 4 4000 100\nroad 1 4 main 7000\nroad 4 2 main 7000")
+    expect send("ann", "1 NEXT - 1 200") == reply
+
+    send_sigterm()
+    write_file("map", "{road}junction 4 0 100\nroad 1 4 main 100\nroad 4 2 main 8900")
+    expect refused_start().contains("run 1 of ann")
+  })
+}
+
 data Trip { driven: List<(Int, Int)>, plowed: List<(Int, Int)>, salt: Int }
 
 // What comes of obeying a RUN in this town, or none if the driver would get lost.
@@ -507,6 +544,8 @@ test "after any edit, the server starts just if each driver would plow the same 
     replies = List.filled_by(2, at => send(trucks[at], "1 NEXT - {positions[at]} 250"))
     holders = [0, 1].filter(at => replies[at].starts_with("1 RUN"))
     told = holders.map(at => trip(town, positions[at], replies[at]) else panic("a new run fits"))
+    send_sigterm()
+
     for change in changes {
       edited = town.edited(change, told.flat_map(was => was.driven + was.plowed) + [(1, 2)])
       var lost = List<Text>()
@@ -517,13 +556,14 @@ test "after any edit, the server starts just if each driver would plow the same 
         }
       }
 
-      send_sigterm()
       write_file("map", edited.map_text())
       if lost.is_empty() {
         start([])
         for at in 0..2 {
           expect send(trucks[at], "1 NEXT - {positions[at]} 250") == replies[at]
         }
+
+        send_sigterm()
       } else {
         errors = refused_start()
         for truck in trucks {

@@ -47,6 +47,29 @@ pub spec fn Run.is_described(self, county: County, position: JunctionId) -> Bool
   }
 }
 
+// The same on a map that may have been edited since. Its lanes there are those with the same ends,
+// and together they take just the salt that it states.
+pub spec fn Run.fits(self, county: County, position: JunctionId) -> Bool {
+  county.has_junction(position) and any approach: List<Lane>, plowed: List<Lane> {
+    driving.leads_over(county, position, none, @drive, approach)
+      and driving.leads_over(county, end_of(approach, position), approach.last(), @plow, plowed)
+      and plowed.map(lane => lane.id) == @lanes.map(lane => lane.id)
+      and plowed.sum(lane => lane.salt()) == @salt
+  }
+}
+
+pub fn Run.can_be_driven(self, county: County, position: JunctionId) -> Bool {
+  claim result == @fits(county, position)
+
+  if not county.has_junction(position) { return false }
+  approach = directions.follow(county, position, none, @drive) else return false
+  arrival = approach.last()
+  plowed = directions.follow(county, arrival?.id.to else position, arrival, @plow) else return false
+  prove driving.leads_over(county, end_of(approach, position), approach.last(), @plow, plowed)
+  plowed.map(lane => lane.id) == @lanes.map(lane => lane.id)
+    and plowed.sum(lane => lane.salt()) == @salt
+}
+
 pub data HeldRun { truck: Sender, number: RequestNumber, minutes: Int }
 
 // `waiting` counts the lanes with snow that nobody holds. `run` is that of the truck that was asked

@@ -73,6 +73,14 @@ spec fn State.has_run(self, truck: Sender, number: RequestNumber) -> Bool {
     and latest.answer is :run(_)
 }
 
+// Whether the truck holds a run that can't be driven on this map as it was told.
+spec fn State.has_misfit(self, truck: Sender, county: County) -> Bool {
+  @exchanges.row(truck) is some(latest)
+    and latest.request.command is :next(report)
+    and latest.answer is :run(run)
+    and not run.fits(county, report.position)
+}
+
 // When the truck was given its run, if it holds one.
 spec fn State.out_since(self, truck: Sender) -> Moment? {
   latest = @exchanges.row(truck) else return none
@@ -87,6 +95,22 @@ spec fn State.is_finishing(self, truck: Sender, request: Request) -> Bool {
     :park(finished) => finished == latest.request.number
     else => false
   }
+}
+
+// ## Starting
+
+// The trucks whose runs don't fit this map, each with its run's number.
+pub fn State.misfits(self, county: County) -> List<(Sender, RequestNumber)> {
+  claim every truck: Sender, number: RequestNumber {
+    result.has((truck, number)) == (@has_run(truck, number) and @has_misfit(truck, county))
+  }
+
+  @exchanges.all().to_list().filter_map(((truck, exchange)) => {
+    :run(run) = exchange.answer else return none
+    :next(report) = exchange.request.command else panic("only a NEXT gets a run")
+    if run.can_be_driven(county, report.position) { return none }
+    some((truck, exchange.request.number))
+  })
 }
 
 // ## Requests
@@ -166,6 +190,11 @@ pub fn State.handle(
     request.command is :next(report)
       and run.is_connected(report.position)
       and run.is_described(county, report.position)
+  }
+
+  // **Fit.** No truck comes to hold a run that doesn't fit the map.
+  claim every truck: Sender {
+    if @has_misfit(truck, county) { (old self).has_misfit(truck, county) }
   }
 
   // **Work.** A run has only lanes with snow on them, and no such lane is overlooked. A truck with

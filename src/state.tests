@@ -221,6 +221,14 @@ test "a DRIVE holds no lane, and a truck whose goal is gone gets other work" {
   expect desk.ask("ann", "2 NEXT - 18 {if is_taken { 5000 } else { 674 }}").ends_with(" L2")
 }
 
+test "a DRIVE doesn't have to fit the map, and is repeated as it was" {
+  var desk = between_two_runs()
+  drive = desk.ask("ann", "1 NEXT - 2 5000")
+  desk.county = map_file.parse(map)
+  expect drive.starts_with("DRIVE") and desk.state.misfits(desk.county).is_empty()
+  expect desk.ask("ann", "1 NEXT - 2 5000") == drive
+}
+
 test "the store itself won't let a second truck hold a lane" {
   var desk = after_snow()
   expect desk.ask("ann", "1 NEXT - 1 500") == "RUN 480kg PLOW E2 U1"
