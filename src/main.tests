@@ -130,6 +130,17 @@ test "the server doesn't start with a name that's too long or has no single role
   })
 }
 
+test "the server doesn't start with a name on two lines, and says which without a token" {
+  added = each("0 another-token-of-ann", "1 another-token-of-ann", "0 secret-token-of-ann")
+  with_server(() => {
+    expect send("office", "1 SNOW 40") == "1 OK"
+    send_sigterm()
+    write_file("tokens", "{tokens}ann {added}\n")
+    errors = refused_start()
+    expect errors.contains("ann") and not errors.contains("token-of")
+  })
+}
+
 test "a name may have 32 bytes" {
   name = "a".repeat(32)
   files: List<(Str, [u8])> = [("map", map), ("tokens", "{tokens}{name} 0 secret-token-of-long\n")]
