@@ -141,6 +141,43 @@ test "the server doesn't start with a name on two lines, and says which without 
   })
 }
 
+type Name = ann | anna | bob
+
+table Layout | before: Str | between: Str | after: Str {
+  plain      | ""          | " "          | "\n"
+  padded     | " \t"       | "  "         | " \n\n"
+  tabbed     | ""          | "\t"         | "\r\n"
+}
+
+data TokenLine { name: Name, is_office: Bool, layout: Layout, is_comment: Bool }
+type TokenLines = List<TokenLine> where 1 <= it.size <= 6
+
+test "however the tokens file is laid out, it's refused just if it repeats a name" (
+  lines: TokenLines,
+  has_byte_order_mark: Bool,
+) {
+  var text = if has_byte_order_mark { "\u{feff}" } else { "" }
+  for at, line in lines {
+    fields = ["{line.name}", if line.is_office { "1" } else { "0" }, "secret-token-number-{at}"]
+    mark = if line.is_comment { "#" } else { "" }
+    text.add("{line.layout.before}{mark}{fields.join(line.layout.between)}{line.layout.after}")
+  }
+
+  repeated =
+    Name.all.filter(name => lines.count(line => line.name == name and not line.is_comment) > 1)
+  scenarios.run(main, autostart: false, files: [("map", map), ("tokens", text)], () => {
+    process = start_command(arguments.join(" "))
+    if repeated.is_empty() {
+      expect process.wait_for_exit(1s) is none and process.stdout().starts_with("listening")
+    } else {
+      expect process.wait_for_exit(1s) == 2
+      expect repeated.any(name => process.stderr().contains("the name {name} "))
+    }
+
+    expect not process.stderr().contains("secret-token")
+  })
+}
+
 test "a name may have 32 bytes" {
   name = "a".repeat(32)
   files: List<(Str, [u8])> = [("map", map), ("tokens", "{tokens}{name} 0 secret-token-of-long\n")]
