@@ -2,7 +2,6 @@
 
 ## Open questions
 - **Should a truck refill rather than drive far for a scrap?** For now, one with 200 kg is sent to any lane that it can salt, however far off, even from a depot beside a main road that needs 300 kg. To weigh a refill against that, the server would have to know how much each truck holds.
-- **May one name have two tokens?** It may, which helps in changing a token. But two trucks that are listed under one name by mistake count as one, and can get the same run. The server could refuse such a file.
 
 ## Rules that must always hold
 1. If I send my request again, I get the same run, even if the server has restarted.

@@ -19,7 +19,7 @@ Once it says that it's listening:
     ask $truck 2 NEXT 1 8 2       # 2 REFILL 9 200kg DRIVE E9
     ask $office 2 STATUS          # 2 LANES 18 waiting 0 held
 
-Each line of the tokens file has a name (up to 32 bytes), a role (0 for a truck, 1 for the office) and a random token. Give each truck its own name, and make the tokens as above, since nothing slows down guesses. **Tokens and replies aren't encrypted or signed,** so run it on the radio's private network. The map and the tokens are read at startup. SIGTERM stops it.
+Each line of the tokens file has a name (up to 32 bytes), a role (0 for a truck, 1 for the office) and a random token. Give each truck its own line. If a name is on more than one, the server says which, and exits with code 2. Make the tokens as above, since nothing slows down guesses. **Tokens and replies aren't encrypted or signed,** so run it on the radio's private network. The map and the tokens are read at startup. SIGTERM stops it.
 
 After the first start, set `DATA_THERE=1`. The server then refuses to start if its data is missing, and so can't forget who holds which lanes.
 
@@ -102,13 +102,13 @@ These hold for every map and every request.
 ### Where the proofs stop
 - They begin with the map, the request and its sender once those have been read, and end with the answer that's saved. Of the reply's text, only its size is proved.
 - Apart from a held run's fit, what's said of an answer is about the map as it was when the answer was given.
-- A truck is a name in the tokens file, and a lane is a pair of junctions. Two trucks under one name, or a junction's number that's given to another place, can put two trucks on one road.
+- A truck is a name in the tokens file, and a lane is a pair of junctions. Two trucks that share a token, or a junction's number that's given to another place, can put two trucks on one road.
 - They say nothing of a request that panics or never ends, which gets no reply.
 - They rely on the libraries for the store and for shortest paths.
 
 ## What's only tested
 - Which of the waiting lanes make up a run, its limits in length, that the drive to it is the shortest, the preference for main roads and neglected ones, and that a fresh search does at least as well as any single lane.
 - How much salt a kilometer of each kind of road takes.
-- Reading requests, tokens and the map, the check that no truck can be stranded, the text of the replies, the counts and minutes in STATUS, and the size of a STATUS reply or an ERR. A model that knows only the map and the replies' text follows series of requests on generated maps of 16 and 136 junctions.
+- Reading requests, tokens and the map, the checks that no name is listed twice and no truck can be stranded, the text of the replies, the counts and minutes in STATUS, and the size of a STATUS reply or an ERR. A model that knows only the map and the replies' text follows series of requests on generated maps of 16 and 136 junctions.
 - That an answer that was sent survives a crash, a power failure or a bad disk, that requests may come at the same time, and the limits on one sender's requests.
 - That history and held runs outlast an edit to the map, that the check at startup is given the saved runs, and that a refused start names them, exits with 2 and saves nothing.

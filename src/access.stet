@@ -1,4 +1,6 @@
 // Who a token belongs to, and which commands they may send.
+import io
+import system
 import server/auth
 import server/config
 import ./messages { Command, Sender }
@@ -16,8 +18,35 @@ pub data Caller { name: Sender, role: Role }
 
 pub type Roster { tokens: config.Tokens, roles: Map<Sender, Role> }
 
+// The library only takes tokens from a path. This gives it the text that was checked, since a
+// second read could find the file changed, or a pipe empty.
+type AlreadyRead { text: Text }
+
+AlreadyRead is Fs {
+  fn read(self, _at: system.At, _max_bytes: Int) -> Fs.read { :ok(copy @text.bytes) }
+
+  forward begin,
+    write,
+    list,
+    list_with_stat,
+    stat_path,
+    prefetch,
+    mkdir,
+    mkdir_above,
+    rename,
+    remove
+}
+
 pub fn load(file: Path) -> Roster {
-  tokens = config.tokens_from_file(file)
+  text = io.read_text(file) catch e {
+    fail config.invalid("--tokens", "the file can't be read: {e.reason}")
+  }
+
+  if repeated_name(text) is some(name) {
+    fail config.invalid("--tokens", "the name {name} is on more than one line")
+  }
+
+  tokens = with Fs = AlreadyRead { text } { config.tokens_from_file(file) }
   var roles = Map<Sender, Role>()
   for name in tokens.names() {
     if name.size > max_name_size {
@@ -30,6 +59,18 @@ pub fn load(file: Path) -> Roster {
   }
 
   Roster { tokens, roles }
+}
+
+// A line that's malformed is left for the library to refuse, since its first word may be a token.
+fn repeated_name(text: Str) -> Sender? {
+  var seen = Set<Sender>()
+  for line in text.trim_prefix("\u{feff}").lines() {
+    [name, role, _] = line.words().list()[..] else continue
+    if name.starts_with("#") or role.to_int() is none { continue }
+    if not seen.add(name) { return name }
+  }
+
+  none
 }
 
 pub fn Roster.caller(self, token: Str) -> Caller? {

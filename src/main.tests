@@ -141,6 +141,15 @@ test "the server doesn't start with a name on two lines, and says which without 
   })
 }
 
+test "a token that's repeated where a name should be isn't shown" {
+  line = each("secret-token-of-cy\n", "secret-token-of-cy cy 0\n")
+  with_server(() => {
+    send_sigterm()
+    write_file("tokens", "{tokens}{line}{line}")
+    expect not refused_start().contains("token-of")
+  })
+}
+
 type Name = ann | anna | bob
 
 table Layout | before: Str | between: Str | after: Str {

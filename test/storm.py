@@ -78,9 +78,9 @@ def new_radios(truck_count):
 
 
 @contextlib.contextmanager
-def server(data):
-    options = ["--listen", "%s:%d" % ADDRESS, "--map", "map", "--tokens", "tokens", "--data", data]
-    process = subprocess.Popen([os.environ["PROGRAM"], *options], stdout=subprocess.PIPE)
+def server(data, tokens="tokens", stdin=None):
+    options = ["--listen", "%s:%d" % ADDRESS, "--map", "map", "--tokens", tokens, "--data", data]
+    process = subprocess.Popen([os.environ["PROGRAM"], *options], stdin=stdin, stdout=subprocess.PIPE)
     try:
         assert process.stdout.readline().startswith(b"listening on")
         yield process
@@ -120,6 +120,14 @@ def clear_a_county():
         assert process.wait(10) == 0
 
 
+def take_tokens_from_a_pipe():
+    write_grid(2, 2)
+    office, _ = new_radios(1)
+    with subprocess.Popen(["cat", "tokens"], stdout=subprocess.PIPE) as cat:
+        with server("piped", "/dev/stdin", cat.stdout):
+            assert office.ask("SNOW 50") == "OK"
+
+
 def use_the_largest_map():
     write_grid(369, 271)  # 99,999 junctions
     office, trucks = new_radios(10)
@@ -150,4 +158,5 @@ def ask_behind_a_faulty_radio(faulty, other):
 
 
 clear_a_county()
+take_tokens_from_a_pipe()
 use_the_largest_map()
