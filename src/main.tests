@@ -630,3 +630,37 @@ test "after any edit, the server starts just if each driver would plow the same 
     }
   })
 }
+
+// ## Refilling rather than driving far
+
+const map_b = """
+  junction 1 0 0
+  junction 2 5000 0
+  junction 3 0 80000
+  junction 4 30 80000
+  depot 1
+  road 1 2 main 5000
+  road 1 3 local 80000
+  road 3 4 local 30
+  """
+
+test "a truck refills for the main road beside it, and isn't sent 80 km for a scrap" {
+  after_snow_on(map_b, () => {
+    for _ in 0..2 { expect send("ann", "1 NEXT - 1 250") == "1 REFILL 1 300kg" }
+    expect send("ann", "2 NEXT - 1 300") == "2 RUN 300kg PLOW E2"
+  })
+}
+
+test "a truck that's sent to a depot and can load no more is given work, even after a restart" {
+  after_snow_on(map_b, () => {
+    expect send("ann", "1 NEXT - 2 250") == "1 REFILL 1 300kg DRIVE W1"
+    restart_with_map(map_b)
+    expect send("ann", "2 NEXT - 1 250") == "2 RUN 2kg DRIVE N3 PLOW R4 U3"
+  })
+}
+
+test "a truck that's beside a scrap plows it" {
+  after_snow_on(map_b, () => {
+    expect send("ann", "1 NEXT - 3 250") == "1 RUN 2kg PLOW E4 U3"
+  })
+}
