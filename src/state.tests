@@ -1,6 +1,6 @@
 import ./map_file
 import ./protocol
-import ./towns { Driver, Place, Street, Town, Valley }
+import ./towns { Driver, Hundreds, Place, Street, Town, Valley, Way }
 
 // Four roads of 4 km meet at junction 1. One lane of a main road takes 240 kg of salt.
 //          3
@@ -250,7 +250,8 @@ type Event =
   | snow
 
 // What comes of obeying an answer: the lanes that are plowed, and then the truck's place and salt.
-data Outcome { lanes: List<(Int, Int)>, position: Int, salt: Int }
+// `goals` are the lanes that a DRIVE could be leading to, since its text doesn't say.
+data Outcome { lanes: List<(Int, Int)>, position: Int, salt: Int, goals: List<(Int, Int)> = [] }
 
 data Cab { number: Int, request: Text, answer: Text, outcome: Outcome, falls_seen: Int }
 
@@ -276,10 +277,33 @@ fn Model.end_run(edit self, truck: Truck, has_finished: Bool) -> Text {
   "{cab.number}"
 }
 
-// Checks the answer to a NEXT.
-fn Model.check_answer(self, answer: Str, position: Int, salt: Int) -> Outcome {
+// For a truck that could plow, the load that it should be told to fetch first, or none if it should
+// get work. Both are listed only if that depends on which goal its last DRIVE had.
+fn Model.right_loads(self, last: Cab?, position: Int, salt: Int) -> List<Int?> {
+  waiting = @waiting()
+  covered = waiting.filter(lane => @town.salt(lane) <= salt)
+  from_truck = @town.distances_from(position)
+  depot = @town.depots.sorted_by(depot => from_truck[depot])[0]
+  from_depot = @town.distances_from(depot)
+  nearer = waiting.filter(lane => {
+    not covered.has(lane)
+      and covered.all(other => from_truck[depot] + from_depot[lane.0] < from_truck[other.0])
+  })
+
+  load = nearer.map(lane => @town.salt(lane)).min()
+  cab = last else return [load]
+  if cab.answer.starts_with("REFILL") and @town.depots.has(position) { return [none] }
+  goals_left = cab.outcome.goals.count(goal => covered.has(goal))
+  if position != cab.outcome.position or goals_left == 0 { return [load] }
+  if goals_left == cab.outcome.goals.size { [none] } else { [none, load] }
+}
+
+// Checks the answer to a NEXT. `last` is the truck's request before it, if that was a NEXT too.
+fn Model.check_answer(self, answer: Str, last: Cab?, position: Int, salt: Int) -> Outcome {
   waiting = @waiting()
   can_plow = salt >= 200 and waiting.any(lane => @town.salt(lane) <= salt)
+  least = max(200, waiting.map(lane => @town.salt(lane)).min() else 0)
+  loads: List<Int?> = if can_plow { @right_loads(last, position, salt) } else { [least] }
   (start, plow) = answer.cut_text(" PLOW ")
   (head, drive) = start.cut_text("DRIVE ")
   drive_legs = (drive else "").words().list()
@@ -294,7 +318,7 @@ fn Model.check_answer(self, answer: Str, position: Int, salt: Int) -> Outcome {
   match head.words().list() {
     ["RUN", needed] => {
       lanes = driver.follow(@town, (plow else "").words().list())
-      expect can_plow and not lanes.is_empty()
+      expect loads.has(none) and not lanes.is_empty()
       expect lanes.all(lane => waiting.has(lane) and lanes.count(other => other == lane) == 1)
       expect lanes.size <= 80 and @town.meters(lanes) <= 20_000
       used = lanes.sum(lane => @town.salt(lane))
@@ -302,9 +326,9 @@ fn Model.check_answer(self, answer: Str, position: Int, salt: Int) -> Outcome {
       return Outcome { lanes, position: driver.at, salt: salt - used }
     }
     ["REFILL", depot_text, needed] => {
-      expect not can_plow and (salt < 200 or not waiting.is_empty())
-      enough = max(200, waiting.map(lane => @town.salt(lane)).min() else 0)
-      expect needed == "{enough}kg"
+      expect salt < 200 or not waiting.is_empty()
+      enough = needed.trim_suffix("kg").to_int() else panic("a load is a number")
+      expect loads.has(enough) and needed == "{enough}kg"
 
       depot = depot_text.to_int() else panic("a depot is a junction")
       expect @town.depots.has(depot)
@@ -313,10 +337,13 @@ fn Model.check_answer(self, answer: Str, position: Int, salt: Int) -> Outcome {
       expect drive_legs.size == 16
     }
     [] => {
-      expect can_plow and plow is none and drive_legs.size == 16
-      expect waiting.any(lane => {
+      expect loads.has(none) and plow is none and drive_legs.size == 16
+      goals = waiting.filter(lane => {
         @town.salt(lane) <= salt and driven + from_end[lane.0] == from_start[lane.0]
       })
+
+      expect not goals.is_empty()
+      return Outcome { lanes: [], position: driver.at, salt, goals }
     }
     else => expect answer == "WAIT" and salt >= 200 and waiting.is_empty()
   }
@@ -345,13 +372,14 @@ fn Trial.send(edit self, sender: Str, command: Str) -> Text {
 }
 
 fn Trial.next(edit self, truck: Truck, has_finished: Bool, position: Int, salt: Int) {
+  last = copy @model.cabs.get(truck.name)
   command = "NEXT {@model.end_run(truck, has_finished)} {position} {salt}"
   answer = @send(truck.name, command)
   @model.cabs[truck.name] = Cab {
     number: @number,
     request: "{@number} {command}",
     answer,
-    outcome: @model.check_answer(answer, position, salt),
+    outcome: @model.check_answer(answer, last, position, salt),
     falls_seen: @model.falls,
   }
 }
@@ -426,4 +454,34 @@ test "a lone truck that does as it's told clears the whole county" (
   }
 
   expect trial.model.town.ways.keys().all(lane => trial.model.cleared.has(lane))
+}
+
+type Capacity = Int where 200 <= it <= 400
+
+// The ways out of the `heavy` junctions take 205 to 439 kg, so the truck may never hold enough.
+test "a small truck refills only for nearer work, and still clears every lane that it can salt" (
+  streets: List<Street>,
+  valley: Valley,
+  snowy: [Place; 2],
+  heavy: [(Place, Hundreds); 3],
+  start: Place,
+  capacity: Capacity,
+) {
+  var town = Town(streets).with_valley(valley)
+  for (junction, length) in heavy {
+    for lane in town.ways.keys() {
+      if lane.0 == junction {
+        town.ways[lane] = Way { class: :main, meters: 3307 + length * 100 }
+      }
+    }
+  }
+
+  var trial = Trial(town)
+  trial.leave_snow_at(snowy + heavy.map(((junction, _)) => junction) + [136])
+  trial.next(:ann, false, start, 200)
+  while trial.model.waiting().any(lane => town.salt(lane) <= capacity) {
+    expect trial.number < 20 * town.ways.size
+    outcome = copy trial.model.cabs["ann"].outcome
+    trial.next(:ann, true, outcome.position, min(outcome.salt, capacity))
+  }
 }
