@@ -1,7 +1,7 @@
 # Notes
 
 ## Open questions
-- **Should a truck refill rather than drive far for a scrap?** For now, one with 200 kg is sent to any lane that it can salt, however far off, even from a depot beside a main road that needs 300 kg. To weigh a refill against that, the server would have to know how much each truck holds.
+None.
 
 ## Rules that must always hold
 1. If I send my request again, I get the same run, even if the server has restarted.
@@ -11,6 +11,7 @@
 5. Whenever the server is running, the run that I hold can be driven on its map just as I was told. Its turns plow exactly its lanes, for the salt that I was told.
 6. An answer is one short message.
 7. If I do as I'm told, I get to a run or a depot. I'm never sent around in circles.
+8. If I'm sent to a depot and can load no more, I'm still given work that my salt covers, so long as I have 200 kg.
 
 ## Other rules
 - A run never expires, since a truck that's out of radio range may still be plowing. The office takes it back by hand, and until then nobody else plows its lanes.
@@ -18,7 +19,7 @@
 - The office reports each fall of snow, as one figure for the whole county. Snow never melts: it stays on a lane until that lane is plowed.
 - A radio can't start its numbers over. One that has used 9999999999 needs a new name and a restart.
 - A kilometer of lane takes 60 kg of salt on a main road, 45 on a secondary one and 30 on a local one. Each lane is rounded up to a whole kilogram.
-- A truck is sent to refill if it has under 200 kg, even when there's no snow, or if lanes are waiting and it can salt none of them. The nearest depot is the nearest by road.
+- The nearest depot is the nearest by road. Of two that tie, it's the one that the map lists first, and only that one counts in deciding whether to refill.
 - A run is at most 15 km and 60 lanes, or 20 km and 80 with what's plowed on the way to it. A single lane that's longer is still given out.
 - A DRIVE reserves nothing, so several far-off trucks can be sent toward the same lane.
 - A truck that asks again where its DRIVE ends is kept on its way to the same lane, even if a better run has come up, unless that lane has been taken or the truck can no longer salt it.

@@ -74,6 +74,15 @@ The server won't start on a map that no longer fits a held run. A run fits if it
 ## How a run is chosen
 A lane's need is its priority (main 9, secondary 3, local 1) times the snow since its last pass, and up to twice that as it's neglected. The server looks for the unbroken stretch that clears the most need for each meter driven, counting the empty drive to it. It finds a good one, and not always the best. That takes about 30 ms on a map of 40,000 lanes, and about a second and 300 MB on the largest that's allowed.
 
+## When a truck refills
+A truck is sent to its nearest depot if it has under 200 kg, even when there's no snow, or if lanes are waiting and it can salt none of them.
+
+It's also sent there if some waiting lane that it can't salt is nearer, going by way of that depot, than every waiting lane that it can salt, going direct. Distances are by road, to a lane's start, and a tie isn't nearer. The load is the least salt that any such nearer lane takes. Two trucks are exempt from this:
+- one whose last answer was REFILL and that now asks at a depot, since it may hold no more;
+- one that's being kept on its way after a DRIVE.
+
+**The server doesn't know how much a truck holds.** So a full truck may be told to load more, and may be called back between runs for as long as that lane waits. It should go to the depot, load what it can and ask again. It's then given work that its salt covers, however far off, so it pays to fill up at every REFILL. The rule goes by distance alone, and not by how badly either lane needs plowing.
+
 ## What's proved
 These hold for every map and every request.
 
@@ -94,7 +103,8 @@ These hold for every map and every request.
 - When a truck finishes the run that it holds, exactly that run's lanes are recorded as plowed, each in its own direction, as of when the run was given out. No other request records a pass.
 
 **Getting work**
-- A truck with at least 200 kg gets a RUN or a DRIVE if its salt covers any lane that has snow and that no other truck holds. It's told to WAIT only if every lane with snow is held by another truck.
+- A lane is waiting if it has snow and no other truck holds it. A truck is told to WAIT only if none is.
+- A truck with at least 200 kg that can salt a waiting lane gets a REFILL just when the rule above says so, and for just that load. Otherwise it gets a RUN or a DRIVE. So one that's sent to a depot and can load no more is still given such work.
 - The legs of a DRIVE can be followed, and end nearer by road to a lane that's waiting and that the truck can salt. A truck that asks again there gets a run, or is brought nearer to the same lane, for as long as it could plow that lane. So it can't be sent around in circles.
 - A REFILL names the nearest depot by road. Its legs end there, or else fill the message and end nearer to a depot than the truck was. Its load is more than the truck has, and enough for one of the lanes that are waiting, if any are.
 - The reply to a NEXT or a PARK that's carried out has at most 160 bytes.
@@ -108,7 +118,8 @@ These hold for every map and every request.
 
 ## What's only tested
 - Which of the waiting lanes make up a run, its limits in length, that the drive to it is the shortest, the preference for main roads and neglected ones, and that a fresh search does at least as well as any single lane.
-- How much salt a kilometer of each kind of road takes.
+- How much salt a kilometer of each kind of road takes, and which of two depots is chosen in a tie.
+- That a lone truck that does as it's told, whatever it holds, clears every lane that it can salt.
 - Reading requests, tokens and the map, the checks that no name is listed twice and no truck can be stranded, the text of the replies, the counts and minutes in STATUS, and the size of a STATUS reply or an ERR. A model that knows only the map and the replies' text follows series of requests on generated maps of 16 and 136 junctions.
 - That an answer that was sent survives a crash, a power failure or a bad disk, that requests may come at the same time, and the limits on one sender's requests.
 - That history and held runs outlast an edit to the map, that the check at startup is given the saved runs, and that a refused start names them, exits with 2 and saves nothing.

@@ -128,6 +128,40 @@ pub spec fn County.is_nearest_depot(self, depot: JunctionId, start: Int) -> Bool
   }
 }
 
+// Unlike a plain List, this has no limit on its size, so a proof can always add a lane.
+spec data Route { lanes: List<Lane> }
+
+spec fn County.has_route_of(self, meters: Int, from: JunctionId, to: JunctionId) -> Bool {
+  any route: Route {
+    @joins(route.lanes, from, [to]) and meters_of(route.lanes) == meters
+  }
+}
+
+// Whether the shortest route between two junctions is just this long.
+spec fn County.is_distance(self, meters: Int, from: JunctionId, to: JunctionId) -> Bool {
+  opaque
+  @has_route_of(meters, from, to) and every route: Route {
+    if @joins(route.lanes, from, [to]) { meters_of(route.lanes) >= meters }
+  }
+}
+
+// Whether it's less far by road from `start` to `near` by way of `stop` than to `far` direct.
+pub spec fn County.is_nearer_via(
+  self,
+  start: JunctionId,
+  stop: JunctionId,
+  near: JunctionId,
+  far: JunctionId,
+) -> Bool {
+  opaque
+  any first: Int, second: Int, direct: Int {
+    @is_distance(first, start, stop)
+      and @is_distance(second, stop, near)
+      and @is_distance(direct, start, far)
+      and first + second < direct
+  }
+}
+
 pub fn County.has_junction(self, junction: JunctionId) -> Bool { @points.has(junction) }
 
 // The lanes that leave a junction.
@@ -236,7 +270,90 @@ pub fn Ways.to_nearest_depot(self) -> (JunctionId, List<Lane>) {
   (depot, lanes)
 }
 
+// Those of `lanes` that start nearer by way of `stop` than all of `others` do direct.
+pub fn Ways.nearer_via(self, stop: JunctionId, lanes: [Lane], others: [Lane]) -> List<Lane> {
+  claim every lane: Lane {
+    result.has(lane)
+      == (lanes.has(lane) and every other in others {
+        @county.is_nearer_via(@start, stop, lane.id.from, other.id.from)
+      })
+  }
+
+  direct = others.map(other => @meters_to(other.id.from)).min() else return lanes
+  to_stop = @meters_to(stop)
+  onward = @county.ways_from(stop)
+  proof costs_tell_what_is_nearer(self, onward)
+  lanes.filter(lane => to_stop + onward.meters_to(lane.id.from) < direct)
+}
+
 // ## Why the ways are the shortest
+
+proof fn costs_tell_what_is_nearer(ways: Ways, onward: Ways) {
+  require identical(onward.county, ways.county) and ways.paths.has_path(onward.start)
+  claim every near: JunctionId, far: JunctionId {
+    if onward.paths.has_path(near) and ways.paths.has_path(far) {
+      ways.county.is_nearer_via(ways.start, onward.start, near, far)
+        == (ways.paths.cost_spec(onward.start) + onward.paths.cost_spec(near)
+          < ways.paths.cost_spec(far))
+    }
+  } by {
+    cost_is_distance(ways, onward.start)
+    cost_is_distance(onward, near)
+    cost_is_distance(ways, far)
+  }
+}
+
+proof fn cost_is_distance(ways: Ways, junction: JunctionId) {
+  require ways.paths.has_path(junction)
+  claim ways.county.is_distance(ways.paths.cost_spec(junction), ways.start, junction)
+  claim every meters: Int {
+    if ways.county.is_distance(meters, ways.start, junction) {
+      meters == ways.paths.cost_spec(junction)
+    }
+  }
+
+  some_route_is_as_short(ways, junction)
+  prove every route: Route {
+    if ways.county.joins(route.lanes, ways.start, [junction]) {
+      meters_of(route.lanes) >= ways.paths.cost_spec(junction)
+    }
+  } by {
+    route_bounds_cost(ways, route.lanes)
+  }
+}
+
+proof fn some_route_is_as_short(ways: Ways, junction: JunctionId) {
+  require ways.paths.has_path(junction)
+  claim ways.county.has_route_of(ways.paths.cost_spec(junction), ways.start, junction)
+  decreases ways.county.lanes.count(lane => {
+    ways.paths.cost_spec(lane.id.from) < ways.paths.cost_spec(junction)
+  })
+
+  if junction == ways.start {
+    prove ways.county.joins([], ways.start, [junction])
+  } else if ways.paths.last_step(junction) is some((_, edge)) {
+    lane = ways.county.lanes[edge]
+    prove lane.id.to == junction and ways.paths.has_path(lane.id.from)
+    prove ways.paths.cost_spec(junction) == ways.paths.cost_spec(lane.id.from) + lane.meters
+    some_route_is_as_short(ways, lane.id.from)
+    lane_extends_route(ways.county, ways.paths.cost_spec(lane.id.from), ways.start, lane)
+  }
+}
+
+proof fn lane_extends_route(county: County, meters: Int, start: JunctionId, lane: Lane) {
+  require county.lanes.has(lane) and county.has_route_of(meters, start, lane.id.from)
+  claim county.has_route_of(meters + lane.meters, start, lane.id.to)
+
+  prove every route: Route {
+    if county.joins(route.lanes, start, [lane.id.from]) and meters_of(route.lanes) == meters {
+      county.has_route_of(meters + lane.meters, start, lane.id.to)
+    }
+  } by {
+    longer = Route { lanes: route.lanes + [lane] }
+    prove county.joins(longer.lanes, start, [lane.id.to])
+    prove meters_of(longer.lanes) == meters + lane.meters
+  }
+}
 
 proof fn no_route_is_shorter(ways: Ways, meters: Int, goals: [JunctionId]) {
   require every goal in goals { meters <= ways.paths.cost_spec(goal) }

@@ -1,5 +1,5 @@
 // Decides what a truck does next, given the lanes that it could have.
-import ./county { County, JunctionId, LaneId }
+import ./county { County, JunctionId, Lane, LaneId }
 import ./directions { Directions }
 import ./messages { Answer, Report, Run }
 import ./need { Reading }
@@ -14,12 +14,53 @@ spec fn is_enough(load: Int, county: County, needs: Needs) -> Bool {
     and (needs.is_empty() or county.lanes.any(lane => needs.has(lane.id) and lane.salt() <= load))
 }
 
-// `goal` is the lane that the truck is already on its way to, if any.
+// Whether the truck can't salt this waiting lane, but it's nearer by way of the depot than every
+// one that the truck can salt.
+spec fn is_worth_a_refill(
+  lane: Lane,
+  depot: JunctionId,
+  county: County,
+  needs: Needs,
+  report: Report,
+) -> Bool {
+  needs.has(lane.id) and lane.salt() > report.salt and every other in county.lanes {
+    if needs.has(other.id) and other.salt() <= report.salt {
+      county.is_nearer_via(report.position, depot, lane.id.from, other.id.from)
+    }
+  }
+}
+
+spec fn is_least_load(
+  load: Int,
+  depot: JunctionId,
+  county: County,
+  needs: Needs,
+  report: Report,
+) -> Bool {
+  (any lane in county.lanes {
+    is_worth_a_refill(lane, depot, county, needs, report) and lane.salt() == load
+  })
+    and every lane in county.lanes {
+      if is_worth_a_refill(lane, depot, county, needs, report) { lane.salt() >= load }
+    }
+}
+
+spec fn needs_no_refill(county: County, needs: Needs, report: Report) -> Bool {
+  (every lane in county.lanes { not needs.has(lane.id) or lane.salt() <= report.salt })
+    or any depot in county.depots {
+      county.is_nearest_depot(depot, report.position)
+        and every lane in county.lanes { not is_worth_a_refill(lane, depot, county, needs, report) }
+    }
+}
+
+// `goal` is the lane that the truck is already on its way to, if any. A truck that `has_refilled`
+// was sent to a depot and is now at one, so it may hold no more.
 pub fn next_move(
   county: County,
   needs: Needs,
   report: Report,
   goal: LaneId?,
+  has_refilled: Bool,
   now: Reading,
 ) -> Answer {
   require county.has_junction(report.position)
@@ -32,16 +73,27 @@ pub fn next_move(
       and run.is_described(county, report.position)
   }
 
-  // A truck isn't left idle, or sent back to a depot, while there's a lane that it could plow.
+  // A truck isn't left idle while there's a lane that it could plow.
   spec can_work = report.salt >= 200
     and county.lanes.any(lane => needs.has(lane.id) and lane.salt() <= report.salt)
 
   claim match result {
     :run(_) => can_work
     :drive_toward(toward, _) => can_work and planner.can_keep_to(toward, county, needs, report.salt)
-    :refill(_, load, _) => not can_work and load > report.salt and is_enough(load, county, needs)
+    :refill(_, load, _) => load > report.salt and is_enough(load, county, needs)
     :wait => report.salt >= 200 and needs.is_empty()
     else => false
+  }
+
+  // Such a truck refills just if a lane is worth that and it isn't exempt, and for the least load.
+  spec is_exempt = has_refilled or planner.can_keep_to(goal, county, needs, report.salt)
+
+  claim if can_work and result is :refill(depot, load, _) {
+    not is_exempt and is_least_load(load, depot, county, needs, report)
+  }
+
+  claim if can_work and result is not :refill(_, _, _) {
+    is_exempt or needs_no_refill(county, needs, report)
   }
 
   claim if report.salt >= 200 and needs.is_empty() { result is :wait }
@@ -54,6 +106,13 @@ pub fn next_move(
   Report { position, salt, .. } = report
   if salt < reserve_salt { return refill(county, position, needs) }
   if needs.is_empty() { return :wait }
+
+  is_on_its_way =
+    county.lanes.any(lane => lane.id == goal and needs.has(lane.id) and lane.salt() <= salt)
+  if not has_refilled and not is_on_its_way {
+    if refill_for_nearer_work(county, needs, report) is some(answer) { return answer }
+  }
+
   plan =
     planner.plan(county, position, needs, salt, goal) else return refill(county, position, needs)
 
@@ -71,4 +130,30 @@ fn refill(county: County, position: JunctionId, needs: Needs) -> Answer {
   (depot, way) = county.ways_from(position).to_nearest_depot()
   drive = directions.describe(county, way, []).drive
   :refill(depot: depot, salt: max(reserve_salt, least else 0), drive: drive)
+}
+
+// Returns a REFILL if any lane is worth one.
+fn refill_for_nearer_work(county: County, needs: Needs, report: Report) -> Answer? {
+  claim if result is some(answer) {
+    answer.makes_headway(county, report.position) and answer.is_short()
+  }
+
+  claim match result {
+    some(:refill(depot, load, _)) => is_least_load(load, depot, county, needs, report)
+    some(_) => false
+    none => needs_no_refill(county, needs, report)
+  }
+
+  heavy = county.lanes.filter(lane => lane.salt() > report.salt and needs.has(lane.id))
+  if heavy.is_empty() { return none }
+  light = county.lanes.filter(lane => lane.salt() <= report.salt and needs.has(lane.id))
+  ways = county.ways_from(report.position)
+  (depot, way) = ways.to_nearest_depot()
+  nearer = ways.nearer_via(depot, heavy, light)
+  prove every lane in county.lanes {
+    nearer.has(lane) == is_worth_a_refill(lane, depot, county, needs, report)
+  }
+
+  load = (try nearer.min_by(lane => lane.salt())).salt()
+  :refill(depot: depot, salt: load, drive: directions.describe(county, way, []).drive)
 }

@@ -33,7 +33,7 @@ fn answer(map: Str, position: JunctionId, salt: Kilograms, has_snow: fn(Int) -> 
   needs = Map.of(county.lanes.filter(lane => has_snow(lane.id.from)), lane => (lane.id, 1.0))
   now = Reading { at: Moment.epoch(), snowfall: 1 }
   report = Report { finished: none, position, salt }
-  protocol.answer_text(next_move(county, needs, report, none, now))
+  protocol.answer_text(next_move(county, needs, report, none, false, now))
 }
 
 test "a truck that can't salt any lane goes to the nearest depot, and is told how much to load" {
@@ -56,4 +56,45 @@ test "a long way to a run or a depot is given in parts" {
   expect answer(staircase(), 19, 0, _ => true)
     == "REFILL 1 200kg DRIVE S18 R17 L16 R15 L14 R13 L12 R11 L10 R9 L8 R7 L6 R5 L4 R3"
   expect answer(staircase(), 3, 0, _ => true) == "REFILL 1 200kg DRIVE S2 R1"
+}
+
+// The depot is 1 km from junction 2. Of the one-way lanes back to it, that from 3 takes 420 kg,
+// from 4 takes 360, from 5 takes 300 and from 6 takes 3. By way of the depot, the first three start
+// 2, 3 and 4 km from junction 2.
+fn spokes(to_scrap: Int) -> Text {
+  var text = ""
+  for id in 1..=6 { text.add("junction {id} {id} {id * id}\n") }
+  text + """
+    depot 1
+    road 1 2 local 1000
+    oneway 1 3 local 1000
+    oneway 1 4 local 2000
+    oneway 1 5 local 3000
+    oneway 2 6 local {to_scrap}
+    oneway 2 3 local 1
+    oneway 3 1 main 7000
+    oneway 4 1 main 6000
+    oneway 5 1 main 5000
+    oneway 6 1 local 100
+    """
+}
+
+test "a truck loads the least that a lane takes that's nearer by the depot, and a tie isn't" {
+  (to_scrap, expected) = each(
+    (2000, "RUN 3kg DRIVE N6 PLOW L1"),
+    (2001, "REFILL 1 420kg DRIVE S1"),
+    (3000, "REFILL 1 420kg DRIVE S1"),
+    (3001, "REFILL 1 360kg DRIVE S1"),
+    (4001, "REFILL 1 300kg DRIVE S1"),
+  )
+  expect answer(spokes(to_scrap), 2, 250, from => from >= 3) == expected
+}
+
+test "of two depots that are as near, only the one that's listed first counts" {
+  other = "junction 7 0 9\ndepot 7\n"
+  road = "road 2 7 local 1000"
+  expect answer("{spokes(2001)}\n{other}{road}", 2, 250, from => 3 <= from <= 6)
+    == "REFILL 1 420kg DRIVE S1"
+  expect answer("{other}{spokes(2001)}\n{road}", 2, 250, from => 3 <= from <= 6)
+    == "RUN 3kg DRIVE N6 PLOW L1"
 }

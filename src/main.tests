@@ -659,6 +659,17 @@ test "a truck that's sent to a depot and can load no more is given work, even af
   })
 }
 
+test "a REFILL exempts a truck only at a depot, and only for its next request" {
+  after_snow_on("{map_b}\ndepot 2\njunction 5 -9 0\nroad 1 5 main 6000", () => {
+    for number in 1..=2 {
+      expect send("ann", "{number} NEXT - 5 250") == "{number} REFILL 1 300kg DRIVE E1"
+    }
+
+    expect send("ann", "3 NEXT - 2 250") == "3 RUN 2kg DRIVE W1 R3 PLOW R4 U3"
+    expect send("ann", "4 NEXT - 2 250") == "4 REFILL 2 300kg"
+  })
+}
+
 test "a truck that's beside a scrap plows it" {
   after_snow_on(map_b, () => {
     expect send("ann", "1 NEXT - 3 250") == "1 RUN 2kg PLOW E4 U3"

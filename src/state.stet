@@ -1,9 +1,9 @@
 // The saved state, and what each request does to it.
 import server/saved_state
 import server/store
-import ./county { County, JunctionId, LaneId }
+import ./county { County, JunctionId, Lane, LaneId }
 import ./dispatch
-import ./messages { Answer, HeldRun, Status, Refusal, Request, RequestNumber, Run, Sender }
+import ./messages { Answer, HeldRun, Status, Refusal, Report, Request, RequestNumber, Run, Sender }
 import ./need { Reading }
 import ./planner { Needs }
 
@@ -65,6 +65,23 @@ pub proof fn a_new_state_shares_no_lane() { claim State {}.shares_no_lane() }
 spec fn State.is_open_to(self, truck: Sender, id: LaneId) -> Bool {
   @snowfall > (@last_passes.row(id)?.snowfall else 0)
     and every other: Sender { other == truck or not @holds(other, id) }
+}
+
+// Whether the truck can't salt this open lane, but it's nearer by way of the depot than every one
+// that the truck can salt.
+spec fn State.is_worth_a_refill(
+  self,
+  lane: Lane,
+  depot: JunctionId,
+  county: County,
+  truck: Sender,
+  report: Report,
+) -> Bool {
+  @is_open_to(truck, lane.id) and lane.salt() > report.salt and every other in county.lanes {
+    if @is_open_to(truck, other.id) and other.salt() <= report.salt {
+      county.is_nearer_via(report.position, depot, lane.id.from, other.id.from)
+    }
+  }
 }
 
 spec fn State.has_run(self, truck: Sender, number: RequestNumber) -> Bool {
@@ -198,8 +215,8 @@ pub fn State.handle(
   }
 
   // **Work.** A run has only lanes with snow on them, and no such lane is overlooked. A truck with
-  // 200 kg waits only if there's none, and refills only if there are some and it can salt none.
-  // A DRIVE leads toward one that it can salt.
+  // 200 kg waits only if there's none, and refills only if there are some. A DRIVE leads toward one
+  // that it can salt.
   claim if succeeds and is_new and request.command is :next(report) {
     has_work = any lane in county.lanes { @is_open_to(sender, lane.id) }
     can_work = report.salt >= 200
@@ -210,9 +227,43 @@ pub fn State.handle(
       :drive_toward(goal, _) => can_work
         and @is_open_to(sender, goal)
         and any lane in county.lanes { lane.id == goal and lane.salt() <= report.salt }
-      :refill(_, _, _) => not can_work and (has_work or report.salt < 200)
+      :refill(_, _, _) => has_work or report.salt < 200
       :wait => not has_work and report.salt >= 200
       else => false
+    }
+  }
+
+  // **Refills.** A truck that could plow is sent to its depot just if some lane is worth that, and
+  // for the least that such a lane takes. One that has just obeyed a REFILL or a DRIVE is exempt.
+  claim if succeeds
+      and is_new
+      and request.command is :next(report)
+      and report.salt >= 200
+      and any lane in county.lanes { @is_open_to(sender, lane.id) and lane.salt() <= report.salt } {
+    is_exempt = match (old self).exchanges.row(sender)?.answer {
+      some(:refill(_, _, _)) => county.depots.has(report.position)
+      some(:drive_toward(goal, legs)) => legs.last()?.to == report.position
+        and @is_open_to(sender, goal)
+        and any lane in county.lanes { lane.id == goal and lane.salt() <= report.salt }
+      else => false
+    }
+
+    if result is :refill(depot, load, _) {
+      not is_exempt
+        and (any lane in county.lanes {
+          @is_worth_a_refill(lane, depot, county, sender, report) and lane.salt() == load
+        })
+        and every lane in county.lanes {
+          if @is_worth_a_refill(lane, depot, county, sender, report) { lane.salt() >= load }
+        }
+    } else if any lane in county.lanes {
+      @is_open_to(sender, lane.id) and lane.salt() > report.salt
+    } {
+      is_exempt or any depot in county.depots {
+        county.is_nearest_depot(depot, report.position) and every lane in county.lanes {
+          not @is_worth_a_refill(lane, depot, county, sender, report)
+        }
+      }
     }
   }
 
@@ -288,7 +339,9 @@ pub fn State.handle(
       if not county.has_junction(report.position) { fail :junction }
       @record_passes(sender, report.finished)
       needs = @needs_open_to(county, sender, reading)
-      dispatch.next_move(county, needs, report, @goal_of(sender, report.position), reading)
+      goal = @goal_of(sender, report.position)
+      has_refilled = @was_sent_to_refill(sender) and county.depots.has(report.position)
+      dispatch.next_move(county, needs, report, goal, has_refilled, reading)
     }
     :park(finished) => {
       @record_passes(sender, finished)
@@ -319,6 +372,10 @@ fn State.held_run(self, truck: Sender, number: RequestNumber) -> Run? {
 fn State.goal_of(self, truck: Sender, position: JunctionId) -> LaneId? {
   :drive_toward(goal, legs) = (try @exchanges.get(truck)).answer else return none
   if legs.last()?.to == position { goal } else { none }
+}
+
+fn State.was_sent_to_refill(self, truck: Sender) -> Bool {
+  @exchanges.get(truck)?.answer is some(:refill(_, _, _))
 }
 
 // Nobody knows just when the truck passed each lane, so a pass dates from when the run was given

@@ -221,6 +221,21 @@ test "a DRIVE holds no lane, and a truck whose goal is gone gets other work" {
   expect desk.ask("ann", "2 NEXT - 18 {if is_taken { 5000 } else { 674 }}").ends_with(" L2")
 }
 
+test "a truck isn't turned back to refill while it's kept on its way, but is if it strays" {
+  valley = Valley { roads: [(:local, 1); 5], depot: none }
+  var town = Town([]).with_valley(valley)
+  town.ways[(11, 7)] = Way { class: :main, meters: 5000 }
+  town.ways[(16, 11)] = Way { class: :local, meters: 100 }
+  var desk = after_snow(town.map_text())
+  desk.leave_snow_on(id => id.from == 136 or id == LaneId { from: 11, to: 7 })
+  expect desk.ask("ann", "1 NEXT - 11 250") == "REFILL 11 300kg"
+  drive = desk.ask("ann", "2 NEXT - 11 250")
+  expect drive.starts_with("DRIVE") and drive.ends_with("31")
+
+  (position, answer) = each((31, "DRIVE"), (30, "REFILL 11 300kg"))
+  expect desk.ask("ann", "3 NEXT - {position} 250").starts_with(answer)
+}
+
 test "a DRIVE doesn't have to fit the map, and is repeated as it was" {
   var desk = between_two_runs()
   drive = desk.ask("ann", "1 NEXT - 2 5000")
