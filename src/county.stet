@@ -380,8 +380,10 @@ proof fn each_lane_leads_nearer(county: County, way: List<Lane>, start: Int, goa
   claim every lane in way { county.is_nearer(lane.id.to, start, goals) }
 
   prove every at in 0..way.size { county.is_nearer(way[at].id.to, start, goals) } by {
-    // The rest of the way leads to a goal too, and it's shorter than the whole.
+    // The rest of the way leads to a goal too.
     prove county.joins(way[at + 1..], way[at].id.to, goals)
+
+    // It's shorter than the whole.
     prove meters_of(way[at + 1..]) < meters_of(way)
   }
 }

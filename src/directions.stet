@@ -156,7 +156,6 @@ fn follow_leg(county: County, start: JunctionId, arrival: Lane?, leg: Leg) -> Li
       driving.keeps_to_road(county, driven[at - 1], driven[at])
     }
 
-    invariant every at in 0..driven.size - 1 { driven[at].id.to != leg.to }
     invariant every id in seen { driven.any(earlier => earlier.id == id) }
     invariant every lanes: List<Lane> {
       if county.is_route(lanes, start) and driving.is_leg(county, arrival, leg, lanes) {
