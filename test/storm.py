@@ -77,10 +77,14 @@ def new_radios(truck_count):
     return Radio("office"), trucks
 
 
+def command(data, tokens="tokens"):
+    options = ["--listen", "%s:%d" % ADDRESS, "--map", "map", "--tokens", tokens, "--data", data]
+    return [os.environ["PROGRAM"], *options]
+
+
 @contextlib.contextmanager
 def server(data, tokens="tokens", stdin=None):
-    options = ["--listen", "%s:%d" % ADDRESS, "--map", "map", "--tokens", tokens, "--data", data]
-    process = subprocess.Popen([os.environ["PROGRAM"], *options], stdin=stdin, stdout=subprocess.PIPE)
+    process = subprocess.Popen(command(data, tokens), stdin=stdin, stdout=subprocess.PIPE)
     try:
         assert process.stdout.readline().startswith(b"listening on")
         yield process
@@ -143,6 +147,14 @@ def use_the_largest_map():
         assert kinds == ["RUN"] * 9 + ["REFILL"], kinds
         assert office.ask("STATUS").startswith("LANES ")
         ask_behind_a_faulty_radio(trucks[0], trucks[1])
+
+    # The runs that are out fit this map, but not one with the same numbers in other rows.
+    with server("largest"):
+        assert " RUN plow2 1 " in office.ask("STATUS plow2")
+    write_grid(271, 369)
+    refused = subprocess.run(command("largest"), capture_output=True, text=True, timeout=60)
+    assert refused.returncode == 2, refused
+    assert all(f"run 1 of {truck.name}\n" in refused.stderr for truck in trucks[2:9]), refused
 
 
 def ask_behind_a_faulty_radio(faulty, other):
