@@ -30,3 +30,4 @@ None.
 - The map may be edited between restarts. A lane keeps its history as long as its two junctions keep their numbers.
 - A run that would now take less salt than it states doesn't fit the map either. One whose lanes have changed in length or priority still fits if their total salt is the same.
 - A run has to fit the map even if its truck has left the tokens file. The office can still RELEASE it.
+- Opening the data folder compacts its files, even on a start that's then refused. What they record stays the same.
