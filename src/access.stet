@@ -81,4 +81,5 @@ pub fn Roster.caller(self, token: Str) -> Caller? {
 pub table role_for(command: Command) -> Role {
   :next(_) or :park(_)                     => :truck
   :snow(_) or :release(_, _) or :status(_) => :office
+  :close(_) or :open(_) or :list_closed(_) => :office
 }

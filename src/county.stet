@@ -21,6 +21,18 @@ pub data Point { east: Coordinate, north: Coordinate }
 pub data LaneId { from: JunctionId, to: JunctionId }
 pub LaneId is Ordered
 
+// The lanes, either way, that directly join two junctions.
+pub data Road { low: JunctionId, high: JunctionId } where low <= high
+pub Road is Ordered
+
+pub fn LaneId.road(self) -> Road {
+  claim (result.low == @from and result.high == @to) or (result.low == @to and result.high == @from)
+
+  Road { low: min(@from, @to), high: max(@from, @to) }
+}
+
+pub fn Road.text(self) -> Text { "{@low}-{@high}" }
+
 pub data Lane { id: LaneId, priority: Priority, meters: RoadMeters }
 
 // The salt that one pass takes, in kilograms.
@@ -172,6 +184,16 @@ pub fn County.exits(self, junction: JunctionId) -> List<Lane> {
   }
 
   @network.out_edges(junction).map(edge => @lanes[edge])
+}
+
+pub fn County.has_road(self, road: Road) -> Bool {
+  claim result == any lane in @lanes { lane.id.road() == road }
+
+  @has_lane(road.low, road.high) or @has_lane(road.high, road.low)
+}
+
+fn County.has_lane(self, from: JunctionId, to: JunctionId) -> Bool {
+  from < @network.graph.node_count and @exits(from).any(lane => lane.id.to == to)
 }
 
 // How far east and north of its start a lane ends, in meters.

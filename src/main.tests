@@ -675,3 +675,69 @@ test "a truck that's beside a scrap plows it" {
     expect send("ann", "1 NEXT - 3 250") == "1 RUN 2kg PLOW E4 U3"
   })
 }
+
+// ## Closed roads
+
+const two_roads = """
+  junction 1 0 0
+  junction 2 2000 0
+  junction 3 4000 0
+  depot 1
+  road 1 2 main 2000
+  road 2 3 main 2000
+  """
+
+const both_roads = "1 RUN 480kg PLOW E3 U1"
+
+fn with_ann_on_both_roads(scene: fn()) {
+  after_snow_on(two_roads, () => {
+    expect send("ann", "1 NEXT - 1 1000") == both_roads
+    scene()
+  })
+}
+
+test "a closure takes back no run, and one that's finished is cleared whole" {
+  with_ann_on_both_roads(() => {
+    expect send("office", "2 CLOSE 3 2") == "2 OK"
+    expect send("office", "3 STATUS") == "3 LANES 0 waiting 4 held 2 closed RUN ann 1 0min"
+
+    restart_with_map(two_roads)
+    expect send("ann", "1 NEXT - 1 1000") == both_roads
+    expect send("ann", "2 PARK 1") == "2 OK"
+    expect send("office", "4 OPEN 2 3") == "4 OK"
+    expect send("office", "5 STATUS") == "5 LANES 0 waiting 0 held"
+  })
+}
+
+test "a closure is refused if there's no such road, or it's from the wrong role" {
+  with_ann_on_both_roads(() => {
+    for command in ["CLOSE 1 3", "OPEN 1 77", "CLOSE 2 2", "CLOSE 99998 99999"] {
+      expect send("office", "2 {command}") == "2 ERR road"
+    }
+
+    for command in ["CLOSE 1 2", "OPEN 1 2", "CLOSED"] {
+      expect send("ann", "2 {command}") == "2 ERR denied"
+    }
+
+    for command in ["CLOSE 1", "CLOSE 0 1", "OPEN 1 100000", "CLOSED -1", "CLOSED 1000000"] {
+      expect send("office", "2 {command}") == "2 ERR syntax"
+    }
+
+    expect send("office", "2 STATUS") == "2 LANES 0 waiting 4 held RUN ann 1 0min"
+  })
+}
+
+test "the office is shown what's closed, even after a restart" {
+  after_snow_on(two_roads, () => {
+    expect send("office", "2 CLOSE 2 1") == "2 OK"
+    expect send("office", "3 STATUS") == "3 LANES 2 waiting 0 held 2 closed"
+    expect send("office", "4 CLOSE 2 3") == "4 OK"
+    expect send("office", "5 CLOSE 1 2") == "5 OK"
+    expect send("office", "6 CLOSED") == "6 CLOSED 2 1-2 2-3"
+
+    restart_with_map(two_roads)
+    expect send("office", "6 CLOSED") == "6 CLOSED 2 1-2 2-3"
+    expect send("office", "7 CLOSED 1") == "7 CLOSED 2 2-3"
+    expect send("office", "8 CLOSED 5") == "8 CLOSED 2"
+  })
+}

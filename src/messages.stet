@@ -1,5 +1,5 @@
 // What a sender can ask, and what it can be told. protocol.stet turns these into text and back.
-import ./county { County, JunctionId, Lane, LaneId, end_of }
+import ./county { County, JunctionId, Lane, LaneId, Road, end_of }
 import ./directions { Leg }
 import ./driving
 import ./need { Reading }
@@ -15,6 +15,8 @@ pub type SnowMillimeters = Int where 1 <= it <= 1_000
 
 pub type Kilograms = Int where 0 <= it <= 99_999
 
+pub type Skip = Int where 0 <= it <= 999_999
+
 // A run goes by the number of the request that got it. `finished` is none if the truck had no run,
 // or is giving it up.
 pub data Report { finished: RequestNumber?, position: JunctionId, salt: Kilograms }
@@ -25,6 +27,9 @@ pub type Command =
   | snow(SnowMillimeters)
   | release(truck: Sender, run: RequestNumber)  // The office takes a run back.
   | status(truck: Sender?)
+  | close(Road)
+  | open(Road)
+  | list_closed(Skip)
 
 pub data Request { number: RequestNumber, command: Command }
 
@@ -72,9 +77,12 @@ pub fn Run.can_be_driven(self, county: County, position: JunctionId) -> Bool {
 
 pub data HeldRun { truck: Sender, number: RequestNumber, minutes: Int }
 
-// `waiting` counts the lanes with snow that nobody holds. `run` is that of the truck that was asked
-// about, or else the one that has been out longest.
-pub data Status { waiting: Size, held: Size, run: HeldRun? }
+// `waiting` counts the open lanes with snow that nobody holds. `run` is that of the truck that was
+// asked about, or else the one that has been out longest.
+pub data Status { waiting: Size, held: Size, run: HeldRun?, closed: Size = 0 }
+
+// This many roads always fit in one message.
+pub const max_listed_roads = 10
 
 pub type Answer =
   | ok
@@ -87,6 +95,7 @@ pub type Answer =
   | wait      // No lane needs this truck now.
   | canceled  // This takes the place of a run that the office took back.
   | status(Status)
+  | closed(count: Size, listed: List<Road>)
 
 // Whether a DRIVE or a REFILL gets a truck at `position` nearer to where it's being sent. A REFILL
 // sends it to the nearest depot, and ends short of that only if the message is full.
@@ -100,14 +109,14 @@ pub spec fn Answer.makes_headway(self, county: County, position: JunctionId) -> 
   }
 }
 
-// Whether it has few enough legs and digits for one message. A status isn't covered.
+// Whether it has few enough legs and digits for one message. The office's reports aren't covered.
 pub spec fn Answer.is_short(self) -> Bool {
   match self {
     :run(run) => run.drive.size + run.plow.size <= directions.max_legs and 0 <= run.salt <= 99_999
     :drive_toward(_, legs) | :drive(legs) => legs.size <= directions.max_legs
     :refill(_, load, legs) => legs.size <= directions.max_legs and 0 <= load <= 99_999
     :ok | :wait | :canceled => true
-    :status(_) => false
+    :status(_) | :closed(_, _) => false
   }
 }
 
@@ -116,6 +125,7 @@ pub type Refusal =
   | syntax
   | denied                        // The command is for the other role.
   | junction                      // The position isn't on the map.
+  | road                          // No lane joins the two junctions.
   | unheld                        // The truck doesn't hold that run.
   | stale(latest: RequestNumber)  // The sender has since made a later request.
   | reused                        // The number was used for a different request.

@@ -1,8 +1,8 @@
 // The text of the datagrams. README.md describes them.
-import ./county { JunctionId }
+import ./county { JunctionId, LaneId }
 import ./directions { Leg }
 import ./messages {
-  Kilograms, Report, Status, Answer, Command, Refusal, RequestNumber, SnowMillimeters,
+  Kilograms, Report, Status, Answer, Command, Refusal, RequestNumber, Skip, SnowMillimeters,
 }
 
 // The most that the radio carries in one message, in either direction.
@@ -24,11 +24,17 @@ fn parse_finished(word: Str) -> RequestNumber?? {
   if word == "-" { some(none) } else { some(try parse_number(word)) }
 }
 
+fn parse_junction(word: Str) -> JunctionId? { JunctionId.of(try word.parse_digits(10)) }
+
+fn parse_lane(from: Str, to: Str) -> LaneId? {
+  LaneId { from: try parse_junction(from), to: try parse_junction(to) }
+}
+
 fn parse_command(words: [Str]) -> Command? {
   match words {
     ["NEXT", finished, position, salt] => :next(Report {
       finished: try parse_finished(finished),
-      position: try JunctionId.of(try position.parse_digits(10)),
+      position: try parse_junction(position),
       salt: try Kilograms.of(try salt.parse_digits(10)),
     })
     ["PARK", finished] => :park(try parse_finished(finished))
@@ -36,6 +42,10 @@ fn parse_command(words: [Str]) -> Command? {
     ["RELEASE", truck, run] => :release(truck, try parse_number(run))
     ["STATUS"] => :status(none)
     ["STATUS", truck] => :status(truck)
+    ["CLOSE", one, other] => :close((try parse_lane(one, other)).road())
+    ["OPEN", one, other] => :open((try parse_lane(one, other)).road())
+    ["CLOSED"] => :list_closed(0)
+    ["CLOSED", skip] => :list_closed(try Skip.of(try skip.parse_digits(10)))
     else => none
   }
 }
@@ -49,6 +59,7 @@ pub fn answer_text(answer: Answer) -> Text {
     :wait => "WAIT"
     :canceled => "CANCELED"
     :status(status) => status_text(status)
+    :closed(count, listed) => "CLOSED {count}{listed.map(road => " {road.text()}").join("")}"
   }
 }
 
@@ -57,7 +68,8 @@ fn drive_text(legs: [Leg]) -> Text {
 }
 
 fn status_text(status: Status) -> Text {
-  lanes = "LANES {status.waiting} waiting {status.held} held"
+  closed = if status.closed == 0 { "" } else { " {status.closed} closed" }
+  lanes = "LANES {status.waiting} waiting {status.held} held{closed}"
   run = status.run else return lanes
   "{lanes} RUN {run.truck} {run.number} {run.minutes}min"
 }
@@ -67,6 +79,7 @@ pub fn refusal_text(refusal: Refusal) -> Text {
     :syntax => "ERR syntax"
     :denied => "ERR denied"
     :junction => "ERR junction"
+    :road => "ERR road"
     :unheld => "ERR unheld"
     :stale(latest) => "ERR stale {latest}"
     :reused => "ERR reused"

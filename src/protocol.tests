@@ -1,6 +1,6 @@
 import ./messages { HeldRun, Run }
 import ./access
-import ./county { LaneId }
+import ./county { LaneId, Road }
 import ./need { Reading }
 
 test "the longest answers fit in one message" {
@@ -13,7 +13,11 @@ test "the longest answers fit in one message" {
     :drive(legs),
     :drive_toward(goal: LaneId { from: 1, to: 2 }, drive: legs),
     :refill(depot: 99_999, salt: 6_000, drive: legs),
-    :status(Status { waiting: 1 << 48, held: 1 << 48, run: held_run }),
+    :status(Status { waiting: 1 << 48, held: 1 << 48, run: held_run, closed: 1 << 48 }),
+    :closed(count: 1 << 48, listed: List.filled(messages.max_listed_roads, Road {
+      low: 99_998,
+      high: 99_999,
+    })),
   ]
   for answer in answers { expect reply(number, answer_text(answer)).size <= 160 }
 }
@@ -30,6 +34,13 @@ test "the other commands are read field by field" (run: RequestNumber, depth: Sn
   expect parse("key 1 SNOW {depth}")?.command == some(:snow(depth))
   expect parse("key 1 RELEASE ann {run}")?.command == some(:release("ann", run))
   expect parse("key 1 STATUS ann")?.command == some(:status("ann"))
+}
+
+test "a road may be named from either end" (one: JunctionId, other: JunctionId, skip: Skip) {
+  road = Road { low: min(one, other), high: max(one, other) }
+  expect parse("key 1 CLOSE {one} {other}")?.command == some(:close(road))
+  expect parse("key 1 OPEN {one} {other}")?.command == some(:open(road))
+  expect parse("key 1 CLOSED {skip}")?.command == some(:list_closed(skip))
 }
 
 test "no datagram makes the parser panic" (bytes: List<u8>, rest: Text) {

@@ -1,7 +1,7 @@
 // The saved state, and what each request does to it.
 import server/saved_state
 import server/store
-import ./county { County, JunctionId, Lane, LaneId }
+import ./county { County, JunctionId, Lane, LaneId, Road }
 import ./dispatch
 import ./messages { Answer, HeldRun, Status, Refusal, Report, Request, RequestNumber, Run, Sender }
 import ./need { Reading }
@@ -28,6 +28,7 @@ pub type State {
   exchanges: store.Table<Sender, Exchange, store.InMemory, ExchangeIndexes> = store.Table(),
   // A lane that has never been plowed has no row.
   last_passes: store.Table<LaneId, Reading> = store.Table(),
+  closed_roads: store.Table<Road, ()> = store.Table(),
 }
 
 pub State is store.Tables
@@ -61,14 +62,17 @@ spec fn State.shares_no_lane(self) -> Bool {
 
 pub proof fn a_new_state_shares_no_lane() { claim State {}.shares_no_lane() }
 
-// Whether snow has fallen on the lane since its last pass, and no other truck holds it.
-spec fn State.is_open_to(self, truck: Sender, id: LaneId) -> Bool {
-  @snowfall > (@last_passes.row(id)?.snowfall else 0)
+spec fn State.is_closed(self, road: Road) -> Bool { @closed_roads.row(road) is not none }
+
+// Whether the lane is open, snow has fallen on it since its last pass, and no other truck holds it.
+spec fn State.is_waiting(self, truck: Sender, id: LaneId) -> Bool {
+  not @is_closed(id.road())
+    and @snowfall > (@last_passes.row(id)?.snowfall else 0)
     and every other: Sender { other == truck or not @holds(other, id) }
 }
 
-// Whether the truck can't salt this open lane, but it's nearer by way of the depot than every one
-// that the truck can salt.
+// Whether the truck can't salt this waiting lane, but it's nearer by way of the depot than every
+// one that the truck can salt.
 spec fn State.is_worth_a_refill(
   self,
   lane: Lane,
@@ -77,8 +81,8 @@ spec fn State.is_worth_a_refill(
   truck: Sender,
   report: Report,
 ) -> Bool {
-  @is_open_to(truck, lane.id) and lane.salt() > report.salt and every other in county.lanes {
-    if @is_open_to(truck, other.id) and other.salt() <= report.salt {
+  @is_waiting(truck, lane.id) and lane.salt() > report.salt and every other in county.lanes {
+    if @is_waiting(truck, other.id) and other.salt() <= report.salt {
       county.is_nearer_via(report.position, depot, lane.id.from, other.id.from)
     }
   }
@@ -150,7 +154,7 @@ pub fn State.handle(
   }
 
   // **Refusals.** Any other request whose number isn't new is refused. A new one is refused only if
-  // it names a junction or a run that isn't there. A refusal changes nothing.
+  // it names a junction, a road or a run that isn't there. A refusal changes nothing.
   spec previous = (old self).exchanges.row(sender)?.request
   spec is_new = request.number > (previous?.number else 0)
 
@@ -159,7 +163,8 @@ pub fn State.handle(
     succeeds == match request.command {
       :next(report) => county.has_junction(report.position)
       :release(truck, number) => (old self).has_run(truck, number)
-      :park(_) | :snow(_) | :status(_) => true
+      :close(road) | :open(road) => any lane in county.lanes { lane.id.road() == road }
+      :park(_) | :snow(_) | :status(_) | :list_closed(_) => true
     }
   }
 
@@ -167,7 +172,8 @@ pub fn State.handle(
 
   // **Receipts.** A request that asks for nothing back is answered OK, and no other is.
   claim if succeeds and is_new {
-    (result is :ok) == (request.command is :park(_) | :snow(_) | :release(_, _))
+    (result is :ok)
+      == (request.command is :park(_) | :snow(_) | :release(_, _) | :close(_) | :open(_))
   }
 
   // **Releases.** Nobody else's request changes a sender's answer, unless it's a new RELEASE of
@@ -189,6 +195,15 @@ pub fn State.handle(
   // **Snow.** A new report adds its depth, and nothing else changes the total.
   claim @snowfall
     == old @snowfall + if is_new and request.command is :snow(depth) { depth } else { 0 }
+
+  // **Closures.** A new CLOSE or OPEN sets its own road, and nothing else closes or opens one.
+  claim every road: Road {
+    @is_closed(road) == match request.command {
+      :close(named) if succeeds and is_new and named == road => true
+      :open(named) if succeeds and is_new and named == road => false
+      else => (old self).is_closed(road)
+    }
+  }
 
   // **Lanes.** No lane comes to be held by two trucks.
   claim if (old self).shares_no_lane() { @shares_no_lane() }
@@ -218,14 +233,14 @@ pub fn State.handle(
   // 200 kg waits only if there's none, and refills only if there are some. A DRIVE leads toward one
   // that it can salt.
   claim if succeeds and is_new and request.command is :next(report) {
-    has_work = any lane in county.lanes { @is_open_to(sender, lane.id) }
+    has_work = any lane in county.lanes { @is_waiting(sender, lane.id) }
     can_work = report.salt >= 200
-      and any lane in county.lanes { @is_open_to(sender, lane.id) and lane.salt() <= report.salt }
+      and any lane in county.lanes { @is_waiting(sender, lane.id) and lane.salt() <= report.salt }
 
     match result {
-      :run(run) => can_work and every lane in run.lanes { @is_open_to(sender, lane.id) }
+      :run(run) => can_work and every lane in run.lanes { @is_waiting(sender, lane.id) }
       :drive_toward(goal, _) => can_work
-        and @is_open_to(sender, goal)
+        and @is_waiting(sender, goal)
         and any lane in county.lanes { lane.id == goal and lane.salt() <= report.salt }
       :refill(_, _, _) => has_work or report.salt < 200
       :wait => not has_work and report.salt >= 200
@@ -239,11 +254,11 @@ pub fn State.handle(
       and is_new
       and request.command is :next(report)
       and report.salt >= 200
-      and any lane in county.lanes { @is_open_to(sender, lane.id) and lane.salt() <= report.salt } {
+      and any lane in county.lanes { @is_waiting(sender, lane.id) and lane.salt() <= report.salt } {
     is_exempt = match (old self).exchanges.row(sender)?.answer {
       some(:refill(_, _, _)) => county.depots.has(report.position)
       some(:drive_toward(goal, legs)) => legs.last()?.to == report.position
-        and @is_open_to(sender, goal)
+        and @is_waiting(sender, goal)
         and any lane in county.lanes { lane.id == goal and lane.salt() <= report.salt }
       else => false
     }
@@ -257,7 +272,7 @@ pub fn State.handle(
           if @is_worth_a_refill(lane, depot, county, sender, report) { lane.salt() >= load }
         }
     } else if any lane in county.lanes {
-      @is_open_to(sender, lane.id) and lane.salt() > report.salt
+      @is_waiting(sender, lane.id) and lane.salt() > report.salt
     } {
       is_exempt or any depot in county.depots {
         county.is_nearest_depot(depot, report.position) and every lane in county.lanes {
@@ -272,8 +287,8 @@ pub fn State.handle(
     request.command is :next(report)
       and load > report.salt
       and load >= 200
-      and if any lane in county.lanes { @is_open_to(sender, lane.id) } {
-        any lane in county.lanes { @is_open_to(sender, lane.id) and lane.salt() <= load }
+      and if any lane in county.lanes { @is_waiting(sender, lane.id) } {
+        any lane in county.lanes { @is_waiting(sender, lane.id) and lane.salt() <= load }
       }
   }
 
@@ -288,14 +303,16 @@ pub fn State.handle(
       and request.command is :next(report)
       and (old self).exchanges.row(sender)?.answer is some(:drive_toward(goal, legs))
       and legs.last()?.to == report.position
-      and @is_open_to(sender, goal)
+      and @is_waiting(sender, goal)
       and report.salt >= 200
       and any lane in county.lanes { lane.id == goal and lane.salt() <= report.salt } {
     result is :run(_) or result is :drive_toward(same, _) and same == goal
   }
 
   // **Size.** protocol.stet shows that such an answer fits in one message.
-  claim if succeeds and is_new and request.command is not :status(_) { result.is_short() }
+  claim if succeeds and is_new and request.command is not :status(_) | :list_closed(_) {
+    result.is_short()
+  }
 
   // **Passes.** Only the very lanes of a finished run are cleared, and so not those that go the
   // other way. They're cleared of the snow that had fallen when the run was given out.
@@ -338,7 +355,7 @@ pub fn State.handle(
     :next(report) => {
       if not county.has_junction(report.position) { fail :junction }
       @record_passes(sender, report.finished)
-      needs = @needs_open_to(county, sender, reading)
+      needs = @waiting_needs(county, sender, reading)
       goal = @goal_of(sender, report.position)
       has_refilled = @was_sent_to_refill(sender) and county.depots.has(report.position)
       dispatch.next_move(county, needs, report, goal, has_refilled, reading)
@@ -356,6 +373,20 @@ pub fn State.handle(
       :ok
     }
     :status(truck) => :status(@status(county, sender, truck, reading))
+    :close(road) => {
+      @close(county, road)
+      :ok
+    }
+    :open(road) => {
+      if not county.has_road(road) { fail :road }
+      @closed_roads.remove(road)
+      :ok
+    }
+    :list_closed(skip) => {
+      roads = @closed_roads.all().keys()
+      listed = roads[min(skip, roads.size)..].first_items(messages.max_listed_roads)
+      :closed(count: roads.size, listed: copy listed)
+    }
   }
 
   @exchanges.put(sender, Exchange { request, answer })
@@ -391,13 +422,26 @@ fn State.release(edit self, truck: Sender, number: RequestNumber) {
   _ = @exchanges.update(truck, exchange => { exchange.answer = :canceled })
 }
 
+fn State.close(edit self, county: County, road: Road) {
+  if not county.has_road(road) { fail Refusal.road }
+  @closed_roads.put(road, ())
+}
+
+fn closures(rows: store.Table<Road, ()>) -> Set<Road> {
+  claim every road: Road { result.has(road) == (rows.row(road) is not none) }
+
+  Set.of(rows.all().keys())
+}
+
 fn State.status(self, county: County, asker: Sender, truck: Sender?, now: Reading) -> Status {
   proved require now.snowfall == @snowfall
 
+  closed = closures(@closed_roads)
   Status {
-    waiting: @needs_open_to(county, asker, now).size,
+    waiting: @waiting_needs(county, asker, now).size,
     held: @held_by_others(asker).size,
     run: @oldest_run(asker, truck, now.at),
+    closed: county.lanes.count(lane => closed.has(lane.id.road())),
   }
 }
 
@@ -425,22 +469,23 @@ fn State.oldest_run(self, asker: Sender, named: Sender?, now: Moment) -> HeldRun
   HeldRun { truck, number, minutes: (now - since).seconds() / 60 }
 }
 
-// The lanes that have snow on them and that no other truck holds. A truck that asks for a new run
-// gives up its old one.
-fn State.needs_open_to(self, county: County, truck: Sender, now: Reading) -> Needs {
+// The open lanes that have snow on them and that no other truck holds. A truck that asks for a new
+// run gives up its old one.
+fn State.waiting_needs(self, county: County, truck: Sender, now: Reading) -> Needs {
   proved require now.snowfall == @snowfall
   claim every id: LaneId {
-    result.has(id) == (county.lanes.any(lane => lane.id == id) and @is_open_to(truck, id))
+    result.has(id) == (county.lanes.any(lane => lane.id == id) and @is_waiting(truck, id))
   }
 
   held = @held_by_others(truck)
+  closed = closures(@closed_roads)
   var needs = Needs()
   for done, lane in county.lanes {
     invariant every id: LaneId {
-      needs.has(id) == (county.lanes[..done].any(lane => lane.id == id) and @is_open_to(truck, id))
+      needs.has(id) == (county.lanes[..done].any(lane => lane.id == id) and @is_waiting(truck, id))
     }
 
-    if held.has(lane.id) { continue }
+    if held.has(lane.id) or closed.has(lane.id.road()) { continue }
     needs[lane.id] = need.of_lane(lane.priority, @last_passes.get(lane.id), now) else continue
   }
 

@@ -251,6 +251,40 @@ test "the store itself won't let a second truck hold a lane" {
   expect desk.state.exchanges.has_conflict("bob", exchange)
 }
 
+test "CLOSED lists ten roads at a time, in order of their junctions' numbers" {
+  var text = "junction 9 0 0\ndepot 9\n"
+  ends = [99999, 256, 10, 1000, 2, 65536, 255, 100, 20, 3, 11]
+  for id in ends { text.add("junction {id} {id} 1\nroad {id} 9 local 100\n") }
+  var desk = after_snow(text)
+  for at, id in ends { expect desk.ask("office", "{at + 2} CLOSE 9 {id}") == "OK" }
+
+  middle = "3-9 9-10 9-11 9-20 9-100 9-255 9-256 9-1000 9-65536"
+  expect desk.ask("office", "20 CLOSED") == "CLOSED 11 2-9 {middle}"
+  expect desk.ask("office", "21 CLOSED 1") == "CLOSED 11 {middle} 9-99999"
+  expect desk.ask("office", "22 CLOSED 10") == "CLOSED 11 9-99999"
+  expect desk.ask("office", "23 CLOSED {each(11, 999_999)}") == "CLOSED 11"
+}
+
+test "a closed lane isn't waiting, but keeps gathering snow" {
+  var desk = after_snow()
+  desk.leave_snow_on(_ => false)
+  expect desk.ask("office", "2 CLOSE 4 1") == "OK"
+  expect desk.ask("office", "3 SNOW 5") == "OK"
+  expect desk.ask("office", "4 STATUS") == "LANES 6 waiting 0 held 2 closed"
+  for _ in 0..2 { expect desk.ask("office", "5 OPEN 1 4") == "OK" }
+  expect desk.ask("office", "6 OPEN 1 4") == "OK"
+  expect desk.ask("office", "7 STATUS") == "LANES 8 waiting 0 held"
+}
+
+test "a repeat of a CLOSE or an OPEN doesn't undo what someone else has done since" {
+  (first, second, closed) = each(("CLOSE", "OPEN", "0"), ("OPEN", "CLOSE", "1 1-2"))
+  var desk = after_snow()
+  expect desk.ask("office", "2 {first} 1 2") == "OK"
+  expect desk.ask("night", "1 {second} 1 2") == "OK"
+  expect desk.ask("office", "2 {first} {each("1 2", "2 1")}") == "OK"
+  expect desk.ask("office", "3 CLOSED") == "CLOSED {closed}"
+}
+
 // ## A model
 // It knows only what a driver would: the map, and the text of the answers.
 
