@@ -23,6 +23,13 @@ claim before talk.serve(_, served, _) {
   }
 }
 
+// That map also has every road that's closed.
+claim before talk.serve(_, served, _) {
+  any state.State.lost_closures(_, checked) returned roads {
+    identical(checked, served) and roads.is_empty()
+  }
+}
+
 // Gives each snowplow its next run of road, over UDP.
 data Options is cli.Cli {
   listen: net.Address,  // where to receive datagrams
@@ -35,12 +42,22 @@ fn load_map(file: Path) -> County {
   map_file.parse(io.read_text(file)) catch e { fail config.invalid("--map", "{e}") }
 }
 
-// Each run gets a line of its own, since a long line would be cut short.
-fn check_held_runs(county: County) {
+// Each run and road gets a line of its own, since a long line would be cut short.
+fn check_map_fits(county: County) {
   misfits = database.state().misfits(county)
-  if misfits.is_empty() { return }
+  lost = database.state().lost_closures(county)
   for (truck, number) in misfits { Log.line("the map doesn't fit run {number} of {truck}") }
-  fail config.invalid("--map", "start on the old map, and end or RELEASE those runs first")
+  for road in lost {
+    Log.line("the map doesn't have the closed road {road.text()}")
+  }
+
+  if not misfits.is_empty() {
+    fail config.invalid("--map", "start on the old map, and end or RELEASE those runs first")
+  }
+
+  if not lost.is_empty() {
+    fail config.invalid("--map", "start on the old map, and OPEN those roads first")
+  }
 }
 
 fn serve_until_stopped(address: net.Address, county: County, roster: Roster) {
@@ -62,7 +79,7 @@ fn main() {
   roster = access.load(options.tokens.path())
   _serving = serving.begin()
   with saved_state.Store = database.open_in(options.data.path()) {
-    check_held_runs(county)
+    check_map_fits(county)
     database.upkeep().run(() => serve_until_stopped(options.listen, county, roster))
   }
 }

@@ -741,3 +741,49 @@ test "the office is shown what's closed, even after a restart" {
     expect send("office", "8 CLOSED 5") == "8 CLOSED 2"
   })
 }
+
+test "the server won't start with a closed road split, until that road is opened" {
+  split_map = two_roads.replace(
+    "road 2 3 main 2000",
+    "junction 4 3000 0\nroad 2 4 main 1000\nroad 4 3 main 1000",
+  )
+  after_snow_on(two_roads, () => {
+    expect send("office", "2 CLOSE 2 3") == "2 OK"
+    if each(true, false) { send_sigterm() } else { power_loss() }
+    write_file("map", split_map)
+    expect refused_start().contains("closed road 2-3\n")
+
+    write_file("map", two_roads)
+    start([])
+    expect send("office", "3 OPEN 2 3") == "3 OK"
+    restart_with_map(split_map)
+    expect send("office", "4 STATUS") == "4 LANES 6 waiting 0 held"
+  })
+}
+
+test "a refused start names just the closed roads that are gone, along with the runs" {
+  with_server(() => {
+    expect send("office", "1 SNOW 20") == "1 OK"
+    expect send("ann", "1 NEXT - 1 2000") == main_road
+    for other in [1, 3, 4] {
+      expect send("office", "{other + 1} CLOSE 2 {other}") == "{other + 1} OK"
+    }
+
+    send_sigterm()
+    write_file("map", map_a)
+    errors = refused_start()
+    expect ["road 2-3", "road 2-4", "run 1 of ann"].all(part => errors.contains(part))
+    expect not errors.contains("1-2")
+  })
+}
+
+test "a road stays closed whichever lanes an edit leaves it" {
+  ring = "{two_roads}\nroad 1 3 local 9000"
+  after_snow_on(ring, () => {
+    expect send("office", "2 CLOSE 2 3") == "2 OK"
+    restart_with_map(ring.replace("road 2 3", each("oneway 2 3", "oneway 3 2")))
+    expect send("office", "3 STATUS") == "3 LANES 4 waiting 0 held 1 closed"
+    restart_with_map(ring)
+    expect send("office", "4 STATUS") == "4 LANES 4 waiting 0 held 2 closed"
+  })
+}

@@ -134,6 +134,15 @@ pub fn State.misfits(self, county: County) -> List<(Sender, RequestNumber)> {
   })
 }
 
+// The closed roads that no lane of this map belongs to. The office couldn't open those.
+pub fn State.lost_closures(self, county: County) -> List<Road> {
+  claim every road: Road {
+    result.has(road) == (@is_closed(road) and every lane in county.lanes { lane.id.road() != road })
+  }
+
+  @closed_roads.all().keys().filter(road => not county.has_road(road))
+}
+
 // ## Requests
 
 // Carries out a request, unless it's a repeat, which gets the answer that it got before.
