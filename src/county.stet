@@ -1,4 +1,6 @@
 // The county's roads, which don't change while the server runs.
+part reach
+
 import graph
 
 // Five digits keep the directions short.
@@ -60,7 +62,8 @@ spec fn ends_of(lanes: [Lane]) -> [(Int, Int)] {
   lanes.map(lane => (Int(lane.id.from), Int(lane.id.to)))
 }
 
-// A truck can drive from any junction to any other, and there's at least one depot.
+// There's at least one depot. On a whole map, a truck can drive from any junction to any other, but
+// what's left `without` some roads may be in pieces.
 pub type County {
   points: Map<JunctionId, Point>,
   pub readonly depots: List<JunctionId>,
@@ -68,6 +71,8 @@ pub type County {
   // Its nodes are the junctions' numbers, and its edges are positions in `lanes` and `lengths`.
   network: graph.Network,
   lengths: List<u32>,
+  // For each node, whether there's a way from it to a depot.
+  leads_to_depot: List<Bool>,
 }
   claim every one in @lanes {
     every other in @lanes {
@@ -78,6 +83,7 @@ pub type County {
   claim every edge, lane in @lanes { @network.has_numbered_edge(lane.id.from, lane.id.to, edge) }
   claim @lengths.size == @lanes.size
     and every edge, lane in @lanes { @lengths[edge] == lane.meters }
+  claim marks_ways_to(@leads_to_depot, @lanes, @depots)
 
 pub type LayoutError = no_depot | no_way(from: JunctionId, to: JunctionId)
 
@@ -95,19 +101,50 @@ pub fn County.new(
   }
 
   depot = depots.first() else fail :no_depot
-  node_count = 1 + (points.keys().max() else panic("a depot is a junction"))
-  ends = lanes.map(lane => (Int(lane.id.from), Int(lane.id.to)))
-  network = graph.Network.from_edges(node_count, ends) else panic("a lane joins two junctions")
-
-  is_reached = network.graph.reached([depot])
-  can_return = network.graph.reversed().reached([depot])
-  for junction, _ in points {
+  county = County.of(points, depots, lanes)
+  is_reached = county.network.graph.reached([depot])
+  can_return = county.network.graph.reversed().reached([depot])
+  for junction, _ in county.points {
     if not is_reached[junction] { fail :no_way(from: depot, to: junction) }
     if not can_return[junction] { fail :no_way(from: junction, to: depot) }
   }
 
+  county
+}
+
+fn County.of(
+  take points: Map<JunctionId, Point>,
+  take depots: List<JunctionId>,
+  take lanes: List<Lane>,
+) -> County {
+  proved require every one in lanes {
+    every other in lanes {
+      if one.id == other.id { one == other }
+    }
+  }
+
+  claim result.lanes == lanes and result.depots == depots
+
+  node_count = 1 + (points.keys().max() else panic("a depot is a junction"))
+  ends = lanes.map(lane => (Int(lane.id.from), Int(lane.id.to)))
+  network = graph.Network.from_edges(node_count, ends) else panic("a lane joins two junctions")
   lengths = lanes.map(lane => u32(lane.meters))
-  County { points, depots, lanes, network, lengths }
+  leads_to_depot = mark_ways_to(node_count, lanes, depots)
+  County { points, depots, lanes, network, lengths, leads_to_depot }
+}
+
+// The same county without these roads. Returns none if there are none, since a large map is slow to
+// copy.
+pub fn County.without(self, closed: Set<Road>) -> County? {
+  claim (result is none) == closed.is_empty()
+  claim if result is some(open) {
+    open.depots == @depots and every lane: Lane {
+      open.lanes.has(lane) == (@lanes.has(lane) and not closed.has(lane.id.road()))
+    }
+  }
+
+  if closed.is_empty() { return none }
+  County.of(@points, @depots, @lanes.filter(lane => not closed.has(lane.id.road())))
 }
 
 // Whether these are lanes of the map, which can be driven in this order from `start`.
@@ -212,7 +249,7 @@ pub spec fn County.offset(self, lane: Lane) -> (Int, Int) {
   (to.east - from.east, to.north - from.north)
 }
 
-// The shortest ways from one junction to all the others.
+// The shortest ways from one junction to all those that can be reached from it.
 pub type Ways {
   pub readonly county: read County,
   pub readonly start: JunctionId,
@@ -238,8 +275,10 @@ pub fn County.ways_from(self, junction: JunctionId) -> Ways {
   Ways { county: self, start: junction, paths: @network.shortest_paths([junction], @lengths) }
 }
 
+fn Ways.reaches(self, junction: JunctionId) -> Bool { @paths.cost(junction) is not none }
+
 pub fn Ways.meters_to(self, junction: JunctionId) -> Int {
-  @paths.cost(junction) else panic("every junction can be reached")
+  @paths.cost(junction) else panic("the junction can be reached")
 }
 
 pub fn Ways.lanes_to(self, junction: JunctionId) -> List<Lane> {
@@ -276,7 +315,7 @@ fn Ways.last_lane_to(self, junction: JunctionId) -> Lane {
   claim @paths.cost_spec(junction) == @paths.cost_spec(result.id.from) + result.meters
 
   _ = @meters_to(junction)
-  (_, edge) = @paths.last_step(junction) else panic("every junction can be reached")
+  (_, edge) = @paths.last_step(junction) else panic("the junction can be reached")
   @county.lanes[edge]
 }
 
@@ -286,7 +325,8 @@ pub fn Ways.to_nearest_depot(self) -> (JunctionId, List<Lane>) {
   claim @county.is_route(result.1, @start) and end_of(result.1, @start) == result.0
   claim every lane in result.1 { @county.is_nearer(lane.id.to, @start, @county.depots) }
 
-  depot = @county.depots.min_by(depot => @meters_to(depot)) else panic("a county has a depot")
+  depots = @county.depots.filter(depot => @reaches(depot))
+  depot = depots.min_by(depot => @meters_to(depot)) else panic("the truck isn't stranded")
   lanes = @lanes_to(depot)
   proof no_route_is_shorter(self, meters_of(lanes), @county.depots)
   (depot, lanes)
@@ -305,7 +345,9 @@ pub fn Ways.nearer_via(self, stop: JunctionId, lanes: [Lane], others: [Lane]) ->
   to_stop = @meters_to(stop)
   onward = @county.ways_from(stop)
   proof costs_tell_what_is_nearer(self, onward)
-  lanes.filter(lane => to_stop + onward.meters_to(lane.id.from) < direct)
+  lanes.filter(lane => {
+    onward.reaches(lane.id.from) and to_stop + onward.meters_to(lane.id.from) < direct
+  })
 }
 
 // ## Why the ways are the shortest
