@@ -1,4 +1,7 @@
 // Decides what a truck does next, given the lanes that it could have.
+//
+// Routes and distances go by `open`, which is the county without its closed roads. Legs go by the
+// whole `county`, since a closed road is still there to see.
 import ./county { County, JunctionId, Lane, LaneId }
 import ./directions { Directions }
 import ./messages { Answer, Report, Run }
@@ -9,9 +12,9 @@ import ./planner { Needs }
 const reserve_salt = 200
 
 // Whether a truck with this much salt would be given work, if there is any.
-spec fn is_enough(load: Int, county: County, needs: Needs) -> Bool {
+spec fn is_enough(load: Int, open: County, needs: Needs) -> Bool {
   load >= 200
-    and (needs.is_empty() or county.lanes.any(lane => needs.has(lane.id) and lane.salt() <= load))
+    and (needs.is_empty() or open.lanes.any(lane => needs.has(lane.id) and lane.salt() <= load))
 }
 
 // Whether the truck can't salt this waiting lane, but it's nearer by way of the depot than every
@@ -19,13 +22,13 @@ spec fn is_enough(load: Int, county: County, needs: Needs) -> Bool {
 spec fn is_worth_a_refill(
   lane: Lane,
   depot: JunctionId,
-  county: County,
+  open: County,
   needs: Needs,
   report: Report,
 ) -> Bool {
-  needs.has(lane.id) and lane.salt() > report.salt and every other in county.lanes {
+  needs.has(lane.id) and lane.salt() > report.salt and every other in open.lanes {
     if needs.has(other.id) and other.salt() <= report.salt {
-      county.is_nearer_via(report.position, depot, lane.id.from, other.id.from)
+      open.is_nearer_via(report.position, depot, lane.id.from, other.id.from)
     }
   }
 }
@@ -33,23 +36,23 @@ spec fn is_worth_a_refill(
 spec fn is_least_load(
   load: Int,
   depot: JunctionId,
-  county: County,
+  open: County,
   needs: Needs,
   report: Report,
 ) -> Bool {
-  (any lane in county.lanes {
-    is_worth_a_refill(lane, depot, county, needs, report) and lane.salt() == load
+  (any lane in open.lanes {
+    is_worth_a_refill(lane, depot, open, needs, report) and lane.salt() == load
   })
-    and every lane in county.lanes {
-      if is_worth_a_refill(lane, depot, county, needs, report) { lane.salt() >= load }
+    and every lane in open.lanes {
+      if is_worth_a_refill(lane, depot, open, needs, report) { lane.salt() >= load }
     }
 }
 
-spec fn needs_no_refill(county: County, needs: Needs, report: Report) -> Bool {
-  (every lane in county.lanes { not needs.has(lane.id) or lane.salt() <= report.salt })
-    or any depot in county.depots {
-      county.is_nearest_depot(depot, report.position)
-        and every lane in county.lanes { not is_worth_a_refill(lane, depot, county, needs, report) }
+spec fn needs_no_refill(open: County, needs: Needs, report: Report) -> Bool {
+  (every lane in open.lanes { not needs.has(lane.id) or lane.salt() <= report.salt })
+    or any depot in open.depots {
+      open.is_nearest_depot(depot, report.position)
+        and every lane in open.lanes { not is_worth_a_refill(lane, depot, open, needs, report) }
     }
 }
 
@@ -57,6 +60,7 @@ spec fn needs_no_refill(county: County, needs: Needs, report: Report) -> Bool {
 // was sent to a depot and is now at one, so it may hold no more.
 pub fn next_move(
   county: County,
+  open: County,
   needs: Needs,
   report: Report,
   goal: LaneId?,
@@ -64,9 +68,15 @@ pub fn next_move(
   now: Reading,
 ) -> Answer {
   require county.has_junction(report.position)
-  proved require every id, _ in needs { county.lanes.any(lane => lane.id == id) }
+  proved require every lane in open.lanes { county.lanes.has(lane) }
+  proved require every id, _ in needs {
+    open.lanes.any(lane => lane.id == id) and open.is_within_reach(id, report.position)
+  }
+
+  claim (result is :stranded) == not open.has_way_to_depot(report.position)
+  claim result.is_safe(county, open, report.position)
   claim if result is :run(run) {
-    planner.is_allowed(run.lanes, county, needs, report.salt)
+    planner.is_allowed(run.lanes, open, needs, report.salt)
       and run.salt == run.lanes.sum(lane => lane.salt())
       and run.issued == now
       and run.is_connected(report.position)
@@ -74,47 +84,49 @@ pub fn next_move(
   }
 
   // A truck isn't left idle while there's a lane that it could plow.
-  spec can_work = report.salt >= 200
-    and county.lanes.any(lane => needs.has(lane.id) and lane.salt() <= report.salt)
+  spec can_work =
+    report.salt >= 200 and open.lanes.any(lane => needs.has(lane.id) and lane.salt() <= report.salt)
 
   claim match result {
     :run(_) => can_work
-    :drive_toward(toward, _) => can_work and planner.can_keep_to(toward, county, needs, report.salt)
-    :refill(_, load, _) => load > report.salt and is_enough(load, county, needs)
+    :drive_toward(toward, _) => can_work and planner.can_keep_to(toward, open, needs, report.salt)
+    :refill(_, load, _) => load > report.salt and is_enough(load, open, needs)
     :wait => report.salt >= 200 and needs.is_empty()
+    :stranded => needs.is_empty()
     else => false
   }
 
   // Such a truck refills just if a lane is worth that and it isn't exempt, and for the least load.
-  spec is_exempt = has_refilled or planner.can_keep_to(goal, county, needs, report.salt)
+  spec is_exempt = has_refilled or planner.can_keep_to(goal, open, needs, report.salt)
 
   claim if can_work and result is :refill(depot, load, _) {
-    not is_exempt and is_least_load(load, depot, county, needs, report)
+    not is_exempt and is_least_load(load, depot, open, needs, report)
   }
 
   claim if can_work and result is not :refill(_, _, _) {
-    is_exempt or needs_no_refill(county, needs, report)
+    is_exempt or needs_no_refill(open, needs, report)
   }
 
-  claim if report.salt >= 200 and needs.is_empty() { result is :wait }
-  claim result.makes_headway(county, report.position) and result.is_short()
+  claim if report.salt >= 200 and needs.is_empty() { result is :wait | :stranded }
+  claim result.makes_headway(county, open, report.position) and result.is_short()
   claim if result is :drive_toward(toward, _)
-      and planner.can_keep_to(goal, county, needs, report.salt) {
+      and planner.can_keep_to(goal, open, needs, report.salt) {
     toward == goal
   }
 
   Report { position, salt, .. } = report
-  if salt < reserve_salt { return refill(county, position, needs) }
+  if not open.can_return_from(position) { return :stranded }
+  if salt < reserve_salt { return refill(county, open, position, needs) }
   if needs.is_empty() { return :wait }
 
   is_on_its_way =
-    county.lanes.any(lane => lane.id == goal and needs.has(lane.id) and lane.salt() <= salt)
+    open.lanes.any(lane => lane.id == goal and needs.has(lane.id) and lane.salt() <= salt)
   if not has_refilled and not is_on_its_way {
-    if refill_for_nearer_work(county, needs, report) is some(answer) { return answer }
+    if refill_for_nearer_work(county, open, needs, report) is some(answer) { return answer }
   }
 
-  plan =
-    planner.plan(county, position, needs, salt, goal) else return refill(county, position, needs)
+  plan = planner.plan(open, position, needs, salt, goal)
+    else return refill(county, open, position, needs)
 
   // The run is only what the driver is told to plow.
   Directions { drive, plow, plowed } = directions.describe(county, plan.approach, plan.stretch)
@@ -123,35 +135,37 @@ pub fn next_move(
 }
 
 // Says how much salt it takes to get a run, or a driver could be sent back again and again.
-fn refill(county: County, position: JunctionId, needs: Needs) -> Answer {
-  claim result.makes_headway(county, position) and result.is_short()
+fn refill(county: County, open: County, position: JunctionId, needs: Needs) -> Answer {
+  proved require every lane in open.lanes { county.lanes.has(lane) }
+  claim result.makes_headway(county, open, position) and result.is_short()
 
-  least = county.lanes.filter(lane => needs.has(lane.id)).map(lane => lane.salt()).min()
-  (depot, way) = county.ways_from(position).to_nearest_depot()
+  least = open.lanes.filter(lane => needs.has(lane.id)).map(lane => lane.salt()).min()
+  (depot, way) = open.ways_from(position).to_nearest_depot()
   drive = directions.describe(county, way, []).drive
   :refill(depot: depot, salt: max(reserve_salt, least else 0), drive: drive)
 }
 
 // Returns a REFILL if any lane is worth one.
-fn refill_for_nearer_work(county: County, needs: Needs, report: Report) -> Answer? {
+fn refill_for_nearer_work(county: County, open: County, needs: Needs, report: Report) -> Answer? {
+  proved require every lane in open.lanes { county.lanes.has(lane) }
   claim if result is some(answer) {
-    answer.makes_headway(county, report.position) and answer.is_short()
+    answer.makes_headway(county, open, report.position) and answer.is_short()
   }
 
   claim match result {
-    some(:refill(depot, load, _)) => is_least_load(load, depot, county, needs, report)
+    some(:refill(depot, load, _)) => is_least_load(load, depot, open, needs, report)
     some(_) => false
-    none => needs_no_refill(county, needs, report)
+    none => needs_no_refill(open, needs, report)
   }
 
-  heavy = county.lanes.filter(lane => lane.salt() > report.salt and needs.has(lane.id))
+  heavy = open.lanes.filter(lane => lane.salt() > report.salt and needs.has(lane.id))
   if heavy.is_empty() { return none }
-  light = county.lanes.filter(lane => lane.salt() <= report.salt and needs.has(lane.id))
-  ways = county.ways_from(report.position)
+  light = open.lanes.filter(lane => lane.salt() <= report.salt and needs.has(lane.id))
+  ways = open.ways_from(report.position)
   (depot, way) = ways.to_nearest_depot()
   nearer = ways.nearer_via(depot, heavy, light)
-  prove every lane in county.lanes {
-    nearer.has(lane) == is_worth_a_refill(lane, depot, county, needs, report)
+  prove every lane in open.lanes {
+    nearer.has(lane) == is_worth_a_refill(lane, depot, open, needs, report)
   }
 
   load = (try nearer.min_by(lane => lane.salt())).salt()

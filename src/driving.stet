@@ -14,11 +14,24 @@ pub spec fn leads_over(
   county.is_route(lanes, start) and are_legs(county, arrival, legs, lanes)
 }
 
-// Whether the legs can be followed from `start`, and end nearer to the goals than that is.
-pub spec fn leads_nearer(county: County, start: Int, legs: [Leg], goals: [JunctionId]) -> Bool {
+// Whether a driver at `start` can follow the legs on the whole map, and so takes only `open` lanes.
+pub spec fn keeps_to_open(county: County, open: County, start: Int, legs: [Leg]) -> Bool {
+  any lanes: List<Lane> {
+    leads_over(county, start, none, legs, lanes) and every lane in lanes { open.lanes.has(lane) }
+  }
+}
+
+// The same, for legs that end nearer to the goals by open roads than `start` is.
+pub spec fn leads_nearer(
+  county: County,
+  open: County,
+  start: Int,
+  legs: [Leg],
+  goals: [JunctionId],
+) -> Bool {
   legs.size > 0
-    and (any lanes: List<Lane> { leads_over(county, start, none, legs, lanes) })
-    and county.is_nearer(stop_of(legs, start), start, goals)
+    and keeps_to_open(county, open, start, legs)
+    and open.is_nearer(stop_of(legs, start), start, goals)
 }
 
 // The lane that a driver last came in on, after driving these.

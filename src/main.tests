@@ -727,9 +727,11 @@ test "a closure is refused if there's no such road, or it's from the wrong role"
   })
 }
 
-test "the office is shown what's closed, even after a restart" {
+test "what's cut off isn't given out, and the office is shown what's closed, even after a restart" {
   after_snow_on(two_roads, () => {
     expect send("office", "2 CLOSE 2 1") == "2 OK"
+    expect send("ann", "1 NEXT - 1 1000") == "1 WAIT"
+    expect send("bob", "1 NEXT - 2 0") == "1 STRANDED"
     expect send("office", "3 STATUS") == "3 LANES 2 waiting 0 held 2 closed"
     expect send("office", "4 CLOSE 2 3") == "4 OK"
     expect send("office", "5 CLOSE 1 2") == "5 OK"
@@ -739,6 +741,46 @@ test "the office is shown what's closed, even after a restart" {
     expect send("office", "6 CLOSED") == "6 CLOSED 2 1-2 2-3"
     expect send("office", "7 CLOSED 1") == "7 CLOSED 2 2-3"
     expect send("office", "8 CLOSED 5") == "8 CLOSED 2"
+  })
+}
+
+test "a route goes around a closed road, but its legs and an old answer don't change for it" {
+  square = """
+    junction 1 0 0
+    junction 2 2000 0
+    junction 3 2000 2000
+    junction 4 0 2000
+    junction 5 4000 0
+    depot 1
+    road 1 2 local 2000
+    road 2 3 local 2000
+    road 3 4 local 2000
+    road 4 1 local 2000
+    road 2 5 local 2000
+    """
+  after_snow_on(square, () => {
+    expect send("ann", "1 NEXT - 5 0") == "1 REFILL 1 200kg DRIVE W1"
+    expect send("office", "2 CLOSE 1 2") == "2 OK"
+    expect send("ann", "1 NEXT - 5 0") == "1 REFILL 1 200kg DRIVE W1"
+    expect send("bob", "1 NEXT - 5 0") == "1 REFILL 1 200kg DRIVE W2 R1"
+  })
+}
+
+test "a truck isn't sent down a one-way road that it can't come back from" {
+  triangle = """
+    junction 1 0 0
+    junction 2 2000 0
+    junction 3 2000 2000
+    depot 1
+    road 1 2 local 2000
+    oneway 2 3 main 2000
+    oneway 3 1 main 2800
+    """
+  after_snow_on(triangle, () => {
+    expect send("office", "2 CLOSE 1 3") == "2 OK"
+    expect send("ann", "1 NEXT - 1 1000") == "1 RUN 120kg PLOW E2 U1"
+    expect send("ann", "2 NEXT 1 1 880") == "2 WAIT"
+    expect send("office", "3 STATUS") == "3 LANES 1 waiting 0 held 1 closed"
   })
 }
 

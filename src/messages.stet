@@ -96,15 +96,29 @@ pub type Answer =
   | canceled  // This takes the place of a run that the office took back.
   | status(Status)
   | closed(count: Size, listed: List<Road>)
+  | stranded  // No depot can be reached by open roads.
 
 // Whether a DRIVE or a REFILL gets a truck at `position` nearer to where it's being sent. A REFILL
 // sends it to the nearest depot, and ends short of that only if the message is full.
-pub spec fn Answer.makes_headway(self, county: County, position: JunctionId) -> Bool {
+pub spec fn Answer.makes_headway(self, county: County, open: County, position: JunctionId) -> Bool {
   match self {
-    :drive_toward(goal, legs) => driving.leads_nearer(county, position, legs, [goal.from])
-    :refill(depot, _, legs) => county.is_nearest_depot(depot, position)
-      and (legs.size == 0 or driving.leads_nearer(county, position, legs, county.depots))
+    :drive_toward(goal, legs) => driving.leads_nearer(county, open, position, legs, [goal.from])
+    :refill(depot, _, legs) => open.is_nearest_depot(depot, position)
+      and (legs.size == 0 or driving.leads_nearer(county, open, position, legs, open.depots))
       and (directions.stop_of(legs, position) == depot or legs.size == 16)
+    else => true
+  }
+}
+
+// Whether a truck at `position` that obeys it takes only `open` lanes, and can then get to a depot.
+pub spec fn Answer.is_safe(self, county: County, open: County, position: JunctionId) -> Bool {
+  match self {
+    :run(run) => driving.keeps_to_open(county, open, position, run.drive)
+      and (every lane in run.lanes { open.lanes.has(lane) })
+      and open.has_way_to_depot(end_of(run.lanes, position))
+    :drive_toward(_, legs) | :drive(legs) | :refill(_, _, legs) => driving.keeps_to_open(
+      county, open, position, legs,
+    ) and open.has_way_to_depot(directions.stop_of(legs, position))
     else => true
   }
 }
@@ -115,7 +129,7 @@ pub spec fn Answer.is_short(self) -> Bool {
     :run(run) => run.drive.size + run.plow.size <= directions.max_legs and 0 <= run.salt <= 99_999
     :drive_toward(_, legs) | :drive(legs) => legs.size <= directions.max_legs
     :refill(_, load, legs) => legs.size <= directions.max_legs and 0 <= load <= 99_999
-    :ok | :wait | :canceled => true
+    :ok | :wait | :canceled | :stranded => true
     :status(_) | :closed(_, _) => false
   }
 }

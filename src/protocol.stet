@@ -57,6 +57,7 @@ pub fn answer_text(answer: Answer) -> Text {
     :drive_toward(_, legs) | :drive(legs) => "DRIVE {directions.text(legs)}"
     :refill(depot, salt, drive) => "REFILL {depot} {salt}kg{drive_text(drive)}"
     :wait => "WAIT"
+    :stranded => "STRANDED"
     :canceled => "CANCELED"
     :status(status) => status_text(status)
     :closed(count, listed) => "CLOSED {count}{listed.map(road => " {road.text()}").join("")}"

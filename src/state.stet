@@ -64,6 +64,11 @@ pub proof fn a_new_state_shares_no_lane() { claim State {}.shares_no_lane() }
 
 spec fn State.is_closed(self, road: Road) -> Bool { @closed_roads.row(road) is not none }
 
+// The map without its closed roads. `handle` claims that it has just the other lanes.
+spec fn State.open_part(self, county: County) -> County {
+  county.without(closures(@closed_roads)) else county
+}
+
 // Whether the lane is open, snow has fallen on it since its last pass, and no other truck holds it.
 spec fn State.is_waiting(self, truck: Sender, id: LaneId) -> Bool {
   not @is_closed(id.road())
@@ -71,21 +76,39 @@ spec fn State.is_waiting(self, truck: Sender, id: LaneId) -> Bool {
     and every other: Sender { other == truck or not @holds(other, id) }
 }
 
-// Whether the truck can't salt this waiting lane, but it's nearer by way of the depot than every
-// one that the truck can salt.
+// Whether the lane is waiting, and within the truck's reach.
+spec fn State.is_work(self, id: LaneId, open: County, truck: Sender, report: Report) -> Bool {
+  @is_waiting(truck, id) and open.is_within_reach(id, report.position)
+}
+
+spec fn State.can_plow(self, id: LaneId, open: County, truck: Sender, report: Report) -> Bool {
+  @is_work(id, open, truck, report)
+    and any lane in open.lanes { lane.id == id and lane.salt() <= report.salt }
+}
+
+spec fn State.can_work(self, open: County, truck: Sender, report: Report) -> Bool {
+  report.salt >= 200 and any lane in open.lanes {
+    @is_work(lane.id, open, truck, report) and lane.salt() <= report.salt
+  }
+}
+
+// Whether the truck can't salt this lane of its work, but it's nearer by way of the depot than
+// every one that the truck can salt.
 spec fn State.is_worth_a_refill(
   self,
   lane: Lane,
   depot: JunctionId,
-  county: County,
+  open: County,
   truck: Sender,
   report: Report,
 ) -> Bool {
-  @is_waiting(truck, lane.id) and lane.salt() > report.salt and every other in county.lanes {
-    if @is_waiting(truck, other.id) and other.salt() <= report.salt {
-      county.is_nearer_via(report.position, depot, lane.id.from, other.id.from)
+  @is_work(lane.id, open, truck, report)
+    and lane.salt() > report.salt
+    and every other in open.lanes {
+      if @is_work(other.id, open, truck, report) and other.salt() <= report.salt {
+        open.is_nearer_via(report.position, depot, lane.id.from, other.id.from)
+      }
     }
-  }
 }
 
 spec fn State.has_run(self, truck: Sender, number: RequestNumber) -> Bool {
@@ -238,21 +261,32 @@ pub fn State.handle(
     if @has_misfit(truck, county) { (old self).has_misfit(truck, county) }
   }
 
-  // **Work.** A run has only lanes with snow on them, and no such lane is overlooked. A truck with
-  // 200 kg waits only if there's none, and refills only if there are some. A DRIVE leads toward one
-  // that it can salt.
+  // **Open roads.** No new answer sends a truck over a closed road, or to where it can't get back
+  // to a depot. It's told that it's stranded just if it's already in such a place.
   claim if succeeds and is_new and request.command is :next(report) {
-    has_work = any lane in county.lanes { @is_waiting(sender, lane.id) }
-    can_work = report.salt >= 200
-      and any lane in county.lanes { @is_waiting(sender, lane.id) and lane.salt() <= report.salt }
+    open = @open_part(county)
+    open.depots == county.depots
+      and (every lane: Lane {
+        open.lanes.has(lane) == (county.lanes.has(lane) and not @is_closed(lane.id.road()))
+      })
+      and result.is_safe(county, open, report.position)
+      and (result is :stranded) == not open.has_way_to_depot(report.position)
+  }
+
+  // **Work.** A run has only waiting lanes within reach, and no such lane is overlooked. A truck
+  // with 200 kg waits only if there's none, and refills only if there are some. A DRIVE leads
+  // toward one that it can salt.
+  claim if succeeds and is_new and request.command is :next(report) {
+    open = @open_part(county)
+    has_work = any lane in open.lanes { @is_work(lane.id, open, sender, report) }
+    can_work = @can_work(open, sender, report)
 
     match result {
-      :run(run) => can_work and every lane in run.lanes { @is_waiting(sender, lane.id) }
-      :drive_toward(goal, _) => can_work
-        and @is_waiting(sender, goal)
-        and any lane in county.lanes { lane.id == goal and lane.salt() <= report.salt }
+      :run(run) => can_work and every lane in run.lanes { @is_work(lane.id, open, sender, report) }
+      :drive_toward(goal, _) => can_work and @can_plow(goal, open, sender, report)
       :refill(_, _, _) => has_work or report.salt < 200
       :wait => not has_work and report.salt >= 200
+      :stranded => not has_work
       else => false
     }
   }
@@ -262,49 +296,50 @@ pub fn State.handle(
   claim if succeeds
       and is_new
       and request.command is :next(report)
-      and report.salt >= 200
-      and any lane in county.lanes { @is_waiting(sender, lane.id) and lane.salt() <= report.salt } {
+      and @can_work(@open_part(county), sender, report) {
+    open = @open_part(county)
     is_exempt = match (old self).exchanges.row(sender)?.answer {
       some(:refill(_, _, _)) => county.depots.has(report.position)
-      some(:drive_toward(goal, legs)) => legs.last()?.to == report.position
-        and @is_waiting(sender, goal)
-        and any lane in county.lanes { lane.id == goal and lane.salt() <= report.salt }
+      some(:drive_toward(goal, legs)) =>
+        legs.last()?.to == report.position and @can_plow(goal, open, sender, report)
       else => false
     }
 
     if result is :refill(depot, load, _) {
       not is_exempt
-        and (any lane in county.lanes {
-          @is_worth_a_refill(lane, depot, county, sender, report) and lane.salt() == load
+        and (any lane in open.lanes {
+          @is_worth_a_refill(lane, depot, open, sender, report) and lane.salt() == load
         })
-        and every lane in county.lanes {
-          if @is_worth_a_refill(lane, depot, county, sender, report) { lane.salt() >= load }
+        and every lane in open.lanes {
+          if @is_worth_a_refill(lane, depot, open, sender, report) { lane.salt() >= load }
         }
-    } else if any lane in county.lanes {
-      @is_waiting(sender, lane.id) and lane.salt() > report.salt
+    } else if any lane in open.lanes {
+      @is_work(lane.id, open, sender, report) and lane.salt() > report.salt
     } {
-      is_exempt or any depot in county.depots {
-        county.is_nearest_depot(depot, report.position) and every lane in county.lanes {
-          not @is_worth_a_refill(lane, depot, county, sender, report)
-        }
+      is_exempt or any depot in open.depots {
+        open.is_nearest_depot(depot, report.position)
+          and every lane in open.lanes { not @is_worth_a_refill(lane, depot, open, sender, report) }
       }
     }
   }
 
   // The load that a REFILL names is more than the truck has, and is enough to get work.
   claim if succeeds and is_new and result is :refill(_, load, _) {
+    open = @open_part(county)
     request.command is :next(report)
       and load > report.salt
       and load >= 200
-      and if any lane in county.lanes { @is_waiting(sender, lane.id) } {
-        any lane in county.lanes { @is_waiting(sender, lane.id) and lane.salt() <= load }
+      and if any lane in open.lanes { @is_work(lane.id, open, sender, report) } {
+        any lane in open.lanes {
+          @is_work(lane.id, open, sender, report) and lane.salt() <= load
+        }
       }
   }
 
   // **Headway.** Each DRIVE or REFILL ends nearer to its goal than the truck is. A truck that obeys
   // a DRIVE is given no other goal, for as long as it could plow that one. So it gets there.
   claim if succeeds and is_new and request.command is :next(report) {
-    result.makes_headway(county, report.position)
+    result.makes_headway(county, @open_part(county), report.position)
   }
 
   claim if succeeds
@@ -312,9 +347,8 @@ pub fn State.handle(
       and request.command is :next(report)
       and (old self).exchanges.row(sender)?.answer is some(:drive_toward(goal, legs))
       and legs.last()?.to == report.position
-      and @is_waiting(sender, goal)
       and report.salt >= 200
-      and any lane in county.lanes { lane.id == goal and lane.salt() <= report.salt } {
+      and @can_plow(goal, @open_part(county), sender, report) {
     result is :run(_) or result is :drive_toward(same, _) and same == goal
   }
 
@@ -364,10 +398,7 @@ pub fn State.handle(
     :next(report) => {
       if not county.has_junction(report.position) { fail :junction }
       @record_passes(sender, report.finished)
-      needs = @waiting_needs(county, sender, reading)
-      goal = @goal_of(sender, report.position)
-      has_refilled = @was_sent_to_refill(sender) and county.depots.has(report.position)
-      dispatch.next_move(county, needs, report, goal, has_refilled, reading)
+      @next_move(county, sender, report, reading)
     }
     :park(finished) => {
       @record_passes(sender, finished)
@@ -400,6 +431,18 @@ pub fn State.handle(
 
   @exchanges.put(sender, Exchange { request, answer })
   answer
+}
+
+fn State.next_move(self, county: County, truck: Sender, report: Report, now: Reading) -> Answer {
+  proved require now.snowfall == @snowfall
+
+  narrowed = county.without(closures(@closed_roads))
+  open = narrowed else county
+  var needs = @waiting_needs(county, truck, now)
+  open.keep_within_reach(report.position, edit needs)
+  goal = @goal_of(truck, report.position)
+  has_refilled = @was_sent_to_refill(truck) and county.depots.has(report.position)
+  dispatch.next_move(county, open, needs, report, goal, has_refilled, now)
 }
 
 // Returns the truck's run, if it still holds the one with this number.

@@ -285,6 +285,66 @@ test "a repeat of a CLOSE or an OPEN doesn't undo what someone else has done sin
   expect desk.ask("office", "3 CLOSED") == "CLOSED {closed}"
 }
 
+test "a stranded truck's report counts, and it holds nothing" {
+  var desk = after_snow()
+  expect desk.ask("ann", "1 NEXT - 1 240") == "RUN 240kg PLOW E2"
+  expect desk.ask("office", "2 CLOSE 1 2") == "OK"
+  expect desk.ask("ann", "2 NEXT 1 2 {each(0, 5000)}") == "STRANDED"
+  expect desk.cleared() == ["1>2"]
+  expect desk.ask("office", "3 STATUS") == "LANES 6 waiting 0 held 2 closed"
+}
+
+test "a REFILL's load is for a lane within reach" {
+  var desk = after_snow("""
+    junction 1 0 0
+    junction 2 7000 0
+    junction 3 0 100
+    junction 4 0 200
+    depot 1
+    road 1 2 main 7000
+    road 1 3 local 100
+    road 3 4 local 100
+    """)
+  expect desk.ask("ann", "1 NEXT - 1 0") == "REFILL 1 200kg"
+  expect desk.ask("office", "2 CLOSE 1 3") == "OK"
+  expect desk.ask("bob", "1 NEXT - 1 {each(0, 250)}") == "REFILL 1 420kg"
+}
+
+// From 2, one-way roads lead to the depot, to a lane at 3 that takes 300 kg, and to a scrap at 4,
+// which is 9 km off. The only way out of the depot is through 5.
+test "a lane that can't be reached from the depot isn't nearer by way of it" {
+  var desk = after_snow("""
+    junction 1 0 0
+    junction 2 1000 0
+    junction 3 1000 1000
+    junction 4 10000 0
+    junction 5 0 -9
+    depot 1
+    oneway 1 5 local 9
+    oneway 5 2 local 1000
+    oneway 2 1 local 1000
+    oneway 2 3 local 1000
+    oneway 3 1 main 5000
+    oneway 2 4 local 9000
+    oneway 4 1 local 100
+    """)
+  desk.leave_snow_on(id => id.from == 3 or id.from == 4)
+  expect desk.ask("ann", "1 NEXT - 2 250") == "REFILL 1 300kg DRIVE W1"
+  expect desk.ask("office", "2 CLOSE 1 5") == "OK"
+  expect desk.ask("bob", "1 NEXT - 2 250") == "RUN 3kg DRIVE E4 PLOW U1"
+
+  // A truck that can salt nothing still has to refill, for the lane that's within its reach.
+  expect desk.ask("cy", "1 NEXT - 2 250") == "REFILL 1 300kg DRIVE W1"
+  expect desk.ask("cy", "2 NEXT - 1 300") == "WAIT"
+}
+
+test "a truck isn't kept on its way to a lane that has been closed or cut off" {
+  var desk = between_two_runs(pieces: 1)
+  expect desk.ask("ann", "1 NEXT - 2 5000").ends_with(" R18")
+  expect desk.ask("office", "2 CLOSE {each("60 200", "40 41")}") == "OK"
+  expect desk.ask("ann", "2 NEXT - 18 5000").ends_with(" L2")
+}
+
 // ## A model
 // It knows only what a driver would: the map, and the text of the answers.
 
