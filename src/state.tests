@@ -1,6 +1,6 @@
 import ./map_file
 import ./protocol
-import ./towns { Driver, Hundreds, Place, Street, Town, Valley, Way }
+import ./towns { Corner, Driver, Hundreds, Place, Street, Town, Valley, Way, unreachable }
 
 // Four roads of 4 km meet at junction 1. One lane of a main road takes 240 kg of salt.
 //          3
@@ -358,9 +358,22 @@ type Event =
   | release(Truck)
   | snow
 
+// Each number picks one of the roads that there are to choose from.
+type Incident =
+  | usual(Event)
+  | close(u16)
+  | close_ahead(Truck, u8)  // The road is one that the truck was last sent over.
+  | reopen(u8)
+
 // What comes of obeying an answer: the lanes that are plowed, and then the truck's place and salt.
 // `goals` are the lanes that a DRIVE could be leading to, since its text doesn't say.
-data Outcome { lanes: List<(Int, Int)>, position: Int, salt: Int, goals: List<(Int, Int)> = [] }
+data Outcome {
+  driven: List<(Int, Int)>,
+  lanes: List<(Int, Int)>,
+  position: Int,
+  salt: Int,
+  goals: List<(Int, Int)> = [],
+}
 
 data Cab { number: Int, request: Text, answer: Text, outcome: Outcome, falls_seen: Int }
 
@@ -370,10 +383,26 @@ type Model {
   cabs: Map<Text, Cab> = Map(),
   falls: Int = 1,
   cleared: Map<(Int, Int), Int> = Map(),
+  closed: List<(Int, Int)> = [],  // each road's lower junction is first
+}
+
+fn road_of(lane: (Int, Int)) -> (Int, Int) { (min(lane.0, lane.1), max(lane.0, lane.1)) }
+
+fn Model.open_town(self) -> Town {
+  var town = copy @town
+  town.ways.retain((lane, _) => not @closed.has(road_of(lane)))
+  town
+}
+
+// The waiting lanes that are within reach from here.
+fn Model.work_from(self, position: Int) -> List<(Int, Int)> {
+  open = @open_town()
+  (meters, safe) = (open.distances_from(position), open.safe_places())
+  @waiting().filter(((from, to)) => meters[from] < unreachable and safe.has(to))
 }
 
 fn Model.waiting(self) -> List<(Int, Int)> {
-  @town.ways.keys().filter(lane => {
+  @open_town().ways.keys().filter(lane => {
     (@cleared.get(lane) else 0) < @falls and not @cabs.any((_, cab) => cab.outcome.lanes.has(lane))
   })
 }
@@ -389,11 +418,11 @@ fn Model.end_run(edit self, truck: Truck, has_finished: Bool) -> Text {
 // For a truck that could plow, the load that it should be told to fetch first, or none if it should
 // get work. Both are listed only if that depends on which goal its last DRIVE had.
 fn Model.right_loads(self, last: Cab?, position: Int, salt: Int) -> List<Int?> {
-  waiting = @waiting()
+  (open, waiting) = (@open_town(), @work_from(position))
   covered = waiting.filter(lane => @town.salt(lane) <= salt)
-  from_truck = @town.distances_from(position)
+  from_truck = open.distances_from(position)
   depot = @town.depots.sorted_by(depot => from_truck[depot])[0]
-  from_depot = @town.distances_from(depot)
+  from_depot = open.distances_from(depot)
   nearer = waiting.filter(lane => {
     not covered.has(lane)
       and covered.all(other => from_truck[depot] + from_depot[lane.0] < from_truck[other.0])
@@ -409,7 +438,14 @@ fn Model.right_loads(self, last: Cab?, position: Int, salt: Int) -> List<Int?> {
 
 // Checks the answer to a NEXT. `last` is the truck's request before it, if that was a NEXT too.
 fn Model.check_answer(self, answer: Str, last: Cab?, position: Int, salt: Int) -> Outcome {
-  waiting = @waiting()
+  open = @open_town()
+  safe = open.safe_places()
+  if not safe.has(position) {
+    expect answer == "STRANDED"
+    return Outcome { driven: [], lanes: [], position, salt }
+  }
+
+  waiting = @work_from(position)
   can_plow = salt >= 200 and waiting.any(lane => @town.salt(lane) <= salt)
   least = max(200, waiting.map(lane => @town.salt(lane)).min() else 0)
   loads: List<Int?> = if can_plow { @right_loads(last, position, salt) } else { [least] }
@@ -417,22 +453,25 @@ fn Model.check_answer(self, answer: Str, last: Cab?, position: Int, salt: Int) -
   (head, drive) = start.cut_text("DRIVE ")
   drive_legs = (drive else "").words().list()
   var driver = Driver { at: position }
-  driven = @town.meters(driver.follow(@town, drive_legs))
+  driven = driver.follow(@town, drive_legs)
+  expect driven.all(lane => open.ways.has(lane)) and safe.has(driver.at)
+  meters = @town.meters(driven)
 
   // Empty driving always takes a shortest way.
-  from_start = @town.distances_from(position)
-  from_end = @town.distances_from(driver.at)
-  expect driven == from_start[driver.at]
+  from_start = open.distances_from(position)
+  from_end = open.distances_from(driver.at)
+  expect meters == from_start[driver.at]
 
   match head.words().list() {
     ["RUN", needed] => {
       lanes = driver.follow(@town, (plow else "").words().list())
       expect loads.has(none) and not lanes.is_empty()
       expect lanes.all(lane => waiting.has(lane) and lanes.count(other => other == lane) == 1)
+      expect safe.has(driver.at)
       expect lanes.size <= 80 and @town.meters(lanes) <= 20_000
       used = lanes.sum(lane => @town.salt(lane))
       expect used <= salt and needed == "{used}kg"
-      return Outcome { lanes, position: driver.at, salt: salt - used }
+      return Outcome { driven, lanes, position: driver.at, salt: salt - used }
     }
     ["REFILL", depot_text, needed] => {
       expect salt < 200 or not waiting.is_empty()
@@ -441,23 +480,26 @@ fn Model.check_answer(self, answer: Str, last: Cab?, position: Int, salt: Int) -
 
       depot = depot_text.to_int() else panic("a depot is a junction")
       expect @town.depots.has(depot)
-      expect @town.depots.all(other => from_start[other] >= driven + from_end[depot])
-      if driver.at == depot { return Outcome { lanes: [], position: depot, salt: enough } }
+      expect @town.depots.all(other => from_start[other] >= meters + from_end[depot])
+      if driver.at == depot {
+        return Outcome { driven, lanes: [], position: depot, salt: enough }
+      }
+
       expect drive_legs.size == 16
     }
     [] => {
       expect loads.has(none) and plow is none and drive_legs.size == 16
       goals = waiting.filter(lane => {
-        @town.salt(lane) <= salt and driven + from_end[lane.0] == from_start[lane.0]
+        @town.salt(lane) <= salt and meters + from_end[lane.0] == from_start[lane.0]
       })
 
       expect not goals.is_empty()
-      return Outcome { lanes: [], position: driver.at, salt, goals }
+      return Outcome { driven, lanes: [], position: driver.at, salt, goals }
     }
     else => expect answer == "WAIT" and salt >= 200 and waiting.is_empty()
   }
 
-  Outcome { lanes: [], position: driver.at, salt }
+  Outcome { driven, lanes: [], position: driver.at, salt }
 }
 
 // The real state and the model, side by side. `number` is that of the latest request from anyone.
@@ -524,8 +566,40 @@ fn Trial.play(edit self, event: Event) {
     }
   }
 
+  @check_status()
+}
+
+fn Trial.check_status(edit self) {
   held = @model.cabs.values().sum(cab => cab.outcome.lanes.size)
-  expect @send("office", "STATUS").starts_with("LANES {@model.waiting().size} waiting {held} held")
+  closed = @model.town.ways.size - @model.open_town().ways.size
+  counts = "LANES {@model.waiting().size} waiting {held} held"
+  expect @send("office", "STATUS").cut_text(" RUN ").0
+    == if closed == 0 { counts } else { "{counts} {closed} closed" }
+}
+
+fn Trial.close(edit self, lane: (Int, Int)) {
+  expect @send("office", "CLOSE {lane.0} {lane.1}") == "OK"
+  @model.closed.push_unique(road_of(lane))
+}
+
+fn Trial.suffer(edit self, incident: Incident) {
+  match incident {
+    :usual(event) => return @play(event)
+    :close(pick) => @close(@model.town.ways.keys()[pick % @model.town.ways.size])
+    :close_ahead(truck, pick) => {
+      outcome = (@model.cabs.get(truck.name) else return).outcome
+      route = outcome.driven + outcome.lanes
+      if not route.is_empty() { @close(route[pick % route.size]) }
+    }
+    :reopen(pick) => if not @model.closed.is_empty() {
+      (low, high) = @model.closed.remove(pick % @model.closed.size)
+      expect @send("office", "OPEN {high} {low}") == "OK"
+    }
+  }
+
+  listed = @model.closed.sorted().first_items(10).map(((low, high)) => " {low}-{high}").join("")
+  expect @send("office", "CLOSED") == "CLOSED {@model.closed.size}{listed}"
+  @check_status()
 }
 
 test "the rules hold through any series of requests" (streets: List<Street>, events: List<Event>) {
@@ -544,6 +618,36 @@ test "the rules hold where work and depots may be several messages away" (
   var trial = Trial(Town(streets).with_valley(valley))
   trial.leave_snow_at(snowy)
   for event in events { trial.play(event) }
+}
+
+// After each incident a truck asks from somewhere, so that every set of closures is tried.
+test "the rules hold while roads are closed and opened" (
+  streets: List<Street>,
+  steps: List<(Incident, Truck, Place, u8)>,
+) {
+  var trial = Trial(Town(streets))
+  for (incident, truck, position, extra_salt) in steps {
+    trial.suffer(incident)
+    trial.play(:ask(truck, true, position, extra_salt))
+  }
+}
+
+type FewIncidents = List<Incident> where it.size <= 12
+
+test "the rules hold while roads are closed on a long way" (
+  streets: List<Street>,
+  valley: Valley,
+  snowy: [Place; 3],
+  start: Place,
+  incidents: FewIncidents,
+) {
+  var trial = Trial(Town(streets).with_valley(valley))
+  trial.leave_snow_at(snowy)
+  trial.play(:ask(:ann, false, start, 200))
+  for incident in incidents {
+    trial.suffer(incident)
+    trial.play(:obey(:ann))
+  }
 }
 
 // Generated events don't always lead far enough from the work to meet a DRIVE.
@@ -567,16 +671,8 @@ test "a lone truck that does as it's told clears the whole county" (
 
 type Capacity = Int where 200 <= it <= 400
 
-// The ways out of the `heavy` junctions take 205 to 439 kg, so the truck may never hold enough.
-test "a small truck refills only for nearer work, and still clears every lane that it can salt" (
-  streets: List<Street>,
-  valley: Valley,
-  snowy: [Place; 2],
-  heavy: [(Place, Hundreds); 3],
-  start: Place,
-  capacity: Capacity,
-) {
-  var town = Town(streets).with_valley(valley)
+// The ways out of the `heavy` junctions take 205 to 439 kg, so a truck may never hold enough.
+fn with_heavy_ways(take town: Town, heavy: [(Place, Hundreds)]) -> Town {
   for (junction, length) in heavy {
     for lane in town.ways.keys() {
       if lane.0 == junction {
@@ -585,6 +681,18 @@ test "a small truck refills only for nearer work, and still clears every lane th
     }
   }
 
+  town
+}
+
+test "a small truck refills only for nearer work, and still clears every lane that it can salt" (
+  streets: List<Street>,
+  valley: Valley,
+  snowy: [Place; 2],
+  heavy: [(Place, Hundreds); 3],
+  start: Place,
+  capacity: Capacity,
+) {
+  town = with_heavy_ways(Town(streets).with_valley(valley), heavy)
   var trial = Trial(town)
   trial.leave_snow_at(snowy + heavy.map(((junction, _)) => junction) + [136])
   trial.next(:ann, false, start, 200)
@@ -592,5 +700,24 @@ test "a small truck refills only for nearer work, and still clears every lane th
     expect trial.number < 20 * town.ways.size
     outcome = copy trial.model.cabs["ann"].outcome
     trial.next(:ann, true, outcome.position, min(outcome.salt, capacity))
+  }
+}
+
+test "a truck that's low on salt refills only for work that open roads make nearer" (
+  streets: List<Street>,
+  snowy: [Corner; 2],
+  heavy: [(Corner, Hundreds); 3],
+  closed: [u16; 3],
+  salt: Capacity,
+) {
+  var trial =
+    Trial(with_heavy_ways(Town(streets), heavy.map(((at, length)) => (Place(at), length))))
+  trial.leave_snow_at((snowy + heavy.map(((junction, _)) => junction)).map(at => Place(at)))
+  for pick in closed {
+    trial.suffer(:close(pick))
+    for position in 1..=16 {
+      trial.next(:ann, false, position, salt)
+      trial.play(:park(:ann, false))
+    }
   }
 }

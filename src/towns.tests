@@ -124,7 +124,7 @@ pub fn Town.map_text(self) -> Text {
   text
 }
 
-const unreachable = 1 << 40
+pub const unreachable = 1 << 40
 
 // How far it is by road to each junction, by trying every way until none is a shortcut.
 pub fn Town.distances_from(self, start: Int) -> List<Int> {
@@ -134,6 +134,19 @@ pub fn Town.distances_from(self, start: Int) -> List<Int> {
     before = copy meters
     for (from, to), way in @ways { meters[to] = min(meters[to], meters[from] + way.meters) }
     if meters == before { return meters }
+  }
+}
+
+// The junctions from which a depot can be reached.
+pub fn Town.safe_places(self) -> Set<Int> {
+  var safe = Set.of(@depots)
+  loop {
+    before = safe.size
+    for (from, to), _ in @ways {
+      if safe.has(to) { safe.add(from) }
+    }
+
+    if safe.size == before { return safe }
   }
 }
 
