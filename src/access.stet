@@ -79,7 +79,7 @@ pub fn Roster.caller(self, token: Str) -> Caller? {
 }
 
 pub table role_for(command: Command) -> Role {
-  :next(_) or :park(_)                     => :truck
-  :snow(_) or :release(_, _) or :status(_) => :office
-  :close(_) or :open(_) or :list_closed(_) => :office
+  :next(_) or :park(_) or :blocked(_, _, _) => :truck
+  :snow(_) or :release(_, _) or :status(_)  => :office
+  :close(_) or :open(_) or :list_closed(_)  => :office
 }

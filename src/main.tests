@@ -696,6 +696,66 @@ fn with_ann_on_both_roads(scene: fn()) {
   })
 }
 
+test "a blocked truck is turned back, and its repeat closes nothing again" {
+  with_ann_on_both_roads(() => {
+    expect send("ann", "2 BLOCKED 1 2 3 880") == "2 RUN 120kg PLOW W1"
+    expect send("office", "2 STATUS") == "2 LANES 0 waiting 1 held 2 closed RUN ann 2 0min"
+    expect send("bob", "1 NEXT - 1 1000") == "1 WAIT"
+    expect send("bob", "2 NEXT - 3 1000") == "2 STRANDED"
+
+    restart_with_map(two_roads)
+    expect send("office", "3 CLOSED") == "3 CLOSED 1 2-3"
+    expect send("office", "4 OPEN 3 2") == "4 OK"
+    expect send("ann", "2 BLOCKED 1 2 3 880") == "2 RUN 120kg PLOW W1"
+    expect send("office", "5 CLOSED") == "5 CLOSED 0"
+    expect send("bob", "3 NEXT - 3 1000") == "3 RUN 240kg PLOW W2 U3"
+  })
+}
+
+test "a blocked truck clears nothing unless it names the run that it holds" {
+  with_ann_on_both_roads(() => {
+    expect send("ann", "2 BLOCKED {each("-", "2")} 2 3 1000") == "2 RUN 240kg PLOW W1 U2"
+  })
+}
+
+test "a run that a BLOCKED got has to fit the map, and can be taken back" {
+  with_ann_on_both_roads(() => {
+    expect send("ann", "2 BLOCKED 1 2 3 880") == "2 RUN 120kg PLOW W1"
+    send_sigterm()
+    write_file("map", two_roads.replace("1 2 main", "1 2 local"))
+    expect refused_start().contains("run 2 of ann")
+
+    write_file("map", two_roads)
+    start([])
+    expect send("office", "2 RELEASE ann 2") == "2 OK"
+    expect send("ann", "2 BLOCKED 1 2 3 880") == "2 CANCELED"
+  })
+}
+
+test "a truck that asks while another reports a road is sent over it only if it came first" {
+  after_snow_on(two_roads, () => {
+    requests = [("ann", "1 BLOCKED - 2 3 1000"), ("bob", "1 NEXT - 1 1000")]
+    replies = simulate(only: [], () => tasks.map(requests, ((sender, text)) => send(sender, text)))
+    expect replies == ["1 RUN 240kg PLOW W1 U2", "1 WAIT"] or replies == ["1 WAIT", both_roads]
+    expect send("office", "2 CLOSED") == "2 CLOSED 1 2-3"
+  })
+}
+
+test "whatever fails, a BLOCKED closes its road and clears its lanes together, or does neither" {
+  with_ann_on_both_roads(() => {
+    reply = "2 RUN 120kg PLOW W1"
+    replies = all_replies("ann", simulate(() => send("ann", "2 BLOCKED 1 2 3 880")))
+    expect replies.all(sent => sent == reply or sent == "2 ERR down")
+
+    power_loss()
+    start([])
+    status = send("office", "2 STATUS").cut_text(" RUN").0
+    expect status == "2 LANES 0 waiting 1 held 2 closed"
+      or (status == "2 LANES 0 waiting 4 held" and not replies.has(reply))
+    expect send("ann", "2 BLOCKED 1 2 3 880") == reply
+  })
+}
+
 test "a closure takes back no run, and one that's finished is cleared whole" {
   with_ann_on_both_roads(() => {
     expect send("office", "2 CLOSE 3 2") == "2 OK"
@@ -715,6 +775,12 @@ test "a closure is refused if there's no such road, or it's from the wrong role"
       expect send("office", "2 {command}") == "2 ERR road"
     }
 
+    for ends in ["1 3", "77 1"] { expect send("ann", "2 BLOCKED 1 {ends} 880") == "2 ERR road" }
+    for fields in ["1 2 3", "0 2 3 9", "- 2 0 9", "- 2 3 100000"] {
+      expect send("ann", "2 BLOCKED {fields}") == "2 ERR syntax"
+    }
+
+    expect send("office", "2 BLOCKED - 1 2 500") == "2 ERR denied"
     for command in ["CLOSE 1 2", "OPEN 1 2", "CLOSED"] {
       expect send("ann", "2 {command}") == "2 ERR denied"
     }

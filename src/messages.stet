@@ -30,6 +30,19 @@ pub type Command =
   | close(Road)
   | open(Road)
   | list_closed(Skip)
+  // The truck is at the start of this lane, and can't get through. `run` is none unless it was
+  // plowing.
+  | blocked(run: RequestNumber?, lane: LaneId, salt: Kilograms)
+
+// What a truck that asks for work is answered by. A BLOCKED is answered as `NEXT - A SALT` would
+// be.
+pub spec fn Command.report(self) -> Report? {
+  match self {
+    :next(report) => report
+    :blocked(_, lane, salt) => Report { finished: none, position: lane.from, salt }
+    else => none
+  }
+}
 
 pub data Request { number: RequestNumber, command: Command }
 

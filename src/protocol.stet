@@ -26,6 +26,8 @@ fn parse_finished(word: Str) -> RequestNumber?? {
 
 fn parse_junction(word: Str) -> JunctionId? { JunctionId.of(try word.parse_digits(10)) }
 
+fn parse_salt(word: Str) -> Kilograms? { Kilograms.of(try word.parse_digits(10)) }
+
 fn parse_lane(from: Str, to: Str) -> LaneId? {
   LaneId { from: try parse_junction(from), to: try parse_junction(to) }
 }
@@ -35,8 +37,13 @@ fn parse_command(words: [Str]) -> Command? {
     ["NEXT", finished, position, salt] => :next(Report {
       finished: try parse_finished(finished),
       position: try parse_junction(position),
-      salt: try Kilograms.of(try salt.parse_digits(10)),
+      salt: try parse_salt(salt),
     })
+    ["BLOCKED", run, from, to, salt] => :blocked(
+      run: try parse_finished(run),
+      lane: try parse_lane(from, to),
+      salt: try parse_salt(salt),
+    )
     ["PARK", finished] => :park(try parse_finished(finished))
     ["SNOW", depth] => :snow(try SnowMillimeters.of(try depth.parse_digits(10)))
     ["RELEASE", truck, run] => :release(truck, try parse_number(run))

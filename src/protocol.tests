@@ -26,6 +26,10 @@ test "a report is read field by field" (report: Report, number: RequestNumber) {
   finished = if report.finished is some(run) { "{run}" } else { "-" }
   expect parse("key {number} NEXT {finished} {report.position} {report.salt}\n")
     == Envelope { token: "key", number, command: :next(report) }
+
+  lane = LaneId { from: report.position, to: 7 }
+  expect parse("key 1 BLOCKED {finished} {lane.from} 7 {report.salt}")?.command
+    == some(:blocked(run: report.finished, lane: lane, salt: report.salt))
 }
 
 test "the other commands are read field by field" (run: RequestNumber, depth: SnowMillimeters) {

@@ -120,7 +120,7 @@ spec fn State.has_run(self, truck: Sender, number: RequestNumber) -> Bool {
 // Whether the truck holds a run that can't be driven on this map as it was told.
 spec fn State.has_misfit(self, truck: Sender, county: County) -> Bool {
   @exchanges.row(truck) is some(latest)
-    and latest.request.command is :next(report)
+    and latest.request.command.report() is some(report)
     and latest.answer is :run(run)
     and not run.fits(county, report.position)
 }
@@ -131,12 +131,17 @@ spec fn State.out_since(self, truck: Sender) -> Moment? {
   if latest.answer is :run(run) { run.issued.at } else { none }
 }
 
-// Whether this request is new, and says that the truck has finished the run that it holds.
-spec fn State.is_finishing(self, truck: Sender, request: Request) -> Bool {
+// Whether this request is new, and says that the truck has plowed this lane of the run that it
+// holds.
+spec fn State.has_plowed(self, truck: Sender, request: Request, id: LaneId) -> Bool {
   latest = @exchanges.row(truck) else return false
+  :run(run) = latest.answer else return false
   request.number > latest.request.number and match request.command {
-    :next(report) => report.finished == latest.request.number
-    :park(finished) => finished == latest.request.number
+    :next(report) => report.finished == latest.request.number and @holds(truck, id)
+    :park(finished) => finished == latest.request.number and @holds(truck, id)
+    :blocked(number, stop, _) => number == latest.request.number
+      and run.lanes.find_where(lane => lane.id == stop) is some(at)
+      and run.lanes[..at].any(lane => lane.id == id)
     else => false
   }
 }
@@ -151,8 +156,13 @@ pub fn State.misfits(self, county: County) -> List<(Sender, RequestNumber)> {
 
   @exchanges.all().to_list().filter_map(((truck, exchange)) => {
     :run(run) = exchange.answer else return none
-    :next(report) = exchange.request.command else panic("only a NEXT gets a run")
-    if run.can_be_driven(county, report.position) { return none }
+    position = match exchange.request.command {
+      :next(report) => report.position
+      :blocked(_, lane, _) => lane.from
+      else => panic("only a NEXT or a BLOCKED gets a run")
+    }
+
+    if run.can_be_driven(county, position) { return none }
     some((truck, exchange.request.number))
   })
 }
@@ -196,6 +206,7 @@ pub fn State.handle(
       :next(report) => county.has_junction(report.position)
       :release(truck, number) => (old self).has_run(truck, number)
       :close(road) | :open(road) => any lane in county.lanes { lane.id.road() == road }
+      :blocked(_, stop, _) => any lane in county.lanes { lane.id.road() == stop.road() }
       :park(_) | :snow(_) | :status(_) | :list_closed(_) => true
     }
   }
@@ -228,10 +239,12 @@ pub fn State.handle(
   claim @snowfall
     == old @snowfall + if is_new and request.command is :snow(depth) { depth } else { 0 }
 
-  // **Closures.** A new CLOSE or OPEN sets its own road, and nothing else closes or opens one.
+  // **Closures.** A new CLOSE, BLOCKED or OPEN sets its own road, and nothing else closes or opens
+  // one.
   claim every road: Road {
     @is_closed(road) == match request.command {
       :close(named) if succeeds and is_new and named == road => true
+      :blocked(_, stop, _) if succeeds and is_new and stop.road() == road => true
       :open(named) if succeeds and is_new and named == road => false
       else => (old self).is_closed(road)
     }
@@ -242,7 +255,7 @@ pub fn State.handle(
 
   // **Salt.** A new run is made of the map's lanes, and the salt that was reported covers them.
   claim if succeeds and result is :run(run) and is_new {
-    request.command is :next(report)
+    request.command.report() is some(report)
       and run.lanes.all(lane => county.lanes.has(lane))
       and run.salt == run.lanes.sum(lane => lane.salt())
       and run.salt <= report.salt
@@ -251,7 +264,7 @@ pub fn State.handle(
   // **Shape.** A new run is one unbroken stretch with no lane twice, from where its drive ends.
   // Its legs lead a driver over exactly those lanes.
   claim if succeeds and result is :run(run) and is_new {
-    request.command is :next(report)
+    request.command.report() is some(report)
       and run.is_connected(report.position)
       and run.is_described(county, report.position)
   }
@@ -263,7 +276,7 @@ pub fn State.handle(
 
   // **Open roads.** No new answer sends a truck over a closed road, or to where it can't get back
   // to a depot. It's told that it's stranded just if it's already in such a place.
-  claim if succeeds and is_new and request.command is :next(report) {
+  claim if succeeds and is_new and request.command.report() is some(report) {
     open = @open_part(county)
     open.depots == county.depots
       and (every lane: Lane {
@@ -276,7 +289,7 @@ pub fn State.handle(
   // **Work.** A run has only waiting lanes within reach, and no such lane is overlooked. A truck
   // with 200 kg waits only if there's none, and refills only if there are some. A DRIVE leads
   // toward one that it can salt.
-  claim if succeeds and is_new and request.command is :next(report) {
+  claim if succeeds and is_new and request.command.report() is some(report) {
     open = @open_part(county)
     has_work = any lane in open.lanes { @is_work(lane.id, open, sender, report) }
     can_work = @can_work(open, sender, report)
@@ -295,7 +308,7 @@ pub fn State.handle(
   // for the least that such a lane takes. One that has just obeyed a REFILL or a DRIVE is exempt.
   claim if succeeds
       and is_new
-      and request.command is :next(report)
+      and request.command.report() is some(report)
       and @can_work(@open_part(county), sender, report) {
     open = @open_part(county)
     is_exempt = match (old self).exchanges.row(sender)?.answer {
@@ -326,7 +339,7 @@ pub fn State.handle(
   // The load that a REFILL names is more than the truck has, and is enough to get work.
   claim if succeeds and is_new and result is :refill(_, load, _) {
     open = @open_part(county)
-    request.command is :next(report)
+    request.command.report() is some(report)
       and load > report.salt
       and load >= 200
       and if any lane in open.lanes { @is_work(lane.id, open, sender, report) } {
@@ -338,13 +351,13 @@ pub fn State.handle(
 
   // **Headway.** Each DRIVE or REFILL ends nearer to its goal than the truck is. A truck that obeys
   // a DRIVE is given no other goal, for as long as it could plow that one. So it gets there.
-  claim if succeeds and is_new and request.command is :next(report) {
+  claim if succeeds and is_new and request.command.report() is some(report) {
     result.makes_headway(county, @open_part(county), report.position)
   }
 
   claim if succeeds
       and is_new
-      and request.command is :next(report)
+      and request.command.report() is some(report)
       and (old self).exchanges.row(sender)?.answer is some(:drive_toward(goal, legs))
       and legs.last()?.to == report.position
       and report.salt >= 200
@@ -357,15 +370,16 @@ pub fn State.handle(
     result.is_short()
   }
 
-  // **Passes.** Only the very lanes of a finished run are cleared, and so not those that go the
-  // other way. They're cleared of the snow that had fallen when the run was given out.
+  // **Passes.** Only the very lanes of a finished run are cleared, or those before a blocked one,
+  // and so not those that go the other way. They're cleared of the snow that had fallen when the
+  // run was given out.
   claim if succeeds and result is :run(run) and is_new {
     run.issued == Reading { at: now, snowfall: old @snowfall }
   }
 
   claim if succeeds {
     every id: LaneId {
-      if (old self).is_finishing(sender, request) and (old self).holds(sender, id) {
+      if (old self).has_plowed(sender, request, id) {
         (old self).exchanges.row(sender)?.answer is some(:run(run))
           and @last_passes.row(id) == run.issued
       } else {
@@ -399,6 +413,11 @@ pub fn State.handle(
       if not county.has_junction(report.position) { fail :junction }
       @record_passes(sender, report.finished)
       @next_move(county, sender, report, reading)
+    }
+    :blocked(run, lane, salt) => {
+      @close(county, lane.road())
+      @record_passes_before(sender, run, lane)
+      @next_move(county, sender, Report { finished: none, position: lane.from, salt }, reading)
     }
     :park(finished) => {
       @record_passes(sender, finished)
@@ -466,6 +485,13 @@ fn State.was_sent_to_refill(self, truck: Sender) -> Bool {
 fn State.record_passes(edit self, truck: Sender, finished: RequestNumber?) {
   run = @held_run(truck, finished else return) else return
   for lane in run.lanes { @last_passes.put(lane.id, run.issued) }
+}
+
+// Records none if `stop` isn't one of the run's lanes.
+fn State.record_passes_before(edit self, truck: Sender, number: RequestNumber?, stop: LaneId) {
+  run = @held_run(truck, number else return) else return
+  plowed = run.lanes.find_where(lane => lane.id == stop) else return
+  for lane in run.lanes[..plowed] { @last_passes.put(lane.id, run.issued) }
 }
 
 // The run is named, so that a request that was delayed can't take back a later one.

@@ -294,6 +294,24 @@ test "a stranded truck's report counts, and it holds nothing" {
   expect desk.ask("office", "3 STATUS") == "LANES 6 waiting 0 held 2 closed"
 }
 
+test "a blocked truck clears the lanes before the one that stopped it, if that's in its run" {
+  (ends, cleared) = each(("1 2", ""), ("2 1", "1>2"), ("1 5", "1>2 2>1"), ("1 3", ""))
+  var desk = after_snow()
+  expect desk.ask("ann", "1 NEXT - 1 720") == "RUN 720kg PLOW E2 U1 L5"
+  _ = desk.ask("ann", "2 BLOCKED 1 {ends} 300")
+  expect desk.cleared().join(" ") == cleared
+}
+
+test "snow that fell before a truck was blocked is still on the lanes that it plowed" {
+  var desk = after_snow()
+  expect desk.ask("ann", "1 NEXT - 1 500") == "RUN 480kg PLOW E2 U1"
+  expect desk.ask("office", "2 SNOW 5") == "OK"
+  expect desk.ask("ann", "2 BLOCKED 1 2 1 260") == "STRANDED"
+  expect desk.ask("office", "3 OPEN 1 2") == "OK"
+  expect desk.cleared() == ["1>2"]
+  expect desk.ask("office", "4 STATUS") == "LANES 8 waiting 0 held"
+}
+
 test "a REFILL's load is for a lane within reach" {
   var desk = after_snow("""
     junction 1 0 0
@@ -363,6 +381,7 @@ type Incident =
   | usual(Event)
   | close(u16)
   | close_ahead(Truck, u8)  // The road is one that the truck was last sent over.
+  | block(Truck, u8, names_run: Bool, is_turned: Bool)  // The same, from either end of it.
   | reopen(u8)
 
 // What comes of obeying an answer: the lanes that are plowed, and then the truck's place and salt.
@@ -407,6 +426,12 @@ fn Model.waiting(self) -> List<(Int, Int)> {
   })
 }
 
+fn Model.lane_ahead(self, truck: Truck, pick: u8) -> (Int, Int)? {
+  outcome = (try @cabs.get(truck.name)).outcome
+  route = outcome.driven + outcome.lanes
+  if route.is_empty() { none } else { route[pick % route.size] }
+}
+
 // Returns what the truck says about the run that it had.
 fn Model.end_run(edit self, truck: Truck, has_finished: Bool) -> Text {
   cab = @cabs.swap_remove(truck.name) else return "-"
@@ -436,7 +461,8 @@ fn Model.right_loads(self, last: Cab?, position: Int, salt: Int) -> List<Int?> {
   if goals_left == cab.outcome.goals.size { [none] } else { [none, load] }
 }
 
-// Checks the answer to a NEXT. `last` is the truck's request before it, if that was a NEXT too.
+// Checks the answer to a NEXT or a BLOCKED. `last` is the truck's request before it, if that was
+// one of those too.
 fn Model.check_answer(self, answer: Str, last: Cab?, position: Int, salt: Int) -> Outcome {
   open = @open_town()
   safe = open.safe_places()
@@ -525,6 +551,25 @@ fn Trial.send(edit self, sender: Str, command: Str) -> Text {
 fn Trial.next(edit self, truck: Truck, has_finished: Bool, position: Int, salt: Int) {
   last = copy @model.cabs.get(truck.name)
   command = "NEXT {@model.end_run(truck, has_finished)} {position} {salt}"
+  @ask_for_work(truck, command, last, position, salt)
+}
+
+fn Trial.block(edit self, truck: Truck, names_run: Bool, stop: (Int, Int)) {
+  last = @model.cabs.swap_remove(truck.name) else panic("the truck has been sent somewhere")
+  if names_run and last.outcome.lanes.has(stop) {
+    for lane in last.outcome.lanes {
+      if lane == stop { break }
+      @model.cleared[lane] = last.falls_seen
+    }
+  }
+
+  @model.closed.push_unique(road_of(stop))
+  run = if names_run { "{last.number}" } else { "-" }
+  salt = last.outcome.salt
+  @ask_for_work(truck, "BLOCKED {run} {stop.0} {stop.1} {salt}", last, stop.0, salt)
+}
+
+fn Trial.ask_for_work(edit self, truck: Truck, command: Str, last: Cab?, position: Int, salt: Int) {
   answer = @send(truck.name, command)
   @model.cabs[truck.name] = Cab {
     number: @number,
@@ -586,10 +631,10 @@ fn Trial.suffer(edit self, incident: Incident) {
   match incident {
     :usual(event) => return @play(event)
     :close(pick) => @close(@model.town.ways.keys()[pick % @model.town.ways.size])
-    :close_ahead(truck, pick) => {
-      outcome = (@model.cabs.get(truck.name) else return).outcome
-      route = outcome.driven + outcome.lanes
-      if not route.is_empty() { @close(route[pick % route.size]) }
+    :close_ahead(truck, pick) => @close(@model.lane_ahead(truck, pick) else return)
+    :block(truck, pick, names_run, is_turned) => {
+      (from, to) = @model.lane_ahead(truck, pick) else return
+      @block(truck, names_run, if is_turned { (to, from) } else { (from, to) })
     }
     :reopen(pick) => if not @model.closed.is_empty() {
       (low, high) = @model.closed.remove(pick % @model.closed.size)

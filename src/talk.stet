@@ -72,7 +72,7 @@ fn respond(county: County, caller: Caller, envelope: Envelope) -> Text {
     sender == caller.name
       and request.number == envelope.number
       and request.command == envelope.command
-      and (caller.role is :truck) == (request.command is :next(_) | :park(_))
+      and (caller.role is :truck) == (request.command is :next(_) | :park(_) | :blocked(_, _, _))
   }
 
   // The text is that of an answer that the store has saved.
