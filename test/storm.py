@@ -1,7 +1,8 @@
 #!/usr/bin/env python3
 # Runs the built server over real sockets: a fleet clears a county across a kill, and then trucks
-# ask for runs on the largest map. The test runner sets PROGRAM and PORT.
-import contextlib, os, select, socket, subprocess, time
+# ask for runs on the largest map, with and without closed roads. The test runner sets PROGRAM and
+# PORT.
+import contextlib, os, re, select, socket, subprocess, time
 
 ADDRESS = ("127.0.0.1", int(os.environ["PORT"]))
 SALT_PER_KM = {"main": 60, "secondary": 45, "local": 30}
@@ -157,6 +158,29 @@ def use_the_largest_map():
     assert all(f"run 1 of {truck.name}\n" in refused.stderr for truck in trucks[2:9]), refused
 
 
+def close_roads_on_the_largest_map():
+    write_grid(369, 271)
+    office, (blocked, cornered, empty) = new_radios(3)
+    with server("closed"):
+        assert office.ask("SNOW 1000") == "OK"
+        for road in ["1 2", "1 370", "99631 99632", "99631 99262"]:  # the first depot, and a corner
+            assert office.ask(f"CLOSE {road}") == "OK"
+
+        began = time.monotonic()
+        assert blocked.ask("BLOCKED - 50000 50001 99999").startswith("RUN ")
+        assert cornered.ask("NEXT - 99631 99999") == "STRANDED"
+        assert empty.ask("NEXT - 2 0").startswith("REFILL 99999 200kg DRIVE ")
+        print(f"three requests around closed roads took {time.monotonic() - began:.1f} s")
+        assert " held 10 closed RUN plow0 1 " in office.ask("STATUS")
+
+    with server("closed"):
+        assert office.ask("CLOSED 2") == "CLOSED 5 50000-50001 99262-99631 99631-99632"
+    write_grid(271, 369)
+    refused = subprocess.run(command("closed"), capture_output=True, text=True, timeout=60)
+    assert refused.returncode == 2, refused
+    assert re.findall("closed road (.*)", refused.stderr) == ["1-370", "99262-99631"], refused
+
+
 def ask_behind_a_faulty_radio(faulty, other):
     for _ in range(20):
         faulty.send_report()
@@ -172,3 +196,4 @@ def ask_behind_a_faulty_radio(faulty, other):
 clear_a_county()
 take_tokens_from_a_pipe()
 use_the_largest_map()
+close_roads_on_the_largest_map()
