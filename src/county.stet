@@ -345,6 +345,8 @@ pub fn Ways.nearer_via(self, stop: JunctionId, lanes: [Lane], others: [Lane]) ->
   to_stop = @meters_to(stop)
   onward = @county.ways_from(stop)
   proof costs_tell_what_is_nearer(self, onward)
+  prove every other in others { @paths.has_path(other.id.from) }
+  prove any other in others { @paths.cost_spec(other.id.from) == direct }
   lanes.filter(lane => {
     onward.reaches(lane.id.from) and to_stop + onward.meters_to(lane.id.from) < direct
   })
@@ -355,15 +357,38 @@ pub fn Ways.nearer_via(self, stop: JunctionId, lanes: [Lane], others: [Lane]) ->
 proof fn costs_tell_what_is_nearer(ways: Ways, onward: Ways) {
   require identical(onward.county, ways.county) and ways.paths.has_path(onward.start)
   claim every near: JunctionId, far: JunctionId {
-    if onward.paths.has_path(near) and ways.paths.has_path(far) {
+    if ways.paths.has_path(far) {
       ways.county.is_nearer_via(ways.start, onward.start, near, far)
-        == (ways.paths.cost_spec(onward.start) + onward.paths.cost_spec(near)
-          < ways.paths.cost_spec(far))
+        == (onward.paths.has_path(near)
+          and ways.paths.cost_spec(onward.start) + onward.paths.cost_spec(near)
+            < ways.paths.cost_spec(far))
     }
   } by {
     cost_is_distance(ways, onward.start)
-    cost_is_distance(onward, near)
     cost_is_distance(ways, far)
+    if onward.paths.has_path(near) {
+      cost_is_distance(onward, near)
+    } else {
+      no_distance_is_under_cost(onward, near)
+      prove ways.paths.cost_spec(onward.start) >= 0
+    }
+  }
+}
+
+// A junction that can't be reached costs more than any that can.
+proof fn no_distance_is_under_cost(ways: Ways, junction: JunctionId) {
+  claim every meters: Int {
+    if ways.county.is_distance(meters, ways.start, junction) {
+      meters >= ways.paths.cost_spec(junction)
+    }
+  }
+
+  prove every route: Route {
+    if ways.county.joins(route.lanes, ways.start, [junction]) {
+      meters_of(route.lanes) >= ways.paths.cost_spec(junction)
+    }
+  } by {
+    route_bounds_cost(ways, route.lanes)
   }
 }
 

@@ -2,7 +2,10 @@
 //
 // Routes and distances go by `open`, which is the county without its closed roads. Legs go by the
 // whole `county`, since a closed road is still there to see.
-import ./county { County, JunctionId, Lane, LaneId }
+import ./county {
+  County, JunctionId, Lane, LaneId, lane_within_reach_leads_to_depot, goal_leads_to_depot,
+  nearer_to_depot_has_way,
+}
 import ./directions { Directions }
 import ./messages { Answer, Report, Run }
 import ./need { Reading }
@@ -19,7 +22,7 @@ spec fn is_enough(load: Int, open: County, needs: Needs) -> Bool {
 
 // Whether the truck can't salt this waiting lane, but it's nearer by way of the depot than every
 // one that the truck can salt.
-spec fn is_worth_a_refill(
+pub spec fn is_worth_a_refill(
   lane: Lane,
   depot: JunctionId,
   open: County,
@@ -115,6 +118,14 @@ pub fn next_move(
   }
 
   Report { position, salt, .. } = report
+  prove every lane in open.lanes {
+    if needs.has(lane.id) {
+      open.has_way_to_depot(lane.id.from) and open.has_way_to_depot(position)
+    }
+  } by {
+    lane_within_reach_leads_to_depot(open, lane, position)
+  }
+
   if not open.can_return_from(position) { return :stranded }
   if salt < reserve_salt { return refill(county, open, position, needs) }
   if needs.is_empty() { return :wait }
@@ -130,7 +141,11 @@ pub fn next_move(
 
   // The run is only what the driver is told to plow.
   Directions { drive, plow, plowed } = directions.describe(county, plan.approach, plan.stretch)
-  if plowed.is_empty() { return :drive_toward(goal: plan.goal, drive: drive) }
+  if plowed.is_empty() {
+    proof goal_leads_to_depot(open, directions.stop_of(drive, position), position, [plan.goal.from])
+    return :drive_toward(goal: plan.goal, drive: drive)
+  }
+
   :run(Run { drive, plow, lanes: plowed, salt: plowed.sum(lane => lane.salt()), issued: now })
 }
 
@@ -138,10 +153,18 @@ pub fn next_move(
 fn refill(county: County, open: County, position: JunctionId, needs: Needs) -> Answer {
   proved require every lane in open.lanes { county.lanes.has(lane) }
   claim result.makes_headway(county, open, position) and result.is_short()
+  claim result is :refill(_, load, _)
+    and load >= 200
+    and if any lane in open.lanes { needs.has(lane.id) } {
+      any lane in open.lanes { needs.has(lane.id) and load == max(lane.salt(), 200) }
+    }
+
+  claim if open.has_way_to_depot(position) { result.is_safe(county, open, position) }
 
   least = open.lanes.filter(lane => needs.has(lane.id)).map(lane => lane.salt()).min()
   (depot, way) = open.ways_from(position).to_nearest_depot()
   drive = directions.describe(county, way, []).drive
+  proof nearer_to_depot_has_way(open, position)
   :refill(depot: depot, salt: max(reserve_salt, least else 0), drive: drive)
 }
 
@@ -150,6 +173,10 @@ fn refill_for_nearer_work(county: County, open: County, needs: Needs, report: Re
   proved require every lane in open.lanes { county.lanes.has(lane) }
   claim if result is some(answer) {
     answer.makes_headway(county, open, report.position) and answer.is_short()
+  }
+
+  claim if result is some(answer) and open.has_way_to_depot(report.position) {
+    answer.is_safe(county, open, report.position)
   }
 
   claim match result {
@@ -168,6 +195,7 @@ fn refill_for_nearer_work(county: County, open: County, needs: Needs, report: Re
     nearer.has(lane) == is_worth_a_refill(lane, depot, open, needs, report)
   }
 
+  proof nearer_to_depot_has_way(open, report.position)
   load = (try nearer.min_by(lane => lane.salt())).salt()
   :refill(depot: depot, salt: load, drive: directions.describe(county, way, []).drive)
 }

@@ -76,6 +76,12 @@ pub spec fn Run.fits(self, county: County, position: JunctionId) -> Bool {
   }
 }
 
+pub proof fn described_run_fits(run: Run, county: County, position: JunctionId) {
+  require county.has_junction(position) and run.is_described(county, position)
+  require run.salt == run.lanes.sum(lane => lane.salt())
+  claim run.fits(county, position)
+}
+
 pub fn Run.can_be_driven(self, county: County, position: JunctionId) -> Bool {
   claim result == @fits(county, position)
 

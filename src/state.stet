@@ -64,9 +64,15 @@ pub proof fn a_new_state_shares_no_lane() { claim State {}.shares_no_lane() }
 
 spec fn State.is_closed(self, road: Road) -> Bool { @closed_roads.row(road) is not none }
 
-// The map without its closed roads. `handle` claims that it has just the other lanes.
+// The map without its closed roads. This is the code's own, so `handle` also claims `is_open_part`.
 spec fn State.open_part(self, county: County) -> County {
   county.without(closures(@closed_roads)) else county
+}
+
+spec fn State.is_open_part(self, open: County, county: County) -> Bool {
+  open.depots == county.depots and every lane: Lane {
+    open.lanes.has(lane) == (county.lanes.has(lane) and not @is_closed(lane.id.road()))
+  }
 }
 
 // Whether the lane is open, snow has fallen on it since its last pass, and no other truck holds it.
@@ -109,6 +115,115 @@ spec fn State.is_worth_a_refill(
         open.is_nearer_via(report.position, depot, lane.id.from, other.id.from)
       }
     }
+}
+
+// `last` is the answer to the truck's request before this one.
+spec fn State.is_right_move(
+  self,
+  answer: Answer,
+  last: Answer?,
+  open: County,
+  truck: Sender,
+  report: Report,
+) -> Bool {
+  opaque
+  @matches_work(answer, open, truck, report)
+    and @follows_refill_rule(answer, last, open, truck, report)
+    and @names_enough_load(answer, open, truck, report)
+    and @keeps_to_goal(answer, last, open, truck, report)
+}
+
+// A truck with 200 kg waits only if there's no work, and refills only if there's some. A DRIVE
+// leads toward a lane that it can salt.
+spec fn State.matches_work(
+  self,
+  answer: Answer,
+  open: County,
+  truck: Sender,
+  report: Report,
+) -> Bool {
+  has_work = any lane in open.lanes { @is_work(lane.id, open, truck, report) }
+  can_work = @can_work(open, truck, report)
+
+  match answer {
+    :run(run) => can_work and every lane in run.lanes { @is_work(lane.id, open, truck, report) }
+    :drive_toward(goal, _) => can_work and @can_plow(goal, open, truck, report)
+    :refill(_, _, _) => has_work or report.salt < 200
+    :wait => not has_work and report.salt >= 200
+    :stranded => not has_work
+    else => false
+  }
+}
+
+// A truck that could plow is sent to its depot just if some lane is worth that, and for the least
+// that such a lane takes. One that has just obeyed a REFILL or a DRIVE is exempt.
+spec fn State.follows_refill_rule(
+  self,
+  answer: Answer,
+  last: Answer?,
+  open: County,
+  truck: Sender,
+  report: Report,
+) -> Bool {
+  if not @can_work(open, truck, report) { return true }
+  is_exempt = match last {
+    some(:refill(_, _, _)) => open.depots.has(report.position)
+    some(:drive_toward(goal, legs)) =>
+      legs.last()?.to == report.position and @can_plow(goal, open, truck, report)
+    else => false
+  }
+
+  if answer is :refill(depot, load, _) {
+    not is_exempt
+      and (any lane in open.lanes {
+        @is_worth_a_refill(lane, depot, open, truck, report) and lane.salt() == load
+      })
+      and every lane in open.lanes {
+        if @is_worth_a_refill(lane, depot, open, truck, report) { lane.salt() >= load }
+      }
+  } else if any lane in open.lanes {
+    @is_work(lane.id, open, truck, report) and lane.salt() > report.salt
+  } {
+    is_exempt or any depot in open.depots {
+      open.is_nearest_depot(depot, report.position)
+        and every lane in open.lanes { not @is_worth_a_refill(lane, depot, open, truck, report) }
+    }
+  } else {
+    true
+  }
+}
+
+// The load that a REFILL names is more than the truck has, and is enough to get work.
+spec fn State.names_enough_load(
+  self,
+  answer: Answer,
+  open: County,
+  truck: Sender,
+  report: Report,
+) -> Bool {
+  :refill(_, load, _) = answer else return true
+  has_work = any lane in open.lanes { @is_work(lane.id, open, truck, report) }
+  load > report.salt
+    and load >= 200
+    and (not has_work or any lane in open.lanes {
+      @is_work(lane.id, open, truck, report) and lane.salt() <= load
+    })
+}
+
+// A truck that obeys a DRIVE is given no other goal, for as long as it could plow that one.
+spec fn State.keeps_to_goal(
+  self,
+  answer: Answer,
+  last: Answer?,
+  open: County,
+  truck: Sender,
+  report: Report,
+) -> Bool {
+  some(:drive_toward(goal, legs)) = last else return true
+  is_on_its_way = legs.last()?.to == report.position
+    and report.salt >= 200
+    and @can_plow(goal, open, truck, report)
+  not is_on_its_way or answer is :run(_) or answer is :drive_toward(same, _) and same == goal
 }
 
 spec fn State.has_run(self, truck: Sender, number: RequestNumber) -> Bool {
@@ -278,91 +393,22 @@ pub fn State.handle(
   // to a depot. It's told that it's stranded just if it's already in such a place.
   claim if succeeds and is_new and request.command.report() is some(report) {
     open = @open_part(county)
-    open.depots == county.depots
-      and (every lane: Lane {
-        open.lanes.has(lane) == (county.lanes.has(lane) and not @is_closed(lane.id.road()))
-      })
+    @is_open_part(open, county)
       and result.is_safe(county, open, report.position)
       and (result is :stranded) == not open.has_way_to_depot(report.position)
   }
 
-  // **Work.** A run has only waiting lanes within reach, and no such lane is overlooked. A truck
-  // with 200 kg waits only if there's none, and refills only if there are some. A DRIVE leads
-  // toward one that it can salt.
+  // **Work.** A run has only waiting lanes within reach, and no such lane is overlooked. A truck is
+  // sent to refill just as README.md says.
   claim if succeeds and is_new and request.command.report() is some(report) {
-    open = @open_part(county)
-    has_work = any lane in open.lanes { @is_work(lane.id, open, sender, report) }
-    can_work = @can_work(open, sender, report)
-
-    match result {
-      :run(run) => can_work and every lane in run.lanes { @is_work(lane.id, open, sender, report) }
-      :drive_toward(goal, _) => can_work and @can_plow(goal, open, sender, report)
-      :refill(_, _, _) => has_work or report.salt < 200
-      :wait => not has_work and report.salt >= 200
-      :stranded => not has_work
-      else => false
-    }
-  }
-
-  // **Refills.** A truck that could plow is sent to its depot just if some lane is worth that, and
-  // for the least that such a lane takes. One that has just obeyed a REFILL or a DRIVE is exempt.
-  claim if succeeds
-      and is_new
-      and request.command.report() is some(report)
-      and @can_work(@open_part(county), sender, report) {
-    open = @open_part(county)
-    is_exempt = match (old self).exchanges.row(sender)?.answer {
-      some(:refill(_, _, _)) => county.depots.has(report.position)
-      some(:drive_toward(goal, legs)) =>
-        legs.last()?.to == report.position and @can_plow(goal, open, sender, report)
-      else => false
-    }
-
-    if result is :refill(depot, load, _) {
-      not is_exempt
-        and (any lane in open.lanes {
-          @is_worth_a_refill(lane, depot, open, sender, report) and lane.salt() == load
-        })
-        and every lane in open.lanes {
-          if @is_worth_a_refill(lane, depot, open, sender, report) { lane.salt() >= load }
-        }
-    } else if any lane in open.lanes {
-      @is_work(lane.id, open, sender, report) and lane.salt() > report.salt
-    } {
-      is_exempt or any depot in open.depots {
-        open.is_nearest_depot(depot, report.position)
-          and every lane in open.lanes { not @is_worth_a_refill(lane, depot, open, sender, report) }
-      }
-    }
-  }
-
-  // The load that a REFILL names is more than the truck has, and is enough to get work.
-  claim if succeeds and is_new and result is :refill(_, load, _) {
-    open = @open_part(county)
-    request.command.report() is some(report)
-      and load > report.salt
-      and load >= 200
-      and if any lane in open.lanes { @is_work(lane.id, open, sender, report) } {
-        any lane in open.lanes {
-          @is_work(lane.id, open, sender, report) and lane.salt() <= load
-        }
-      }
+    last = (old self).exchanges.row(sender)?.answer
+    @is_right_move(result, last, @open_part(county), sender, report)
   }
 
   // **Headway.** Each DRIVE or REFILL ends nearer to its goal than the truck is. A truck that obeys
-  // a DRIVE is given no other goal, for as long as it could plow that one. So it gets there.
+  // a DRIVE is kept to that goal, by the claim above. So it gets there.
   claim if succeeds and is_new and request.command.report() is some(report) {
     result.makes_headway(county, @open_part(county), report.position)
-  }
-
-  claim if succeeds
-      and is_new
-      and request.command.report() is some(report)
-      and (old self).exchanges.row(sender)?.answer is some(:drive_toward(goal, legs))
-      and legs.last()?.to == report.position
-      and report.salt >= 200
-      and @can_plow(goal, @open_part(county), sender, report) {
-    result is :run(_) or result is :drive_toward(same, _) and same == goal
   }
 
   // **Size.** protocol.stet shows that such an answer fits in one message.
@@ -448,20 +494,73 @@ pub fn State.handle(
     }
   }
 
+  spec asked = self
   @exchanges.put(sender, Exchange { request, answer })
+  proof own_answer_changes_no_work(asked, self, county, sender)
   answer
 }
 
 fn State.next_move(self, county: County, truck: Sender, report: Report, now: Reading) -> Answer {
   proved require now.snowfall == @snowfall
+  claim @is_open_part(@open_part(county), county)
+  claim @is_right_move(result, @exchanges.row(truck)?.answer, @open_part(county), truck, report)
+  claim result.is_safe(county, @open_part(county), report.position)
+  claim (result is :stranded) == not @open_part(county).has_way_to_depot(report.position)
+  claim result.makes_headway(county, @open_part(county), report.position) and result.is_short()
+  claim result is :run(_) | :drive_toward(_, _) | :refill(_, _, _) | :wait | :stranded
+  claim if result is :run(run) {
+    (every lane in run.lanes { county.lanes.has(lane) and @is_waiting(truck, lane.id) })
+      and run.salt == run.lanes.sum(lane => lane.salt())
+      and run.salt <= report.salt
+      and run.issued == now
+      and run.is_connected(report.position)
+      and run.is_described(county, report.position)
+      and run.fits(county, report.position)
+  }
 
   narrowed = county.without(closures(@closed_roads))
   open = narrowed else county
+  prove identical(open, @open_part(county))
   var needs = @waiting_needs(county, truck, now)
   open.keep_within_reach(report.position, edit needs)
+  prove every id: LaneId {
+    needs.has(id) == (open.lanes.any(lane => lane.id == id) and @is_work(id, open, truck, report))
+  }
+
+  prove every depot: JunctionId {
+    every lane in open.lanes {
+      @is_worth_a_refill(lane, depot, open, truck, report)
+        == dispatch.is_worth_a_refill(lane, depot, open, needs, report)
+    }
+  }
+
   goal = @goal_of(truck, report.position)
   has_refilled = @was_sent_to_refill(truck) and county.depots.has(report.position)
-  dispatch.next_move(county, open, needs, report, goal, has_refilled, now)
+  answer = dispatch.next_move(county, open, needs, report, goal, has_refilled, now)
+  prove @follows_refill_rule(answer, @exchanges.row(truck)?.answer, open, truck, report)
+  prove if answer is :run(run) { run.fits(county, report.position) } by {
+    if answer is :run(run) { messages.described_run_fits(run, county, report.position) }
+  }
+
+  answer
+}
+
+proof fn own_answer_changes_no_work(before: State, after: State, county: County, truck: Sender) {
+  require before.snowfall == after.snowfall
+  require identical(before.last_passes, after.last_passes)
+  require identical(before.closed_roads, after.closed_roads)
+  require every other: Sender {
+    other == truck or before.exchanges.row(other) == after.exchanges.row(other)
+  }
+
+  claim identical(before.open_part(county), after.open_part(county))
+  claim every answer: Answer, last: Answer?, open: County, report: Report {
+    if before.is_right_move(answer, last, open, truck, report) {
+      after.is_right_move(answer, last, open, truck, report)
+    }
+  }
+
+  prove every id: LaneId { before.is_waiting(truck, id) == after.is_waiting(truck, id) }
 }
 
 // Returns the truck's run, if it still holds the one with this number.
@@ -480,18 +579,27 @@ fn State.was_sent_to_refill(self, truck: Sender) -> Bool {
   @exchanges.get(truck)?.answer is some(:refill(_, _, _))
 }
 
-// Nobody knows just when the truck passed each lane, so a pass dates from when the run was given
-// out. Snow that fell during the run is then still counted as lying there.
 fn State.record_passes(edit self, truck: Sender, finished: RequestNumber?) {
   run = @held_run(truck, finished else return) else return
-  for lane in run.lanes { @last_passes.put(lane.id, run.issued) }
+  put_passes(edit @last_passes, run.lanes, run.issued)
 }
 
 // Records none if `stop` isn't one of the run's lanes.
 fn State.record_passes_before(edit self, truck: Sender, number: RequestNumber?, stop: LaneId) {
   run = @held_run(truck, number else return) else return
   plowed = run.lanes.find_where(lane => lane.id == stop) else return
-  for lane in run.lanes[..plowed] { @last_passes.put(lane.id, run.issued) }
+  put_passes(edit @last_passes, run.lanes[..plowed], run.issued)
+}
+
+// Nobody knows just when the truck passed each lane, so a pass dates from when the run was given
+// out. Snow that fell during the run is then still counted as lying there.
+fn put_passes(edit passes: store.Table<LaneId, Reading>, lanes: [Lane], issued: Reading) {
+  claim every id: LaneId {
+    passes.row(id)
+      == if lanes.any(lane => lane.id == id) { some(issued) } else { (old passes).row(id) }
+  }
+
+  for lane in lanes { passes.put(lane.id, issued) }
 }
 
 // The run is named, so that a request that was delayed can't take back a later one.
