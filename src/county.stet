@@ -345,8 +345,6 @@ pub fn Ways.nearer_via(self, stop: JunctionId, lanes: [Lane], others: [Lane]) ->
   to_stop = @meters_to(stop)
   onward = @county.ways_from(stop)
   proof costs_tell_what_is_nearer(self, onward)
-  prove every other in others { @paths.has_path(other.id.from) }
-  prove any other in others { @paths.cost_spec(other.id.from) == direct }
   lanes.filter(lane => {
     onward.reaches(lane.id.from) and to_stop + onward.meters_to(lane.id.from) < direct
   })
@@ -370,7 +368,6 @@ proof fn costs_tell_what_is_nearer(ways: Ways, onward: Ways) {
       cost_is_distance(onward, near)
     } else {
       no_distance_is_under_cost(onward, near)
-      prove ways.paths.cost_spec(onward.start) >= 0
     }
   }
 }

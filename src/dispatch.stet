@@ -59,8 +59,9 @@ spec fn needs_no_refill(open: County, needs: Needs, report: Report) -> Bool {
     }
 }
 
-// `goal` is the lane that the truck is already on its way to, if any. A truck that `has_refilled`
-// was sent to a depot and is now at one, so it may hold no more.
+// `needs` has only lanes within the truck's reach. `goal` is the lane that it's already on its way
+// to, if any. A truck that `has_refilled` was sent to a depot and is now at one, so it may hold no
+// more.
 pub fn next_move(
   county: County,
   open: County,

@@ -64,10 +64,8 @@ fn search(edges: graph.Graph, starts: [JunctionId]) -> List<Bool> {
   }
 
   order = edges.reachable(starts.map(start => Int(start)))
-  prove is_search_order(order, edges, starts)
   var marks = List.filled(edges.node_count, false)
   for done, node in order {
-    invariant marks.size == edges.node_count
     invariant every other, is_marked in marks { is_marked == is_listed(other, order[..done]) }
 
     marks[node] = true
@@ -149,10 +147,6 @@ proof fn search_finds_ways(
     listed_node_has_way(order, edges, starts, lanes, is_backward, at)
   }
 
-  prove every lane in lanes {
-    if is_listed(tail(lane, is_backward), order) { is_listed(head(lane, is_backward), order) }
-  }
-
   prove every start: Int, node: Int {
     if is_listed(start, order) and leads(lanes, start, node, is_backward) { is_listed(node, order) }
   } by {
@@ -180,12 +174,12 @@ proof fn listed_node_has_way(
       route_is_way(lanes, [lane], lane.id.from)
     }
 
-    prove leads(lanes, order[earlier], order[at], is_backward)
     prove every start in starts {
       if leads(lanes, start, order[earlier], is_backward) {
         leads(lanes, start, order[at], is_backward)
       }
     } by {
+      // The way from the start gets one more lane, or in a backward search, the way to it does.
       ways_join(lanes, start, order[earlier], order[at])
       ways_join(lanes, order[at], order[earlier], start)
     }
@@ -231,9 +225,6 @@ proof fn route_stays_listed(order: [u32], route: [Lane], from: Int, is_backward:
 proof fn route_is_way(lanes: [Lane], route: [Lane], from: Int) {
   require is_unbroken(route, from) and every lane in route { lanes.has(lane) }
   claim has_way(lanes, from, end_of(route, from))
-
-  whole = Route { lanes: route }
-  prove is_unbroken(whole.lanes, from) and end_of(whole.lanes, from) == end_of(route, from)
 }
 
 proof fn ways_join(lanes: [Lane], from: Int, via: Int, to: Int) {
@@ -247,8 +238,6 @@ proof fn ways_join(lanes: [Lane], from: Int, via: Int, to: Int) {
         and every lane in first.lanes + second.lanes { lanes.has(lane) } {
       has_way(lanes, from, to)
     }
-  } by {
-    route_is_way(lanes, first.lanes + second.lanes, from)
   }
 }
 
@@ -271,7 +260,6 @@ pub proof fn route_leads_to_depot(county: County, route: [Lane], start: Int) {
   require county.is_route(route, start)
   claim if county.has_way_to_depot(end_of(route, start)) { county.has_way_to_depot(start) }
 
-  route_is_way(county.lanes, route, start)
   prove every depot in county.depots {
     if has_way(county.lanes, end_of(route, start), depot) { has_way(county.lanes, start, depot) }
   } by {
@@ -282,12 +270,6 @@ pub proof fn route_leads_to_depot(county: County, route: [Lane], start: Int) {
 pub proof fn nearer_to_depot_has_way(county: County, far: Int) {
   claim every near: JunctionId {
     if county.is_nearer(near, far, county.depots) { county.has_way_to_depot(near) }
-  } by {
-    prove every depot in county.depots { county.has_way_to_depot(depot) } by {
-      route_is_way(county.lanes, [], depot)
-    }
-
-    goal_leads_to_depot(county, near, far, county.depots)
   }
 }
 
