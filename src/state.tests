@@ -356,6 +356,27 @@ test "a lane that can't be reached from the depot isn't nearer by way of it" {
   expect desk.ask("cy", "2 NEXT - 1 300") == "WAIT"
 }
 
+test "a truck that can load no more at a depot gets only work that it can reach from there" {
+  var desk = after_snow("""
+    junction 1 0 0
+    junction 2 1000 0
+    junction 3 10000 0
+    junction 4 0 5000
+    depot 1
+    oneway 2 1 local 1000
+    oneway 2 3 local 9000
+    oneway 3 1 local 100
+    road 1 4 main 5000
+    oneway 4 2 local 5000
+    """)
+  desk.leave_snow_on(id => id.from == 3 or id.to == 4)
+  expect desk.ask("office", "2 CLOSE 4 2") == "OK"
+  expect desk.ask("ann", "1 NEXT - 2 250") == "REFILL 1 300kg DRIVE W1"
+  expect desk.ask("ann", "2 NEXT - 1 250") == "REFILL 1 300kg"
+  expect desk.ask("office", "3 OPEN 4 2") == "OK"
+  expect desk.ask("ann", "3 NEXT - 1 250").starts_with("RUN 3kg")
+}
+
 test "a truck isn't kept on its way to a lane that has been closed or cut off" {
   var desk = between_two_runs(pieces: 1)
   expect desk.ask("ann", "1 NEXT - 2 5000").ends_with(" R18")
@@ -712,6 +733,31 @@ test "a lone truck that does as it's told clears the whole county" (
   }
 
   expect trial.model.town.ways.keys().all(lane => trial.model.cleared.has(lane))
+}
+
+test "a lone truck meets each fallen tree at most once, and clears all that it can still reach" (
+  streets: List<Street>,
+  trees: [u16; 3],
+  start: Corner,
+) {
+  var trial = Trial(Town(streets))
+  ways = trial.model.town.ways.keys()
+  var unseen = Set.of(trees.map(pick => road_of(ways[pick % ways.size])))
+  trial.next(:ann, false, start, 500)
+  while trial.model.cabs["ann"].answer is not "WAIT" | "STRANDED" {
+    expect trial.number < 20 * ways.size
+    outcome = copy trial.model.cabs["ann"].outcome
+    route = outcome.driven + outcome.lanes
+    expect not route.any(lane => trial.model.closed.has(road_of(lane)))
+    if route.find_where(lane => unseen.has(road_of(lane))) is some(at) {
+      unseen.swap_remove(road_of(route[at]))
+      trial.block(:ann, at >= outcome.driven.size, route[at])
+    } else {
+      trial.play(:obey(:ann))
+    }
+  }
+
+  expect trial.model.work_from(trial.model.cabs["ann"].outcome.position).is_empty()
 }
 
 type Capacity = Int where 200 <= it <= 400
