@@ -1,26 +1,30 @@
 # Notes
 
 ## Open questions
-- Should a truck be sent to refill at a depot that it can't come back from? With one-way roads, a closure can leave a depot with no way back to the lanes that the truck could salt. If it can load no more there, rule 8 gets it no work until a road is opened. For now it's sent, as the refill rule says, and rule 8 covers the work that's within reach of the depot.
+None.
 
 ## Rules that must always hold
 1. If I send my request again, I get the same run, even if the server has restarted.
 2. No other truck is given a lane of my run while I have it.
 3. My run never needs more salt than I said I had.
 4. A lane counts as cleared only when the truck that had it says that it finished, or that it was blocked further on. If I'm stopped midway, just the lanes that I plowed before that count as cleared. Plowing one direction never clears the other.
-5. Whenever the server is running, the run that I hold can be driven on its map just as I was told, unless a road has been closed since. Its turns plow exactly its lanes, for the salt that I was told.
+5. Whenever the server is running, the run that I hold can be driven on its map just as I was told, unless a road has been closed since. Its turns plow exactly its lanes, for the salt and at the rate that I was told.
 6. An answer is one short message.
 7. If I do as I'm told, I get to a run or a depot. I'm never sent around in circles.
 8. If I'm sent to a depot and can load no more, I'm still given work within my reach that my salt covers, so long as I have 200 kg.
 9. No new answer sends me over a closed road, or to where I can't get back to a depot.
+10. My new run is worked out at the rate that the office last set, or at 100 if it has never set one.
 
 ## Other rules
 - A run never expires, since a truck that's out of radio range may still be plowing. The office takes it back by hand, and until then nobody else plows its lanes.
 - Only a sender's latest request can be repeated, and it gets its run only until the office takes that back. Any other repeat is told so, and gets no run.
 - The office reports each fall of snow, as one figure for the whole county. Snow never melts: it stays on a lane until that lane is plowed.
 - A radio can't start its numbers over. One that has used 9999999999 needs a new name and a restart.
-- A kilometer of lane takes 60 kg of salt on a main road, 45 on a secondary one and 30 on a local one. Each lane is rounded up to a whole kilogram.
+- At a rate of 100, a kilometer of lane takes 60 kg of salt on a main road, 45 on a secondary one and 30 on a local one. At another rate, it takes that percentage of them. Each lane is worked out exactly, and then rounded up once, to a whole kilogram.
+- A run keeps the rate that it was given out at. A RATE takes back no run and changes no repeat, and a held run has to fit the map at its own rate.
+- A RATE doesn't end either exemption from refilling. So a truck that loads what its REFILL named, after the rate has gone up, is given whatever that salt now covers, and is told to load more only if it covers nothing.
 - The nearest depot is the nearest by open roads. Of two that tie, it's the one that the map lists first, and only that one counts in deciding whether to refill.
+- A truck is sent to its nearest depot even if closures leave no way back from there to the lanes that it could salt. If it can load no more, it may then get no work until a road is opened.
 - A run is at most 15 km and 60 lanes, or 20 km and 80 with what's plowed on the way to it. A single lane that's longer is still given out.
 - A DRIVE reserves nothing, so several far-off trucks can be sent toward the same lane.
 - A truck that asks again where its DRIVE ends is kept on its way to the same lane, even if a better run has come up, unless that lane has been taken, closed or put out of its reach, or the truck can no longer salt it.
