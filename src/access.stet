@@ -82,4 +82,5 @@ pub table role_for(command: Command) -> Role {
   :next(_) or :park(_) or :blocked(_, _, _) => :truck
   :snow(_) or :release(_, _) or :status(_)  => :office
   :close(_) or :open(_) or :list_closed(_)  => :office
+  :set_rate(_) or :show_rate                => :office
 }

@@ -15,6 +15,11 @@ pub table Priority | weight: u8 | salt_per_km: u8 {
   local            | 1          | 30
 }
 
+// How heavily salt is spread, as a percentage of `salt_per_km`.
+pub type SaltRate = Int where 25 <= it <= 300
+
+pub const normal_rate = 100
+
 // A place, in meters from any origin.
 pub data Point { east: Coordinate, north: Coordinate }
 

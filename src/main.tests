@@ -895,3 +895,26 @@ test "a road stays closed whichever lanes an edit leaves it" {
     expect send("office", "4 STATUS") == "4 LANES 4 waiting 0 held 2 closed"
   })
 }
+
+// ## The salt rate
+
+test "a rate is refused if it's malformed or from a truck" {
+  after_snow_on(two_roads, () => {
+    for percent in ["24", "301", "150%", "-150", "+150", "150.0", "150 150", "9".repeat(30)] {
+      expect send("office", "2 RATE {percent}") == "2 ERR syntax"
+    }
+
+    for request in ["1 RATE 150", "1 RATE"] { expect send("ann", request) == "1 ERR denied" }
+    expect send("office", "2 RATE") == "2 RATE 100"
+  })
+}
+
+test "a rate outlasts a restart, and is replaced by the next" {
+  after_snow_on(two_roads, () => {
+    expect send("office", "2 RATE 150") == "2 OK"
+    restart_with_map(two_roads)
+    expect send("office", "3 RATE") == "3 RATE 150"
+    expect send("office", "4 RATE 100") == "4 OK"
+    expect send("ann", "1 NEXT - 1 1000") == "1 RUN 480kg PLOW E3 U1"
+  })
+}

@@ -1,5 +1,5 @@
 // What a sender can ask, and what it can be told. protocol.stet turns these into text and back.
-import ./county { County, JunctionId, Lane, LaneId, Road, end_of }
+import ./county { County, JunctionId, Lane, LaneId, Road, SaltRate, end_of }
 import ./directions { Leg }
 import ./driving
 import ./need { Reading }
@@ -33,6 +33,8 @@ pub type Command =
   // The truck is at the start of this lane, and can't get through. `run` is none unless it was
   // plowing.
   | blocked(run: RequestNumber?, lane: LaneId, salt: Kilograms)
+  | set_rate(SaltRate)
+  | show_rate
 
 // What a truck that asks for work is answered by. A BLOCKED is answered as `NEXT - A SALT` would
 // be.
@@ -116,6 +118,7 @@ pub type Answer =
   | status(Status)
   | closed(count: Size, listed: List<Road>)
   | stranded  // No depot can be reached by open roads.
+  | rate(SaltRate)
 
 // Whether a DRIVE or a REFILL gets a truck at `position` nearer to where it's being sent. A REFILL
 // sends it to the nearest depot, and ends short of that only if the message is full.
@@ -148,7 +151,7 @@ pub spec fn Answer.is_short(self) -> Bool {
     :run(run) => run.drive.size + run.plow.size <= directions.max_legs and 0 <= run.salt <= 99_999
     :drive_toward(_, legs) | :drive(legs) => legs.size <= directions.max_legs
     :refill(_, load, legs) => legs.size <= directions.max_legs and 0 <= load <= 99_999
-    :ok | :wait | :canceled | :stranded => true
+    :ok | :wait | :canceled | :stranded | :rate(_) => true
     :status(_) | :closed(_, _) => false
   }
 }

@@ -1,5 +1,5 @@
 // The text of the datagrams. README.md describes them.
-import ./county { JunctionId, LaneId }
+import ./county { JunctionId, LaneId, SaltRate }
 import ./directions { Leg }
 import ./messages {
   Kilograms, Report, Status, Answer, Command, Refusal, RequestNumber, Skip, SnowMillimeters,
@@ -53,6 +53,8 @@ fn parse_command(words: [Str]) -> Command? {
     ["OPEN", one, other] => :open((try parse_lane(one, other)).road())
     ["CLOSED"] => :list_closed(0)
     ["CLOSED", skip] => :list_closed(try Skip.of(try skip.parse_digits(10)))
+    ["RATE"] => :show_rate
+    ["RATE", percent] => :set_rate(try SaltRate.of(try percent.parse_digits(10)))
     else => none
   }
 }
@@ -68,6 +70,7 @@ pub fn answer_text(answer: Answer) -> Text {
     :canceled => "CANCELED"
     :status(status) => status_text(status)
     :closed(count, listed) => "CLOSED {count}{listed.map(road => " {road.text()}").join("")}"
+    :rate(percent) => "RATE {percent}"
   }
 }
 

@@ -47,6 +47,17 @@ test "a road may be named from either end" (one: JunctionId, other: JunctionId, 
   expect parse("key 1 CLOSED {skip}")?.command == some(:list_closed(skip))
 }
 
+test "a rate is read just if it's from 25 to 300" {
+  for percent in 0..=400 {
+    command = parse("key 1 RATE {percent}")?.command
+    if 25 <= percent <= 300 {
+      expect command is some(:set_rate(rate)) and rate == percent
+    } else {
+      expect command is none
+    }
+  }
+}
+
 test "no datagram makes the parser panic" (bytes: List<u8>, rest: Text) {
   _ = parse(bytes)
   _ = parse("key 1 {rest}")

@@ -1,7 +1,7 @@
 // The saved state, and what each request does to it.
 import server/saved_state
 import server/store
-import ./county { County, JunctionId, Lane, LaneId, Road }
+import ./county { County, JunctionId, Lane, LaneId, Road, SaltRate, normal_rate }
 import ./dispatch
 import ./messages { Answer, HeldRun, Status, Refusal, Report, Request, RequestNumber, Run, Sender }
 import ./need { Reading }
@@ -29,6 +29,7 @@ pub type State {
   // A lane that has never been plowed has no row.
   last_passes: store.Table<LaneId, Reading> = store.Table(),
   closed_roads: store.Table<Road, ()> = store.Table(),
+  salt_rate: SaltRate = normal_rate,
 }
 
 pub State is store.Tables
@@ -61,6 +62,8 @@ spec fn State.shares_no_lane(self) -> Bool {
 }
 
 pub proof fn a_new_state_shares_no_lane() { claim State {}.shares_no_lane() }
+
+pub proof fn the_rate_begins_at_100() { claim State {}.salt_rate == 100 }
 
 spec fn State.is_closed(self, road: Road) -> Bool { @closed_roads.row(road) is not none }
 
@@ -322,7 +325,7 @@ pub fn State.handle(
       :release(truck, number) => (old self).has_run(truck, number)
       :close(road) | :open(road) => any lane in county.lanes { lane.id.road() == road }
       :blocked(_, stop, _) => any lane in county.lanes { lane.id.road() == stop.road() }
-      :park(_) | :snow(_) | :status(_) | :list_closed(_) => true
+      :park(_) | :snow(_) | :status(_) | :list_closed(_) | :set_rate(_) | :show_rate => true
     }
   }
 
@@ -331,7 +334,12 @@ pub fn State.handle(
   // **Receipts.** A request that asks for nothing back is answered OK, and no other is.
   claim if succeeds and is_new {
     (result is :ok)
-      == (request.command is :park(_) | :snow(_) | :release(_, _) | :close(_) | :open(_))
+      == (request.command is :park(_)
+        | :snow(_)
+        | :release(_, _)
+        | :close(_)
+        | :open(_)
+        | :set_rate(_))
   }
 
   // **Releases.** Nobody else's request changes a sender's answer, unless it's a new RELEASE of
@@ -353,6 +361,13 @@ pub fn State.handle(
   // **Snow.** A new report adds its depth, and nothing else changes the total.
   claim @snowfall
     == old @snowfall + if is_new and request.command is :snow(depth) { depth } else { 0 }
+
+  // **Rate.** A new `RATE PERCENT` replaces the rate, and nothing else changes it. A new `RATE` is
+  // told what it is.
+  claim @salt_rate
+    == if is_new and request.command is :set_rate(rate) { rate } else { old @salt_rate }
+
+  claim if is_new and request.command is :show_rate { succeeds and result == :rate(@salt_rate) }
 
   // **Closures.** A new CLOSE, BLOCKED or OPEN sets its own road, and nothing else closes or opens
   // one.
@@ -492,6 +507,11 @@ pub fn State.handle(
       listed = roads[min(skip, roads.size)..].first_items(messages.max_listed_roads)
       :closed(count: roads.size, listed: copy listed)
     }
+    :set_rate(rate) => {
+      @salt_rate = rate
+      :ok
+    }
+    :show_rate => :rate(@salt_rate)
   }
 
   spec asked = self

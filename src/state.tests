@@ -285,6 +285,17 @@ test "a repeat of a CLOSE or an OPEN doesn't undo what someone else has done sin
   expect desk.ask("office", "3 CLOSED") == "CLOSED {closed}"
 }
 
+test "a repeat of a RATE neither undoes nor shows what someone else has set since" {
+  (request, answer) = each(("2 RATE 150", "OK"), ("2 RATE", "RATE 100"))
+  var desk = after_snow()
+  expect desk.ask("office", request) == answer
+  expect desk.ask("night", "1 RATE 200") == "OK"
+  expect desk.ask("office", request) == answer
+  expect desk.ask("office", "2 RATE 100") == "ERR reused"
+  expect desk.ask("office", "1 RATE 100") == "ERR stale 2"
+  expect desk.ask("office", "3 RATE") == "RATE 200"
+}
+
 test "a stranded truck's report counts, and it holds nothing" {
   var desk = after_snow()
   expect desk.ask("ann", "1 NEXT - 1 240") == "RUN 240kg PLOW E2"
