@@ -43,11 +43,11 @@ pub fn Road.text(self) -> Text { "{@low}-{@high}" }
 pub data Lane { id: LaneId, priority: Priority, meters: RoadMeters }
 
 // The salt that one pass takes, in kilograms.
-pub fn Lane.salt(self) -> Int {
+pub fn Lane.salt(self, rate: SaltRate) -> Int {
   // It's the least whole number that covers the lane.
-  claim 0 <= result * 1000 - @meters * @priority.salt_per_km < 1000
+  claim 0 <= result * 100_000 - @meters * @priority.salt_per_km * rate < 100_000
 
-  (Int(@meters) * @priority.salt_per_km).ceil_div(1000)
+  (Int(@meters) * @priority.salt_per_km * rate).ceil_div(100_000)
 }
 
 // Where a truck ends up that drives these lanes from `start`.

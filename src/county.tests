@@ -60,9 +60,14 @@ test "a depot that's cut off isn't the nearest" {
   expect loop_without([(1, 3), (3, 5)]).can_return_from(5)
 }
 
-fn salt_for(priority: Priority, meters: RoadMeters) -> Int {
-  Lane { id: LaneId { from: 1, to: 2 }, priority, meters }.salt()
+fn salt_for(priority: Priority, meters: RoadMeters, rate: SaltRate = 100) -> Int {
+  Lane { id: LaneId { from: 1, to: 2 }, priority, meters }.salt(rate)
 }
 
 expect Priority.all.map(priority => salt_for(priority, 1000)) == [60, 45, 30]
 expect salt_for(:main, 1001) == 61 and salt_for(:local, 1) == 1
+expect Priority.all.map(priority => salt_for(priority, 1000, 150)) == [90, 68, 45]
+expect salt_for(:main, 100_000, 300) == 18_000 and salt_for(:local, 1, 25) == 1
+
+// It's 45.45 kg. Rounding 30.3 kg up first would make it 47.
+expect salt_for(:local, 1010, 150) == 46

@@ -918,3 +918,62 @@ test "a rate outlasts a restart, and is replaced by the next" {
     expect send("ann", "1 NEXT - 1 1000") == "1 RUN 480kg PLOW E3 U1"
   })
 }
+
+test "a NEXT and a BLOCKED go by the rate, and their runs give it" {
+  after_snow_on(two_roads, () => {
+    expect send("office", "2 RATE") == "2 RATE 100"
+    expect send("office", "3 RATE 150") == "3 OK"
+    expect send("office", "4 RATE") == "4 RATE 150"
+    expect send("ann", "1 NEXT - 1 1000") == "1 RUN 720kg 150% PLOW E3 U1"
+    expect send("ann", "2 BLOCKED 1 2 3 820") == "2 RUN 180kg 150% PLOW W1"
+  })
+}
+
+test "salt goes further at a lighter rate" {
+  after_snow_on(two_roads, () => {
+    expect send("office", "2 RATE 50") == "2 OK"
+    expect send("ann", "1 NEXT - 1 240") == "1 RUN 240kg 50% PLOW E3 U1"
+  })
+}
+
+test "at a heavier rate a truck refills sooner, and loads more" {
+  after_snow_on(two_roads, () => {
+    expect send("office", "2 RATE 300") == "2 OK"
+    expect send("ann", "1 NEXT - 2 300") == "1 REFILL 1 360kg DRIVE W1"
+    expect send("ann", "2 NEXT - 1 360") == "2 RUN 360kg 300% PLOW E2"
+  })
+}
+
+test "a truck refills below 200 kg at any rate" {
+  after_snow_on(two_roads, () => {
+    expect send("office", "2 RATE 25") == "2 OK"
+    expect send("ann", "1 NEXT - 2 199") == "1 REFILL 1 200kg DRIVE W1"
+    expect send("office", "3 RATE 300") == "3 OK"
+    restart_with_map(two_roads.replace("main", "local"))
+    expect send("ann", "2 NEXT - 1 200") == "2 RUN 180kg 300% PLOW E2"
+  })
+}
+
+test "each lane's salt is rounded up once" {
+  after_snow_on("junction 1 0 0\njunction 2 1010 0\ndepot 1\nroad 1 2 local 1010", () => {
+    expect send("office", "2 RATE 150") == "2 OK"
+    expect send("ann", "1 NEXT - 1 1000") == "1 RUN 92kg 150% PLOW E2 U1"
+  })
+}
+
+test "a held run keeps its rate, in a repeat and in the check at startup" {
+  (rate, reply) = each((100, both_roads), (150, "1 RUN 720kg 150% PLOW E3 U1"))
+  after_snow_on(two_roads, () => {
+    expect send("office", "2 RATE {rate}") == "2 OK"
+    expect send("ann", "1 NEXT - 1 1000") == reply
+    expect send("office", "3 RATE {rate * 2}") == "3 OK"
+    expect send("ann", "1 NEXT - 1 1000") == reply
+    restart_with_map(two_roads)
+    expect send("ann", "1 NEXT - 1 1000") == reply
+
+    // Here the run would take the salt that it states only at the new rate.
+    send_sigterm()
+    write_file("map", two_roads.replace("main", "local"))
+    expect refused_start().contains("run 1 of ann")
+  })
+}

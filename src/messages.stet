@@ -1,5 +1,5 @@
 // What a sender can ask, and what it can be told. protocol.stet turns these into text and back.
-import ./county { County, JunctionId, Lane, LaneId, Road, SaltRate, end_of }
+import ./county { County, JunctionId, Lane, LaneId, Road, SaltRate, end_of, normal_rate }
 import ./directions { Leg }
 import ./driving
 import ./need { Reading }
@@ -49,7 +49,15 @@ pub spec fn Command.report(self) -> Report? {
 pub data Request { number: RequestNumber, command: Command }
 
 // `drive` leads to the stretch, and `plow` along its `lanes`, which take `salt` kilograms.
-pub data Run { drive: List<Leg>, plow: List<Leg>, lanes: List<Lane>, salt: Int, issued: Reading }
+pub data Run {
+  drive: List<Leg>,
+  plow: List<Leg>,
+  lanes: List<Lane>,
+  salt: Int,
+  issued: Reading,
+  // The driver has set the spreader to this, so it stays when the office sets another.
+  rate: SaltRate = normal_rate,
+}
 
 // Its lanes are one stretch that starts where the drive ends, and the last leg stops at its end.
 pub spec fn Run.is_connected(self, position: JunctionId) -> Bool {
@@ -68,19 +76,19 @@ pub spec fn Run.is_described(self, county: County, position: JunctionId) -> Bool
 }
 
 // The same on a map that may have been edited since. Its lanes there are those with the same ends,
-// and together they take just the salt that it states.
+// and together they take just the salt that it states, at its own rate.
 pub spec fn Run.fits(self, county: County, position: JunctionId) -> Bool {
   county.has_junction(position) and any approach: List<Lane>, plowed: List<Lane> {
     driving.leads_over(county, position, none, @drive, approach)
       and driving.leads_over(county, end_of(approach, position), approach.last(), @plow, plowed)
       and plowed.map(lane => lane.id) == @lanes.map(lane => lane.id)
-      and plowed.sum(lane => lane.salt()) == @salt
+      and plowed.sum(lane => lane.salt(@rate)) == @salt
   }
 }
 
 pub proof fn described_run_fits(run: Run, county: County, position: JunctionId) {
   require county.has_junction(position) and run.is_described(county, position)
-  require run.salt == run.lanes.sum(lane => lane.salt())
+  require run.salt == run.lanes.sum(lane => lane.salt(run.rate))
   claim run.fits(county, position)
 }
 
@@ -93,7 +101,7 @@ pub fn Run.can_be_driven(self, county: County, position: JunctionId) -> Bool {
   plowed = directions.follow(county, arrival?.id.to else position, arrival, @plow) else return false
   prove driving.leads_over(county, end_of(approach, position), approach.last(), @plow, plowed)
   plowed.map(lane => lane.id) == @lanes.map(lane => lane.id)
-    and plowed.sum(lane => lane.salt()) == @salt
+    and plowed.sum(lane => lane.salt(@rate)) == @salt
 }
 
 pub data HeldRun { truck: Sender, number: RequestNumber, minutes: Int }

@@ -2,7 +2,7 @@
 //
 // It tries the most promising first lanes, and grows a few stretches from each, a lane at a time.
 // So it finds a good run quickly, but not always the best one.
-import ./county { County, JunctionId, Lane, LaneId, Ways, end_of, is_unbroken }
+import ./county { County, JunctionId, Lane, LaneId, SaltRate, Ways, end_of, is_unbroken }
 import ./directions { Turn }
 
 // The lanes that may be given out, each with how badly a meter of it needs plowing.
@@ -36,14 +36,20 @@ const nearby_starts = 8
 const beam_width = 6
 
 // What a stretch has to be made of.
-type Supply { needs: read Needs, salt: Int }
+type Supply { needs: read Needs, salt: Int, rate: SaltRate }
 
 // `cost` is in meters, and includes getting there.
 data Stretch { lanes: List<Lane> = [], salt: Int = 0, meters: Int = 0, cost: Int, benefit: F64 = 0 }
 
 // Every lane is one of the county's that may be given out, and the salt covers them all.
-pub spec fn is_allowed(lanes: [Lane], county: County, needs: Needs, salt: Int) -> Bool {
-  lanes.sum(lane => lane.salt()) <= salt
+pub spec fn is_allowed(
+  lanes: [Lane],
+  county: County,
+  needs: Needs,
+  salt: Int,
+  rate: SaltRate,
+) -> Bool {
+  lanes.sum(lane => lane.salt(rate)) <= salt
     and every lane in lanes { county.lanes.has(lane) and needs.has(lane.id) }
 }
 
@@ -53,19 +59,25 @@ pub spec fn is_stretch(lanes: [Lane], start: Int) -> Bool {
 }
 
 // Whether the goal is still a lane that may be given out, and the salt covers it.
-pub spec fn can_keep_to(goal: LaneId?, county: County, needs: Needs, salt: Int) -> Bool {
+pub spec fn can_keep_to(
+  goal: LaneId?,
+  county: County,
+  needs: Needs,
+  salt: Int,
+  rate: SaltRate,
+) -> Bool {
   any lane in county.lanes {
-    lane.id == goal and needs.has(lane.id) and lane.salt() <= salt
+    lane.id == goal and needs.has(lane.id) and lane.salt(rate) <= salt
   }
 }
 
 spec fn can_start(lane: Lane, county: County, supply: Supply) -> Bool {
-  county.lanes.has(lane) and supply.needs.has(lane.id) and lane.salt() <= supply.salt
+  county.lanes.has(lane) and supply.needs.has(lane.id) and lane.salt(supply.rate) <= supply.salt
 }
 
 spec fn Stretch.is_sound(self, county: County, supply: Supply, first: Lane) -> Bool {
-  @salt == @lanes.sum(lane => lane.salt())
-    and is_allowed(@lanes, county, supply.needs, supply.salt)
+  @salt == @lanes.sum(lane => lane.salt(supply.rate))
+    and is_allowed(@lanes, county, supply.needs, supply.salt, supply.rate)
     and is_stretch(@lanes, first.id.from)
     and @lanes[0] == first
 }
@@ -79,26 +91,30 @@ pub fn plan(
   position: JunctionId,
   needs: Needs,
   salt: Int,
+  rate: SaltRate,
   goal: LaneId? = none,
 ) -> Plan? {
-  claim if result is some(chosen) { is_allowed(chosen.stretch, county, needs, salt) }
+  claim if result is some(chosen) { is_allowed(chosen.stretch, county, needs, salt, rate) }
   claim if result is some(chosen) {
     county.is_route(chosen.approach, position)
       and is_stretch(chosen.stretch, end_of(chosen.approach, position))
   }
 
   claim if result is some(chosen) {
-    can_keep_to(chosen.goal, county, needs, salt) and every lane in chosen.approach {
+    can_keep_to(chosen.goal, county, needs, salt, rate) and every lane in chosen.approach {
       county.is_nearer(lane.id.to, position, [chosen.goal.from])
     }
   }
 
-  claim if result is some(chosen) and can_keep_to(goal, county, needs, salt) { chosen.goal == goal }
+  claim if result is some(chosen) and can_keep_to(goal, county, needs, salt, rate) {
+    chosen.goal == goal
+  }
+
   claim (result is none)
-    == every lane in county.lanes { not needs.has(lane.id) or lane.salt() > salt }
+    == every lane in county.lanes { not needs.has(lane.id) or lane.salt(rate) > salt }
 
   ways = county.ways_from(position)
-  supply = Supply { needs, salt }
+  supply = Supply { needs, salt, rate }
   starts = first_lanes(county, ways, supply, goal)
   stretches = starts.map(lane => best_from(county, ways, supply, lane))
   var best = try copy stretches.max_by(stretch => stretch.score())
@@ -122,15 +138,18 @@ pub fn plan(
 // too, and the one that makes the best run by itself.
 fn first_lanes(county: County, ways: Ways, supply: Supply, goal: LaneId?) -> List<Lane> {
   claim every lane in result { can_start(lane, county, supply) }
-  claim if can_keep_to(goal, county, supply.needs, supply.salt) {
+  claim if can_keep_to(goal, county, supply.needs, supply.salt, supply.rate) {
     every lane in result { lane.id == goal }
   }
 
   claim if result.is_empty() {
-    every lane in county.lanes { not supply.needs.has(lane.id) or lane.salt() > supply.salt }
+    every lane in county.lanes {
+      not supply.needs.has(lane.id) or lane.salt(supply.rate) > supply.salt
+    }
   }
 
-  var lanes = county.lanes.filter(lane => supply.needs.has(lane.id) and lane.salt() <= supply.salt)
+  var lanes =
+    county.lanes.filter(lane => supply.needs.has(lane.id) and lane.salt(supply.rate) <= supply.salt)
   if lanes.first_where(lane => lane.id == goal) is some(lane) { return [lane] }
   lanes.sort_by_int(lane => ways.meters_to(lane.id.from))
 
@@ -190,7 +209,7 @@ fn Stretch.extensions(self, county: County, supply: Supply) -> List<Stretch> {
 
 fn Stretch.can_take(self, lane: Lane, supply: Supply, extent: Extent) -> Bool {
   supply.needs.has(lane.id)
-    and @salt + lane.salt() <= supply.salt
+    and @salt + lane.salt(supply.rate) <= supply.salt
     and @meters + lane.meters <= extent.meters
     and @lanes.size < extent.lanes
     and not @lanes.has(lane)
@@ -214,7 +233,7 @@ fn Stretch.begin_with(edit self, county: County, lane: Lane, supply: Supply) {
 }
 
 fn Stretch.add_totals(edit self, lane: Lane, supply: Supply) {
-  @salt += lane.salt()
+  @salt += lane.salt(supply.rate)
   @meters += lane.meters
   @cost += lane.meters
   @benefit += supply.needs[lane.id] * F64(lane.meters)

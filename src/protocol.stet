@@ -1,8 +1,8 @@
 // The text of the datagrams. README.md describes them.
-import ./county { JunctionId, LaneId, SaltRate }
+import ./county { JunctionId, LaneId, SaltRate, normal_rate }
 import ./directions { Leg }
 import ./messages {
-  Kilograms, Report, Status, Answer, Command, Refusal, RequestNumber, Skip, SnowMillimeters,
+  Kilograms, Report, Status, Answer, Command, Refusal, RequestNumber, Run, Skip, SnowMillimeters,
 }
 
 // The most that the radio carries in one message, in either direction.
@@ -62,7 +62,7 @@ fn parse_command(words: [Str]) -> Command? {
 pub fn answer_text(answer: Answer) -> Text {
   match answer {
     :ok => "OK"
-    :run(run) => "RUN {run.salt}kg{drive_text(run.drive)} PLOW {directions.text(run.plow)}"
+    :run(run) => run_text(run)
     :drive_toward(_, legs) | :drive(legs) => "DRIVE {directions.text(legs)}"
     :refill(depot, salt, drive) => "REFILL {depot} {salt}kg{drive_text(drive)}"
     :wait => "WAIT"
@@ -72,6 +72,11 @@ pub fn answer_text(answer: Answer) -> Text {
     :closed(count, listed) => "CLOSED {count}{listed.map(road => " {road.text()}").join("")}"
     :rate(percent) => "RATE {percent}"
   }
+}
+
+fn run_text(run: Run) -> Text {
+  rate = if run.rate == normal_rate { "" } else { " {run.rate}%" }
+  "RUN {run.salt}kg{rate}{drive_text(run.drive)} PLOW {directions.text(run.plow)}"
 }
 
 fn drive_text(legs: [Leg]) -> Text {

@@ -9,10 +9,17 @@ test "the longest answers fit in one message" {
   issued = Reading { at: Moment.epoch(), snowfall: 1 }
   held_run = HeldRun { truck: "n".repeat(access.max_name_size), number, minutes: Int.min_value() }
   answers: List<Answer> = [
-    :run(Run { drive: copy legs[..1], plow: copy legs[1..], lanes: [], salt: 99_999, issued }),
+    :run(Run {
+      drive: copy legs[..1],
+      plow: copy legs[1..],
+      lanes: [],
+      salt: 99_999,
+      issued,
+      rate: 300,
+    }),
     :drive(legs),
     :drive_toward(goal: LaneId { from: 1, to: 2 }, drive: legs),
-    :refill(depot: 99_999, salt: 6_000, drive: legs),
+    :refill(depot: 99_999, salt: 18_000, drive: legs),
     :status(Status { waiting: 1 << 48, held: 1 << 48, run: held_run, closed: 1 << 48 }),
     :closed(count: 1 << 48, listed: List.filled(messages.max_listed_roads, Road {
       low: 99_998,

@@ -92,12 +92,12 @@ spec fn State.is_work(self, id: LaneId, open: County, truck: Sender, report: Rep
 
 spec fn State.can_plow(self, id: LaneId, open: County, truck: Sender, report: Report) -> Bool {
   @is_work(id, open, truck, report)
-    and any lane in open.lanes { lane.id == id and lane.salt() <= report.salt }
+    and any lane in open.lanes { lane.id == id and lane.salt(@salt_rate) <= report.salt }
 }
 
 spec fn State.can_work(self, open: County, truck: Sender, report: Report) -> Bool {
   report.salt >= 200 and any lane in open.lanes {
-    @is_work(lane.id, open, truck, report) and lane.salt() <= report.salt
+    @is_work(lane.id, open, truck, report) and lane.salt(@salt_rate) <= report.salt
   }
 }
 
@@ -112,9 +112,9 @@ spec fn State.is_worth_a_refill(
   report: Report,
 ) -> Bool {
   @is_work(lane.id, open, truck, report)
-    and lane.salt() > report.salt
+    and lane.salt(@salt_rate) > report.salt
     and every other in open.lanes {
-      if @is_work(other.id, open, truck, report) and other.salt() <= report.salt {
+      if @is_work(other.id, open, truck, report) and other.salt(@salt_rate) <= report.salt {
         open.is_nearer_via(report.position, depot, lane.id.from, other.id.from)
       }
     }
@@ -179,13 +179,13 @@ spec fn State.follows_refill_rule(
   if answer is :refill(depot, load, _) {
     not is_exempt
       and (any lane in open.lanes {
-        @is_worth_a_refill(lane, depot, open, truck, report) and lane.salt() == load
+        @is_worth_a_refill(lane, depot, open, truck, report) and lane.salt(@salt_rate) == load
       })
       and every lane in open.lanes {
-        if @is_worth_a_refill(lane, depot, open, truck, report) { lane.salt() >= load }
+        if @is_worth_a_refill(lane, depot, open, truck, report) { lane.salt(@salt_rate) >= load }
       }
   } else if any lane in open.lanes {
-    @is_work(lane.id, open, truck, report) and lane.salt() > report.salt
+    @is_work(lane.id, open, truck, report) and lane.salt(@salt_rate) > report.salt
   } {
     is_exempt or any depot in open.depots {
       open.is_nearest_depot(depot, report.position)
@@ -209,7 +209,7 @@ spec fn State.names_enough_load(
   load > report.salt
     and load >= 200
     and (not has_work or any lane in open.lanes {
-      @is_work(lane.id, open, truck, report) and lane.salt() <= load
+      @is_work(lane.id, open, truck, report) and lane.salt(@salt_rate) <= load
     })
 }
 
@@ -383,11 +383,13 @@ pub fn State.handle(
   // **Lanes.** No lane comes to be held by two trucks.
   claim if (old self).shares_no_lane() { @shares_no_lane() }
 
-  // **Salt.** A new run is made of the map's lanes, and the salt that was reported covers them.
+  // **Salt.** A new run is made of the map's lanes, and the salt that was reported covers them at
+  // the rate that was last set.
   claim if succeeds and result is :run(run) and is_new {
     request.command.report() is some(report)
       and run.lanes.all(lane => county.lanes.has(lane))
-      and run.salt == run.lanes.sum(lane => lane.salt())
+      and run.rate == @salt_rate
+      and run.salt == run.lanes.sum(lane => lane.salt(run.rate))
       and run.salt <= report.salt
   }
 
@@ -530,7 +532,8 @@ fn State.next_move(self, county: County, truck: Sender, report: Report, now: Rea
   claim result is :run(_) | :drive_toward(_, _) | :refill(_, _, _) | :wait | :stranded
   claim if result is :run(run) {
     (every lane in run.lanes { county.lanes.has(lane) and @is_waiting(truck, lane.id) })
-      and run.salt == run.lanes.sum(lane => lane.salt())
+      and run.rate == @salt_rate
+      and run.salt == run.lanes.sum(lane => lane.salt(run.rate))
       and run.salt <= report.salt
       and run.issued == now
       and run.is_connected(report.position)
@@ -550,13 +553,13 @@ fn State.next_move(self, county: County, truck: Sender, report: Report, now: Rea
   prove every depot: JunctionId {
     every lane in open.lanes {
       @is_worth_a_refill(lane, depot, open, truck, report)
-        == dispatch.is_worth_a_refill(lane, depot, open, needs, report)
+        == dispatch.is_worth_a_refill(lane, depot, open, needs, report, @salt_rate)
     }
   }
 
   goal = @goal_of(truck, report.position)
   has_refilled = @was_sent_to_refill(truck) and county.depots.has(report.position)
-  answer = dispatch.next_move(county, open, needs, report, goal, has_refilled, now)
+  answer = dispatch.next_move(county, open, needs, report, @salt_rate, goal, has_refilled, now)
   prove @follows_refill_rule(answer, @exchanges.row(truck)?.answer, open, truck, report)
   prove if answer is :run(run) { run.fits(county, report.position) } by {
     if answer is :run(run) { messages.described_run_fits(run, county, report.position) }
@@ -566,7 +569,7 @@ fn State.next_move(self, county: County, truck: Sender, report: Report, now: Rea
 }
 
 proof fn own_answer_changes_no_work(before: State, after: State, county: County, truck: Sender) {
-  require before.snowfall == after.snowfall
+  require before.snowfall == after.snowfall and before.salt_rate == after.salt_rate
   require identical(before.last_passes, after.last_passes)
   require identical(before.closed_roads, after.closed_roads)
   require every other: Sender {
