@@ -977,3 +977,25 @@ test "a held run keeps its rate, in a repeat and in the check at startup" {
     expect refused_start().contains("run 1 of ann")
   })
 }
+
+test "a run that races with a RATE is wholly at one rate, and is repeated at it" {
+  after_snow_on(two_roads, () => {
+    requests = [("office", "2 RATE 150"), ("ann", "1 NEXT - 1 1000")]
+    replies = simulate(only: [], () => tasks.map(requests, ((sender, text)) => send(sender, text)))
+    expect replies == ["2 OK", both_roads] or replies == ["2 OK", "1 RUN 720kg 150% PLOW E3 U1"]
+    expect send("ann", "1 NEXT - 1 1000") == replies[1]
+    expect send("ann", "2 NEXT - 1 1000") == "2 RUN 720kg 150% PLOW E3 U1"
+  })
+}
+
+test "whatever fails, a rate that the office was told is set stays set" {
+  after_snow_on(two_roads, () => {
+    replies = all_replies("office", simulate(() => send("office", "2 RATE 150")))
+    expect replies.all(reply => reply == "2 OK" or reply == "2 ERR down")
+    if not replies.has("2 OK") { expect send("office", "2 RATE 150") == "2 OK" }
+
+    power_loss()
+    start([])
+    expect send("ann", "1 NEXT - 1 1000") == "1 RUN 720kg 150% PLOW E3 U1"
+  })
+}

@@ -236,6 +236,24 @@ test "a truck isn't turned back to refill while it's kept on its way, but is if 
   expect desk.ask("ann", "3 NEXT - {position} 250").starts_with(answer)
 }
 
+test "a truck is kept on its way only while it can salt its goal at the latest rate" {
+  (rate, end) = each((200, " R34"), (201, " L2"))
+  var desk = between_two_runs(pieces: 1)
+  expect desk.ask("ann", "1 NEXT - 2 1350").ends_with(" R18")
+  expect desk.ask("office", "2 RATE {rate}") == "OK"
+  expect desk.ask("ann", "2 NEXT - 18 1350").ends_with(end)
+}
+
+test "a truck that has refilled since the rate went up gets what its salt still covers" {
+  (rate, answer) = each((150, "RUN 270kg 150% PLOW N3"), (300, "REFILL 1 540kg"))
+  var desk = after_snow()
+  desk.leave_snow_on(id => id.to == 2 or id.to == 3)
+  expect desk.ask("ann", "1 NEXT - 2 0") == "REFILL 1 200kg DRIVE W1"
+  expect desk.ask("office", "2 RATE {rate}") == "OK"
+  expect desk.ask("ann", "1 NEXT - 2 0") == "REFILL 1 200kg DRIVE W1"
+  expect desk.ask("ann", "2 NEXT - 1 300") == answer
+}
+
 test "a DRIVE doesn't have to fit the map, and is repeated as it was" {
   var desk = between_two_runs()
   drive = desk.ask("ann", "1 NEXT - 2 5000")
@@ -399,6 +417,7 @@ test "a truck isn't kept on its way to a lane that has been closed or cut off" {
 // It knows only what a driver would: the map, and the text of the answers.
 
 type Truck = ann | bob | cy
+type Percent = Int where 25 <= it <= 300
 
 type Event =
   | ask(Truck, has_finished: Bool, position: Place, extra_salt: u8)
@@ -407,6 +426,7 @@ type Event =
   | park(Truck, has_finished: Bool)
   | release(Truck)
   | snow
+  | set_rate(Percent)
 
 // Each number picks one of the roads that there are to choose from.
 type Incident =
@@ -435,7 +455,10 @@ type Model {
   falls: Int = 1,
   cleared: Map<(Int, Int), Int> = Map(),
   closed: List<(Int, Int)> = [],  // each road's lower junction is first
+  percent: Int = 100,
 }
+
+fn Model.salt(self, lane: (Int, Int)) -> Int { @town.salt(lane, @percent) }
 
 fn road_of(lane: (Int, Int)) -> (Int, Int) { (min(lane.0, lane.1), max(lane.0, lane.1)) }
 
@@ -476,7 +499,7 @@ fn Model.end_run(edit self, truck: Truck, has_finished: Bool) -> Text {
 // get work. Both are listed only if that depends on which goal its last DRIVE had.
 fn Model.right_loads(self, last: Cab?, position: Int, salt: Int) -> List<Int?> {
   (open, waiting) = (@open_town(), @work_from(position))
-  covered = waiting.filter(lane => @town.salt(lane) <= salt)
+  covered = waiting.filter(lane => @salt(lane) <= salt)
   from_truck = open.distances_from(position)
   depot = @town.depots.sorted_by(depot => from_truck[depot])[0]
   from_depot = open.distances_from(depot)
@@ -485,7 +508,7 @@ fn Model.right_loads(self, last: Cab?, position: Int, salt: Int) -> List<Int?> {
       and covered.all(other => from_truck[depot] + from_depot[lane.0] < from_truck[other.0])
   })
 
-  load = nearer.map(lane => @town.salt(lane)).min()
+  load = nearer.map(lane => @salt(lane)).min()
   cab = last else return [load]
   if cab.answer.starts_with("REFILL") and @town.depots.has(position) { return [none] }
   goals_left = cab.outcome.goals.count(goal => covered.has(goal))
@@ -504,8 +527,8 @@ fn Model.check_answer(self, answer: Str, last: Cab?, position: Int, salt: Int) -
   }
 
   waiting = @work_from(position)
-  can_plow = salt >= 200 and waiting.any(lane => @town.salt(lane) <= salt)
-  least = max(200, waiting.map(lane => @town.salt(lane)).min() else 0)
+  can_plow = salt >= 200 and waiting.any(lane => @salt(lane) <= salt)
+  least = max(200, waiting.map(lane => @salt(lane)).min() else 0)
   loads: List<Int?> = if can_plow { @right_loads(last, position, salt) } else { [least] }
   (start, plow) = answer.cut_text(" PLOW ")
   (head, drive) = start.cut_text("DRIVE ")
@@ -521,14 +544,15 @@ fn Model.check_answer(self, answer: Str, last: Cab?, position: Int, salt: Int) -
   expect meters == from_start[driver.at]
 
   match head.words().list() {
-    ["RUN", needed] => {
+    ["RUN", ..] => {
       lanes = driver.follow(@town, (plow else "").words().list())
       expect loads.has(none) and not lanes.is_empty()
       expect lanes.all(lane => waiting.has(lane) and lanes.count(other => other == lane) == 1)
       expect safe.has(driver.at)
       expect lanes.size <= 80 and @town.meters(lanes) <= 20_000
-      used = lanes.sum(lane => @town.salt(lane))
-      expect used <= salt and needed == "{used}kg"
+      used = lanes.sum(lane => @salt(lane))
+      rate = if @percent == 100 { "" } else { " {@percent}%" }
+      expect used <= salt and head.trim_end() == "RUN {used}kg{rate}"
       return Outcome { driven, lanes, position: driver.at, salt: salt - used }
     }
     ["REFILL", depot_text, needed] => {
@@ -548,7 +572,7 @@ fn Model.check_answer(self, answer: Str, last: Cab?, position: Int, salt: Int) -
     [] => {
       expect loads.has(none) and plow is none and drive_legs.size == 16
       goals = waiting.filter(lane => {
-        @town.salt(lane) <= salt and meters + from_end[lane.0] == from_start[lane.0]
+        @salt(lane) <= salt and meters + from_end[lane.0] == from_start[lane.0]
       })
 
       expect not goals.is_empty()
@@ -640,6 +664,11 @@ fn Trial.play(edit self, event: Event) {
     :snow => {
       expect @send("office", "SNOW 7") == "OK"
       @model.falls += 1
+    }
+    :set_rate(percent) => {
+      expect @send("office", "RATE {percent}") == "OK"
+      @model.percent = percent
+      expect @desk.state.misfits(@desk.county).is_empty()
     }
   }
 
@@ -821,5 +850,27 @@ test "a truck that's low on salt refills only for work that open roads make near
       trial.next(:ann, false, position, salt)
       trial.play(:park(:ann, false))
     }
+  }
+}
+
+test "a small truck is never sent around in circles while the rate changes" (
+  streets: List<Street>,
+  snowy: [Corner; 3],
+  heavy: [(Corner, Hundreds); 3],
+  percents: [Percent; 4],
+  capacity: Capacity,
+) {
+  town = with_heavy_ways(Town(streets), heavy.map(((at, length)) => (Place(at), length)))
+  var trial = Trial(town)
+  trial.leave_snow_at((snowy + heavy.map(((junction, _)) => junction)).map(at => Place(at)))
+  trial.next(:ann, false, 1, 200)
+  var requests = 0
+  while trial.model.waiting().any(lane => trial.model.salt(lane) <= capacity) {
+    // Each lane may take a REFILL at each rate, and then a run.
+    expect requests <= (percents.size + 1) * town.ways.size
+    trial.play(:set_rate(percents[requests % percents.size]))
+    outcome = copy trial.model.cabs["ann"].outcome
+    trial.next(:ann, true, outcome.position, min(outcome.salt, capacity))
+    requests += 1
   }
 }

@@ -152,7 +152,7 @@ pub fn Town.safe_places(self) -> Set<Int> {
 
 pub fn Town.meters(self, route: [(Int, Int)]) -> Int { route.sum(ends => @ways[ends].meters) }
 
-pub fn Town.salt(self, ends: (Int, Int)) -> Int {
+pub fn Town.salt(self, ends: (Int, Int), percent: Int = 100) -> Int {
   way = @ways[ends]
   per_km = match way.class {
     :main => 60
@@ -160,7 +160,7 @@ pub fn Town.salt(self, ends: (Int, Int)) -> Int {
     :local => 30
   }
 
-  (way.meters * per_km + 999) / 1000
+  (way.meters * per_km * percent + 99_999) / 100_000
 }
 
 // In degrees, clockwise from north.
