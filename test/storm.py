@@ -1,7 +1,7 @@
 #!/usr/bin/env python3
 # Runs the built server over real sockets: a fleet clears a county across a kill, and then trucks
-# ask for runs on the largest map, with and without closed roads. The test runner sets PROGRAM and
-# PORT.
+# ask for runs on the largest map, with and without closed roads, and at other salt rates. The test
+# runner sets PROGRAM and PORT.
 import contextlib, os, re, select, socket, subprocess, time
 
 ADDRESS = ("127.0.0.1", int(os.environ["PORT"]))
@@ -181,6 +181,26 @@ def close_roads_on_the_largest_map():
     assert re.findall("closed road (.*)", refused.stderr) == ["1-370", "99262-99631"], refused
 
 
+def change_the_rate_on_the_largest_map():
+    write_grid(369, 271)
+    office, (heavy, light) = new_radios(2)
+    with server("rates"):
+        assert office.ask("SNOW 1000") == "OK"
+        assert office.ask("RATE 300") == "OK"
+        heavy_run = heavy.ask("NEXT - 99999 99999")
+        assert re.match(r"RUN \d+kg 300% ", heavy_run), heavy_run
+        assert office.ask("RATE 25") == "OK"
+        light_run = light.ask("BLOCKED - 50000 50001 99999")
+        assert re.match(r"RUN \d+kg 25% ", light_run), light_run
+
+    # Each run fits the map at its own rate.
+    with server("rates"):
+        assert office.ask("RATE") == "RATE 25"
+        for truck, run in [(heavy, heavy_run), (light, light_run)]:
+            truck.repeat()
+            assert truck.receive() == run.split()
+
+
 def ask_behind_a_faulty_radio(faulty, other):
     for _ in range(20):
         faulty.send_report()
@@ -197,3 +217,4 @@ clear_a_county()
 take_tokens_from_a_pipe()
 use_the_largest_map()
 close_roads_on_the_largest_map()
+change_the_rate_on_the_largest_map()
