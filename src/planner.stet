@@ -216,6 +216,15 @@ fn Stretch.can_take(self, lane: Lane, supply: Supply, extent: Extent) -> Bool {
 }
 
 fn Stretch.followed_by(take self, county: County, lane: Lane, supply: Supply) -> Stretch {
+  spec shorter = old self
+  claim if shorter.lanes.size > 0
+      and shorter.is_sound(county, supply, shorter.lanes[0])
+      and county.lanes.has(lane)
+      and lane.id.from == shorter.lanes[shorter.lanes.size - 1].id.to
+      and shorter.can_take(lane, supply, search_extent) {
+    result.is_sound(county, supply, shorter.lanes[0])
+  }
+
   @cost += turn_cost(directions.turn_onto(county, @lanes.last(), lane))
   @lanes.push(lane)
   @add_totals(lane, supply)
