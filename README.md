@@ -36,6 +36,7 @@ A request is one datagram, `TOKEN NUMBER COMMAND`, and its reply is one datagram
 | Office | `RELEASE TRUCK RUN` | Take back this run, as after a breakdown. Make sure first that the driver has stopped. |
 | Office | `CLOSE A B`, `OPEN A B` | Close or open the lanes, either way, that directly join these junctions. It's OK if they already are. |
 | Office | `CLOSED [SKIP]` | Which roads are closed? Leave out the first SKIP of them (up to 999999). |
+| Office | `RATE PERCENT`, `RATE` | Set the county's salt rate, from 25 to 300, or ask what it is. |
 
 A run goes by the number of the request that got it. FINISHED is that number, or `-` if there's no finished run to report. **A new request ends the truck's run either way,** and an unfinished one is given out again.
 
@@ -43,7 +44,7 @@ In a BLOCKED, RUN is the run's number if the driver was plowing, and otherwise `
 
 | Answer | Meaning |
 |-|-|
-| `RUN 480kg [DRIVE legs] PLOW legs` | Drive there with the blade up, and then plow. It takes this much salt. |
+| `RUN 720kg [150%] [DRIVE legs] PLOW legs` | Drive there with the blade up, and then plow. It takes this much salt with the spreader at this rate, or at 100 if none is given. |
 | `DRIVE legs` | The work is too many turns away. Go this far, and ask again. |
 | `REFILL 9 200kg [DRIVE legs]` | Load at least this much at the depot at junction 9. If the legs end short of it, ask again there. |
 | `WAIT` | No lane needs you. Ask again later. |
@@ -52,6 +53,7 @@ In a BLOCKED, RUN is the run's number if the driver was plowing, and otherwise `
 | `OK` | Done. |
 | `LANES 12 waiting 4 held [2 closed] [RUN plow7 1 35min]` | The answer to STATUS. A lane may be both held and closed. One that's only cut off is still waiting. |
 | `CLOSED 2 1-2 2-3` | The number of closed roads, and up to ten of them, in order of their junctions' numbers. |
+| `RATE 150` | The salt rate. |
 | `ERR stale 7`, `ERR reused` | Your latest number is 7, or this number was used for something else. Use a higher one. |
 | `ERR syntax`, `denied`, `junction`, `road`, `unheld` | A bad command, the wrong role, no such junction, no lane between the two junctions, or the truck doesn't hold that run. Nothing changed. |
 | `ERR down` | It may or may not have been saved. Send it again. |
@@ -60,6 +62,11 @@ A datagram with no valid token or number gets no reply, and nor does a request p
 
 ### Legs
 `L18` means "turn left, and keep to the road until junction 18". The first leg starts with `N`, `E`, `S` or `W`. Later ones start with `L`, `R`, `A` (ahead, less than 45° to either side) or `U` (turn back). To keep to the road at a junction, take the only way that isn't back, or else the one ahead. Where two roads fit a leg's letter, it names the very next junction on the right one. An answer has at most 16 legs. A closed road is still there to see, so it counts in all of this.
+
+## The salt rate
+The rate is 100 until the office sets it, and it outlasts restarts. A kilometer of lane takes that percentage of 60 kg on a main road, 45 on a secondary one and 30 on a local one. Each lane is then rounded up to a whole kilogram. Every new answer to a NEXT or a BLOCKED goes by that. The 200 kg below which a truck refills, and a lane's need, are the same at any rate.
+
+**Answers already given stand.** A run keeps the rate that it was given out at, and a repeat gives that rate. So a driver should leave the spreader as it is until the next RUN, which may bring a new rate.
 
 ## Closed roads
 A closure outlasts restarts, and only OPEN ends it. A closed lane keeps gathering snow and neglect, but isn't waiting.
@@ -81,7 +88,7 @@ See sample/county.map. A `#` starts a comment, and a junction has to come before
 Turns are worked out from the junctions' places, so put a junction at a sharp bend. Only one lane can run from one junction to another, and at most 16 can leave one. The server won't start if a truck could be stranded with every road open.
 
 ### Editing it
-The server won't start on a map that no longer fits a held run. A run fits if its legs, DRIVE and PLOW, can still be followed from the junction that the truck reported, and plow exactly its lanes, for the salt that it states. Otherwise the server names each such truck and run on standard error, changes nothing that's saved, and exits with code 2. A DRIVE or a REFILL holds nothing, so it never stops a start, and a repeat gets its old legs. A held run over a closed road still fits.
+The server won't start on a map that no longer fits a held run. A run fits if its legs, DRIVE and PLOW, can still be followed from the junction that the truck reported, and plow exactly its lanes, for the salt that it states, at its own rate. Otherwise the server names each such truck and run on standard error, changes nothing that's saved, and exits with code 2. A DRIVE or a REFILL holds nothing, so it never stops a start, and a repeat gets its old legs. A held run over a closed road still fits.
 
 Nor will it start if no lane joins a closed road's junctions any more. It names each such road, as in `2-3`, and exits in the same way.
 
@@ -108,13 +115,14 @@ These hold for every map and every request.
 - A repeat of a sender's latest request gets the same answer and changes nothing. An older or reused number is refused.
 - A request is carried out only in its sender's name, and only if its role allows it. Such a request with a new number is refused only if it names a junction, a road or a run that isn't there. A refusal changes nothing.
 - Nobody else's request changes a sender's answer, except a RELEASE of that very run, which turns it into CANCELED.
-- A PARK, SNOW, RELEASE, CLOSE or OPEN that's carried out is answered OK.
+- A PARK, SNOW, RELEASE, CLOSE, OPEN or `RATE PERCENT` that's carried out is answered OK.
 - STATUS shows the run that the named truck holds, or with no name, the one that's been out longest. It shows none only if there's none.
 - A SNOW adds its depth once, and nothing else changes the total. The store also checks on every change that it never goes down.
+- The rate begins at 100. A new `RATE PERCENT` replaces it, and nothing else changes it. A new `RATE` is told what it is.
 
 **Runs**
 - No lane is ever held by two trucks. The store also checks this on every change.
-- A run's lanes never take more salt than the truck reported, and the run states just what they take.
+- A new run has the rate that was last set. At that rate, its lanes never take more salt than the truck reported, and the run states just what they take. A lane's salt is rounded up once, after the rate is applied.
 - A run is one unbroken stretch of the map that starts where its drive ends. It has at least one lane, none twice, and only lanes with snow on them.
 - A driver who follows a run's legs from the reported junction, by the rules under Legs, plows exactly its lanes. The legs fit no other route.
 - The check at startup finds exactly the held runs that don't fit the map, and nothing is served unless it found none. No request leaves a truck with a run that doesn't fit.
@@ -126,7 +134,7 @@ These hold for every map and every request.
 - A truck is told that it's STRANDED just if it can reach no depot.
 - The check at startup finds exactly the closed roads that the map doesn't have, and nothing is served unless it found none.
 
-**Getting work,** by a NEXT or a BLOCKED. Distances are by open roads.
+**Getting work,** by a NEXT or a BLOCKED. Distances are by open roads, and salt is at the rate that was last set.
 - A lane is waiting for a truck if it's open, has snow, is within that truck's reach, and no other truck holds it. A run has only such lanes, and a truck is told to WAIT only if there's none.
 - A truck with at least 200 kg that can salt a waiting lane gets a REFILL just when the rule above says so, and for just that load. Otherwise it gets a RUN or a DRIVE. So one that's sent to a depot and can load no more is still given such work.
 - The legs of a DRIVE can be followed, and end nearer by road to a lane that's waiting and that the truck can salt. A truck that asks again there gets a run, or is brought nearer to the same lane, for as long as it could plow that lane. So it can't be sent around in circles.
@@ -135,7 +143,7 @@ These hold for every map and every request.
 
 ### Where the proofs stop
 - They begin with the map, the request and its sender once those have been read, and end with the answer that's saved. Of the reply's text, only its size is proved.
-- Apart from a held run's fit, what's said of an answer is about the map and the closures as they were when the answer was given.
+- Apart from a held run's fit, what's said of an answer is about the map, the closures and the rate as they were when the answer was given.
 - A truck is a name in the tokens file, and a lane is a pair of junctions. Two trucks that share a token, or a junction's number that's given to another place, can put two trucks on one road.
 - They say nothing of a request that panics or never ends, which gets no reply.
 - They rely on the libraries for the store and for searching the roads.
@@ -143,6 +151,7 @@ These hold for every map and every request.
 ## What's only tested
 - Which of the waiting lanes make up a run, its limits in length, that the drive to it is the shortest, the preference for main roads and neglected ones, and that a fresh search does at least as well as any single lane.
 - How much salt a kilometer of each kind of road takes, and which of two depots is chosen in a tie.
+- That the rate outlasts a restart, and that a RUN's text gives it unless it's 100.
 - That a lone truck that does as it's told, whatever it holds, clears every lane that it can salt. One that reports each blocked road it meets is never sent back to it, and ends by waiting or stranded.
 - Reading requests, tokens and the map, the checks that no name is listed twice and no truck can be stranded while nothing is closed, the text of the replies, the counts and minutes in STATUS, the count and the list in CLOSED, and the size of those two replies or an ERR. A model that knows only the map and the replies' text follows series of requests on generated maps of 16 and 136 junctions.
 - That an answer that was sent survives a crash, a power failure or a bad disk, that requests may come at the same time, and the limits on one sender's requests.
