@@ -126,7 +126,7 @@ These hold for every map and every request.
 - A run is one unbroken stretch of the map that starts where its drive ends. It has at least one lane, none twice, and only lanes with snow on them.
 - A driver who follows a run's legs from the reported junction, by the rules under Legs, plows exactly its lanes. The legs fit no other route.
 - The check at startup finds exactly the held runs that don't fit the map, and nothing is served unless it found none. No request leaves a truck with a run that doesn't fit.
-- When a truck finishes the run that it holds, exactly that run's lanes are recorded as plowed, each in its own direction, as of when the run was given out. When it's blocked on a lane of that run, just the lanes before that one are. No other request records a pass.
+- When a truck reports that it has finished the run that it holds, exactly that run's lanes are recorded as plowed, each in its own direction, as of when the run was given out. When it's blocked on a lane of that run, just the lanes before that one are. No other request records a pass.
 
 **Closed roads**
 - A new CLOSE or BLOCKED closes its road, and a new OPEN opens it. Nothing else changes what's closed, so a repeat doesn't.
@@ -136,8 +136,9 @@ These hold for every map and every request.
 
 **Getting work,** by a NEXT or a BLOCKED. Distances are by open roads, and salt is at the rate that was last set.
 - A lane is waiting for a truck if it's open, has snow, is within that truck's reach, and no other truck holds it. A run has only such lanes, and a truck is told to WAIT only if there's none.
-- A truck with at least 200 kg that can salt a waiting lane gets a REFILL just when the rule above says so, and for just that load. Otherwise it gets a RUN or a DRIVE. So one that's sent to a depot and can load no more is still given such work.
-- The legs of a DRIVE can be followed, and end nearer by road to a lane that's waiting and that the truck can salt. A truck that asks again there gets a run, or is brought nearer to the same lane, for as long as it could plow that lane. So it can't be sent around in circles.
+- A truck with at least 200 kg that can salt a waiting lane gets a REFILL just when the rule above says so, and for just that load. Otherwise it gets a RUN or a DRIVE.
+- A truck that's sent to a depot and can load no more is still given work, if it has 200 kg and can salt a waiting lane within reach of that depot.
+- The legs of a DRIVE can be followed, and end nearer by road to a lane that's waiting and that the truck can salt. A truck that asks again there with at least 200 kg gets a run, or is brought nearer to the same lane. So it isn't sent around in circles. But it may be turned back if that lane is taken, closed or cut off meanwhile, or if its salt no longer covers the lane, as after a RATE.
 - A REFILL names the nearest depot by road. Its legs end there, or else fill the message and end nearer to a depot than the truck was. Its load is more than the truck has, and enough for one of the lanes that are waiting, if any are.
 - The reply to a NEXT, a BLOCKED or a PARK that's carried out has at most 160 bytes.
 
@@ -145,11 +146,15 @@ These hold for every map and every request.
 - They begin with the map, the request and its sender once those have been read, and end with the answer that's saved. Of the reply's text, only its size is proved.
 - Apart from a held run's fit, what's said of an answer is about the map, the closures and the rate as they were when the answer was given.
 - A truck is a name in the tokens file, and a lane is a pair of junctions. Two trucks that share a token, or a junction's number that's given to another place, can put two trucks on one road.
-- They say nothing of a request that panics or never ends, which gets no reply.
+- They take a truck's word for where it is, how much salt it has and what it has plowed.
+- They don't promise that a REFILL leads to work. Its load may be more than the truck holds, and closures may leave no way from the depot to the lane that it's for.
+- They don't promise an answer. A request gets no reply if it's past a sender's limits, panics or never ends. One that gets `ERR down` isn't refused, and may have been carried out.
 - They rely on the libraries for the store and for searching the roads.
 
 ## What's only tested
-- Which of the waiting lanes make up a run, its limits in length, that the drive to it is the shortest, the preference for main roads and neglected ones, and that a fresh search does at least as well as any single lane.
+- Which of the waiting lanes make up a run, its limits in length, the preference for main roads and neglected ones, and that a fresh search does at least as well as any single lane.
+- That the way to a run or a depot is the shortest.
+- That a truck with under 200 kg, or that can salt no waiting lane, is told to load no more than it needs.
 - How much salt a kilometer of each kind of road takes, and which of two depots is chosen in a tie.
 - That the rate outlasts a restart, and that a RUN's text gives it unless it's 100.
 - That a lone truck that does as it's told, whatever it holds, clears every lane that it can salt. One that reports each blocked road it meets is never sent back to it, and ends by waiting or stranded.
