@@ -718,6 +718,21 @@ test "a blocked truck clears nothing unless it names the run that it holds" {
   })
 }
 
+test "a truck that reports a side road on first passing it is still given the road ahead" {
+  after_snow_on("{two_roads}\njunction 4 2000 2000\nroad 2 4 main 2000", () => {
+    expect send("ann", "1 NEXT - 1 2000") == "1 RUN 720kg PLOW E3 U2 R4 U2 R1"
+    expect send("ann", "2 BLOCKED 1 2 4 {each(1880, 1640)}") == "2 RUN 360kg PLOW E3 U1"
+    expect send("office", "2 STATUS") == "2 LANES 0 waiting 3 held 2 closed RUN ann 2 0min"
+  })
+}
+
+test "a truck that's blocked where its run starts clears nothing" {
+  after_snow_on(two_roads, () => {
+    expect send("ann", "1 NEXT - 2 1000") == "1 RUN 480kg PLOW W1 U3 U2"
+    expect send("ann", "2 BLOCKED 1 2 3 1000") == "2 RUN 240kg PLOW W1 U2"
+  })
+}
+
 test "a run that a BLOCKED got has to fit the map, and can be taken back" {
   with_ann_on_both_roads(() => {
     expect send("ann", "2 BLOCKED 1 2 3 880") == "2 RUN 120kg PLOW W1"
