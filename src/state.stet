@@ -451,6 +451,18 @@ pub fn State.handle(
     }
   }
 
+  // Whichever time a blocked truck is at that junction in its run, only lanes behind it are
+  // cleared.
+  claim if request.command is :blocked(_, stop, _)
+      and (old self).exchanges.row(sender)?.answer is some(:run(run)) {
+    every behind in 0..run.lanes.size, id: LaneId {
+      if run.lanes[behind].id.from == stop.from
+          and not run.lanes[..behind].any(lane => lane.id == id) {
+        @last_passes.row(id) == (old self).last_passes.row(id)
+      }
+    }
+  }
+
   // **Status.** It shows a run that's held, and no truck that was asked about has an older one.
   claim if succeeds and is_new and request.command is :status(asked) {
     result is :status(status)

@@ -800,6 +800,26 @@ test "a lone truck meets each fallen tree at most once, and clears all that it c
   expect trial.model.work_from(trial.model.cabs["ann"].outcome.position).is_empty()
 }
 
+test "wherever a driver is in a run, reporting any road there clears only what's been plowed" (
+  streets: List<Street>,
+  start: Corner,
+  salt: Capacity,
+) {
+  var trial = Trial(Town(streets))
+  trial.next(:ann, false, start, salt)
+  cab = trial.model.cabs["ann"]
+  Outcome { driven, lanes, position, .. } = cab.outcome
+  for at, here in (driven + lanes).map(((from, _)) => from) + [position] {
+    run = if at < driven.size { "-" } else { "{cab.number}" }
+    plowed = lanes[..max(at - driven.size, 0)].map(((from, to)) => "{from}>{to}")
+    for (from, to) in trial.model.town.ways.keys().filter(((from, _)) => from == here) {
+      var desk = copy trial.desk
+      expect not desk.ask("ann", "{cab.number + 1} BLOCKED {run} {from} {to} 0").starts_with("ERR")
+      expect desk.cleared().all(lane => plowed.has(lane))
+    }
+  }
+}
+
 type Capacity = Int where 200 <= it <= 400
 
 // The ways out of the `heavy` junctions take 205 to 439 kg, so a truck may never hold enough.
