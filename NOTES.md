@@ -7,7 +7,7 @@ None.
 1. If I send my request again, I get the same run, even if the server has restarted.
 2. No other truck is given a lane of my run while I have it.
 3. My run never needs more salt than I said I had.
-4. A lane counts as cleared only when the truck that had it says that it finished, or that it was blocked further on. If I'm stopped midway, just the lanes that I plowed before that count as cleared. Plowing one direction never clears the other.
+4. A lane counts as cleared only when the truck that had it says that it finished, or that it was blocked further on. Whichever time I'm at a junction in my run when I report a blocked road there, no lane that I haven't plowed counts as cleared. Plowing one direction never clears the other.
 5. Whenever the server is running, the run that I hold can be driven on its map just as I was told, unless a road has been closed since. Its turns plow exactly its lanes, for the salt and at the rate that I was told.
 6. An answer is one short message.
 7. If I do as I'm told, I get to a run or a depot. I'm never sent around in circles.
@@ -36,6 +36,7 @@ None.
 - A run that would now take less salt than it states doesn't fit the map either. One whose lanes have changed in length or priority still fits if their total salt is the same.
 - A run has to fit the map even if its truck has left the tokens file. The office can still RELEASE it.
 - A closure is of the road between two junctions, whichever lanes it has. So a lane that a map edit adds to it is closed too, and a truck may report a one-way road from either end.
+- Only the lanes that a run plows count in what a BLOCKED clears, and not its DRIVE. So a driver who hasn't begun to plow has to send `-` for the run, even at a junction that the plowing comes back to.
 - A BLOCKED that names a junction that isn't on the map gets `ERR road`, and not `ERR junction`.
 - `CLOSE 2 1` is the same request as `CLOSE 1 2`, and `CLOSED` as `CLOSED 0`. So under the same number it's a repeat, and not `ERR reused`. The same goes for OPEN.
 - A truck that has under 200 kg, or can salt no waiting lane within its reach, is told to load for the lightest of those lanes, even one that can't be reached from the depot.

@@ -40,7 +40,7 @@ A request is one datagram, `TOKEN NUMBER COMMAND`, and its reply is one datagram
 
 A run goes by the number of the request that got it. FINISHED is that number, or `-` if there's no finished run to report. **A new request ends the truck's run either way,** and an unfinished one is given out again.
 
-In a BLOCKED, RUN is the run's number if the driver was plowing, and otherwise `-`. If the truck holds that run and the lane from A to B is in it, the lanes before that one are cleared. The answer is that of `NEXT - A SALT`, with the road closed.
+In a BLOCKED, RUN is the run's number if the driver was plowing, and otherwise `-`. If the truck holds that run and the lane from A to B is in it, the lanes before the run's first lane that leaves A are cleared, whatever salt is reported. The server can't know which time the truck is at A, so **a driver who had come back to A has some lanes plowed again.** The answer is that of `NEXT - A SALT`, with the road closed.
 
 | Answer | Meaning |
 |-|-|
@@ -126,7 +126,8 @@ These hold for every map and every request.
 - A run is one unbroken stretch of the map that starts where its drive ends. It has at least one lane, none twice, and only lanes with snow on them.
 - A driver who follows a run's legs from the reported junction, by the rules under Legs, plows exactly its lanes. The legs fit no other route.
 - The check at startup finds exactly the held runs that don't fit the map, and nothing is served unless it found none. No request leaves a truck with a run that doesn't fit.
-- When a truck reports that it has finished the run that it holds, exactly that run's lanes are recorded as plowed, each in its own direction, as of when the run was given out. When it's blocked on a lane of that run, just the lanes before that one are. No other request records a pass.
+- When a truck reports that it has finished the run that it holds, exactly that run's lanes are recorded as plowed, each in its own direction, as of when the run was given out. When it's blocked on a lane of that run, just the lanes before the run's first lane from that junction are. No other request records a pass.
+- Whichever time a truck is at a junction as it plows its run, a BLOCKED there clears no lane that's still ahead of it.
 
 **Closed roads**
 - A new CLOSE or BLOCKED closes its road, and a new OPEN opens it. Nothing else changes what's closed, so a repeat doesn't.

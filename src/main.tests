@@ -726,6 +726,14 @@ test "a truck that reports a side road on first passing it is still given the ro
   })
 }
 
+test "a truck that reports a road that's not in its run clears nothing" {
+  after_snow_on("{two_roads}\njunction 4 2000 2000\nroad 2 4 local 2000", () => {
+    expect send("ann", "1 NEXT - 1 480") == both_roads
+    expect send("ann", "2 BLOCKED 1 2 4 0") == "2 REFILL 1 200kg DRIVE W1"
+    expect send("office", "2 STATUS") == "2 LANES 4 waiting 0 held 2 closed"
+  })
+}
+
 test "a truck that's blocked where its run starts clears nothing" {
   after_snow_on(two_roads, () => {
     expect send("ann", "1 NEXT - 2 1000") == "1 RUN 480kg PLOW W1 U3 U2"

@@ -250,7 +250,7 @@ spec fn State.out_since(self, truck: Sender) -> Moment? {
 }
 
 // Whether this request is new, and says that the truck has plowed this lane of the run that it
-// holds.
+// holds. A BLOCKED only says so of those before the run first leaves that junction.
 spec fn State.has_plowed(self, truck: Sender, request: Request, id: LaneId) -> Bool {
   latest = @exchanges.row(truck) else return false
   :run(run) = latest.answer else return false
@@ -258,7 +258,8 @@ spec fn State.has_plowed(self, truck: Sender, request: Request, id: LaneId) -> B
     :next(report) => report.finished == latest.request.number and @holds(truck, id)
     :park(finished) => finished == latest.request.number and @holds(truck, id)
     :blocked(number, stop, _) => number == latest.request.number
-      and run.lanes.find_where(lane => lane.id == stop) is some(at)
+      and @holds(truck, stop)
+      and run.lanes.find_where(lane => lane.id.from == stop.from) is some(at)
       and run.lanes[..at].any(lane => lane.id == id)
     else => false
   }
@@ -433,9 +434,9 @@ pub fn State.handle(
     result.is_short()
   }
 
-  // **Passes.** Only the very lanes of a finished run are cleared, or those before a blocked one,
-  // and so not those that go the other way. They're cleared of the snow that had fallen when the
-  // run was given out.
+  // **Passes.** Only the very lanes of a finished run are cleared, or those that a blocked truck
+  // must have plowed, and so not those that go the other way. They're cleared of the snow that had
+  // fallen when the run was given out.
   claim if succeeds and result is :run(run) and is_new {
     run.issued == Reading { at: now, snowfall: old @snowfall }
   }
@@ -619,10 +620,12 @@ fn State.record_passes(edit self, truck: Sender, finished: RequestNumber?) {
   put_passes(edit @last_passes, run.lanes, run.issued)
 }
 
-// Records none if `stop` isn't one of the run's lanes.
+// Records none if `stop` isn't one of the run's lanes. A run may leave that junction several times,
+// and the truck could be there for the first.
 fn State.record_passes_before(edit self, truck: Sender, number: RequestNumber?, stop: LaneId) {
   run = @held_run(truck, number else return) else return
-  plowed = run.lanes.find_where(lane => lane.id == stop) else return
+  if not run.lanes.any(lane => lane.id == stop) { return }
+  plowed = run.lanes.find_where(lane => lane.id.from == stop.from) else panic("`stop` leaves it")
   put_passes(edit @last_passes, run.lanes[..plowed], run.issued)
 }
 

@@ -323,8 +323,8 @@ test "a stranded truck's report counts, and it holds nothing" {
   expect desk.ask("office", "3 STATUS") == "LANES 6 waiting 0 held 2 closed"
 }
 
-test "a blocked truck clears the lanes before the one that stopped it, if that's in its run" {
-  (ends, cleared) = each(("1 2", ""), ("2 1", "1>2"), ("1 5", "1>2 2>1"), ("1 3", ""))
+test "a truck that's blocked on its run clears the lanes before the first from that junction" {
+  (ends, cleared) = each(("1 2", ""), ("2 1", "1>2"), ("1 5", ""), ("1 3", ""))
   var desk = after_snow()
   expect desk.ask("ann", "1 NEXT - 1 720") == "RUN 720kg PLOW E2 U1 L5"
   _ = desk.ask("ann", "2 BLOCKED 1 {ends} 300")
@@ -614,7 +614,7 @@ fn Trial.block(edit self, truck: Truck, names_run: Bool, stop: (Int, Int)) {
   last = @model.cabs.swap_remove(truck.name) else panic("the truck has been sent somewhere")
   if names_run and last.outcome.lanes.has(stop) {
     for lane in last.outcome.lanes {
-      if lane == stop { break }
+      if lane.0 == stop.0 { break }
       @model.cleared[lane] = last.falls_seen
     }
   }
