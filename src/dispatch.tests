@@ -71,7 +71,7 @@ fn spokes(to_scrap: Int) -> Text {
     oneway 1 4 local 2000
     oneway 1 5 local 3000
     oneway 2 6 local {to_scrap}
-    oneway 2 3 local 1
+    oneway 2 3 local 3
     oneway 3 1 main 7000
     oneway 4 1 main 6000
     oneway 5 1 main 5000

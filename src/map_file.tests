@@ -38,18 +38,18 @@ test "a bad line is reported with its number" {
 
 expect problem("{two_junctions}road 1 2 main").starts_with("line 4: expected junction")
 
-expect problem("{two_junctions}oneway 2 1 main 5\nroad 1 2 local 9")
+expect problem("{two_junctions}oneway 2 1 main 500\nroad 1 2 local 900")
   == "line 5: two lanes run from 2 to 1, so put a junction on one"
 
 test "a map on which a truck could be stranded is refused" {
   expect problem("") == "there's no depot"
-  expect problem("{two_junctions}oneway 1 2 main 5") == "there's no way from junction 2 to 1"
-  expect problem("{two_junctions}oneway 2 1 main 5") == "there's no way from junction 1 to 2"
+  expect problem("{two_junctions}oneway 1 2 main 500") == "there's no way from junction 2 to 1"
+  expect problem("{two_junctions}oneway 2 1 main 500") == "there's no way from junction 1 to 2"
 }
 
 test "sixteen lanes may leave a junction, and no more" {
   var star = "junction 1 0 0\ndepot 1\n"
-  for id in 2..=17 { star.add("junction {id} {id} 9\nroad 1 {id} local 9\n") }
+  for id in 2..=17 { star.add("junction {id} {id} 9\nroad 1 {id} local 20\n") }
   expect problem(star) == "none"
   expect problem("{star}junction 18 0 9\nroad 18 1 local 9")
     == "line 36: over 16 lanes leave junction 1"

@@ -46,10 +46,11 @@ test "a good run nearby isn't crowded out by scraps that are in greater need" {
 }
 
 // The lines for a road of five-meter lanes that leads from a junction through `count` new ones.
-fn scraps(from: Int, first_id: Int, count: Int) -> Text {
+// `east` is where that junction is.
+fn scraps(from: Int, east: Int, first_id: Int, count: Int) -> Text {
   var text = ""
   for id in first_id..first_id + count {
-    text.add("junction {id} {id} -9\n")
+    text.add("junction {id} {east + 1 + id - first_id} -9\n")
     text.add("road {if id == first_id { from } else { id - 1 }} {id} local 5\n")
   }
 
@@ -66,7 +67,7 @@ test "a truck isn't sent 20 km for scraps while a long road waits 500 m away" {
     road 1 2 local 20000
     road 1 3 local 500
     road 3 4 local 15000
-    {scraps(1, 10, 4)}{scraps(2, 20, 13)}
+    {scraps(1, 0, 10, 4)}{scraps(2, 20_000, 20, 13)}
     """)
   var needs = Needs()
   for lane in county.lanes {
@@ -90,7 +91,10 @@ test "a plan is never worse than driving to any one lane and plowing just that" 
   snowy: [(Milepost, u8); 2],
 ) {
   var text = highway(), needs = Needs()
-  for at, (from, count, _) in side_roads { text.add(scraps(from, 100 * (at + 1), count)) }
+  for at, (from, count, _) in side_roads {
+    text.add(scraps(from, from * 1000, 100 * (at + 1), count))
+  }
+
   county = map_file.parse(text)
   for (from, level) in snowy { needs[LaneId { from, to: from + 1 }] = F64(level) + 1 }
   for lane in county.lanes {

@@ -272,7 +272,7 @@ test "the store itself won't let a second truck hold a lane" {
 test "CLOSED lists ten roads at a time, in order of their junctions' numbers" {
   var text = "junction 9 0 0\ndepot 9\n"
   ends = [99999, 256, 10, 1000, 2, 65536, 255, 100, 20, 3, 11]
-  for id in ends { text.add("junction {id} {id} 1\nroad {id} 9 local 100\n") }
+  for at, id in ends { text.add("junction {id} {at} 1\nroad {id} 9 local 100\n") }
   var desk = after_snow(text)
   for at, id in ends { expect desk.ask("office", "{at + 2} CLOSE 9 {id}") == "OK" }
 
@@ -362,10 +362,10 @@ test "a REFILL's load is for a lane within reach" {
 test "a lane that can't be reached from the depot isn't nearer by way of it" {
   var desk = after_snow("""
     junction 1 0 0
-    junction 2 1000 0
-    junction 3 1000 1000
-    junction 4 10000 0
-    junction 5 0 -9
+    junction 2 10 0
+    junction 3 10 10
+    junction 4 100 0
+    junction 5 0 -1
     depot 1
     oneway 1 5 local 9
     oneway 5 2 local 1000
@@ -388,9 +388,9 @@ test "a lane that can't be reached from the depot isn't nearer by way of it" {
 test "a truck that can load no more at a depot gets only work that it can reach from there" {
   var desk = after_snow("""
     junction 1 0 0
-    junction 2 1000 0
-    junction 3 10000 0
-    junction 4 0 5000
+    junction 2 10 0
+    junction 3 100 0
+    junction 4 0 50
     depot 1
     oneway 2 1 local 1000
     oneway 2 3 local 9000

@@ -1,7 +1,8 @@
 // Generated maps, and a driver who follows directions across them as README.md says to. Nothing
 // here calls the server's code.
 
-// The junctions of a town are a grid of four by four, numbered by rows from the south-west.
+// The junctions of a town are a grid of four by four, numbered by rows from the south-west. They're
+// close enough together for the shortest street to join any two.
 pub type Corner = Int where 1 <= it <= 16
 pub type Class = main | secondary | local
 pub type Hundreds = Int where 1 <= it <= 40
@@ -85,13 +86,13 @@ pub fn Town.edited(take self, change: MapEdit, offered: [(Int, Int)]) -> Town {
       @moved[17] = ((@place(from).0 + @place(to).0) / 2, (@place(from).1 + @place(to).1) / 2)
       for (start, end) in [(from, to), (to, from)] {
         whole = @ways.swap_remove((start, end)) else continue
-        @ways[(start, 17)] = Way { ..whole, meters: 100 }
-        @ways[(17, end)] = Way { ..whole, meters: whole.meters - 100 }
+        @ways[(start, 17)] = Way { ..whole, meters: 50 }
+        @ways[(17, end)] = Way { ..whole, meters: whole.meters - 50 }
       }
     }
     :reclass(way, class) => @ways[offered[way % offered.size]].class = class
     :lengthen(way, meters) => @ways[offered[way % offered.size]].meters += meters / 2
-    :move(junction, beside) => @moved[junction] = (@place(beside).0 + 250, @place(beside).1 + 250)
+    :move(junction, beside) => @moved[junction] = (@place(beside).0 + 5, @place(beside).1 + 5)
     :swap_numbers(one, other) => {
       @moved = Map.of_pairs([(Int(one), @place(other)), (Int(other), @place(one))])
       var numbers = List.filled_by(17, id => Int(id))
@@ -107,9 +108,9 @@ fn Town.place(self, junction: Int) -> (Int, Int) { @moved.get(junction) else usu
 
 fn usual_place(junction: Int) -> (Int, Int) {
   match junction {
-    1..=16 => ((junction - 1) % 4 * 500, (junction - 1) / 4 * 500)
-    17..=76 => (1500 + (junction - 15) / 2 * 500, 1500 + (junction - 16) / 2 * 500)
-    else => (usual_place(junction - 60).0 + 100, usual_place(junction - 60).1 - 100)
+    1..=16 => ((junction - 1) % 4 * 10, (junction - 1) / 4 * 10)
+    17..=76 => (30 + (junction - 15) / 2 * 10, 30 + (junction - 16) / 2 * 10)
+    else => (usual_place(junction - 60).0 + 2, usual_place(junction - 60).1 - 2)
   }
 }
 
