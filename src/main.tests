@@ -1022,3 +1022,25 @@ test "whatever fails, a rate that the office was told is set stays set" {
     expect send("ann", "1 NEXT - 1 1000") == "1 RUN 720kg 150% PLOW E3 U1"
   })
 }
+
+// ## The office's slips
+
+test "the server won't start with a road that's under half its straight line, and says where" {
+  (text, line) = each(
+    (two_roads.replace("2 3 main 2000", "2 3 main 20"), 6),
+    (two_roads.replace("2 3 main 2000", "2 3 main 999"), 6),
+    (two_roads.replace("main 2000", "main 2"), 5),
+    ("{two_roads}\noneway 3 1 main 1999", 7),
+  )
+  after_snow_on(two_roads, () => {
+    send_sigterm()
+    write_file("map", text)
+    expect refused_start().contains("line {line}: ")
+  })
+}
+
+test "a road may be just half as long as its straight line" {
+  after_snow_on(two_roads.replace("2 3 main 2000", "2 3 main 1000"), () => {
+    expect send("ann", "1 NEXT - 1 1000") == "1 RUN 360kg PLOW E3 U1"
+  })
+}
