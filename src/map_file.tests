@@ -54,3 +54,34 @@ test "sixteen lanes may leave a junction, and no more" {
   expect problem("{star}junction 18 0 9\nroad 18 1 local 9")
     == "line 36: over 16 lanes leave junction 1"
 }
+
+type Offset = Int where -140_000 <= it <= 140_000
+type Origin = Int where -9_000_000 <= it <= 9_000_000
+
+test "a road in any direction is refused just if it's under half its straight line" (
+  origin: (Origin, Origin),
+  east: Offset,
+  north: Offset,
+  drawn: RoadMeters,
+  is_one_way: Bool,
+) {
+  if east == 0 and north == 0 { return }
+  half = F64(east * east + north * north).sqrt() / 2
+  least = half.ceil().to_int() else panic("it's a length")
+  places = "junction 1 {origin.0} {origin.1}\njunction 2 {origin.0 + east} {origin.1 + north}"
+  for meters in [Int(drawn), max(least - 1, 1), least] {
+    roads = if is_one_way {
+      "oneway 1 2 main {meters}\noneway 2 1 main 100000"
+    } else {
+      "road 1 2 main {meters}"
+    }
+
+    found = problem("{places}\ndepot 1\n{roads}")
+    expect if meters < least { found.starts_with("line 4: ") } else { found == "none" }
+  }
+}
+
+test "a road between the farthest places is refused" {
+  places = "junction 1 -10000000 -10000000\njunction 2 10000000 10000000"
+  expect problem("{places}\nroad 1 2 main 100000").starts_with("line 3: ")
+}
