@@ -87,6 +87,8 @@ See sample/county.map. A `#` starts a comment, and a junction has to come before
 
 Turns are worked out from the junctions' places, so put a junction at a sharp bend. Only one lane can run from one junction to another, and at most 16 can leave one. The server won't start if a truck could be stranded with every road open.
 
+Nor will it start if a road, one-way or not, is less than half as long as the straight line between its junctions. It gives the line's number, and exits with code 2. **Smaller slips get through,** and can leave a truck short of salt. If your map has such a road, end any run on it before upgrading from a version that allowed it: the old map will be refused, and the run won't fit the corrected one.
+
 ### Editing it
 The server won't start on a map that no longer fits a held run. A run fits if its legs, DRIVE and PLOW, can still be followed from the junction that the truck reported, and plow exactly its lanes, for the salt that it states, at its own rate. Otherwise the server names each such truck and run on standard error, changes nothing that's saved, and exits with code 2. A DRIVE or a REFILL holds nothing, so it never stops a start, and a repeat gets its old legs. A held run over a closed road still fits.
 
@@ -159,6 +161,6 @@ These hold for every map and every request.
 - How much salt a kilometer of each kind of road takes, and which of two depots is chosen in a tie.
 - That the rate outlasts a restart, and that a RUN's text gives it unless it's 100.
 - That a lone truck that does as it's told, whatever it holds, clears every lane that it can salt. One that reports each blocked road it meets is never sent back to it, and ends by waiting or stranded.
-- Reading requests, tokens and the map, the checks that no name is listed twice and no truck can be stranded while nothing is closed, the text of the replies, the counts and minutes in STATUS, the count and the list in CLOSED, and the size of those two replies or an ERR. A model that knows only the map and the replies' text follows series of requests on generated maps of 16 and 136 junctions.
+- Reading requests, tokens and the map, the checks that no name is listed twice, no road is too short and no truck can be stranded while nothing is closed, the text of the replies, the counts and minutes in STATUS, the count and the list in CLOSED, and the size of those two replies or an ERR. A model that knows only the map and the replies' text follows series of requests on generated maps of 16 and 136 junctions.
 - That an answer that was sent survives a crash, a power failure or a bad disk, that requests may come at the same time, and the limits on one sender's requests.
 - That history, closures and held runs outlast an edit to the map, that the checks at startup are given the saved runs and closures, and that a refused start names them, exits with 2 and saves nothing.

@@ -75,7 +75,18 @@ fn Draft.add_lane(edit self, lane: Lane) {
     fail MapError { message: "over {max_exits} lanes leave junction {from}" }
   }
 
+  if is_too_short(lane.meters, @point_of(from), @point_of(to)) {
+    fail MapError {
+      message: "the road is under half as long as the straight line from {from} to {to}",
+    }
+  }
+
   @lanes[lane.id] = lane
+}
+
+// Such a length is a slip, and would leave a truck short of salt. Squares keep the test exact.
+fn is_too_short(meters: Int, from: Point, to: Point) -> Bool {
+  (2 * meters).pow(2) < (to.east - from.east).pow(2) + (to.north - from.north).pow(2)
 }
 
 fn parse_entry(words: [Str]) -> Entry fails MapError {
