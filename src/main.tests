@@ -1044,3 +1044,20 @@ test "a road may be just half as long as its straight line" {
     expect send("ann", "1 NEXT - 1 1000") == "1 RUN 360kg PLOW E3 U1"
   })
 }
+
+test "a side street that's split doesn't come before the main road" {
+  main_only = "junction 1 0 0\njunction 2 5000 0\njunction 3 0 5000\ndepot 1\nroad 1 2 main 5000\n"
+  files: List<(Str, [u8])> = [("map", "{main_only}road 1 3 local 5000"), ("tokens", tokens)]
+  scenarios.run(main, settings: arguments.map(word => word[..]), files: files, () => {
+    expect send("office", "1 SNOW 1000") == "1 OK"
+    expect send("ann", "1 NEXT - 1 2000") == "1 RUN 600kg PLOW E2 U1"
+    expect send("ann", "2 NEXT 1 1 2000") == "2 RUN 300kg PLOW N3 U1"
+    expect send("ann", "3 PARK 2") == "3 OK"
+
+    restart_with_map("{main_only}junction 4 0 2500\nroad 1 4 local 2500\nroad 4 3 local 2500")
+    expect send("office", "2 STATUS") == "2 LANES 4 waiting 0 held"
+    expect send("office", "3 SNOW 100") == "3 OK"
+    expect send("ann", "4 NEXT - 1 2000") == "4 RUN 600kg PLOW E2 U1"
+    expect send("ann", "5 NEXT 4 1 1400") == "5 RUN 300kg PLOW N3 U1"
+  })
+}
