@@ -19,3 +19,17 @@ test "a lane with no new snow needs nothing, however long it has waited" {
 test "a clock that was set back doesn't lower a need" {
   expect need(:local, 10, each(-1s, -6h, -9000h)) == 10.0
 }
+
+type Millimeters = Int where 1 <= it <= 100_000
+
+test "a lane that has never been plowed counts at most 200 mm, and any other counts it all" (
+  priority: Priority,
+  drawn: Millimeters,
+) {
+  for snowfall in [Int(drawn), 199, 200, 201] {
+    later = Reading { ..now, snowfall }
+    weight = F64(priority.weight)
+    expect of_lane(priority, none, later) == weight * F64(min(snowfall, 200)) * 2
+    expect of_lane(priority, Reading { ..now, snowfall: 0 }, later) == weight * F64(snowfall)
+  }
+}

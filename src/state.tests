@@ -78,6 +78,25 @@ test "of two roads with the same snow, the one that has waited longer comes firs
   expect desk.ask("cy", "1 NEXT - 1 500") == "RUN 480kg PLOW {due} U1"
 }
 
+type PastSnow = Int where 0 <= it <= 100_000
+
+// A lighter fall on a main road is worth about as much as 200 mm, doubled, on a local one, or less.
+type Storm = Int where 60 <= it <= 1_000
+
+test "however much snow came before, a new side street waits for the main roads in a storm" (
+  past: PastSnow,
+  storm: Storm,
+  waited: u16,
+) {
+  var desk = after_snow()
+  desk.state.snowfall += past
+  desk.leave_snow_on(id => id.road() == Road { low: 1, high: 4 })
+  desk.now += 1m * waited
+  expect desk.ask("office", "2 SNOW {storm}") == "OK"
+  expect desk.ask("ann", "1 NEXT - 1 480") == "RUN 480kg PLOW E2 U1"
+  expect desk.ask("bob", "1 NEXT - 1 480") == "RUN 480kg PLOW S5 U1"
+}
+
 test "plowing one direction leaves the other to be plowed" {
   var desk = after_snow()
   expect desk.ask("ann", "1 NEXT - 1 240") == "RUN 240kg PLOW E2"
