@@ -31,7 +31,7 @@ None.
 - Trucks may drive over each other's lanes with the blade up, and may turn around at any junction.
 - A pass dates from when its run was given out, so snow that's reported during a run has to be plowed again.
 - A run is finished whole or not at all, unless a BLOCKED cuts it short. A report of a run that the truck no longer holds clears nothing, and is otherwise answered as usual.
-- Neglect adds half to a lane's need after 6 hours, and approaches double. A lane that has never been plowed counts double, and has all the snow that was ever reported.
+- Neglect adds half to a lane's need after 6 hours, and approaches double.
 - The map may be edited between restarts. A lane keeps its history as long as its two junctions keep their numbers.
 - A run that would now take less salt than it states doesn't fit the map either. One whose lanes have changed in length or priority still fits if their total salt is the same.
 - A run has to fit the map even if its truck has left the tokens file. The office can still RELEASE it.

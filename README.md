@@ -99,7 +99,9 @@ Nor will it start if no lane joins a closed road's junctions any more. It names 
 **A junction is known only by its number.** If you give a held run's numbers to other places, and its legs and salt still work out, the server takes that for the same road. A second truck can then be given the real one.
 
 ## How a run is chosen
-A lane's need is its priority (main 9, secondary 3, local 1) times the snow since its last pass, and up to twice that as it's neglected. The server looks for the unbroken stretch that clears the most need for each meter driven, counting the empty drive to it. It finds a good one, and not always the best. That takes about 30 ms on a map of 40,000 lanes, and about a second and 300 MB on the largest that's allowed.
+A lane's need is its priority (main 9, secondary 3, local 1) times the snow since its last pass, and up to twice that as it's neglected. A lane that has never been plowed, such as one that's new to the map, counts the snow that has ever been reported, but at most 200 mm. It counts double, and waits until it's plowed. A lane that has been plowed counts all of its snow.
+
+The server looks for the unbroken stretch that clears the most need for each meter driven, counting the empty drive to it. It finds a good one, and not always the best. That takes about 30 ms on a map of 40,000 lanes, and about a second and 300 MB on the largest that's allowed.
 
 ## When a truck refills
 Here, only the waiting lanes within the truck's reach count. Unless it's stranded, a truck is sent to its nearest depot if it has under 200 kg, even when there's no snow, or if lanes are waiting and it can salt none of them.
@@ -155,7 +157,7 @@ These hold for every map and every request.
 - They rely on the libraries for the store and for searching the roads.
 
 ## What's only tested
-- Which of the waiting lanes make up a run, its limits in length, the preference for main roads and neglected ones, and that a fresh search does at least as well as any single lane.
+- Which of the waiting lanes make up a run, its limits in length, the preference for main roads and neglected ones, the 200 mm for a lane that has never been plowed, and that a fresh search does at least as well as any single lane.
 - That the way to a run or a depot is the shortest.
 - That a truck with under 200 kg, or that can salt no waiting lane, is told to load no more than it needs.
 - How much salt a kilometer of each kind of road takes, and which of two depots is chosen in a tie.

@@ -425,7 +425,7 @@ const smaller_map = """
   road 2 4 local 1000
   """
 
-test "a lane keeps its history when the map is edited, and a new lane has all the snow" {
+test "a lane keeps its history when the map is edited, and a new lane is waiting" {
   with_server(() => {
     expect send("office", "1 SNOW 20") == "1 OK"
     expect send("ann", "1 NEXT - 1 2000") == main_road

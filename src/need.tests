@@ -8,7 +8,7 @@ test "need is the priority's weight, times the snow, times the neglect" {
   expect Priority.all.map(priority => need(priority, 10, 0s)) == [90.0, 30.0, 10.0]
   expect need(:local, 20, 6h) == 30.0
   expect need(:local, 20, 18h) == 35.0
-  expect of_lane(:local, none, now) == 1000.0
+  expect of_lane(:local, none, now) == 400.0
 }
 
 test "a lane with no new snow needs nothing, however long it has waited" {

@@ -80,7 +80,7 @@ test "of two roads with the same snow, the one that has waited longer comes firs
 
 type PastSnow = Int where 0 <= it <= 100_000
 
-// A lighter fall on a main road is worth about as much as 200 mm, doubled, on a local one, or less.
+// After a lighter fall, a new side street may rightly come first, since it counts up to 200 mm.
 type Storm = Int where 60 <= it <= 1_000
 
 test "however much snow came before, a new side street waits for the main roads in a storm" (
