@@ -1061,3 +1061,22 @@ test "a side street that's split doesn't come before the main road" {
     expect send("ann", "5 NEXT 4 1 1400") == "5 RUN 300kg PLOW N3 U1"
   })
 }
+
+test "STATUS refuses a name that isn't a truck's, unless it holds a run" {
+  with_ann_on_both_roads(() => {
+    for name in ["Ann", "office"] { expect send("office", "2 STATUS {name}") == "2 ERR truck" }
+    expect send("office", "2 STATUS bob") == "2 LANES 0 waiting 4 held"
+    expect send("bob", "1 STATUS Ann") == "1 ERR denied"
+    expect send("office", "2 STATUS Ann") == "2 ERR reused"
+    expect send("office", "1 STATUS Ann") == "1 ERR stale 2"
+
+    write_file("tokens", "office 1 secret-token-of-office\n")
+    restart_with_map(two_roads)
+    expect send("office", "2 STATUS bob") == "2 LANES 0 waiting 4 held"
+    expect send("office", "3 STATUS bob") == "3 ERR truck"
+    expect send("office", "3 STATUS ann") == "3 LANES 0 waiting 4 held RUN ann 1 0min"
+    expect send("office", "4 RELEASE ann 1") == "4 OK"
+    expect send("office", "5 STATUS ann") == "5 ERR truck"
+    expect send("office", "5 RELEASE Ann 1") == "5 ERR unheld"
+  })
+}
