@@ -16,7 +16,9 @@ pub table Role | number: Int {
 
 pub data Caller { name: Sender, role: Role }
 
-pub type Roster { tokens: config.Tokens, roles: Map<Sender, Role> }
+pub type Roles = Map<Sender, Role>
+
+pub type Roster { tokens: config.Tokens, pub readonly roles: Roles }
 
 // The library only takes tokens from a path. This gives it the text that was checked, since a
 // second read could find the file changed, or a pipe empty.
@@ -47,7 +49,7 @@ pub fn load(file: Path) -> Roster {
   }
 
   tokens = with Fs = AlreadyRead { text } { config.tokens_from_file(file) }
-  var roles = Map<Sender, Role>()
+  var roles = Roles()
   for name in tokens.names() {
     if name.size > max_name_size {
       fail config.invalid("--tokens", "the name {name} has over {max_name_size} bytes")

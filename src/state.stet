@@ -1,6 +1,7 @@
 // The saved state, and what each request does to it.
 import server/saved_state
 import server/store
+import ./access { Roles }
 import ./county { County, JunctionId, Lane, LaneId, Road, SaltRate, normal_rate }
 import ./dispatch
 import ./messages { Answer, HeldRun, Status, Refusal, Report, Request, RequestNumber, Run, Sender }
@@ -301,6 +302,7 @@ pub fn State.lost_closures(self, county: County) -> List<Road> {
 pub fn State.handle(
   edit self,
   county: County,
+  roles: Roles,
   sender: Sender,
   request: Request,
   now: Moment,
@@ -315,7 +317,8 @@ pub fn State.handle(
   }
 
   // **Refusals.** Any other request whose number isn't new is refused. A new one is refused only if
-  // it names a junction, a road or a run that isn't there. A refusal changes nothing.
+  // it names a junction, a road, a run or a truck that isn't there. A name that holds a run is
+  // always there. A refusal changes nothing.
   spec previous = (old self).exchanges.row(sender)?.request
   spec is_new = request.number > (previous?.number else 0)
 
@@ -326,7 +329,9 @@ pub fn State.handle(
       :release(truck, number) => (old self).has_run(truck, number)
       :close(road) | :open(road) => any lane in county.lanes { lane.id.road() == road }
       :blocked(_, stop, _) => any lane in county.lanes { lane.id.road() == stop.road() }
-      :park(_) | :snow(_) | :status(_) | :list_closed(_) | :set_rate(_) | :show_rate => true
+      :status(some(name)) =>
+        roles.get(name) is some(:truck) or (old self).out_since(name) is not none
+      :park(_) | :snow(_) | :status(none) | :list_closed(_) | :set_rate(_) | :show_rate => true
     }
   }
 

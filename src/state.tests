@@ -21,7 +21,14 @@ const map = """
   road 1 5 main 4000
   """
 
-type Desk { county: County, state: State = State {}, now: Moment = Moment.epoch() }
+const fleet: Roles = Map.of_pairs([("ann", :truck), ("bob", :truck), ("office", :office)])
+
+type Desk {
+  county: County,
+  roles: Roles = fleet,
+  state: State = State {},
+  now: Moment = Moment.epoch(),
+}
 
 fn after_snow(map_text: Str = map) -> Desk {
   var desk = Desk { county: map_file.parse(map_text) }
@@ -32,7 +39,7 @@ fn after_snow(map_text: Str = map) -> Desk {
 fn Desk.ask(edit self, sender: Str, text: Str) -> Text {
   envelope = protocol.parse("token {text}") else panic("the test's request has a number")
   request = Request { number: envelope.number, command: envelope.command else panic("and a verb") }
-  answer = @state.handle(@county, sender, request, @now) catch refusal {
+  answer = @state.handle(@county, @roles, sender, request, @now) catch refusal {
     return protocol.refusal_text(refusal)
   }
 
@@ -172,7 +179,25 @@ test "STATUS names the run that's been out longest, even by a second" {
 test "STATUS leaves out the run that it ends, if a truck's name has moved to the office" {
   var desk = after_snow()
   expect desk.ask("ann", "1 NEXT - 1 500") == "RUN 480kg PLOW E2 U1"
-  expect desk.ask("ann", "2 STATUS") == "LANES 8 waiting 0 held"
+  desk.roles["ann"] = :office
+  expect desk.ask("ann", each("2 STATUS", "2 STATUS ann")) == "LANES 8 waiting 0 held"
+}
+
+test "whatever has become of a name, the office can see and take back its run, or is told of none" {
+  role: access.Role? = each(some(:truck), some(:office), none)
+  (request, has_run) =
+    each(("", false), ("NEXT - 1 0", false), ("PARK -", false), ("NEXT - 1 500", true))
+  var desk = after_snow()
+  if not request.is_empty() { _ = desk.ask("cy", "1 {request}") }
+  if role is some(listed) { desk.roles["cy"] = listed }
+
+  if has_run {
+    expect desk.ask("office", "2 STATUS cy") == "LANES 6 waiting 2 held RUN cy 1 0min"
+    expect desk.ask("office", "3 RELEASE cy 1") == "OK"
+  }
+
+  expect desk.ask("office", "4 STATUS cy")
+    == if role is some(:truck) { "LANES 8 waiting 0 held" } else { "ERR truck" }
 }
 
 // A zigzag road runs from 1 to 60, and each bend has a dead end. Snow lies only on a long road from

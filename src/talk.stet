@@ -7,7 +7,7 @@ import server/rate
 import server/rules
 import server/saved_state
 import server/slots
-import ./access { Caller, Roster }
+import ./access { Caller, Roles, Roster }
 import ./county { County }
 import ./messages { Answer, Refusal, Request }
 import ./protocol { Envelope }
@@ -48,14 +48,14 @@ fn handle_datagram(socket: net.Socket, county: County, roster: Roster, datagram:
   caller = roster.caller(envelope.token) else return
   if not rate.spend(sender_rate, caller.name, 1) { return }
   text =
-    slots.try_run(sender_slots, caller.name, () => reply_text(county, caller, envelope)) else return
+    slots.try_run(sender_slots, caller.name, () => reply_text(county, roster.roles, caller, envelope)) else return
 
   // If the reply is lost, here or on the air, the sender repeats its request.
   _ = Udp.reply(socket, datagram.peer, protocol.reply(envelope.number, text))
 }
 
-fn reply_text(county: County, caller: Caller, envelope: Envelope) -> Text {
-  respond(county, caller, envelope) catch e {
+fn reply_text(county: County, roles: Roles, caller: Caller, envelope: Envelope) -> Text {
+  respond(county, roles, caller, envelope) catch e {
     match e {
       Refusal(refusal) => protocol.refusal_text(refusal)
       error.Error(failure) => {
@@ -66,9 +66,9 @@ fn reply_text(county: County, caller: Caller, envelope: Envelope) -> Text {
   }
 }
 
-fn respond(county: County, caller: Caller, envelope: Envelope) -> Text {
+fn respond(county: County, roles: Roles, caller: Caller, envelope: Envelope) -> Text {
   // Only what the caller sent is carried out, in its own name, and only if its role allows it.
-  claim before State.handle(_, _, sender, request, _) {
+  claim before State.handle(_, _, _, sender, request, _) {
     sender == caller.name
       and request.number == envelope.number
       and request.command == envelope.command
@@ -87,7 +87,7 @@ fn respond(county: County, caller: Caller, envelope: Envelope) -> Text {
 
   request = Request { number: envelope.number, command }
   answer = database.change(rules.no_caller(), (state, tx) => {
-    state.handle(county, caller.name, request, tx.now)
+    state.handle(county, roles, caller.name, request, tx.now)
   })
 
   protocol.answer_text(answer)
