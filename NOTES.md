@@ -14,6 +14,7 @@ None.
 8. If I'm sent to a depot and can load no more, I'm still given work within my reach that my salt covers, so long as I have 200 kg.
 9. No new answer sends me over a closed road, or to where I can't get back to a depot.
 10. My new run is worked out at the rate that the office last set, or at 100 if it has never set one.
+11. The office can always see and take back a held run, even if its truck has left the tokens file.
 
 ## Other rules
 - A run never expires, since a truck that's out of radio range may still be plowing. The office takes it back by hand, and until then nobody else plows its lanes.
@@ -34,7 +35,8 @@ None.
 - Neglect adds half to a lane's need after 6 hours, and approaches double.
 - The map may be edited between restarts. A lane keeps its history as long as its two junctions keep their numbers.
 - A run that would now take less salt than it states doesn't fit the map either. One whose lanes have changed in length or priority still fits if their total salt is the same.
-- A run has to fit the map even if its truck has left the tokens file. The office can still RELEASE it.
+- A run has to fit the map even if its truck has left the tokens file.
+- If a truck's name is given the office's role while it holds a run, its own next request ends that run. So its STATUS for itself isn't refused, but shows no run.
 - A closure is of the road between two junctions, whichever lanes it has. So a lane that a map edit adds to it is closed too, and a truck may report a one-way road from either end.
 - Only the lanes that a run plows count in what a BLOCKED clears, and not its DRIVE. So a driver who hasn't begun to plow has to send `-` for the run, even at a junction that the plowing comes back to.
 - A BLOCKED that names a junction that isn't on the map gets `ERR road`, and not `ERR junction`.

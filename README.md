@@ -56,6 +56,7 @@ In a BLOCKED, RUN is the run's number if the driver was plowing, and otherwise `
 | `RATE 150` | The salt rate. |
 | `ERR stale 7`, `ERR reused` | Your latest number is 7, or this number was used for something else. Use a higher one. |
 | `ERR syntax`, `denied`, `junction`, `road`, `unheld` | A bad command, the wrong role, no such junction, no lane between the two junctions, or the truck doesn't hold that run. Nothing changed. |
+| `ERR truck` | The name in a STATUS isn't a truck's in the tokens file, and holds no run. Nothing changed. |
 | `ERR down` | It may or may not have been saved. Send it again. |
 
 A datagram with no valid token or number gets no reply, and nor does a request past a sender's 60 a minute, or while two of its others are in progress.
@@ -117,10 +118,10 @@ These hold for every map and every request.
 
 **Requests**
 - A repeat of a sender's latest request gets the same answer and changes nothing. An older or reused number is refused.
-- A request is carried out only in its sender's name, and only if its role allows it. Such a request with a new number is refused only if it names a junction, a road or a run that isn't there. A refusal changes nothing.
+- A request is carried out only in its sender's name, and only if its role allows it. Such a request with a new number is refused only if it names a junction, a road or a run that isn't there, or is a STATUS for a name that isn't a truck's and holds no run. Those are always refused. A refusal changes nothing.
 - Nobody else's request changes a sender's answer, except a RELEASE of that very run, which turns it into CANCELED.
 - A PARK, SNOW, RELEASE, CLOSE, OPEN or `RATE PERCENT` that's carried out is answered OK.
-- STATUS shows the run that the named truck holds, or with no name, the one that's been out longest. It shows none only if there's none.
+- STATUS shows the run that the named truck holds, or with no name, the one that's been out longest. It shows none only if there's none. A run that's held can be seen and taken back whether or not its truck is in the tokens file.
 - A SNOW adds its depth once, and nothing else changes the total. The store also checks on every change that it never goes down.
 - The rate begins at 100. A new `RATE PERCENT` replaces it, and nothing else changes it. A new `RATE` is told what it is.
 
@@ -148,7 +149,7 @@ These hold for every map and every request.
 - The reply to a NEXT, a BLOCKED or a PARK that's carried out has at most 160 bytes.
 
 ### Where the proofs stop
-- They begin with the map, the request and its sender once those have been read, and end with the answer that's saved. Of the reply's text, only its size is proved.
+- They begin with the map, the names' roles, the request and its sender once those have been read, and end with the answer that's saved. Of the reply's text, only its size is proved.
 - Apart from a held run's fit, what's said of an answer is about the map, the closures and the rate as they were when the answer was given.
 - A truck is a name in the tokens file, and a lane is a pair of junctions. Two trucks that share a token, or a junction's number that's given to another place, can put two trucks on one road.
 - They take a truck's word for where it is, how much salt it has and what it has plowed.

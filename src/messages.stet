@@ -170,6 +170,7 @@ pub type Refusal =
   | denied                        // The command is for the other role.
   | junction                      // The position isn't on the map.
   | road                          // No lane joins the two junctions.
+  | truck                         // The name isn't a truck's, and holds no run.
   | unheld                        // The truck doesn't hold that run.
   | stale(latest: RequestNumber)  // The sender has since made a later request.
   | reused                        // The number was used for a different request.

@@ -96,6 +96,7 @@ pub fn refusal_text(refusal: Refusal) -> Text {
     :denied => "ERR denied"
     :junction => "ERR junction"
     :road => "ERR road"
+    :truck => "ERR truck"
     :unheld => "ERR unheld"
     :stale(latest) => "ERR stale {latest}"
     :reused => "ERR reused"

@@ -512,7 +512,13 @@ pub fn State.handle(
       @release(truck, number)
       :ok
     }
-    :status(truck) => :status(@status(county, sender, truck, reading))
+    :status(truck) => {
+      if truck is some(name) and roles.get(name) is not some(:truck) and not @holds_a_run(name) {
+        fail :truck
+      }
+
+      :status(@status(county, sender, truck, reading))
+    }
     :close(road) => {
       @close(county, road)
       :ok
@@ -609,6 +615,8 @@ fn State.held_run(self, truck: Sender, number: RequestNumber) -> Run? {
   latest = try @exchanges.get(truck)
   if latest.request.number == number and latest.answer is :run(run) { run } else { none }
 }
+
+fn State.holds_a_run(self, truck: Sender) -> Bool { @exchanges.get(truck)?.answer is some(:run(_)) }
 
 // The lane that the truck was sent toward, if it's now where that DRIVE ended.
 fn State.goal_of(self, truck: Sender, position: JunctionId) -> LaneId? {

@@ -47,8 +47,11 @@ fn handle_datagram(socket: net.Socket, county: County, roster: Roster, datagram:
   envelope = protocol.parse(datagram.bytes) else return
   caller = roster.caller(envelope.token) else return
   if not rate.spend(sender_rate, caller.name, 1) { return }
-  text =
-    slots.try_run(sender_slots, caller.name, () => reply_text(county, roster.roles, caller, envelope)) else return
+  text = slots.try_run(
+    sender_slots,
+    caller.name,
+    () => reply_text(county, roster.roles, caller, envelope),
+  ) else return
 
   // If the reply is lost, here or on the air, the sender repeats its request.
   _ = Udp.reply(socket, datagram.peer, protocol.reply(envelope.number, text))
