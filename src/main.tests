@@ -1080,3 +1080,32 @@ test "STATUS refuses a name that isn't a truck's, unless it holds a run" {
     expect send("office", "5 RELEASE Ann 1") == "5 ERR unheld"
   })
 }
+
+test "the server won't start with a token over 95 bytes, and says whose without a token" {
+  name = each("ann", "office")
+  size = each(96, 128, 5000)
+  token = "secret-token-of-{name}"
+  with_server(() => {
+    send_sigterm()
+    write_file("tokens", tokens.replace(token, token.pad_end(size, 'x')))
+    errors = refused_start()
+    expect errors.contains(" {name} ")
+      and not errors.contains("secret")
+      and not errors.contains("xx")
+  })
+}
+
+test "a token of 95 bytes leaves room for the longest request" {
+  (name, truck, office) = ("a".repeat(32), "t".repeat(95), "o".repeat(95))
+  files: List<(Str, [u8])> = [
+    ("map", two_roads),
+    ("tokens", "{name} 0 {truck}\noffice 1 {office}\n"),
+  ]
+  scenarios.run(main, settings: arguments.map(word => word[..]), files: files, () => {
+    expect send_bytes("office", "{office} 1 SNOW 40") == "1 OK"
+    expect send_bytes("truck", "{truck} 9999999999 NEXT - 1 1000")
+      == "9999999999 RUN 480kg PLOW E3 U1"
+    release = "{office} 9999999999 RELEASE {name} 9999999999\r\n"
+    expect release.size == 160 and send_bytes("office", release) == "9999999999 OK"
+  })
+}
