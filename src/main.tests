@@ -1109,3 +1109,44 @@ test "a token of 95 bytes leaves room for the longest request" {
     expect release.size == 160 and send_bytes("office", release) == "9999999999 OK"
   })
 }
+
+// The longest that each command can be, with single spaces and no leading zeros.
+const longest_commands: List<Text> = [
+  "NEXT 9999999999 99999 99999",
+  "BLOCKED 9999999999 99998 99999 99999",
+  "PARK 9999999999",
+  "SNOW 1000",
+  "STATUS {"a".repeat(32)}",
+  "RELEASE {"a".repeat(32)} 9999999999",
+  "CLOSE 99998 99999",
+  "OPEN 99998 99999",
+  "CLOSED 999999",
+  "RATE 300",
+]
+
+type TokenSize = Int where 16 <= it <= 200
+
+test "the server starts just if every request can be sent with every token that it's given" (
+  drawn: TokenSize,
+  line: TokenLine,
+  is_first: Bool,
+  has_accents: Bool,
+) {
+  size = each(Int(drawn), 95, 96)
+  start = if has_accents { "secret{"é".repeat(5)}" } else { "secret" }
+  token = start + "x".repeat(size - start.size)
+  fields = ["cy", if line.is_office { "1" } else { "0" }, token].join(line.layout.between)
+  mark = if line.is_comment { "#" } else { "" }
+  added = "{line.layout.before}{mark}{fields}{line.layout.after}"
+  text = if is_first { "\u{feff}{added}{tokens}" } else { "{tokens}{added.trim_end()}" }
+  requests = longest_commands.map(command => "{token} 9999999999 {command}\r\n")
+  scenarios.run(main, autostart: false, files: [("map", map), ("tokens", text)], () => {
+    process = start_command(arguments.join(" "))
+    if process.wait_for_exit(1s) is some(code) {
+      expect code == 2 and not line.is_comment and requests.any(request => request.size > 160)
+      expect process.stderr().contains(" cy ") and not process.stderr().contains("secret")
+    } else if not line.is_comment {
+      for request in requests { expect send_bytes("cy", request).starts_with("9999999999 ") }
+    }
+  })
+}
