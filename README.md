@@ -19,7 +19,7 @@ Once it says that it's listening:
     ask $truck 2 NEXT 1 8 2       # 2 REFILL 9 200kg DRIVE E9
     ask $office 2 STATUS          # 2 LANES 18 waiting 0 held
 
-Each line of the tokens file has a name (up to 32 bytes), a role (0 for a truck, 1 for the office) and a random token. Give each truck its own line. If a name is on more than one, the server says which, and exits with code 2. Make the tokens as above, since nothing slows down guesses. **Tokens and replies aren't encrypted or signed,** so run it on the radio's private network. The map and the tokens are read at startup. SIGTERM stops it.
+Each line of the tokens file has a name (up to 32 bytes), a role (0 for a truck, 1 for the office) and a random token (up to 95 bytes, so that every request fits in a message). Give each truck its own line. If a name is on more than one, or its token is too long, the server gives that name, and exits with code 2. A line may have `sha256:` and the token's hash in hex in place of the token. **A hashed token can't be checked,** so keep it to 95 bytes yourself. Make the tokens as above, since nothing slows down guesses. **Tokens and replies aren't encrypted or signed,** so run it on the radio's private network. The map and the tokens are read at startup. SIGTERM stops it.
 
 After the first start, set `DATA_THERE=1`. The server then refuses to start if its data is missing, and so can't forget who holds which lanes.
 
@@ -164,6 +164,6 @@ These hold for every map and every request.
 - How much salt a kilometer of each kind of road takes, and which of two depots is chosen in a tie.
 - That the rate outlasts a restart, and that a RUN's text gives it unless it's 100.
 - That a lone truck that does as it's told, whatever it holds, clears every lane that it can salt. One that reports each blocked road it meets is never sent back to it, and ends by waiting or stranded.
-- Reading requests, tokens and the map, the checks that no name is listed twice, no road is too short and no truck can be stranded while nothing is closed, the text of the replies, the counts and minutes in STATUS, the count and the list in CLOSED, and the size of those two replies or an ERR. A model that knows only the map and the replies' text follows series of requests on generated maps of 16 and 136 junctions.
+- Reading requests, tokens and the map, the checks that no name is listed twice, no token is too long, no road is too short and no truck can be stranded while nothing is closed, the text of the replies, the counts and minutes in STATUS, the count and the list in CLOSED, and the size of those two replies or an ERR. A model that knows only the map and the replies' text follows series of requests on generated maps of 16 and 136 junctions.
 - That an answer that was sent survives a crash, a power failure or a bad disk, that requests may come at the same time, and the limits on one sender's requests.
 - That history, closures and held runs outlast an edit to the map, that the checks at startup are given the saved runs and closures, and that a refused start names them, exits with 2 and saves nothing.

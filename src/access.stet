@@ -8,6 +8,9 @@ import ./messages { Command, Sender }
 // Names appear in replies, which have to stay short.
 pub const max_name_size = 32
 
+// The longest request, a RELEASE, takes up the rest of a message.
+const max_token_size = 95
+
 // `number` is how the file of tokens writes the role.
 pub table Role | number: Int {
   truck        | 0
@@ -44,10 +47,7 @@ pub fn load(file: Path) -> Roster {
     fail config.invalid("--tokens", "the file can't be read: {e.reason}")
   }
 
-  if repeated_name(text) is some(name) {
-    fail config.invalid("--tokens", "the name {name} is on more than one line")
-  }
-
+  check_lines(text)
   tokens = with Fs = AlreadyRead { text } { config.tokens_from_file(file) }
   var roles = Roles()
   for name in tokens.names() {
@@ -64,15 +64,20 @@ pub fn load(file: Path) -> Roster {
 }
 
 // A line that's malformed is left for the library to refuse, since its first word may be a token.
-fn repeated_name(text: Str) -> Sender? {
+// One that has a token's hash is always short enough.
+fn check_lines(text: Str) {
   var seen = Set<Sender>()
   for line in text.trim_prefix("\u{feff}").lines() {
-    [name, role, _] = line.words().list()[..] else continue
+    [name, role, token] = line.words().list()[..] else continue
     if name.starts_with("#") or role.to_int() is none { continue }
-    if not seen.add(name) { return name }
-  }
+    if not seen.add(name) {
+      fail config.invalid("--tokens", "the name {name} is on more than one line")
+    }
 
-  none
+    if token.size > max_token_size {
+      fail config.invalid("--tokens", "the token of {name} has over {max_token_size} bytes")
+    }
+  }
 }
 
 pub fn Roster.caller(self, token: Str) -> Caller? {

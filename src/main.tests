@@ -1110,6 +1110,15 @@ test "a token of 95 bytes leaves room for the longest request" {
   })
 }
 
+test "a token may be given by its hash" {
+  hash = "sha256:b5c6607a3cc1a8bfc2aa5d4105433b851a2080196c2632bcaf1439148b4bdd82"
+  with_server(() => {
+    write_file("tokens", "{tokens}cy 0 {hash}\n")
+    restart_with_map(map)
+    expect send("cy", "1 PARK -") == "1 OK"
+  })
+}
+
 // The longest that each command can be, with single spaces and no leading zeros.
 const longest_commands: List<Text> = [
   "NEXT 9999999999 99999 99999",
