@@ -152,6 +152,7 @@ def use_the_largest_map():
     # The runs that are out fit this map, but not one with the same numbers in other rows.
     with server("largest"):
         assert " RUN plow2 1 " in office.ask("STATUS plow2")
+        assert office.ask("STATUS Plow2") == "ERR truck"
     write_grid(271, 369)
     refused = subprocess.run(command("largest"), capture_output=True, text=True, timeout=60)
     assert refused.returncode == 2, refused
@@ -201,6 +202,17 @@ def change_the_rate_on_the_largest_map():
             assert truck.receive() == run.split()
 
 
+def refuse_a_slip_on_the_largest_map():
+    write_grid(369, 271)
+    new_radios(1)
+    with open("map", "a+") as file:
+        file.write("\noneway 1 99999 main 91000")  # The straight line is 182,570 m.
+        file.seek(0)
+        last_line = len(file.readlines())
+    refused = subprocess.run(command("slip"), capture_output=True, text=True, timeout=60)
+    assert refused.returncode == 2 and f"line {last_line}: " in refused.stderr, refused
+
+
 def ask_behind_a_faulty_radio(faulty, other):
     for _ in range(20):
         faulty.send_report()
@@ -218,3 +230,4 @@ take_tokens_from_a_pipe()
 use_the_largest_map()
 close_roads_on_the_largest_map()
 change_the_rate_on_the_largest_map()
+refuse_a_slip_on_the_largest_map()
