@@ -62,7 +62,7 @@ In a BLOCKED, RUN is the run's number if the driver was plowing, and otherwise `
 A datagram with no valid token or number gets no reply, and nor does a request past a sender's 60 a minute, or while two of its others are in progress.
 
 ### Legs
-`L18` means "turn left, and keep to the road until junction 18". The first leg starts with `N`, `E`, `S` or `W`. Later ones start with `L`, `R`, `A` (ahead, less than 45° to either side) or `U` (turn back). To keep to the road at a junction, take the only way that isn't back, or else the one ahead. Where two roads fit a leg's letter, it names the very next junction on the right one. An answer has at most 16 legs. A closed road is still there to see, so it counts in all of this.
+`L18` means "turn left, and keep to the road until junction 18". The first leg starts with `N`, `E`, `S` or `W`. Later ones start with `L`, `R`, `A` (ahead, less than 45° to either side) or `U` (turn back). To keep to the road at a junction, take the only way that isn't back, or else the one ahead. Where two roads fit a leg's letter, it names the very next junction on the one to take. An answer has at most 16 legs. A closed road is still there to see, so it counts in all of this.
 
 ## The salt rate
 The rate is 100 until the office sets it, and it outlasts restarts. A kilometer of lane takes that percentage of 60 kg on a main road, 45 on a secondary one and 30 on a local one. Each lane is then rounded up to a whole kilogram. Every new answer to a NEXT or a BLOCKED goes by that. The 200 kg below which a truck refills, and a lane's need, are the same at any rate.
@@ -152,7 +152,7 @@ These hold for every map and every request.
 - They begin with the map, the names' roles, the request and its sender once those have been read, and end with the answer that's saved. Of the reply's text, only its size is proved.
 - Apart from a held run's fit, what's said of an answer is about the map, the closures and the rate as they were when the answer was given.
 - A truck is a name in the tokens file, and a lane is a pair of junctions. Two trucks that share a token, or a junction's number that's given to another place, can put two trucks on one road.
-- They take a truck's word for where it is, how much salt it has and what it has plowed.
+- They take a truck's word for where it is, how much salt it has and what it has plowed. A BLOCKED that names a run is taken to mean that its DRIVE is over, and plowing has begun.
 - They don't promise that a REFILL leads to work. Its load may be more than the truck holds, and closures may leave no way from the depot to the lane that it's for.
 - They don't promise an answer. A request gets no reply if it's past a sender's limits, panics or never ends. One that gets `ERR down` isn't refused, and may have been carried out.
 - They rely on the libraries for the store and for searching the roads.

@@ -41,7 +41,7 @@ All of it was on the built server, over UDP, where the review above didn't look.
 A clock that jumps wasn't tried, and the largest map was tried only with fresh data.
 
 ### For the owner to decide
-These are beside the seven above. None breaks README.md or NOTES.md, but each could hurt someone. The worst is first. Each begins with `SNOW 40` unless it says otherwise, and map A is as above.
+These are beside the seven above. None breaks README.md or NOTES.md, but each could hurt someone. The worst is first. Each begins with `SNOW 40` unless it says otherwise, and map A is as above. The owner has since settled 8, 10, 12, 13 and 14, and README.md has their rules.
 
 8. **A driver who reports a tree early can clear a main road that nobody plowed.** Add a 2 km main road to map A, north from 2 to a junction 4. a's `1 NEXT - 1 2000` gets `RUN 720kg PLOW E3 U2 R4 U2 R1`. On first reaching 2, the driver sees the tree on the side road, and sends `2 BLOCKED 1 2 4 1880`, all of which is true. That gets `RUN 120kg PLOW W1`. The next answer is WAIT, and STATUS shows `0 waiting`, though 2-3 was never driven either way. The report itself shows 120 kg spread, where the cleared lanes take 360. Should the server notice that, or should drivers be told to send `-` until they reach that lane in their run?
 9. **A far truck keeps a main road from one that's standing on it.** Take a 5 km main road east from the depot, and a 40 km local road north to 3. a's `NEXT - 3 2000` gets `RUN 600kg DRIVE S1 PLOW L2 U1`. Then b, at the depot, gets `RUN 1200kg PLOW N3`, and the main road waits while a drives 40 km. Should a run with a long drive be a DRIVE, which holds nothing?
