@@ -65,6 +65,19 @@ test "only the latest request can be repeated, even after a power failure" {
   })
 }
 
+test "leading zeros don't count, commands are in capitals, and numbers can't start over" {
+  after_snow_on(two_roads, () => {
+    for request in ["007 NEXT - 01 01000", "7 NEXT - 1 1000"] {
+      expect send("ann", request) == "7 RUN 480kg PLOW E3 U1"
+    }
+
+    expect send("ann", "8 park 7") == "8 ERR syntax"
+    expect send("ann", "9999999999 PARK 7") == "9999999999 OK"
+    expect send("ann", "1 NEXT - 1 1000") == "1 ERR stale 9999999999"
+    expect send("office", "2 STATUS") == "2 LANES 0 waiting 0 held"
+  })
+}
+
 test "a refused request doesn't use up its number" {
   with_server(() => {
     for request in ["1 SNOW 20", "1 RELEASE bob 1", "1 STATUS"] {
@@ -718,6 +731,40 @@ test "a blocked truck clears nothing unless it names the run that it holds" {
   })
 }
 
+test "a truck that's blocked on a run that was taken back closes the road, but clears nothing" {
+  with_ann_on_both_roads(() => {
+    expect send("office", "2 RELEASE ann 1") == "2 OK"
+    expect send("ann", "2 BLOCKED 1 2 3 880") == "2 RUN 240kg PLOW W1 U2"
+    expect send("office", "3 STATUS") == "3 LANES 0 waiting 2 held 2 closed RUN ann 2 0min"
+  })
+}
+
+test "a truck that's blocked on a road that's already closed still clears the lanes behind it" {
+  with_ann_on_both_roads(() => {
+    expect send("office", "2 CLOSE 2 3") == "2 OK"
+    expect send("ann", "2 BLOCKED 1 2 3 880") == "2 RUN 120kg PLOW W1"
+    expect send("office", "3 CLOSED") == "3 CLOSED 1 2-3"
+  })
+}
+
+test "a one-way road may be reported from its far end" {
+  after_snow_on("{two_roads}\noneway 3 1 main 4000", () => {
+    expect send("ann", "1 BLOCKED - 1 3 1000") == "1 RUN 480kg PLOW E3 U2 A1"
+    expect send("office", "2 STATUS") == "2 LANES 0 waiting 4 held 1 closed RUN ann 1 0min"
+    expect send("office", "3 CLOSED") == "3 CLOSED 1 1-3"
+  })
+}
+
+test "CLOSED 0 is a repeat of CLOSED, and doesn't show a road that was closed since" {
+  after_snow_on(two_roads, () => {
+    expect send("office", "2 CLOSED") == "2 CLOSED 0"
+    expect send("ann", "1 BLOCKED - 2 3 1000") == "1 RUN 240kg PLOW W1 U2"
+    expect send("office", "2 CLOSED 0") == "2 CLOSED 0"
+    expect send("office", "2 CLOSED 1") == "2 ERR reused"
+    expect send("office", "3 CLOSED 0") == "3 CLOSED 1 2-3"
+  })
+}
+
 test "a truck that reports a side road on first passing it is still given the road ahead" {
   after_snow_on("{two_roads}\njunction 4 2000 2000\nroad 2 4 main 2000", () => {
     expect send("ann", "1 NEXT - 1 2000") == "1 RUN 720kg PLOW E3 U2 R4 U2 R1"
@@ -964,6 +1011,19 @@ test "at a heavier rate a truck refills sooner, and loads more" {
     expect send("office", "2 RATE 300") == "2 OK"
     expect send("ann", "1 NEXT - 2 300") == "1 REFILL 1 360kg DRIVE W1"
     expect send("ann", "2 NEXT - 1 360") == "2 RUN 360kg 300% PLOW E2"
+  })
+}
+
+test "a lane that no truck can salt stays waiting, until it's split" {
+  ends = "junction 1 0 0\njunction 2 12000 0\ndepot 1\n"
+  after_snow_on("{ends}road 1 2 main 12000", () => {
+    expect send("office", "2 RATE 300") == "2 OK"
+    expect send("ann", "1 NEXT - 1 2000") == "1 REFILL 1 2160kg"
+    expect send("ann", "2 NEXT - 1 2000") == "2 REFILL 1 2160kg"
+    expect send("office", "3 STATUS") == "3 LANES 2 waiting 0 held"
+
+    restart_with_map("{ends}junction 3 6000 0\nroad 1 3 main 6000\nroad 3 2 main 6000")
+    expect send("ann", "3 NEXT - 1 2000") == "3 RUN 1080kg 300% PLOW E3"
   })
 }
 
