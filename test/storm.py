@@ -1,10 +1,10 @@
 #!/usr/bin/env python3
-# Runs the built server over real sockets: a fleet clears a county across a kill, and then trucks
-# ask for runs on the largest map, with and without closed roads, and at other salt rates. The test
-# runner sets PROGRAM and PORT.
+# Runs the built server with real sockets and files. A fleet clears a county across a kill, starts
+# are refused, and trucks ask for runs on the largest map, with and without closed roads, and at
+# other salt rates. The test runner sets PROGRAM and PORT.
 import contextlib, os, re, select, socket, subprocess, time
 
-ADDRESS = ("127.0.0.1", int(os.environ["PORT"]))
+HOST, PORT = "127.0.0.1", int(os.environ["PORT"])
 SALT_PER_KM = {"main": 60, "secondary": 45, "local": 30}
 FULL_LOAD = 3000
 
@@ -25,7 +25,7 @@ class Radio:
         self.send(f"NEXT {self.finished} {self.position} {self.salt}")
 
     def repeat(self):
-        self.socket.sendto(self.request, ADDRESS)
+        self.socket.sendto(self.request, (HOST, PORT))
 
     def receive(self):
         reply = self.socket.recv(2000)
@@ -78,8 +78,8 @@ def new_radios(truck_count):
     return Radio("office"), trucks
 
 
-def command(data, tokens="tokens"):
-    options = ["--listen", "%s:%d" % ADDRESS, "--map", "map", "--tokens", tokens, "--data", data]
+def command(data, tokens="tokens", port=PORT):
+    options = ["--listen", f"{HOST}:{port}", "--map", "map", "--tokens", tokens, "--data", data]
     return [os.environ["PROGRAM"], *options]
 
 
@@ -92,6 +92,13 @@ def server(data, tokens="tokens", stdin=None):
     finally:
         process.kill()
         process.wait()
+
+
+def refused_start(data, exit_code=2, port=PORT, env=None):
+    """Expects the server not to start, and returns its errors."""
+    result = subprocess.run(command(data, port=port), env=env, capture_output=True, timeout=60)
+    assert result.returncode == exit_code, result
+    return result.stderr.decode()
 
 
 def ask_together(trucks):
@@ -133,6 +140,22 @@ def take_tokens_from_a_pipe():
             assert office.ask("SNOW 50") == "OK"
 
 
+def refuse_data_that_is_in_use_or_missing():
+    with open("map", "w") as file:
+        file.write("junction 1 0 0\njunction 2 2000 0\njunction 3 4000 0\ndepot 1\n")
+        file.write("road 1 2 main 2000\nroad 2 3 main 2000\n")
+    office, (truck,) = new_radios(1)
+    with server("shared"):
+        assert office.ask("SNOW 40") == "OK"
+        assert truck.ask("NEXT - 1 1000") == "RUN 480kg PLOW E3 U1"
+        refused_start("shared", exit_code=3, port=PORT + 1)
+        truck.repeat()
+        assert truck.receive() == "RUN 480kg PLOW E3 U1".split()
+
+    refused_start("missing", env={**os.environ, "DATA_THERE": "1"})
+    assert not os.path.exists("missing")
+
+
 def use_the_largest_map():
     write_grid(369, 271)  # 99,999 junctions
     office, trucks = new_radios(10)
@@ -154,9 +177,8 @@ def use_the_largest_map():
         assert " RUN plow2 1 " in office.ask("STATUS plow2")
         assert office.ask("STATUS Plow2") == "ERR truck"
     write_grid(271, 369)
-    refused = subprocess.run(command("largest"), capture_output=True, text=True, timeout=60)
-    assert refused.returncode == 2, refused
-    assert all(f"run 1 of {truck.name}\n" in refused.stderr for truck in trucks[2:9]), refused
+    errors = refused_start("largest")
+    assert all(f"run 1 of {truck.name}\n" in errors for truck in trucks[2:9]), errors
 
 
 def close_roads_on_the_largest_map():
@@ -177,9 +199,8 @@ def close_roads_on_the_largest_map():
     with server("closed"):
         assert office.ask("CLOSED 2") == "CLOSED 5 50000-50001 99262-99631 99631-99632"
     write_grid(271, 369)
-    refused = subprocess.run(command("closed"), capture_output=True, text=True, timeout=60)
-    assert refused.returncode == 2, refused
-    assert re.findall("closed road (.*)", refused.stderr) == ["1-370", "99262-99631"], refused
+    errors = refused_start("closed")
+    assert re.findall("closed road (.*)", errors) == ["1-370", "99262-99631"], errors
 
 
 def change_the_rate_on_the_largest_map():
@@ -209,8 +230,8 @@ def refuse_a_slip_on_the_largest_map():
         file.write("\noneway 1 99999 main 91000")  # The straight line is 182,570 m.
         file.seek(0)
         last_line = len(file.readlines())
-    refused = subprocess.run(command("slip"), capture_output=True, text=True, timeout=60)
-    assert refused.returncode == 2 and f"line {last_line}: " in refused.stderr, refused
+    errors = refused_start("slip")
+    assert f"line {last_line}: " in errors, errors
 
 
 def ask_behind_a_faulty_radio(faulty, other):
@@ -227,6 +248,7 @@ def ask_behind_a_faulty_radio(faulty, other):
 
 clear_a_county()
 take_tokens_from_a_pipe()
+refuse_data_that_is_in_use_or_missing()
 use_the_largest_map()
 close_roads_on_the_largest_map()
 change_the_rate_on_the_largest_map()
