@@ -48,9 +48,45 @@ pub State is saved_state.Stored {
   }
 }
 
+// A run that a truck holds, and the request that got it.
+data Holding { truck: Sender, request: Request, run: Run }
+
+fn Exchange.into_holding(take self, truck: Sender) -> Holding? {
+  Exchange { request, answer } = take self
+  :run(run) = take answer else return none
+  Holding { truck, request, run }
+}
+
+fn State.holding(self, truck: Sender) -> Holding? {
+  (try @exchanges.get(truck)).into_holding(truck)
+}
+
+// Returns none unless the truck still holds the run with this number.
+fn State.numbered_run(self, truck: Sender, number: RequestNumber) -> Run? {
+  held = try @holding(truck)
+  if held.request.number == number { held.run } else { none }
+}
+
+fn State.holdings(self) -> List<Holding> {
+  claim every held in result {
+    @exchanges.row(held.truck) == Exchange { request: held.request, answer: :run(held.run) }
+  }
+
+  claim every truck: Sender {
+    if @holds_a_run(truck) { result.any(held => held.truck == truck) }
+  }
+
+  var holdings = List<Holding>()
+  for (truck, exchange) in take @exchanges.all().to_list() {
+    holdings.push(exchange.into_holding(truck) else continue)
+  }
+
+  holdings
+}
+
 // ## Terms for the claims
 
-spec fn State.holds(self, truck: Sender, id: LaneId) -> Bool {
+spec fn State.holds_lane(self, truck: Sender, id: LaneId) -> Bool {
   @exchanges.row(truck) is some(latest)
     and latest.answer is :run(run)
     and run.lanes.any(lane => lane.id == id)
@@ -58,7 +94,7 @@ spec fn State.holds(self, truck: Sender, id: LaneId) -> Bool {
 
 spec fn State.shares_no_lane(self) -> Bool {
   every one: Sender, other: Sender, id: LaneId {
-    if @holds(one, id) and @holds(other, id) { one == other }
+    if @holds_lane(one, id) and @holds_lane(other, id) { one == other }
   }
 }
 
@@ -83,7 +119,7 @@ spec fn State.is_open_part(self, open: County, county: County) -> Bool {
 spec fn State.is_waiting(self, truck: Sender, id: LaneId) -> Bool {
   not @is_closed(id.road())
     and @snowfall > (@last_passes.row(id)?.snowfall else 0)
-    and every other: Sender { other == truck or not @holds(other, id) }
+    and every other: Sender { other == truck or not @holds_lane(other, id) }
 }
 
 // Whether the lane is waiting, and within the truck's reach.
@@ -230,7 +266,11 @@ spec fn State.keeps_to_goal(
   not is_on_its_way or answer is :run(_) or answer is :drive_toward(same, _) and same == goal
 }
 
-spec fn State.has_run(self, truck: Sender, number: RequestNumber) -> Bool {
+spec fn State.holds_a_run(self, truck: Sender) -> Bool {
+  @exchanges.row(truck)?.answer is some(:run(_))
+}
+
+spec fn State.holds_run(self, truck: Sender, number: RequestNumber) -> Bool {
   @exchanges.row(truck) is some(latest)
     and latest.request.number == number
     and latest.answer is :run(_)
@@ -256,10 +296,10 @@ spec fn State.has_plowed(self, truck: Sender, request: Request, id: LaneId) -> B
   latest = @exchanges.row(truck) else return false
   :run(run) = latest.answer else return false
   request.number > latest.request.number and match request.command {
-    :next(report) => report.finished == latest.request.number and @holds(truck, id)
-    :park(finished) => finished == latest.request.number and @holds(truck, id)
+    :next(report) => report.finished == latest.request.number and @holds_lane(truck, id)
+    :park(finished) => finished == latest.request.number and @holds_lane(truck, id)
     :blocked(number, stop, _) => number == latest.request.number
-      and @holds(truck, stop)
+      and @holds_lane(truck, stop)
       and run.lanes.find_where(lane => lane.id.from == stop.from) is some(at)
       and run.lanes[..at].any(lane => lane.id == id)
     else => false
@@ -271,19 +311,18 @@ spec fn State.has_plowed(self, truck: Sender, request: Request, id: LaneId) -> B
 // The trucks whose runs don't fit this map, each with its run's number.
 pub fn State.misfits(self, county: County) -> List<(Sender, RequestNumber)> {
   claim every truck: Sender, number: RequestNumber {
-    result.has((truck, number)) == (@has_run(truck, number) and @has_misfit(truck, county))
+    result.has((truck, number)) == (@holds_run(truck, number) and @has_misfit(truck, county))
   }
 
-  @exchanges.all().to_list().filter_map(((truck, exchange)) => {
-    :run(run) = exchange.answer else return none
-    position = match exchange.request.command {
+  @holdings().filter_map(held => {
+    position = match held.request.command {
       :next(report) => report.position
       :blocked(_, lane, _) => lane.from
       else => panic("only a NEXT or a BLOCKED gets a run")
     }
 
-    if run.can_be_driven(county, position) { return none }
-    some((truck, exchange.request.number))
+    if held.run.can_be_driven(county, position) { return none }
+    some((held.truck, held.request.number))
   })
 }
 
@@ -326,11 +365,10 @@ pub fn State.handle(
   claim if is_new {
     succeeds == match request.command {
       :next(report) => county.has_junction(report.position)
-      :release(truck, number) => (old self).has_run(truck, number)
+      :release(truck, number) => (old self).holds_run(truck, number)
       :close(road) | :open(road) => any lane in county.lanes { lane.id.road() == road }
       :blocked(_, stop, _) => any lane in county.lanes { lane.id.road() == stop.road() }
-      :status(some(name)) =>
-        roles.get(name) is some(:truck) or (old self).out_since(name) is not none
+      :status(some(name)) => roles.get(name) is some(:truck) or (old self).holds_a_run(name)
       :park(_) | :snow(_) | :status(none) | :list_closed(_) | :set_rate(_) | :show_rate => true
     }
   }
@@ -356,7 +394,7 @@ pub fn State.handle(
       if is_new
           and request.command is :release(truck, number)
           and truck == other
-          and (old self).has_run(truck, number) {
+          and (old self).holds_run(truck, number) {
         was is some(held) and @exchanges.row(other) == Exchange { ..held, answer: :canceled }
       } else {
         @exchanges.row(other) == was
@@ -473,7 +511,7 @@ pub fn State.handle(
   claim if succeeds and is_new and request.command is :status(asked) {
     result is :status(status)
       and (if status.run is some(shown) {
-        @has_run(shown.truck, shown.number) and (asked is none or asked == shown.truck)
+        @holds_run(shown.truck, shown.number) and (asked is none or asked == shown.truck)
       })
       and every truck: Sender {
         if (asked is none or asked == truck) and @out_since(truck) is some(since) {
@@ -513,7 +551,7 @@ pub fn State.handle(
       :ok
     }
     :status(truck) => {
-      if truck is some(name) and roles.get(name) is not some(:truck) and not @holds_a_run(name) {
+      if truck is some(name) and roles.get(name) is not some(:truck) and @holding(name) is none {
         fail :truck
       }
 
@@ -610,14 +648,6 @@ proof fn own_answer_changes_no_work(before: State, after: State, county: County,
   prove every id: LaneId { before.is_waiting(truck, id) == after.is_waiting(truck, id) }
 }
 
-// Returns the truck's run, if it still holds the one with this number.
-fn State.held_run(self, truck: Sender, number: RequestNumber) -> Run? {
-  latest = try @exchanges.get(truck)
-  if latest.request.number == number and latest.answer is :run(run) { run } else { none }
-}
-
-fn State.holds_a_run(self, truck: Sender) -> Bool { @exchanges.get(truck)?.answer is some(:run(_)) }
-
 // The lane that the truck was sent toward, if it's now where that DRIVE ended.
 fn State.goal_of(self, truck: Sender, position: JunctionId) -> LaneId? {
   :drive_toward(goal, legs) = (try @exchanges.get(truck)).answer else return none
@@ -629,14 +659,14 @@ fn State.was_sent_to_refill(self, truck: Sender) -> Bool {
 }
 
 fn State.record_passes(edit self, truck: Sender, finished: RequestNumber?) {
-  run = @held_run(truck, finished else return) else return
+  run = @numbered_run(truck, finished else return) else return
   put_passes(edit @last_passes, run.lanes, run.issued)
 }
 
 // Records none if `stop` isn't one of the run's lanes. A run may leave that junction several times,
 // and the truck could be there for the first.
 fn State.record_passes_before(edit self, truck: Sender, number: RequestNumber?, stop: LaneId) {
-  run = @held_run(truck, number else return) else return
+  run = @numbered_run(truck, number else return) else return
   if not run.lanes.any(lane => lane.id == stop) { return }
   plowed = run.lanes.find_where(lane => lane.id.from == stop.from) else panic("`stop` leaves it")
   put_passes(edit @last_passes, run.lanes[..plowed], run.issued)
@@ -655,7 +685,7 @@ fn put_passes(edit passes: store.Table<LaneId, Reading>, lanes: [Lane], issued: 
 
 // The run is named, so that a request that was delayed can't take back a later one.
 fn State.release(edit self, truck: Sender, number: RequestNumber) {
-  if @held_run(truck, number) is none { fail Refusal.unheld }
+  if @numbered_run(truck, number) is none { fail Refusal.unheld }
   _ = @exchanges.update(truck, exchange => { exchange.answer = :canceled })
 }
 
@@ -685,7 +715,7 @@ fn State.status(self, county: County, asker: Sender, truck: Sender?, now: Readin
 // Looks at every truck unless one is named. The asker is left out, since a request ends its run.
 fn State.oldest_run(self, asker: Sender, named: Sender?, now: Moment) -> HeldRun? {
   claim if result is some(shown) {
-    @has_run(shown.truck, shown.number)
+    @holds_run(shown.truck, shown.number)
       and shown.truck != asker
       and (named is none or named == shown.truck)
   }
@@ -696,14 +726,11 @@ fn State.oldest_run(self, asker: Sender, named: Sender?, now: Moment) -> HeldRun
     }
   }
 
-  runs = @exchanges.all().to_list().filter_map(((truck, exchange)) => {
-    :run(run) = exchange.answer else return none
-    if truck == asker or (named is not none and named != truck) { return none }
-    some((run.issued.at, truck, exchange.request.number))
-  })
-
-  (since, truck, number) = try runs.min_by(((since, _, _)) => since)
-  HeldRun { truck, number, minutes: (now - since).seconds() / 60 }
+  var runs = @holdings()
+  runs.retain(held => held.truck != asker and (named is none or named == held.truck))
+  oldest = try runs.min_by(held => held.run.issued.at)
+  minutes = (now - oldest.run.issued.at).seconds() / 60
+  HeldRun { truck: oldest.truck, number: oldest.request.number, minutes }
 }
 
 // The open lanes that have snow on them and that no other truck holds. A truck that asks for a new
@@ -731,28 +758,20 @@ fn State.waiting_needs(self, county: County, truck: Sender, now: Reading) -> Nee
 
 fn State.held_by_others(self, truck: Sender) -> Set<LaneId> {
   claim every id: LaneId {
-    result.has(id) == any other: Sender { other != truck and @holds(other, id) }
+    result.has(id) == any other: Sender { other != truck and @holds_lane(other, id) }
   }
 
-  var held = Set<LaneId>()
-  rows = @exchanges.all().to_list()
-  for done, (sender, exchange) in rows {
-    invariant every (earlier, row) in rows[..done] {
-      if earlier != truck and row.answer is :run(run) { run.lanes.all(lane => held.has(lane.id)) }
-    }
-
-    invariant every id in held {
-      any (earlier, row) in rows[..done] {
-        earlier != truck and row.answer is :run(run) and run.lanes.any(lane => lane.id == id)
+  var lanes = Set<LaneId>()
+  holdings = @holdings()
+  for done, held in holdings {
+    invariant every id: LaneId {
+      lanes.has(id) == any earlier in holdings[..done] {
+        earlier.truck != truck and earlier.run.lanes.any(lane => lane.id == id)
       }
     }
 
-    if sender != truck and exchange.answer is :run(run) {
-      held.extend(run.lanes.map(lane => lane.id))
-    }
+    if held.truck != truck { lanes.extend(held.run.lanes.map(lane => lane.id)) }
   }
 
-  prove every (sender, exchange) in rows { @exchanges.row(sender) == exchange }
-
-  held
+  lanes
 }
