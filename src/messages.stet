@@ -36,8 +36,23 @@ pub type Command =
   | set_rate(SaltRate)
   | show_rate
 
-// What a truck that asks for work is answered by. A BLOCKED is answered as `NEXT - A SALT` would
-// be.
+// A BLOCKED is answered as `NEXT - A SALT` would be.
+pub fn Report.when_blocked(lane: LaneId, salt: Kilograms) -> Report {
+  Report { finished: none, position: lane.from, salt }
+}
+
+// What a truck that asks for work is answered by, or none if the command doesn't ask for any.
+pub fn Command.to_report(self) -> Report? {
+  claim result == @report()
+
+  match self {
+    :next(report) => report
+    :blocked(_, lane, salt) => Report.when_blocked(lane, salt)
+    else => none
+  }
+}
+
+// The same for claims, which is written out so that a slip in the code can't change them.
 pub spec fn Command.report(self) -> Report? {
   match self {
     :next(report) => report

@@ -279,9 +279,8 @@ spec fn State.holds_run(self, truck: Sender, number: RequestNumber) -> Bool {
 // Whether the truck holds a run that can't be driven on this map as it was told.
 spec fn State.has_misfit(self, truck: Sender, county: County) -> Bool {
   @exchanges.row(truck) is some(latest)
-    and latest.request.command.report() is some(report)
     and latest.answer is :run(run)
-    and not run.fits(county, report.position)
+    and not (latest.request.command.report() is some(report) and run.fits(county, report.position))
 }
 
 // When the truck was given its run, if it holds one.
@@ -315,15 +314,13 @@ pub fn State.misfits(self, county: County) -> List<(Sender, RequestNumber)> {
   }
 
   @holdings().filter_map(held => {
-    position = match held.request.command {
-      :next(report) => report.position
-      :blocked(_, lane, _) => lane.from
-      else => panic("only a NEXT or a BLOCKED gets a run")
-    }
-
-    if held.run.can_be_driven(county, position) { return none }
-    some((held.truck, held.request.number))
+    if held.can_be_driven(county) { none } else { some((held.truck, held.request.number)) }
   })
+}
+
+// A run's legs lead from where its request said that the truck was.
+fn Holding.can_be_driven(self, county: County) -> Bool {
+  @request.command.to_report() is some(report) and @run.can_be_driven(county, report.position)
 }
 
 // The closed roads that no lane of this map belongs to. The office couldn't open those.
@@ -536,7 +533,7 @@ pub fn State.handle(
     :blocked(run, lane, salt) => {
       @close(county, lane.road())
       @record_passes_before(sender, run, lane)
-      @next_move(county, sender, Report { finished: none, position: lane.from, salt }, reading)
+      @next_move(county, sender, Report.when_blocked(lane, salt), reading)
     }
     :park(finished) => {
       @record_passes(sender, finished)
