@@ -532,7 +532,7 @@ pub fn State.handle(
     }
     :blocked(run, lane, salt) => {
       @close(county, lane.road())
-      @record_passes_before(sender, run, lane)
+      @record_passes(sender, run, blocked_on: lane)
       @next_move(county, sender, Report.when_blocked(lane, salt), reading)
     }
     :park(finished) => {
@@ -655,18 +655,24 @@ fn State.was_sent_to_refill(self, truck: Sender) -> Bool {
   @exchanges.get(truck)?.answer is some(:refill(_, _, _))
 }
 
-fn State.record_passes(edit self, truck: Sender, finished: RequestNumber?) {
-  run = @numbered_run(truck, finished else return) else return
-  put_passes(edit @last_passes, run.lanes, run.issued)
+// Clears the whole run, or if the truck is `blocked_on` a lane, what it must have plowed by then.
+fn State.record_passes(
+  edit self,
+  truck: Sender,
+  number: RequestNumber?,
+  blocked_on: LaneId? = none,
+) {
+  run = @numbered_run(truck, number else return) else return
+  plowed = if blocked_on is some(stop) { count_behind(run.lanes, stop) } else { run.lanes.size }
+  put_passes(edit @last_passes, run.lanes[..plowed], run.issued)
 }
 
-// Records none if `stop` isn't one of the run's lanes. A run may leave that junction several times,
-// and the truck could be there for the first.
-fn State.record_passes_before(edit self, truck: Sender, number: RequestNumber?, stop: LaneId) {
-  run = @numbered_run(truck, number else return) else return
-  if not run.lanes.any(lane => lane.id == stop) { return }
-  plowed = run.lanes.find_where(lane => lane.id.from == stop.from) else panic("`stop` leaves it")
-  put_passes(edit @last_passes, run.lanes[..plowed], run.issued)
+// How many of a run's lanes are surely behind a truck at the start of `stop`, or 0 if that isn't
+// one of them. A run may leave that junction several times, and the truck could be there for the
+// first.
+fn count_behind(lanes: [Lane], stop: LaneId) -> Size {
+  if not lanes.any(lane => lane.id == stop) { return 0 }
+  lanes.find_where(lane => lane.id.from == stop.from) else panic("`stop` leaves it")
 }
 
 // Nobody knows just when the truck passed each lane, so a pass dates from when the run was given
