@@ -12,7 +12,7 @@ const arguments: List<Text> = [
   "--listen", "127.0.0.1:8090", "--map", "map", "--tokens", "tokens", "--data", "data",
 ]
 
-const tokens = """
+const usual_tokens = """
   ann 0 secret-token-of-ann
   bob 0 secret-token-of-bob
   office 1 secret-token-of-office
@@ -22,7 +22,7 @@ const tokens = """
 //   1 ==== 2 ==== 3     The main road is doubled, and the depot is at 1.
 //          |
 //          4
-const map = """
+const t_junction_map = """
   junction 1 0 0
   junction 2 1000 0
   junction 3 2000 0
@@ -33,13 +33,27 @@ const map = """
   road 2 4 local 1000
   """
 
-fn with_server(scene: fn()) {
+// Plays a scene on fresh data. If the server isn't `started`, the scene runs the command itself.
+fn with_server(
+  map: Str = t_junction_map,
+  tokens: Str = usual_tokens,
+  started: Bool = true,
+  scene: fn(),
+) {
   scenarios.run(
     main,
+    autostart: started,
     settings: arguments.map(word => word[..]),
     files: [("map", map), ("tokens", tokens)],
     scene,
   )
+}
+
+fn after_snow_on(map: Str, scene: fn()) {
+  with_server(map, () => {
+    expect send("office", "1 SNOW 40") == "1 OK"
+    scene()
+  })
 }
 
 // Returns the reply, which is empty if there wasn't one.
@@ -66,7 +80,7 @@ test "only the latest request can be repeated, even after a power failure" {
 }
 
 test "leading zeros don't count, commands are in capitals, and numbers can't start over" {
-  after_snow_on(two_roads, () => {
+  after_snow_on(two_roads_map, () => {
     for request in ["007 NEXT - 01 01000", "7 NEXT - 1 1000"] {
       expect send("ann", request) == "7 RUN 480kg PLOW E3 U1"
     }
@@ -114,7 +128,7 @@ test "a token that's nearly right gets no reply, and no token is saved or sent b
     }
 
     expect send("office", "1 SNOW 20") == "1 OK"
-    expect send("ann", "1 NEXT - 1 2000") == main_road
+    expect send("ann", "1 NEXT - 1 2000") == main_road_run
     expect send("office", "2 STATUS") == "2 LANES 2 waiting 4 held RUN ann 1 0min"
     send_sigterm()
 
@@ -138,7 +152,7 @@ test "the server doesn't start with a name that's too long or has no single role
     "ann 0 secret-token-of-ann\nann 1 another-token-of-ann\n",
     "{"a".repeat(33)} 0 secret-token-of-ann\n",
   )
-  scenarios.run(main, autostart: false, files: [("map", map), ("tokens", lines)], () => {
+  with_server(tokens: lines, started: false, () => {
     expect run_command(arguments.join(" ")).exit_code == 2
   })
 }
@@ -148,7 +162,7 @@ test "the server doesn't start with a name on two lines, and says which without 
   with_server(() => {
     expect send("office", "1 SNOW 40") == "1 OK"
     send_sigterm()
-    write_file("tokens", "{tokens}ann {added}\n")
+    write_file("tokens", "{usual_tokens}ann {added}\n")
     errors = refused_start()
     expect errors.contains("ann") and not errors.contains("token-of")
   })
@@ -158,7 +172,7 @@ test "a token that's repeated where a name should be isn't shown" {
   line = each("secret-token-of-cy\n", "secret-token-of-cy cy 0\n")
   with_server(() => {
     send_sigterm()
-    write_file("tokens", "{tokens}{line}{line}")
+    write_file("tokens", "{usual_tokens}{line}{line}")
     expect not refused_start().contains("token-of")
   })
 }
@@ -187,7 +201,7 @@ test "however the tokens file is laid out, it's refused just if it repeats a nam
 
   repeated =
     Name.all.filter(name => lines.count(line => line.name == name and not line.is_comment) > 1)
-  scenarios.run(main, autostart: false, files: [("map", map), ("tokens", text)], () => {
+  with_server(tokens: text, started: false, () => {
     process = start_command(arguments.join(" "))
     if repeated.is_empty() {
       expect process.wait_for_exit(1s) is none and process.stdout().starts_with("listening")
@@ -202,16 +216,15 @@ test "however the tokens file is laid out, it's refused just if it repeats a nam
 
 test "a name may have 32 bytes" {
   name = "a".repeat(32)
-  files: List<(Str, [u8])> = [("map", map), ("tokens", "{tokens}{name} 0 secret-token-of-long\n")]
-  scenarios.run(main, settings: arguments.map(word => word[..]), files: files, () => {
+  with_server(tokens: "{usual_tokens}{name} 0 secret-token-of-long\n", () => {
     expect send("office", "1 SNOW 20") == "1 OK"
-    expect send("long", "1 NEXT - 1 2000") == main_road
+    expect send("long", "1 NEXT - 1 2000") == main_road_run
     expect send("office", "2 STATUS") == "2 LANES 2 waiting 4 held RUN {name} 1 0min"
   })
 }
 
 test "the server doesn't start with a bad map, and says where it's wrong" {
-  scenarios.run(main, autostart: false, files: [("map", "depot 1"), ("tokens", tokens)], () => {
+  with_server("depot 1", started: false, () => {
     result = run_command(arguments.join(" "))
     expect result.exit_code == 2
     expect result.stderr.contains("line 1: junction 1 isn't listed above")
@@ -254,8 +267,8 @@ test "a sender that floods the server is ignored for a while, and the others are
 
 // ## Races and failures
 
-const main_road = "1 RUN 240kg PLOW E3 U1"
-const side_road = "1 RUN 60kg DRIVE E2 PLOW R4 U2"
+const main_road_run = "1 RUN 240kg PLOW E3 U1"
+const side_road_run = "1 RUN 60kg DRIVE E2 PLOW R4 U2"
 
 test "trucks that ask at once get different lanes, and copies of a request get the same ones" {
   with_server(() => {
@@ -265,7 +278,7 @@ test "trucks that ask at once get different lanes, and copies of a request get t
       send_bytes("radio-{at}", "secret-token-of-{trucks[at]} 1 NEXT - 1 2000")
     }))
 
-    expect replies[..2].sorted() == [main_road, side_road]
+    expect replies[..2].sorted() == [main_road_run, side_road_run]
     expect replies[2..] == replies[..2]
   })
 }
@@ -273,7 +286,7 @@ test "trucks that ask at once get different lanes, and copies of a request get t
 test "a RELEASE that races with the truck's report takes back that run or nothing" {
   with_server(() => {
     expect send("office", "1 SNOW 20") == "1 OK"
-    expect send("ann", "1 NEXT - 1 2000") == main_road
+    expect send("ann", "1 NEXT - 1 2000") == main_road_run
     requests = [("office", "2 RELEASE ann 1"), ("ann", "2 NEXT 1 1 1760")]
     replies = simulate(only: [], () => tasks.map(requests, ((sender, text)) => send(sender, text)))
 
@@ -281,7 +294,8 @@ test "a RELEASE that races with the truck's report takes back that run or nothin
     expect replies == ["2 OK", "2 RUN 240kg PLOW E3 U1"]
       or replies == ["2 ERR unheld", "2 RUN 60kg DRIVE E2 PLOW R4 U2"]
     expect send("ann", "2 NEXT 1 1 1760") == replies[1]
-    expect send("bob", "1 NEXT - 1 2000") == if replies[0] == "2 OK" { side_road } else { "1 WAIT" }
+    expect send("bob", "1 NEXT - 1 2000")
+      == if replies[0] == "2 OK" { side_road_run } else { "1 WAIT" }
   })
 }
 
@@ -292,18 +306,18 @@ test "a run that can't be saved isn't sent" {
     expect send("ann", "1 NEXT - 1 2000") == "1 ERR down"
 
     set_disk_fault(:ok)
-    expect send("bob", "1 NEXT - 1 2000") == main_road
-    expect send("ann", "1 NEXT - 1 2000") == side_road
+    expect send("bob", "1 NEXT - 1 2000") == main_road_run
+    expect send("ann", "1 NEXT - 1 2000") == side_road_run
   })
 }
 
 test "a run that was saved can be repeated while the disk is full" {
   with_server(() => {
     expect send("office", "1 SNOW 20") == "1 OK"
-    expect send("ann", "1 NEXT - 1 2000") == main_road
+    expect send("ann", "1 NEXT - 1 2000") == main_road_run
     set_disk_fault(:full)
     expect send("bob", "1 NEXT - 1 2000") == "1 ERR down"
-    expect send("ann", "1 NEXT - 1 2000") == main_road
+    expect send("ann", "1 NEXT - 1 2000") == main_road_run
   })
 }
 
@@ -316,7 +330,7 @@ test "a repeat isn't answered while the first copy is still being saved" {
       expect write_bytes("ann", "secret-token-of-ann 1 NEXT - 1 2000", 1s).bytes().is_empty()
     }
 
-    for _ in 0..2 { expect send_bytes("ann", []) == main_road }
+    for _ in 0..2 { expect send_bytes("ann", []) == main_road_run }
   })
 }
 
@@ -353,7 +367,7 @@ fn expect_that_ann_keeps_her_run(first: Str) {
   replies = all_replies("ann", first)
   other = send("bob", "1 NEXT - 1 2000")
   repeat = send("ann", "1 NEXT - 1 2000")
-  expect [other, repeat].sorted() == [main_road, side_road]
+  expect [other, repeat].sorted() == [main_road_run, side_road_run]
   expect replies.all(reply => reply == repeat or reply == "1 ERR down")
 }
 
@@ -379,7 +393,7 @@ test "a request that arrives twice while the disk is full can be sent again" {
 test "whatever fails, a finished run is cleared once its report has been repeated" {
   with_server(() => {
     expect send("office", "1 SNOW 20") == "1 OK"
-    expect send("ann", "1 NEXT - 1 2000") == main_road
+    expect send("ann", "1 NEXT - 1 2000") == main_road_run
     replies = all_replies("ann", simulate(() => send("ann", "2 PARK 1")))
     expect replies.all(reply => reply == "2 OK" or reply == "2 ERR down")
 
@@ -393,7 +407,7 @@ test "whatever fails, a finished run is cleared once its report has been repeate
 test "whatever fails, a run that the office was told it took back stays taken back" {
   with_server(() => {
     expect send("office", "1 SNOW 20") == "1 OK"
-    expect send("ann", "1 NEXT - 1 2000") == main_road
+    expect send("ann", "1 NEXT - 1 2000") == main_road_run
     replies = all_replies("office", simulate(() => send("office", "2 RELEASE ann 1")))
     expect replies.all(reply => reply == "2 OK" or reply == "2 ERR down")
     if not replies.has("2 OK") { expect send("office", "2 RELEASE ann 1") == "2 OK" }
@@ -401,20 +415,30 @@ test "whatever fails, a run that the office was told it took back stays taken ba
     power_loss()
     start([])
     expect send("ann", "1 NEXT - 1 2000") == "1 CANCELED"
-    expect send("bob", "1 NEXT - 1 2000") == main_road
+    expect send("bob", "1 NEXT - 1 2000") == main_road_run
   })
 }
 
 // ## Editing the map
 
-fn restart_with_map(text: Str) {
+// A test that calls this runs once for each way of stopping.
+fn stop_either_way() {
   if each(true, false) { send_sigterm() } else { power_loss() }
-  write_file("map", text)
+}
+
+fn restart() {
+  stop_either_way()
+  start([])
+}
+
+fn restart_with_map(map: Str) {
+  stop_either_way()
+  write_file("map", map)
   start([])
 }
 
 // The lines are in another order, every road has another length or priority, and 3 to 5 is new.
-// The lanes of `main_road` still take 240 kg between them.
+// The lanes of `main_road_run` still take 240 kg between them.
 const resurveyed_map = """
   junction 5 3000 0
   junction 4 1000 -1000
@@ -441,7 +465,7 @@ const smaller_map = """
 test "a lane keeps its history when the map is edited, and a new lane is waiting" {
   with_server(() => {
     expect send("office", "1 SNOW 20") == "1 OK"
-    expect send("ann", "1 NEXT - 1 2000") == main_road
+    expect send("ann", "1 NEXT - 1 2000") == main_road_run
     expect send("ann", "2 PARK 1") == "2 OK"
 
     restart_with_map(resurveyed_map)
@@ -456,10 +480,10 @@ test "a lane keeps its history when the map is edited, and a new lane is waiting
 test "a run that's out stays as it was when the map is edited" {
   with_server(() => {
     expect send("office", "1 SNOW 20") == "1 OK"
-    expect send("ann", "1 NEXT - 1 2000") == main_road
+    expect send("ann", "1 NEXT - 1 2000") == main_road_run
 
     restart_with_map(resurveyed_map)
-    expect send("ann", "1 NEXT - 1 2000") == main_road
+    expect send("ann", "1 NEXT - 1 2000") == main_road_run
     expect send("bob", "1 NEXT - 2 2000") == "1 RUN 180kg PLOW S4 U2"
     expect send("bob", "2 NEXT 1 2 1820") == "2 RUN 60kg DRIVE E3 PLOW A5 U3"
     expect send("bob", "3 NEXT 2 3 1760") == "3 WAIT"
@@ -473,12 +497,12 @@ test "a run that's out stays as it was when the map is edited" {
 test "a held road can leave the map once its run is finished" {
   with_server(() => {
     expect send("office", "1 SNOW 20") == "1 OK"
-    expect send("ann", "1 NEXT - 1 2000") == main_road
+    expect send("ann", "1 NEXT - 1 2000") == main_road_run
     send_sigterm()
     write_file("map", smaller_map)
     expect refused_start().contains("run 1 of ann")
 
-    write_file("map", map)
+    write_file("map", t_junction_map)
     start([])
     expect send("ann", "2 NEXT 1 3 0") == "2 REFILL 1 200kg DRIVE W1"
 
@@ -490,27 +514,19 @@ test "a held road can leave the map once its run is finished" {
     expect send("ann", "3 NEXT - 2 1760") == "3 RUN 60kg PLOW S4 U2"
 
     // The road that comes back is still known to be plowed.
-    restart_with_map(map)
+    restart_with_map(t_junction_map)
     expect send("bob", "1 NEXT - 1 2000") == "1 WAIT"
   })
 }
 
-const map_a = """
+const one_road_map = """
   junction 1 0 0
   junction 2 2000 0
   depot 1
   road 1 2 main 2000
   """
 
-const run_on_map_a = "1 RUN 240kg PLOW E2 U1"
-
-fn after_snow_on(text: Str, scene: fn()) {
-  files: List<(Str, [u8])> = [("map", text), ("tokens", tokens)]
-  scenarios.run(main, settings: arguments.map(word => word[..]), files: files, () => {
-    expect send("office", "1 SNOW 40") == "1 OK"
-    scene()
-  })
-}
+const one_road_run = "1 RUN 240kg PLOW E2 U1"
 
 // Expects the stopped server to refuse a start and leave its data alone. Returns its errors.
 fn refused_start() -> Text {
@@ -522,22 +538,24 @@ fn refused_start() -> Text {
 }
 
 test "the server won't start with a held road split, until that run is taken back" {
-  split_map =
-    map_a.replace("road 1 2 main 2000", "junction 3 1000 0\nroad 1 3 main 1000\nroad 3 2 main 1000")
-  after_snow_on(map_a, () => {
-    expect send("ann", "1 NEXT - 1 1000") == run_on_map_a
-    if each(true, false) { send_sigterm() } else { power_loss() }
+  split_map = one_road_map.replace(
+    "road 1 2 main 2000",
+    "junction 3 1000 0\nroad 1 3 main 1000\nroad 3 2 main 1000",
+  )
+  after_snow_on(one_road_map, () => {
+    expect send("ann", "1 NEXT - 1 1000") == one_road_run
+    stop_either_way()
     write_file("map", split_map)
     expect refused_start().contains("run 1 of ann")
 
-    write_file("map", map_a)
+    write_file("map", one_road_map)
     start([])
-    expect send("ann", "1 NEXT - 1 1000") == run_on_map_a
+    expect send("ann", "1 NEXT - 1 1000") == one_road_run
     expect send("office", "2 RELEASE ann 1") == "2 OK"
 
     restart_with_map(split_map)
     expect send("ann", "1 NEXT - 1 1000") == "1 CANCELED"
-    expect send("bob", "1 NEXT - 1 1000") == run_on_map_a
+    expect send("bob", "1 NEXT - 1 1000") == one_road_run
   })
 }
 
@@ -548,19 +566,19 @@ test "the server won't start if a held run would take other salt, or lead nowher
     ("main", "local"),
     ("2 2000 0", "2 0 2000"),
   )
-  after_snow_on(map_a, () => {
-    expect send("ann", "1 NEXT - 1 1000") == run_on_map_a
+  after_snow_on(one_road_map, () => {
+    expect send("ann", "1 NEXT - 1 1000") == one_road_run
     send_sigterm()
-    write_file("map", map_a.replace(before, after))
+    write_file("map", one_road_map.replace(before, after))
     expect refused_start().contains("run 1 of ann")
   })
 }
 
 test "a road may be added beside a held run" {
-  after_snow_on(map_a, () => {
-    expect send("ann", "1 NEXT - 1 1000") == run_on_map_a
-    restart_with_map("{map_a}\njunction 3 0 1000\nroad 1 3 local 1000")
-    expect send("ann", "1 NEXT - 1 1000") == run_on_map_a
+  after_snow_on(one_road_map, () => {
+    expect send("ann", "1 NEXT - 1 1000") == one_road_run
+    restart_with_map("{one_road_map}\njunction 3 0 1000\nroad 1 3 local 1000")
+    expect send("ann", "1 NEXT - 1 1000") == one_road_run
     expect send("bob", "1 NEXT - 1 1000") == "1 RUN 60kg PLOW N3 U1"
   })
 }
@@ -568,11 +586,11 @@ test "a road may be added beside a held run" {
 test "every run that doesn't fit is named, even if its junction or its truck's token is gone" {
   with_server(() => {
     expect send("office", "1 SNOW 20") == "1 OK"
-    expect send("ann", "1 NEXT - 1 2000") == main_road
+    expect send("ann", "1 NEXT - 1 2000") == main_road_run
     expect send("bob", "7 NEXT - 4 2000") == "7 RUN 60kg PLOW N2 U4"
     send_sigterm()
-    write_file("map", map_a)
-    write_file("tokens", tokens.replace("bob", "cy"))
+    write_file("map", one_road_map)
+    write_file("tokens", usual_tokens.replace("bob", "cy"))
     errors = refused_start()
     expect errors.contains("run 1 of ann") and errors.contains("run 7 of bob")
   })
@@ -646,7 +664,9 @@ test "after any edit, the server starts just if each driver would plow the same 
 
 // ## Refilling rather than driving far
 
-const map_b = """
+// A main road of 5 km leaves the depot. The only lanes that take under 300 kg are those of a 30 m
+// scrap, which is 80 km away.
+const far_scrap_map = """
   junction 1 0 0
   junction 2 5000 0
   junction 3 0 80000
@@ -658,22 +678,22 @@ const map_b = """
   """
 
 test "a truck refills for the main road beside it, and isn't sent 80 km for a scrap" {
-  after_snow_on(map_b, () => {
+  after_snow_on(far_scrap_map, () => {
     for _ in 0..2 { expect send("ann", "1 NEXT - 1 250") == "1 REFILL 1 300kg" }
     expect send("ann", "2 NEXT - 1 300") == "2 RUN 300kg PLOW E2"
   })
 }
 
 test "a truck that's sent to a depot and can load no more is given work, even after a restart" {
-  after_snow_on(map_b, () => {
+  after_snow_on(far_scrap_map, () => {
     expect send("ann", "1 NEXT - 2 250") == "1 REFILL 1 300kg DRIVE W1"
-    restart_with_map(map_b)
+    restart()
     expect send("ann", "2 NEXT - 1 250") == "2 RUN 2kg DRIVE N3 PLOW R4 U3"
   })
 }
 
 test "a REFILL exempts a truck only at a depot, and only for its next request" {
-  after_snow_on("{map_b}\ndepot 2\njunction 5 -9 0\nroad 1 5 main 6000", () => {
+  after_snow_on("{far_scrap_map}\ndepot 2\njunction 5 -9 0\nroad 1 5 main 6000", () => {
     for number in 1..=2 {
       expect send("ann", "{number} NEXT - 5 250") == "{number} REFILL 1 300kg DRIVE E1"
     }
@@ -684,14 +704,14 @@ test "a REFILL exempts a truck only at a depot, and only for its next request" {
 }
 
 test "a truck that's beside a scrap plows it" {
-  after_snow_on(map_b, () => {
+  after_snow_on(far_scrap_map, () => {
     expect send("ann", "1 NEXT - 3 250") == "1 RUN 2kg PLOW E4 U3"
   })
 }
 
 // ## Closed roads
 
-const two_roads = """
+const two_roads_map = """
   junction 1 0 0
   junction 2 2000 0
   junction 3 4000 0
@@ -700,11 +720,11 @@ const two_roads = """
   road 2 3 main 2000
   """
 
-const both_roads = "1 RUN 480kg PLOW E3 U1"
+const both_roads_run = "1 RUN 480kg PLOW E3 U1"
 
 fn with_ann_on_both_roads(scene: fn()) {
-  after_snow_on(two_roads, () => {
-    expect send("ann", "1 NEXT - 1 1000") == both_roads
+  after_snow_on(two_roads_map, () => {
+    expect send("ann", "1 NEXT - 1 1000") == both_roads_run
     scene()
   })
 }
@@ -716,7 +736,7 @@ test "a blocked truck is turned back, and its repeat closes nothing again" {
     expect send("bob", "1 NEXT - 1 1000") == "1 WAIT"
     expect send("bob", "2 NEXT - 3 1000") == "2 STRANDED"
 
-    restart_with_map(two_roads)
+    restart()
     expect send("office", "3 CLOSED") == "3 CLOSED 1 2-3"
     expect send("office", "4 OPEN 3 2") == "4 OK"
     expect send("ann", "2 BLOCKED 1 2 3 880") == "2 RUN 120kg PLOW W1"
@@ -748,7 +768,7 @@ test "a truck that's blocked on a road that's already closed still clears the la
 }
 
 test "a one-way road may be reported from its far end" {
-  after_snow_on("{two_roads}\noneway 3 1 main 4000", () => {
+  after_snow_on("{two_roads_map}\noneway 3 1 main 4000", () => {
     expect send("ann", "1 BLOCKED - 1 3 1000") == "1 RUN 480kg PLOW E3 U2 A1"
     expect send("office", "2 STATUS") == "2 LANES 0 waiting 4 held 1 closed RUN ann 1 0min"
     expect send("office", "3 CLOSED") == "3 CLOSED 1 1-3"
@@ -756,7 +776,7 @@ test "a one-way road may be reported from its far end" {
 }
 
 test "CLOSED 0 is a repeat of CLOSED, and doesn't show a road that was closed since" {
-  after_snow_on(two_roads, () => {
+  after_snow_on(two_roads_map, () => {
     expect send("office", "2 CLOSED") == "2 CLOSED 0"
     expect send("ann", "1 BLOCKED - 2 3 1000") == "1 RUN 240kg PLOW W1 U2"
     expect send("office", "2 CLOSED 0") == "2 CLOSED 0"
@@ -766,7 +786,7 @@ test "CLOSED 0 is a repeat of CLOSED, and doesn't show a road that was closed si
 }
 
 test "a truck that reports a side road on first passing it is still given the road ahead" {
-  after_snow_on("{two_roads}\njunction 4 2000 2000\nroad 2 4 main 2000", () => {
+  after_snow_on("{two_roads_map}\njunction 4 2000 2000\nroad 2 4 main 2000", () => {
     expect send("ann", "1 NEXT - 1 2000") == "1 RUN 720kg PLOW E3 U2 R4 U2 R1"
     expect send("ann", "2 BLOCKED 1 2 4 {each(1880, 1640)}") == "2 RUN 360kg PLOW E3 U1"
     expect send("office", "2 STATUS") == "2 LANES 0 waiting 3 held 2 closed RUN ann 2 0min"
@@ -774,15 +794,15 @@ test "a truck that reports a side road on first passing it is still given the ro
 }
 
 test "a truck that reports a road that's not in its run clears nothing" {
-  after_snow_on("{two_roads}\njunction 4 2000 2000\nroad 2 4 local 2000", () => {
-    expect send("ann", "1 NEXT - 1 480") == both_roads
+  after_snow_on("{two_roads_map}\njunction 4 2000 2000\nroad 2 4 local 2000", () => {
+    expect send("ann", "1 NEXT - 1 480") == both_roads_run
     expect send("ann", "2 BLOCKED 1 2 4 0") == "2 REFILL 1 200kg DRIVE W1"
     expect send("office", "2 STATUS") == "2 LANES 4 waiting 0 held 2 closed"
   })
 }
 
 test "a truck that's blocked where its run starts clears nothing" {
-  after_snow_on(two_roads, () => {
+  after_snow_on(two_roads_map, () => {
     expect send("ann", "1 NEXT - 2 1000") == "1 RUN 480kg PLOW W1 U3 U2"
     expect send("ann", "2 BLOCKED 1 2 3 1000") == "2 RUN 240kg PLOW W1 U2"
   })
@@ -792,10 +812,10 @@ test "a run that a BLOCKED got has to fit the map, and can be taken back" {
   with_ann_on_both_roads(() => {
     expect send("ann", "2 BLOCKED 1 2 3 880") == "2 RUN 120kg PLOW W1"
     send_sigterm()
-    write_file("map", two_roads.replace("1 2 main", "1 2 local"))
+    write_file("map", two_roads_map.replace("1 2 main", "1 2 local"))
     expect refused_start().contains("run 2 of ann")
 
-    write_file("map", two_roads)
+    write_file("map", two_roads_map)
     start([])
     expect send("office", "2 RELEASE ann 2") == "2 OK"
     expect send("ann", "2 BLOCKED 1 2 3 880") == "2 CANCELED"
@@ -803,10 +823,10 @@ test "a run that a BLOCKED got has to fit the map, and can be taken back" {
 }
 
 test "a truck that asks while another reports a road is sent over it only if it came first" {
-  after_snow_on(two_roads, () => {
+  after_snow_on(two_roads_map, () => {
     requests = [("ann", "1 BLOCKED - 2 3 1000"), ("bob", "1 NEXT - 1 1000")]
     replies = simulate(only: [], () => tasks.map(requests, ((sender, text)) => send(sender, text)))
-    expect replies == ["1 RUN 240kg PLOW W1 U2", "1 WAIT"] or replies == ["1 WAIT", both_roads]
+    expect replies == ["1 RUN 240kg PLOW W1 U2", "1 WAIT"] or replies == ["1 WAIT", both_roads_run]
     expect send("office", "2 CLOSED") == "2 CLOSED 1 2-3"
   })
 }
@@ -831,8 +851,8 @@ test "a closure takes back no run, and one that's finished is cleared whole" {
     expect send("office", "2 CLOSE 3 2") == "2 OK"
     expect send("office", "3 STATUS") == "3 LANES 0 waiting 4 held 2 closed RUN ann 1 0min"
 
-    restart_with_map(two_roads)
-    expect send("ann", "1 NEXT - 1 1000") == both_roads
+    restart()
+    expect send("ann", "1 NEXT - 1 1000") == both_roads_run
     expect send("ann", "2 PARK 1") == "2 OK"
     expect send("office", "4 OPEN 2 3") == "4 OK"
     expect send("office", "5 STATUS") == "5 LANES 0 waiting 0 held"
@@ -864,7 +884,7 @@ test "a closure is refused if there's no such road, or it's from the wrong role"
 }
 
 test "what's cut off isn't given out, and the office is shown what's closed, even after a restart" {
-  after_snow_on(two_roads, () => {
+  after_snow_on(two_roads_map, () => {
     expect send("office", "2 CLOSE 2 1") == "2 OK"
     expect send("ann", "1 NEXT - 1 1000") == "1 WAIT"
     expect send("bob", "1 NEXT - 2 0") == "1 STRANDED"
@@ -873,7 +893,7 @@ test "what's cut off isn't given out, and the office is shown what's closed, eve
     expect send("office", "5 CLOSE 1 2") == "5 OK"
     expect send("office", "6 CLOSED") == "6 CLOSED 2 1-2 2-3"
 
-    restart_with_map(two_roads)
+    restart()
     expect send("office", "6 CLOSED") == "6 CLOSED 2 1-2 2-3"
     expect send("office", "7 CLOSED 1") == "7 CLOSED 2 2-3"
     expect send("office", "8 CLOSED 5") == "8 CLOSED 2"
@@ -921,17 +941,17 @@ test "a truck isn't sent down a one-way road that it can't come back from" {
 }
 
 test "the server won't start with a closed road split, until that road is opened" {
-  split_map = two_roads.replace(
+  split_map = two_roads_map.replace(
     "road 2 3 main 2000",
     "junction 4 3000 0\nroad 2 4 main 1000\nroad 4 3 main 1000",
   )
-  after_snow_on(two_roads, () => {
+  after_snow_on(two_roads_map, () => {
     expect send("office", "2 CLOSE 2 3") == "2 OK"
-    if each(true, false) { send_sigterm() } else { power_loss() }
+    stop_either_way()
     write_file("map", split_map)
     expect refused_start().contains("closed road 2-3\n")
 
-    write_file("map", two_roads)
+    write_file("map", two_roads_map)
     start([])
     expect send("office", "3 OPEN 2 3") == "3 OK"
     restart_with_map(split_map)
@@ -942,13 +962,13 @@ test "the server won't start with a closed road split, until that road is opened
 test "a refused start names just the closed roads that are gone, along with the runs" {
   with_server(() => {
     expect send("office", "1 SNOW 20") == "1 OK"
-    expect send("ann", "1 NEXT - 1 2000") == main_road
+    expect send("ann", "1 NEXT - 1 2000") == main_road_run
     for other in [1, 3, 4] {
       expect send("office", "{other + 1} CLOSE 2 {other}") == "{other + 1} OK"
     }
 
     send_sigterm()
-    write_file("map", map_a)
+    write_file("map", one_road_map)
     errors = refused_start()
     expect ["road 2-3", "road 2-4", "run 1 of ann"].all(part => errors.contains(part))
     expect not errors.contains("1-2")
@@ -956,7 +976,7 @@ test "a refused start names just the closed roads that are gone, along with the 
 }
 
 test "a road stays closed whichever lanes an edit leaves it" {
-  ring = "{two_roads}\nroad 1 3 local 9000"
+  ring = "{two_roads_map}\nroad 1 3 local 9000"
   after_snow_on(ring, () => {
     expect send("office", "2 CLOSE 2 3") == "2 OK"
     restart_with_map(ring.replace("road 2 3", each("oneway 2 3", "oneway 3 2")))
@@ -969,7 +989,7 @@ test "a road stays closed whichever lanes an edit leaves it" {
 // ## The salt rate
 
 test "a rate is refused if it's malformed or from a truck" {
-  after_snow_on(two_roads, () => {
+  after_snow_on(two_roads_map, () => {
     for percent in ["24", "301", "150%", "-150", "+150", "150.0", "150 150", "9".repeat(30)] {
       expect send("office", "2 RATE {percent}") == "2 ERR syntax"
     }
@@ -980,9 +1000,9 @@ test "a rate is refused if it's malformed or from a truck" {
 }
 
 test "a rate outlasts a restart, and is replaced by the next" {
-  after_snow_on(two_roads, () => {
+  after_snow_on(two_roads_map, () => {
     expect send("office", "2 RATE 150") == "2 OK"
-    restart_with_map(two_roads)
+    restart()
     expect send("office", "3 RATE") == "3 RATE 150"
     expect send("office", "4 RATE 100") == "4 OK"
     expect send("ann", "1 NEXT - 1 1000") == "1 RUN 480kg PLOW E3 U1"
@@ -990,7 +1010,7 @@ test "a rate outlasts a restart, and is replaced by the next" {
 }
 
 test "a NEXT and a BLOCKED go by the rate, and their runs give it" {
-  after_snow_on(two_roads, () => {
+  after_snow_on(two_roads_map, () => {
     expect send("office", "2 RATE") == "2 RATE 100"
     expect send("office", "3 RATE 150") == "3 OK"
     expect send("office", "4 RATE") == "4 RATE 150"
@@ -1000,14 +1020,14 @@ test "a NEXT and a BLOCKED go by the rate, and their runs give it" {
 }
 
 test "salt goes further at a lighter rate" {
-  after_snow_on(two_roads, () => {
+  after_snow_on(two_roads_map, () => {
     expect send("office", "2 RATE 50") == "2 OK"
     expect send("ann", "1 NEXT - 1 240") == "1 RUN 240kg 50% PLOW E3 U1"
   })
 }
 
 test "at a heavier rate a truck refills sooner, and loads more" {
-  after_snow_on(two_roads, () => {
+  after_snow_on(two_roads_map, () => {
     expect send("office", "2 RATE 300") == "2 OK"
     expect send("ann", "1 NEXT - 2 300") == "1 REFILL 1 360kg DRIVE W1"
     expect send("ann", "2 NEXT - 1 360") == "2 RUN 360kg 300% PLOW E2"
@@ -1028,11 +1048,11 @@ test "a lane that no truck can salt stays waiting, until it's split" {
 }
 
 test "a truck refills below 200 kg at any rate" {
-  after_snow_on(two_roads, () => {
+  after_snow_on(two_roads_map, () => {
     expect send("office", "2 RATE 25") == "2 OK"
     expect send("ann", "1 NEXT - 2 199") == "1 REFILL 1 200kg DRIVE W1"
     expect send("office", "3 RATE 300") == "3 OK"
-    restart_with_map(two_roads.replace("main", "local"))
+    restart_with_map(two_roads_map.replace("main", "local"))
     expect send("ann", "2 NEXT - 1 200") == "2 RUN 180kg 300% PLOW E2"
   })
 }
@@ -1045,34 +1065,34 @@ test "each lane's salt is rounded up once" {
 }
 
 test "a held run keeps its rate, in a repeat and in the check at startup" {
-  (rate, reply) = each((100, both_roads), (150, "1 RUN 720kg 150% PLOW E3 U1"))
-  after_snow_on(two_roads, () => {
+  (rate, reply) = each((100, both_roads_run), (150, "1 RUN 720kg 150% PLOW E3 U1"))
+  after_snow_on(two_roads_map, () => {
     expect send("office", "2 RATE {rate}") == "2 OK"
     expect send("ann", "1 NEXT - 1 1000") == reply
     expect send("office", "3 RATE {rate * 2}") == "3 OK"
     expect send("ann", "1 NEXT - 1 1000") == reply
-    restart_with_map(two_roads)
+    restart()
     expect send("ann", "1 NEXT - 1 1000") == reply
 
     // Here the run would take the salt that it states only at the new rate.
     send_sigterm()
-    write_file("map", two_roads.replace("main", "local"))
+    write_file("map", two_roads_map.replace("main", "local"))
     expect refused_start().contains("run 1 of ann")
   })
 }
 
 test "a run that races with a RATE is wholly at one rate, and is repeated at it" {
-  after_snow_on(two_roads, () => {
+  after_snow_on(two_roads_map, () => {
     requests = [("office", "2 RATE 150"), ("ann", "1 NEXT - 1 1000")]
     replies = simulate(only: [], () => tasks.map(requests, ((sender, text)) => send(sender, text)))
-    expect replies == ["2 OK", both_roads] or replies == ["2 OK", "1 RUN 720kg 150% PLOW E3 U1"]
+    expect replies == ["2 OK", both_roads_run] or replies == ["2 OK", "1 RUN 720kg 150% PLOW E3 U1"]
     expect send("ann", "1 NEXT - 1 1000") == replies[1]
     expect send("ann", "2 NEXT - 1 1000") == "2 RUN 720kg 150% PLOW E3 U1"
   })
 }
 
 test "whatever fails, a rate that the office was told is set stays set" {
-  after_snow_on(two_roads, () => {
+  after_snow_on(two_roads_map, () => {
     replies = all_replies("office", simulate(() => send("office", "2 RATE 150")))
     expect replies.all(reply => reply == "2 OK" or reply == "2 ERR down")
     if not replies.has("2 OK") { expect send("office", "2 RATE 150") == "2 OK" }
@@ -1087,12 +1107,12 @@ test "whatever fails, a rate that the office was told is set stays set" {
 
 test "the server won't start with a road that's under half its straight line, and says where" {
   (text, line) = each(
-    (two_roads.replace("2 3 main 2000", "2 3 main 20"), 6),
-    (two_roads.replace("2 3 main 2000", "2 3 main 999"), 6),
-    (two_roads.replace("main 2000", "main 2"), 5),
-    ("{two_roads}\noneway 3 1 main 1999", 7),
+    (two_roads_map.replace("2 3 main 2000", "2 3 main 20"), 6),
+    (two_roads_map.replace("2 3 main 2000", "2 3 main 999"), 6),
+    (two_roads_map.replace("main 2000", "main 2"), 5),
+    ("{two_roads_map}\noneway 3 1 main 1999", 7),
   )
-  after_snow_on(two_roads, () => {
+  after_snow_on(two_roads_map, () => {
     send_sigterm()
     write_file("map", text)
     expect refused_start().contains("line {line}: ")
@@ -1100,15 +1120,14 @@ test "the server won't start with a road that's under half its straight line, an
 }
 
 test "a road may be just half as long as its straight line" {
-  after_snow_on(two_roads.replace("2 3 main 2000", "2 3 main 1000"), () => {
+  after_snow_on(two_roads_map.replace("2 3 main 2000", "2 3 main 1000"), () => {
     expect send("ann", "1 NEXT - 1 1000") == "1 RUN 360kg PLOW E3 U1"
   })
 }
 
 test "a side street that's split doesn't come before the main road" {
   main_only = "junction 1 0 0\njunction 2 5000 0\njunction 3 0 5000\ndepot 1\nroad 1 2 main 5000\n"
-  files: List<(Str, [u8])> = [("map", "{main_only}road 1 3 local 5000"), ("tokens", tokens)]
-  scenarios.run(main, settings: arguments.map(word => word[..]), files: files, () => {
+  with_server("{main_only}road 1 3 local 5000", () => {
     expect send("office", "1 SNOW 1000") == "1 OK"
     expect send("ann", "1 NEXT - 1 2000") == "1 RUN 600kg PLOW E2 U1"
     expect send("ann", "2 NEXT 1 1 2000") == "2 RUN 300kg PLOW N3 U1"
@@ -1131,7 +1150,7 @@ test "STATUS refuses a name that isn't a truck's, unless it holds a run" {
     expect send("office", "1 STATUS Ann") == "1 ERR stale 2"
 
     write_file("tokens", "office 1 secret-token-of-office\n")
-    restart_with_map(two_roads)
+    restart()
     expect send("office", "2 STATUS bob") == "2 LANES 0 waiting 4 held"
     expect send("office", "3 STATUS bob") == "3 ERR truck"
     expect send("office", "3 STATUS ann") == "3 LANES 0 waiting 4 held RUN ann 1 0min"
@@ -1147,7 +1166,7 @@ test "the server won't start with a token over 95 bytes, and says whose without 
   token = "secret-token-of-{name}"
   with_server(() => {
     send_sigterm()
-    write_file("tokens", tokens.replace(token, token.pad_end(size, 'x')))
+    write_file("tokens", usual_tokens.replace(token, token.pad_end(size, 'x')))
     errors = refused_start()
     expect errors.contains(" {name} ")
       and not errors.contains("secret")
@@ -1157,11 +1176,7 @@ test "the server won't start with a token over 95 bytes, and says whose without 
 
 test "a token of 95 bytes leaves room for the longest request" {
   (name, truck, office) = ("a".repeat(32), "t".repeat(95), "o".repeat(95))
-  files: List<(Str, [u8])> = [
-    ("map", two_roads),
-    ("tokens", "{name} 0 {truck}\noffice 1 {office}\n"),
-  ]
-  scenarios.run(main, settings: arguments.map(word => word[..]), files: files, () => {
+  with_server(two_roads_map, tokens: "{name} 0 {truck}\noffice 1 {office}\n", () => {
     expect send_bytes("office", "{office} 1 SNOW 40") == "1 OK"
     expect send_bytes("truck", "{truck} 9999999999 NEXT - 1 1000")
       == "9999999999 RUN 480kg PLOW E3 U1"
@@ -1173,8 +1188,8 @@ test "a token of 95 bytes leaves room for the longest request" {
 test "a token may be given by its hash" {
   hash = "sha256:b5c6607a3cc1a8bfc2aa5d4105433b851a2080196c2632bcaf1439148b4bdd82"
   with_server(() => {
-    write_file("tokens", "{tokens}cy 0 {hash}\n")
-    restart_with_map(map)
+    write_file("tokens", "{usual_tokens}cy 0 {hash}\n")
+    restart()
     expect send("cy", "1 PARK -") == "1 OK"
   })
 }
@@ -1207,9 +1222,9 @@ test "the server starts just if every request can be sent with every token that 
   fields = ["cy", if line.is_office { "1" } else { "0" }, token].join(line.layout.between)
   mark = if line.is_comment { "#" } else { "" }
   added = "{line.layout.before}{mark}{fields}{line.layout.after}"
-  text = if is_first { "\u{feff}{added}{tokens}" } else { "{tokens}{added.trim_end()}" }
+  text = if is_first { "\u{feff}{added}{usual_tokens}" } else { "{usual_tokens}{added.trim_end()}" }
   requests = longest_commands.map(command => "{token} 9999999999 {command}\r\n")
-  scenarios.run(main, autostart: false, files: [("map", map), ("tokens", text)], () => {
+  with_server(tokens: text, started: false, () => {
     process = start_command(arguments.join(" "))
     if process.wait_for_exit(1s) is some(code) {
       expect code == 2 and not line.is_comment and requests.any(request => request.size > 160)
