@@ -1,40 +1,33 @@
-// These tests run the real main on a simulated network, disk and clock.
+// The steps that the tests in scenes/ share. A scene runs the real main on a simulated network,
+// disk and clock.
 import tasks
 import server/scenarios {
-  checkpoint, count_files_containing, power_loss, run_command, send_sigterm, set_disk_fault, start,
-  start_command, stored_rows, udp_connect_to, wait, write_bytes, write_file,
+  checkpoint, power_loss, run_command, send_sigterm, set_disk_fault, start, start_command,
+  stored_rows, udp_connect_to, wait, write_bytes, write_file,
 }
 import ./towns { Corner, Driver, MapEdit, Street, Town }
+import ./scenes/sample_maps {
+  both_roads_run, main_road_run, one_road_map, one_road_run, side_road_run, t_junction_map,
+  two_roads_map,
+}
 
 with scenarios
 
-const arguments: List<Text> = [
+pub const arguments: List<Text> = [
   "--listen", "127.0.0.1:8090", "--map", "map", "--tokens", "tokens", "--data", "data",
 ]
 
-const usual_tokens = """
+pub const usual_tokens = """
   ann 0 secret-token-of-ann
   bob 0 secret-token-of-bob
   office 1 secret-token-of-office
 
   """
 
-//   1 ==== 2 ==== 3     The main road is doubled, and the depot is at 1.
-//          |
-//          4
-const t_junction_map = """
-  junction 1 0 0
-  junction 2 1000 0
-  junction 3 2000 0
-  junction 4 1000 -1000
-  depot 1
-  road 1 2 main 1000
-  road 2 3 main 1000
-  road 2 4 local 1000
-  """
+// ## Starting a scene
 
 // Plays a scene on fresh data. If the server isn't `started`, the scene runs the command itself.
-fn with_server(
+pub fn with_server(
   map: Str = t_junction_map,
   tokens: Str = usual_tokens,
   started: Bool = true,
@@ -49,22 +42,71 @@ fn with_server(
   )
 }
 
-fn after_snow_on(map: Str, scene: fn()) {
+pub fn after_snow_on(map: Str, scene: fn()) {
   with_server(map, () => {
     expect send("office", "1 SNOW 40") == "1 OK"
     scene()
   })
 }
 
+pub fn with_ann_on_both_roads(scene: fn()) {
+  after_snow_on(two_roads_map, () => {
+    expect send("ann", "1 NEXT - 1 1000") == both_roads_run
+    scene()
+  })
+}
+
+// ## Sending requests
+
 // Returns the reply, which is empty if there wasn't one.
-fn send_bytes(radio: Str, datagram: [u8]) -> Text {
+pub fn send_bytes(radio: Str, datagram: [u8]) -> Text {
   udp_connect_to(radio, 8090)
   write_bytes(radio, datagram, 10s).bytes().utf8_lossy().trim_end()
 }
 
-fn send(sender: Str, request: Str) -> Text {
+pub fn send(sender: Str, request: Str) -> Text {
   send_bytes(sender, "secret-token-of-{sender} {request}")
 }
+
+// The network may repeat a request, and each copy is answered. Returns the first reply, if there
+// was one, and all that follow it, so that none is taken for the reply to a later request.
+pub fn all_replies(sender: Str, first: Str) -> List<Text> {
+  var replies: List<Text> = if first.is_empty() { [] } else { [first] }
+  loop {
+    reply = send_bytes(sender, [])
+    if reply.is_empty() { return replies }
+    replies.push(reply)
+  }
+}
+
+// ## Stopping and starting again
+
+// A test that calls this runs once for each way of stopping.
+pub fn stop_either_way() {
+  if each(true, false) { send_sigterm() } else { power_loss() }
+}
+
+pub fn restart() {
+  stop_either_way()
+  start([])
+}
+
+pub fn restart_with_map(map: Str) {
+  stop_either_way()
+  write_file("map", map)
+  start([])
+}
+
+// Expects the stopped server to refuse a start and leave its data alone. Returns its errors.
+pub fn refused_start() -> Text {
+  saved = stored_rows()
+  process = start_command(arguments.join(" "))
+  expect process.wait_for_exit(10s) == 2
+  expect process.stdout().is_empty() and stored_rows() == saved
+  process.stderr()
+}
+
+// ## Requests
 
 test "only the latest request can be repeated, even after a power failure" {
   with_server(() => {
@@ -119,107 +161,12 @@ test "a stranger, or a datagram that isn't a request, gets no reply" {
   })
 }
 
-test "a token that's nearly right gets no reply, and no token is saved or sent back" {
-  with_server(() => {
-    for token in [
-      "secret-token-of-offic", "secret-token-of-office2", "SECRET-TOKEN-OF-OFFICE", "office",
-    ] {
-      expect send_bytes("mallory", "{token} 1 SNOW 20") == ""
-    }
-
-    expect send("office", "1 SNOW 20") == "1 OK"
-    expect send("ann", "1 NEXT - 1 2000") == main_road_run
-    expect send("office", "2 STATUS") == "2 LANES 2 waiting 4 held RUN ann 1 0min"
-    send_sigterm()
-
-    // That's the file of tokens itself.
-    expect count_files_containing("secret-token") == 1
-  })
-}
-
 test "a shutdown is prompt and clean" {
   with_server(() => {
     expect send("office", "1 SNOW 20") == "1 OK"
     since = checkpoint()
     send_sigterm()
     expect since.exit_codes() == [0] and checkpoint().at - since.at < 1000
-  })
-}
-
-test "the server doesn't start with a name that's too long or has no single role" {
-  lines = each(
-    "ann 2 secret-token-of-ann\n",
-    "ann 0 secret-token-of-ann\nann 1 another-token-of-ann\n",
-    "{"a".repeat(33)} 0 secret-token-of-ann\n",
-  )
-  with_server(tokens: lines, started: false, () => {
-    expect run_command(arguments.join(" ")).exit_code == 2
-  })
-}
-
-test "the server doesn't start with a name on two lines, and says which without a token" {
-  added = each("0 another-token-of-ann", "1 another-token-of-ann", "0 secret-token-of-ann")
-  with_server(() => {
-    expect send("office", "1 SNOW 40") == "1 OK"
-    send_sigterm()
-    write_file("tokens", "{usual_tokens}ann {added}\n")
-    errors = refused_start()
-    expect errors.contains("ann") and not errors.contains("token-of")
-  })
-}
-
-test "a token that's repeated where a name should be isn't shown" {
-  line = each("secret-token-of-cy\n", "secret-token-of-cy cy 0\n")
-  with_server(() => {
-    send_sigterm()
-    write_file("tokens", "{usual_tokens}{line}{line}")
-    expect not refused_start().contains("token-of")
-  })
-}
-
-type Name = ann | anna | bob
-
-table Layout | before: Str | between: Str | after: Str {
-  plain      | ""          | " "          | "\n"
-  padded     | " \t"       | "  "         | " \n\n"
-  tabbed     | ""          | "\t"         | "\r\n"
-}
-
-data TokenLine { name: Name, is_office: Bool, layout: Layout, is_comment: Bool }
-type TokenLines = List<TokenLine> where 1 <= it.size <= 6
-
-test "however the tokens file is laid out, it's refused just if it repeats a name" (
-  lines: TokenLines,
-  has_byte_order_mark: Bool,
-) {
-  var text = if has_byte_order_mark { "\u{feff}" } else { "" }
-  for at, line in lines {
-    fields = ["{line.name}", if line.is_office { "1" } else { "0" }, "secret-token-number-{at}"]
-    mark = if line.is_comment { "#" } else { "" }
-    text.add("{line.layout.before}{mark}{fields.join(line.layout.between)}{line.layout.after}")
-  }
-
-  repeated =
-    Name.all.filter(name => lines.count(line => line.name == name and not line.is_comment) > 1)
-  with_server(tokens: text, started: false, () => {
-    process = start_command(arguments.join(" "))
-    if repeated.is_empty() {
-      expect process.wait_for_exit(1s) is none and process.stdout().starts_with("listening")
-    } else {
-      expect process.wait_for_exit(1s) == 2
-      expect repeated.any(name => process.stderr().contains("the name {name} "))
-    }
-
-    expect not process.stderr().contains("secret-token")
-  })
-}
-
-test "a name may have 32 bytes" {
-  name = "a".repeat(32)
-  with_server(tokens: "{usual_tokens}{name} 0 secret-token-of-long\n", () => {
-    expect send("office", "1 SNOW 20") == "1 OK"
-    expect send("long", "1 NEXT - 1 2000") == main_road_run
-    expect send("office", "2 STATUS") == "2 LANES 2 waiting 4 held RUN {name} 1 0min"
   })
 }
 
@@ -266,9 +213,6 @@ test "a sender that floods the server is ignored for a while, and the others are
 }
 
 // ## Races and failures
-
-const main_road_run = "1 RUN 240kg PLOW E3 U1"
-const side_road_run = "1 RUN 60kg DRIVE E2 PLOW R4 U2"
 
 test "trucks that ask at once get different lanes, and copies of a request get the same ones" {
   with_server(() => {
@@ -352,17 +296,6 @@ test "whatever a sender sends at once, only two requests are taken on, and other
   })
 }
 
-// The network may repeat a request, and each copy is answered. Returns the first reply, if there
-// was one, and all that follow it, so that none is taken for the reply to a later request.
-fn all_replies(sender: Str, first: Str) -> List<Text> {
-  var replies: List<Text> = if first.is_empty() { [] } else { [first] }
-  loop {
-    reply = send_bytes(sender, [])
-    if reply.is_empty() { return replies }
-    replies.push(reply)
-  }
-}
-
 fn expect_that_ann_keeps_her_run(first: Str) {
   replies = all_replies("ann", first)
   other = send("bob", "1 NEXT - 1 2000")
@@ -420,22 +353,6 @@ test "whatever fails, a run that the office was told it took back stays taken ba
 }
 
 // ## Editing the map
-
-// A test that calls this runs once for each way of stopping.
-fn stop_either_way() {
-  if each(true, false) { send_sigterm() } else { power_loss() }
-}
-
-fn restart() {
-  stop_either_way()
-  start([])
-}
-
-fn restart_with_map(map: Str) {
-  stop_either_way()
-  write_file("map", map)
-  start([])
-}
 
 // The lines are in another order, every road has another length or priority, and 3 to 5 is new.
 // The lanes of `main_road_run` still take 240 kg between them.
@@ -517,24 +434,6 @@ test "a held road can leave the map once its run is finished" {
     restart_with_map(t_junction_map)
     expect send("bob", "1 NEXT - 1 2000") == "1 WAIT"
   })
-}
-
-const one_road_map = """
-  junction 1 0 0
-  junction 2 2000 0
-  depot 1
-  road 1 2 main 2000
-  """
-
-const one_road_run = "1 RUN 240kg PLOW E2 U1"
-
-// Expects the stopped server to refuse a start and leave its data alone. Returns its errors.
-fn refused_start() -> Text {
-  saved = stored_rows()
-  process = start_command(arguments.join(" "))
-  expect process.wait_for_exit(10s) == 2
-  expect process.stdout().is_empty() and stored_rows() == saved
-  process.stderr()
 }
 
 test "the server won't start with a held road split, until that run is taken back" {
@@ -710,24 +609,6 @@ test "a truck that's beside a scrap plows it" {
 }
 
 // ## Closed roads
-
-const two_roads_map = """
-  junction 1 0 0
-  junction 2 2000 0
-  junction 3 4000 0
-  depot 1
-  road 1 2 main 2000
-  road 2 3 main 2000
-  """
-
-const both_roads_run = "1 RUN 480kg PLOW E3 U1"
-
-fn with_ann_on_both_roads(scene: fn()) {
-  after_snow_on(two_roads_map, () => {
-    expect send("ann", "1 NEXT - 1 1000") == both_roads_run
-    scene()
-  })
-}
 
 test "a blocked truck is turned back, and its repeat closes nothing again" {
   with_ann_on_both_roads(() => {
@@ -1157,80 +1038,5 @@ test "STATUS refuses a name that isn't a truck's, unless it holds a run" {
     expect send("office", "4 RELEASE ann 1") == "4 OK"
     expect send("office", "5 STATUS ann") == "5 ERR truck"
     expect send("office", "5 RELEASE Ann 1") == "5 ERR unheld"
-  })
-}
-
-test "the server won't start with a token over 95 bytes, and says whose without a token" {
-  name = each("ann", "office")
-  size = each(96, 128, 5000)
-  token = "secret-token-of-{name}"
-  with_server(() => {
-    send_sigterm()
-    write_file("tokens", usual_tokens.replace(token, token.pad_end(size, 'x')))
-    errors = refused_start()
-    expect errors.contains(" {name} ")
-      and not errors.contains("secret")
-      and not errors.contains("xx")
-  })
-}
-
-test "a token of 95 bytes leaves room for the longest request" {
-  (name, truck, office) = ("a".repeat(32), "t".repeat(95), "o".repeat(95))
-  with_server(two_roads_map, tokens: "{name} 0 {truck}\noffice 1 {office}\n", () => {
-    expect send_bytes("office", "{office} 1 SNOW 40") == "1 OK"
-    expect send_bytes("truck", "{truck} 9999999999 NEXT - 1 1000")
-      == "9999999999 RUN 480kg PLOW E3 U1"
-    release = "{office} 9999999999 RELEASE {name} 9999999999\r\n"
-    expect release.size == 160 and send_bytes("office", release) == "9999999999 OK"
-  })
-}
-
-test "a token may be given by its hash" {
-  hash = "sha256:b5c6607a3cc1a8bfc2aa5d4105433b851a2080196c2632bcaf1439148b4bdd82"
-  with_server(() => {
-    write_file("tokens", "{usual_tokens}cy 0 {hash}\n")
-    restart()
-    expect send("cy", "1 PARK -") == "1 OK"
-  })
-}
-
-// The longest that each command can be, with single spaces and no leading zeros.
-const longest_commands: List<Text> = [
-  "NEXT 9999999999 99999 99999",
-  "BLOCKED 9999999999 99998 99999 99999",
-  "PARK 9999999999",
-  "SNOW 1000",
-  "STATUS {"a".repeat(32)}",
-  "RELEASE {"a".repeat(32)} 9999999999",
-  "CLOSE 99998 99999",
-  "OPEN 99998 99999",
-  "CLOSED 999999",
-  "RATE 300",
-]
-
-type TokenSize = Int where 16 <= it <= 200
-
-test "the server starts just if every request can be sent with every token that it's given" (
-  drawn: TokenSize,
-  line: TokenLine,
-  is_first: Bool,
-  has_accents: Bool,
-) {
-  size = each(Int(drawn), 95, 96)
-  start = if has_accents { "secret{"é".repeat(5)}" } else { "secret" }
-  token = start + "x".repeat(size - start.size)
-  fields = ["cy", if line.is_office { "1" } else { "0" }, token].join(line.layout.between)
-  mark = if line.is_comment { "#" } else { "" }
-  added = "{line.layout.before}{mark}{fields}{line.layout.after}"
-  text = if is_first { "\u{feff}{added}{usual_tokens}" } else { "{usual_tokens}{added.trim_end()}" }
-  requests = longest_commands.map(command => "{token} 9999999999 {command}\r\n")
-  with_server(tokens: text, started: false, () => {
-    process = start_command(arguments.join(" "))
-    if process.wait_for_exit(1s) is some(code) {
-      expect code == 2 and not line.is_comment and requests.any(request => request.size > 160)
-      expect process.stderr().contains(" cy ") and not process.stderr().contains("secret")
-    } else if not line.is_comment {
-      for request in requests { expect send_bytes("cy", request).starts_with("9999999999 ") }
-    }
   })
 }
