@@ -3,21 +3,32 @@
 // Routes and distances go by `open`, which is the county without its closed roads. Legs go by the
 // whole `county`, since a closed road is still there to see.
 import ./county {
-  County, JunctionId, Lane, LaneId, SaltRate, lane_within_reach_leads_to_depot, goal_leads_to_depot,
+  County, JunctionId, Lane, LaneId, lane_within_reach_leads_to_depot, goal_leads_to_depot,
   nearer_to_depot_has_way,
 }
 import ./directions { Directions }
-import ./messages { Answer, Report, Run }
+import ./messages { Answer, Run }
 import ./need { Reading }
-import ./planner { Needs }
+import ./planner { Supply }
 
 // With fewer kilograms than this, a truck could only be sent after scraps.
 const reserve_salt = 200
 
+// A truck that asks for work. Its supply has only the lanes that are within its reach.
+pub data Truck {
+  position: JunctionId,
+  supply: Supply,
+  // The lane that it's already on its way to.
+  goal: LaneId? = none,
+  // It was sent to a depot and is now at one, so it may hold no more.
+  has_refilled: Bool = false,
+}
+
 // Whether a truck with this much salt would be given work, if there is any.
-spec fn is_enough(load: Int, open: County, needs: Needs, rate: SaltRate) -> Bool {
+spec fn is_enough(load: Int, open: County, supply: Supply) -> Bool {
   load >= 200
-    and (needs.is_empty() or open.lanes.any(lane => needs.has(lane.id) and lane.salt(rate) <= load))
+    and (supply.needs.is_empty()
+      or open.lanes.any(lane => supply.needs.has(lane.id) and lane.salt(supply.rate) <= load))
 }
 
 // Whether the truck can't salt this waiting lane, but it's nearer by way of the depot than every
@@ -26,13 +37,12 @@ pub spec fn is_worth_a_refill(
   lane: Lane,
   depot: JunctionId,
   open: County,
-  needs: Needs,
-  report: Report,
-  rate: SaltRate,
+  position: JunctionId,
+  supply: Supply,
 ) -> Bool {
-  needs.has(lane.id) and lane.salt(rate) > report.salt and every other in open.lanes {
-    if needs.has(other.id) and other.salt(rate) <= report.salt {
-      open.is_nearer_via(report.position, depot, lane.id.from, other.id.from)
+  supply.needs.has(lane.id) and not supply.covers(lane) and every other in open.lanes {
+    if supply.covers(other) {
+      open.is_nearer_via(position, depot, lane.id.from, other.id.from)
     }
   }
 }
@@ -41,92 +51,77 @@ spec fn is_least_load(
   load: Int,
   depot: JunctionId,
   open: County,
-  needs: Needs,
-  report: Report,
-  rate: SaltRate,
+  position: JunctionId,
+  supply: Supply,
 ) -> Bool {
   (any lane in open.lanes {
-    is_worth_a_refill(lane, depot, open, needs, report, rate) and lane.salt(rate) == load
+    is_worth_a_refill(lane, depot, open, position, supply) and lane.salt(supply.rate) == load
   })
     and every lane in open.lanes {
-      if is_worth_a_refill(lane, depot, open, needs, report, rate) { lane.salt(rate) >= load }
+      if is_worth_a_refill(lane, depot, open, position, supply) { lane.salt(supply.rate) >= load }
     }
 }
 
-spec fn needs_no_refill(open: County, needs: Needs, report: Report, rate: SaltRate) -> Bool {
-  (every lane in open.lanes { not needs.has(lane.id) or lane.salt(rate) <= report.salt })
+spec fn needs_no_refill(open: County, position: JunctionId, supply: Supply) -> Bool {
+  (every lane in open.lanes { not supply.needs.has(lane.id) or supply.covers(lane) })
     or any depot in open.depots {
-      open.is_nearest_depot(depot, report.position) and every lane in open.lanes {
-        not is_worth_a_refill(lane, depot, open, needs, report, rate)
-      }
+      open.is_nearest_depot(depot, position)
+        and every lane in open.lanes { not is_worth_a_refill(lane, depot, open, position, supply) }
     }
 }
 
-// `needs` has only lanes within the truck's reach. `goal` is the lane that it's already on its way
-// to, if any. A truck that `has_refilled` was sent to a depot and is now at one, so it may hold no
-// more.
-pub fn next_move(
-  county: County,
-  open: County,
-  needs: Needs,
-  report: Report,
-  rate: SaltRate,
-  goal: LaneId?,
-  has_refilled: Bool,
-  now: Reading,
-) -> Answer {
-  require county.has_junction(report.position)
+pub fn next_move(county: County, open: County, truck: Truck, now: Reading) -> Answer {
+  require county.has_junction(truck.position)
   proved require every lane in open.lanes { county.lanes.has(lane) }
-  proved require every id, _ in needs {
-    open.lanes.any(lane => lane.id == id) and open.is_within_reach(id, report.position)
+  proved require every id, _ in truck.supply.needs {
+    open.lanes.any(lane => lane.id == id) and open.is_within_reach(id, truck.position)
   }
 
-  claim (result is :stranded) == not open.has_way_to_depot(report.position)
-  claim result.is_safe(county, open, report.position)
+  claim (result is :stranded) == not open.has_way_to_depot(truck.position)
+  claim result.is_safe(county, open, truck.position)
   claim if result is :run(run) {
-    planner.is_allowed(run.lanes, open, needs, report.salt, rate)
-      and run.salt == run.lanes.sum(lane => lane.salt(rate))
-      and run.rate == rate
+    planner.is_allowed(run.lanes, open, truck.supply)
+      and run.salt == run.lanes.sum(lane => lane.salt(truck.supply.rate))
+      and run.rate == truck.supply.rate
       and run.issued == now
-      and run.is_connected(report.position)
-      and run.is_described(county, report.position)
+      and run.is_connected(truck.position)
+      and run.is_described(county, truck.position)
   }
 
   // A truck isn't left idle while there's a lane that it could plow.
-  spec can_work = report.salt >= 200
-    and open.lanes.any(lane => needs.has(lane.id) and lane.salt(rate) <= report.salt)
+  spec can_work = truck.supply.salt >= 200 and open.lanes.any(lane => truck.supply.covers(lane))
 
   claim match result {
     :run(_) => can_work
-    :drive_toward(toward, _) =>
-      can_work and planner.can_keep_to(toward, open, needs, report.salt, rate)
-    :refill(_, load, _) => load > report.salt and is_enough(load, open, needs, rate)
-    :wait => report.salt >= 200 and needs.is_empty()
-    :stranded => needs.is_empty()
+    :drive_toward(toward, _) => can_work and planner.can_keep_to(toward, open, truck.supply)
+    :refill(_, load, _) => load > truck.supply.salt and is_enough(load, open, truck.supply)
+    :wait => truck.supply.salt >= 200 and truck.supply.needs.is_empty()
+    :stranded => truck.supply.needs.is_empty()
     else => false
   }
 
   // Such a truck refills just if a lane is worth that and it isn't exempt, and for the least load.
-  spec is_exempt = has_refilled or planner.can_keep_to(goal, open, needs, report.salt, rate)
+  spec keeps_goal = planner.can_keep_to(truck.goal, open, truck.supply)
+  spec is_exempt = truck.has_refilled or keeps_goal
 
   claim if can_work and result is :refill(depot, load, _) {
-    not is_exempt and is_least_load(load, depot, open, needs, report, rate)
+    not is_exempt and is_least_load(load, depot, open, truck.position, truck.supply)
   }
 
   claim if can_work and result is not :refill(_, _, _) {
-    is_exempt or needs_no_refill(open, needs, report, rate)
+    is_exempt or needs_no_refill(open, truck.position, truck.supply)
   }
 
-  claim if report.salt >= 200 and needs.is_empty() { result is :wait | :stranded }
-  claim result.makes_headway(county, open, report.position) and result.is_short()
-  claim if result is :drive_toward(toward, _)
-      and planner.can_keep_to(goal, open, needs, report.salt, rate) {
-    toward == goal
+  claim if truck.supply.salt >= 200 and truck.supply.needs.is_empty() {
+    result is :wait | :stranded
   }
 
-  Report { position, salt, .. } = report
+  claim result.makes_headway(county, open, truck.position) and result.is_short()
+  claim if result is :drive_toward(toward, _) and keeps_goal { toward == truck.goal }
+
+  Truck { position, supply, goal, has_refilled } = truck
   prove every lane in open.lanes {
-    if needs.has(lane.id) {
+    if supply.needs.has(lane.id) {
       open.has_way_to_depot(lane.id.from) and open.has_way_to_depot(position)
     }
   } by {
@@ -134,17 +129,16 @@ pub fn next_move(
   }
 
   if not open.can_return_from(position) { return :stranded }
-  if salt < reserve_salt { return refill(county, open, position, needs, rate) }
-  if needs.is_empty() { return :wait }
+  if supply.salt < reserve_salt { return refill(county, open, position, supply) }
+  if supply.needs.is_empty() { return :wait }
 
-  is_on_its_way =
-    open.lanes.any(lane => lane.id == goal and needs.has(lane.id) and lane.salt(rate) <= salt)
+  is_on_its_way = open.lanes.any(lane => lane.id == goal and supply.can_salt(lane))
   if not has_refilled and not is_on_its_way {
-    if refill_for_nearer_work(county, open, needs, report, rate) is some(answer) { return answer }
+    if refill_for_nearer_work(county, open, position, supply) is some(answer) { return answer }
   }
 
-  plan = planner.plan(open, position, needs, salt, rate, goal)
-    else return refill(county, open, position, needs, rate)
+  plan =
+    planner.plan(open, position, supply, goal) else return refill(county, open, position, supply)
 
   // The run is only what the driver is told to plow.
   Directions { drive, plow, plowed } = directions.describe(county, plan.approach, plan.stretch)
@@ -157,31 +151,28 @@ pub fn next_move(
     drive,
     plow,
     lanes: plowed,
-    salt: plowed.sum(lane => lane.salt(rate)),
+    salt: plowed.sum(lane => lane.salt(supply.rate)),
     issued: now,
-    rate,
+    rate: supply.rate,
   })
 }
 
 // Says how much salt it takes to get a run, or a driver could be sent back again and again.
-fn refill(
-  county: County,
-  open: County,
-  position: JunctionId,
-  needs: Needs,
-  rate: SaltRate,
-) -> Answer {
+fn refill(county: County, open: County, position: JunctionId, supply: Supply) -> Answer {
   proved require every lane in open.lanes { county.lanes.has(lane) }
   claim result.makes_headway(county, open, position) and result.is_short()
   claim result is :refill(_, load, _)
     and load >= 200
-    and if any lane in open.lanes { needs.has(lane.id) } {
-      any lane in open.lanes { needs.has(lane.id) and load == max(lane.salt(rate), 200) }
+    and if any lane in open.lanes { supply.needs.has(lane.id) } {
+      any lane in open.lanes {
+        supply.needs.has(lane.id) and load == max(lane.salt(supply.rate), 200)
+      }
     }
 
   claim if open.has_way_to_depot(position) { result.is_safe(county, open, position) }
 
-  least = open.lanes.filter(lane => needs.has(lane.id)).map(lane => lane.salt(rate)).min()
+  least =
+    open.lanes.filter(lane => supply.needs.has(lane.id)).map(lane => lane.salt(supply.rate)).min()
   (depot, way) = open.ways_from(position).to_nearest_depot()
   drive = directions.describe(county, way, []).drive
   proof nearer_to_depot_has_way(open, position)
@@ -192,36 +183,36 @@ fn refill(
 fn refill_for_nearer_work(
   county: County,
   open: County,
-  needs: Needs,
-  report: Report,
-  rate: SaltRate,
+  position: JunctionId,
+  supply: Supply,
 ) -> Answer? {
   proved require every lane in open.lanes { county.lanes.has(lane) }
   claim if result is some(answer) {
-    answer.makes_headway(county, open, report.position) and answer.is_short()
+    answer.makes_headway(county, open, position) and answer.is_short()
   }
 
-  claim if result is some(answer) and open.has_way_to_depot(report.position) {
-    answer.is_safe(county, open, report.position)
+  claim if result is some(answer) and open.has_way_to_depot(position) {
+    answer.is_safe(county, open, position)
   }
 
   claim match result {
-    some(:refill(depot, load, _)) => is_least_load(load, depot, open, needs, report, rate)
+    some(:refill(depot, load, _)) => is_least_load(load, depot, open, position, supply)
     some(_) => false
-    none => needs_no_refill(open, needs, report, rate)
+    none => needs_no_refill(open, position, supply)
   }
 
-  heavy = open.lanes.filter(lane => lane.salt(rate) > report.salt and needs.has(lane.id))
+  heavy =
+    open.lanes.filter(lane => lane.salt(supply.rate) > supply.salt and supply.needs.has(lane.id))
   if heavy.is_empty() { return none }
-  light = open.lanes.filter(lane => lane.salt(rate) <= report.salt and needs.has(lane.id))
-  ways = open.ways_from(report.position)
+  light = open.lanes.filter(lane => supply.can_salt(lane))
+  ways = open.ways_from(position)
   (depot, way) = ways.to_nearest_depot()
   nearer = ways.nearer_via(depot, heavy, light)
   prove every lane in open.lanes {
-    nearer.has(lane) == is_worth_a_refill(lane, depot, open, needs, report, rate)
+    nearer.has(lane) == is_worth_a_refill(lane, depot, open, position, supply)
   }
 
-  proof nearer_to_depot_has_way(open, report.position)
-  load = (try nearer.min_by(lane => lane.salt(rate))).salt(rate)
+  proof nearer_to_depot_has_way(open, position)
+  load = (try nearer.min_by(lane => lane.salt(supply.rate))).salt(supply.rate)
   :refill(depot: depot, salt: load, drive: directions.describe(county, way, []).drive)
 }

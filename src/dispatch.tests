@@ -32,8 +32,8 @@ fn answer(map: Str, position: JunctionId, salt: Kilograms, has_snow: fn(Int) -> 
   county = map_file.parse(map)
   needs = Map.of(county.lanes.filter(lane => has_snow(lane.id.from)), lane => (lane.id, 1.0))
   now = Reading { at: Moment.epoch(), snowfall: 1 }
-  report = Report { finished: none, position, salt }
-  protocol.answer_text(next_move(county, county, needs, report, 100, none, false, now))
+  truck = Truck { position, supply: Supply { needs, salt, rate: 100 } }
+  protocol.answer_text(next_move(county, open: county, truck: truck, now: now))
 }
 
 test "a truck that can't salt any lane goes to the nearest depot, and is told how much to load" {

@@ -2,11 +2,30 @@
 //
 // It tries the most promising first lanes, and grows a few stretches from each, a lane at a time.
 // So it finds a good run quickly, but not always the best one.
+//
+// It sees only `open`, which is the county without its closed roads.
 import ./county { County, JunctionId, Lane, LaneId, SaltRate, Ways, end_of, is_unbroken }
 import ./directions { Turn }
+import ./messages { Kilograms }
 
 // The lanes that may be given out, each with how badly a meter of it needs plowing.
 pub type Needs = Map<LaneId, F64>
+
+// What a truck's run has to be made of: the lanes that are waiting for it, and the kilograms of
+// salt that it has to spread at this rate.
+pub data Supply { needs: read Needs, salt: Kilograms, rate: SaltRate }
+
+// Whether the lane is waiting, and the truck has the salt for it.
+pub fn Supply.can_salt(self, lane: Lane) -> Bool {
+  claim result == @covers(lane)
+
+  @needs.has(lane.id) and lane.salt(@rate) <= @salt
+}
+
+// The same for claims, which is written out so that a slip in the code can't change them.
+pub spec fn Supply.covers(self, lane: Lane) -> Bool {
+  @needs.has(lane.id) and lane.salt(@rate) <= @salt
+}
 
 // Drive `approach` with the blade up, and then plow `stretch`, which was grown from the lane
 // `goal`.
@@ -35,22 +54,13 @@ const promising_starts = 24
 const nearby_starts = 8
 const beam_width = 6
 
-// What a stretch has to be made of.
-type Supply { needs: read Needs, salt: Int, rate: SaltRate }
-
 // `cost` is in meters, and includes getting there.
 data Stretch { lanes: List<Lane> = [], salt: Int = 0, meters: Int = 0, cost: Int, benefit: F64 = 0 }
 
-// Every lane is one of the county's that may be given out, and the salt covers them all.
-pub spec fn is_allowed(
-  lanes: [Lane],
-  county: County,
-  needs: Needs,
-  salt: Int,
-  rate: SaltRate,
-) -> Bool {
-  lanes.sum(lane => lane.salt(rate)) <= salt
-    and every lane in lanes { county.lanes.has(lane) and needs.has(lane.id) }
+// Every lane is open and waiting, and the salt covers them all.
+pub spec fn is_allowed(lanes: [Lane], open: County, supply: Supply) -> Bool {
+  lanes.sum(lane => lane.salt(supply.rate)) <= supply.salt
+    and every lane in lanes { open.lanes.has(lane) and supply.needs.has(lane.id) }
 }
 
 // It has at least one lane and none twice, and can be driven from `start` without a gap.
@@ -59,25 +69,17 @@ pub spec fn is_stretch(lanes: [Lane], start: Int) -> Bool {
 }
 
 // Whether the goal is still a lane that may be given out, and the salt covers it.
-pub spec fn can_keep_to(
-  goal: LaneId?,
-  county: County,
-  needs: Needs,
-  salt: Int,
-  rate: SaltRate,
-) -> Bool {
-  any lane in county.lanes {
-    lane.id == goal and needs.has(lane.id) and lane.salt(rate) <= salt
-  }
+pub spec fn can_keep_to(goal: LaneId?, open: County, supply: Supply) -> Bool {
+  any lane in open.lanes { lane.id == goal and supply.covers(lane) }
 }
 
-spec fn can_start(lane: Lane, county: County, supply: Supply) -> Bool {
-  county.lanes.has(lane) and supply.needs.has(lane.id) and lane.salt(supply.rate) <= supply.salt
+spec fn can_start(lane: Lane, open: County, supply: Supply) -> Bool {
+  open.lanes.has(lane) and supply.covers(lane)
 }
 
-spec fn Stretch.is_sound(self, county: County, supply: Supply, first: Lane) -> Bool {
+spec fn Stretch.is_sound(self, open: County, supply: Supply, first: Lane) -> Bool {
   @salt == @lanes.sum(lane => lane.salt(supply.rate))
-    and is_allowed(@lanes, county, supply.needs, supply.salt, supply.rate)
+    and is_allowed(@lanes, open, supply)
     and is_stretch(@lanes, first.id.from)
     and @lanes[0] == first
 }
@@ -86,48 +88,36 @@ spec fn Stretch.is_sound(self, county: County, supply: Supply, first: Lane) -> B
 //
 // A truck that's on its way to a `goal` keeps to it while it can. The search tries other lanes from
 // each place, so a fresh one could send the truck back and forth between two runs forever.
-pub fn plan(
-  county: County,
-  position: JunctionId,
-  needs: Needs,
-  salt: Int,
-  rate: SaltRate,
-  goal: LaneId? = none,
-) -> Plan? {
-  claim if result is some(chosen) { is_allowed(chosen.stretch, county, needs, salt, rate) }
+pub fn plan(open: County, position: JunctionId, supply: Supply, goal: LaneId? = none) -> Plan? {
+  claim if result is some(chosen) { is_allowed(chosen.stretch, open, supply) }
   claim if result is some(chosen) {
-    county.is_route(chosen.approach, position)
+    open.is_route(chosen.approach, position)
       and is_stretch(chosen.stretch, end_of(chosen.approach, position))
   }
 
   claim if result is some(chosen) {
-    can_keep_to(chosen.goal, county, needs, salt, rate) and every lane in chosen.approach {
-      county.is_nearer(lane.id.to, position, [chosen.goal.from])
-    }
+    can_keep_to(chosen.goal, open, supply)
+      and every lane in chosen.approach { open.is_nearer(lane.id.to, position, [chosen.goal.from]) }
   }
 
-  claim if result is some(chosen) and can_keep_to(goal, county, needs, salt, rate) {
-    chosen.goal == goal
-  }
+  claim if result is some(chosen) and can_keep_to(goal, open, supply) { chosen.goal == goal }
 
-  claim (result is none)
-    == every lane in county.lanes { not needs.has(lane.id) or lane.salt(rate) > salt }
+  claim (result is none) == every lane in open.lanes { not supply.covers(lane) }
 
-  ways = county.ways_from(position)
-  supply = Supply { needs, salt, rate }
-  starts = first_lanes(county, ways, supply, goal)
-  stretches = starts.map(lane => best_from(county, ways, supply, lane))
+  ways = open.ways_from(position)
+  starts = first_lanes(open, ways, supply, goal)
+  stretches = starts.map(lane => best_from(open, ways, supply, lane))
   var best = try copy stretches.max_by(stretch => stretch.score())
   first = best.lanes[0].id
 
   // A truck shouldn't drive up to its run through snow that it could be plowing.
   var approach = ways.lanes_to(first.from)
   while approach.last() is some(lane) and best.can_take(lane, supply, full_extent) {
-    invariant best.lanes.size > 0 and best.is_sound(county, supply, best.lanes[0])
-    invariant county.is_route(approach, position)
+    invariant best.lanes.size > 0 and best.is_sound(open, supply, best.lanes[0])
+    invariant open.is_route(approach, position)
     invariant end_of(approach, position) == best.lanes[0].id.from
 
-    best.begin_with(county, lane, supply)
+    best.begin_with(open, lane, supply)
     approach.truncate(approach.size - 1)
   }
 
@@ -136,20 +126,17 @@ pub fn plan(
 
 // The promising lanes may all turn out to be short scraps. So the nearest ones are always tried
 // too, and the one that makes the best run by itself.
-fn first_lanes(county: County, ways: Ways, supply: Supply, goal: LaneId?) -> List<Lane> {
-  claim every lane in result { can_start(lane, county, supply) }
-  claim if can_keep_to(goal, county, supply.needs, supply.salt, supply.rate) {
+fn first_lanes(open: County, ways: Ways, supply: Supply, goal: LaneId?) -> List<Lane> {
+  claim every lane in result { can_start(lane, open, supply) }
+  claim if can_keep_to(goal, open, supply) {
     every lane in result { lane.id == goal }
   }
 
   claim if result.is_empty() {
-    every lane in county.lanes {
-      not supply.needs.has(lane.id) or lane.salt(supply.rate) > supply.salt
-    }
+    every lane in open.lanes { not supply.covers(lane) }
   }
 
-  var lanes =
-    county.lanes.filter(lane => supply.needs.has(lane.id) and lane.salt(supply.rate) <= supply.salt)
+  var lanes = open.lanes.filter(lane => supply.can_salt(lane))
   if lanes.first_where(lane => lane.id == goal) is some(lane) { return [lane] }
   lanes.sort_by_int(lane => ways.meters_to(lane.id.from))
 
@@ -175,19 +162,19 @@ fn promise(ways: Ways, supply: Supply, lane: Lane) -> F64 {
 }
 
 // A beam search: each round adds a lane to each stretch in every way, and keeps the best few.
-fn best_from(county: County, ways: Ways, supply: Supply, first: Lane) -> Stretch {
-  claim if can_start(first, county, supply) { result.is_sound(county, supply, first) }
+fn best_from(open: County, ways: Ways, supply: Supply, first: Lane) -> Stretch {
+  claim if can_start(first, open, supply) { result.is_sound(open, supply, first) }
 
   var best =
-    Stretch { cost: stop_cost + ways.meters_to(first.id.from) }.followed_by(county, first, supply)
+    Stretch { cost: stop_cost + ways.meters_to(first.id.from) }.followed_by(open, first, supply)
   var beam: List<Stretch> = [best]
   loop {
-    invariant if can_start(first, county, supply) {
-      best.is_sound(county, supply, first)
-        and every stretch in beam { stretch.is_sound(county, supply, first) }
+    invariant if can_start(first, open, supply) {
+      best.is_sound(open, supply, first)
+        and every stretch in beam { stretch.is_sound(open, supply, first) }
     }
 
-    beam = beam.flat_map(stretch => stretch.extensions(county, supply))
+    beam = beam.flat_map(stretch => stretch.extensions(open, supply))
     beam.sort_by(stretch => -stretch.score())
     beam.truncate(beam_width)
     leader = beam.first() else return best
@@ -197,14 +184,14 @@ fn best_from(county: County, ways: Ways, supply: Supply, first: Lane) -> Stretch
 
 fn Stretch.score(self) -> F64 { @benefit / F64(@cost) }
 
-fn Stretch.extensions(self, county: County, supply: Supply) -> List<Stretch> {
-  claim if @lanes.size > 0 and @is_sound(county, supply, @lanes[0]) {
-    every longer in result { longer.is_sound(county, supply, @lanes[0]) }
+fn Stretch.extensions(self, open: County, supply: Supply) -> List<Stretch> {
+  claim if @lanes.size > 0 and @is_sound(open, supply, @lanes[0]) {
+    every longer in result { longer.is_sound(open, supply, @lanes[0]) }
   }
 
-  county.exits(@lanes[@lanes.size - 1].id.to)
+  open.exits(@lanes[@lanes.size - 1].id.to)
     .filter(lane => @can_take(lane, supply, search_extent))
-    .map(lane => @followed_by(county, lane, supply))
+    .map(lane => @followed_by(open, lane, supply))
 }
 
 fn Stretch.can_take(self, lane: Lane, supply: Supply, extent: Extent) -> Bool {
@@ -215,27 +202,27 @@ fn Stretch.can_take(self, lane: Lane, supply: Supply, extent: Extent) -> Bool {
     and not @lanes.has(lane)
 }
 
-fn Stretch.followed_by(take self, county: County, lane: Lane, supply: Supply) -> Stretch {
+fn Stretch.followed_by(take self, open: County, lane: Lane, supply: Supply) -> Stretch {
   spec shorter = old self
   claim if shorter.lanes.size > 0
-      and shorter.is_sound(county, supply, shorter.lanes[0])
-      and county.lanes.has(lane)
+      and shorter.is_sound(open, supply, shorter.lanes[0])
+      and open.lanes.has(lane)
       and lane.id.from == shorter.lanes[shorter.lanes.size - 1].id.to
       and shorter.can_take(lane, supply, search_extent) {
-    result.is_sound(county, supply, shorter.lanes[0])
+    result.is_sound(open, supply, shorter.lanes[0])
   }
 
-  @cost += turn_cost(directions.turn_onto(county, @lanes.last(), lane))
+  @cost += turn_cost(directions.turn_onto(open, @lanes.last(), lane))
   @lanes.push(lane)
   @add_totals(lane, supply)
   self
 }
 
-fn Stretch.begin_with(edit self, county: County, lane: Lane, supply: Supply) {
-  proved require @lanes.size > 0 and @is_sound(county, supply, @lanes[0])
-  proved require county.lanes.has(lane) and lane.id.to == @lanes[0].id.from
+fn Stretch.begin_with(edit self, open: County, lane: Lane, supply: Supply) {
+  proved require @lanes.size > 0 and @is_sound(open, supply, @lanes[0])
+  proved require open.lanes.has(lane) and lane.id.to == @lanes[0].id.from
   proved require @can_take(lane, supply, full_extent)
-  claim @is_sound(county, supply, lane)
+  claim @is_sound(open, supply, lane)
 
   @lanes.insert(0, lane)
   @add_totals(lane, supply)

@@ -16,10 +16,14 @@ fn eastbound(from: JunctionId, to: JunctionId, need: F64) -> List<(LaneId, F64)>
   List.filled_by(to - from, at => (LaneId { from: from + at, to: from + at + 1 }, need))
 }
 
+fn plan_at_100(county: County, start: JunctionId, needs: Needs, salt: Kilograms) -> Plan? {
+  plan(county, start, Supply { needs, salt, rate: 100 })
+}
+
 // Returns the junctions at which the plowing starts and ends.
-fn planned(start: JunctionId, needs: List<(LaneId, F64)>, salt: Int = 9_000) -> (Int, Int)? {
+fn planned(start: JunctionId, needs: List<(LaneId, F64)>, salt: Kilograms = 9_000) -> (Int, Int)? {
   county = map_file.parse(highway())
-  stretch = (try plan(county, start, Map.of_pairs(needs), salt, 100)).stretch
+  stretch = (try plan_at_100(county, start, Map.of_pairs(needs), salt)).stretch
   (stretch[0].id.from, stretch[stretch.size - 1].id.to)
 }
 
@@ -79,7 +83,7 @@ test "a truck isn't sent 20 km for scraps while a long road waits 500 m away" {
     }
   }
 
-  expect plan(county, 1, needs, 3_000, 100)?.goal == LaneId { from: 3, to: 4 }
+  expect plan_at_100(county, 1, needs, 3_000)?.goal == LaneId { from: 3, to: 4 }
 }
 
 type Milepost = Int where 1 <= it <= 40
@@ -104,7 +108,7 @@ test "a plan is never worse than driving to any one lane and plowing just that" 
   }
 
   // A plan's worth is the need that it clears for each meter driven. A stop counts as 2 km.
-  chosen = plan(county, start, needs, 9_000, 100) else panic("there's work")
+  chosen = plan_at_100(county, start, needs, 9_000) else panic("there's work")
   worth = chosen.stretch.sum(lane => needs[lane.id] * F64(lane.meters))
     / F64(2_000 + (chosen.approach + chosen.stretch).sum(lane => Int(lane.meters)))
   ways = county.ways_from(start)
@@ -137,15 +141,15 @@ test "a run has at most 60 lanes or 15 km, and 80 or 20 km with those on the way
 
   county = map_file.parse(text)
 
-  expect plan(county, 1, Map.of_pairs(eastbound(1, 200, 1)), 9_000, 100)?.stretch.size == grown
+  expect plan_at_100(county, 1, Map.of_pairs(eastbound(1, 200, 1)), 9_000)?.stretch.size == grown
   needs = Map.of_pairs(eastbound(1, 50, 0.01) + eastbound(50, 200, 9))
-  expect plan(county, 1, needs, 9_000, 100)?.stretch.size == whole
+  expect plan_at_100(county, 1, needs, 9_000)?.stretch.size == whole
 }
 
 test "a lane that's longer than any run still gets plowed" {
   county = map_file.parse("junction 1 0 0\njunction 2 9 0\ndepot 1\nroad 1 2 local 100000")
   needs = Map.of(county.lanes, lane => (lane.id, 1.0))
-  expect plan(county, 1, needs, 3_000, 100)?.stretch == [county.lanes[0]]
+  expect plan_at_100(county, 1, needs, 3_000)?.stretch == [county.lanes[0]]
 }
 
 test "a plan is one unbroken route, and there's one whenever a lane in need can be salted" (
@@ -163,7 +167,7 @@ test "a plan is one unbroken route, and there's one whenever a lane in need can 
   }
 
   aboard = Int(salt) * 4
-  Plan { approach, stretch, .. } = plan(county, start, needs, aboard, rate) else {
+  Plan { approach, stretch, .. } = plan(county, start, Supply { needs, salt: aboard, rate }) else {
     expect county.lanes.all(lane => not needs.has(lane.id) or lane.salt(rate) > aboard)
     return
   }
@@ -196,6 +200,6 @@ test "a run goes straight on, unless a turn is worth it" {
     (LaneId { from: 2, to: 3 }, need_on_left),
     (LaneId { from: 2, to: 4 }, 1.0),
   ])
-  stretch = plan(county, 1, needs, 900, 100)?.stretch else []
+  stretch = plan_at_100(county, 1, needs, 900)?.stretch else []
   expect stretch.map(lane => lane.id.to) == [2, end]
 }

@@ -13,7 +13,7 @@ import ./messages {
   Answer, HeldRun, Status, Refusal, Report, Request, RequestNumber, Run, Sender, Skip,
 }
 import ./need { Reading }
-import ./planner { Needs }
+import ./planner { Needs, Supply }
 
 // A sender's latest request, and the answer that it got. If that's a run, the truck holds its lanes
 // for as long as this is its latest exchange. So a run that can be repeated is always still held.

@@ -29,16 +29,22 @@ fn State.next_move(self, county: County, truck: Sender, report: Report, now: Rea
     needs.has(id) == (open.lanes.any(lane => lane.id == id) and @is_work(id, open, truck, report))
   }
 
+  supply = Supply { needs, salt: report.salt, rate: @salt_rate }
   prove every depot: JunctionId {
     every lane in open.lanes {
       @is_worth_a_refill(lane, depot, open, truck, report)
-        == dispatch.is_worth_a_refill(lane, depot, open, needs, report, @salt_rate)
+        == dispatch.is_worth_a_refill(lane, depot, open, report.position, supply)
     }
   }
 
-  goal = @goal_of(truck, report.position)
-  has_refilled = @was_sent_to_refill(truck) and county.depots.has(report.position)
-  answer = dispatch.next_move(county, open, needs, report, @salt_rate, goal, has_refilled, now)
+  asker = dispatch.Truck {
+    position: report.position,
+    supply,
+    goal: @goal_of(truck, report.position),
+    has_refilled: @was_sent_to_refill(truck) and county.depots.has(report.position),
+  }
+
+  answer = dispatch.next_move(county, open, asker, now)
   prove @follows_refill_rule(answer, @exchanges.row(truck)?.answer, open, truck, report)
   prove if answer is :run(run) { run.fits(county, report.position) } by {
     if answer is :run(run) { messages.described_run_fits(run, county, report.position) }
