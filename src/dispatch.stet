@@ -3,7 +3,7 @@
 // Routes and distances go by `open`, which is the county without its closed roads. Legs go by the
 // whole `county`, since a closed road is still there to see.
 import ./county {
-  County, JunctionId, Lane, LaneId, lane_within_reach_leads_to_depot, goal_leads_to_depot,
+  County, JunctionId, Lane, LaneId, Ways, lane_within_reach_leads_to_depot, goal_leads_to_depot,
   nearer_to_depot_has_way,
 }
 import ./directions { Directions }
@@ -129,16 +129,19 @@ pub fn next_move(county: County, open: County, truck: Truck, now: Reading) -> An
   }
 
   if not open.can_return_from(position) { return :stranded }
-  if supply.salt < reserve_salt { return refill(county, open, position, supply) }
-  if supply.needs.is_empty() { return :wait }
+  has_reserve = supply.salt >= reserve_salt
+  if has_reserve and supply.needs.is_empty() { return :wait }
+
+  ways = open.ways_from(position)
+  if not has_reserve { return refill(county, ways, load_for_any_work(open, supply)) }
 
   is_on_its_way = open.lanes.any(lane => lane.id == goal and supply.can_salt(lane))
-  if not has_refilled and not is_on_its_way {
-    if refill_for_nearer_work(county, open, position, supply) is some(answer) { return answer }
+  if not has_refilled and not is_on_its_way and load_for_nearer_work(ways, supply) is some(load) {
+    return refill(county, ways, load)
   }
 
-  plan =
-    planner.plan(open, position, supply, goal) else return refill(county, open, position, supply)
+  plan = planner.plan(ways, supply, goal)
+    else return refill(county, ways, load_for_any_work(open, supply))
 
   // The run is only what the driver is told to plow.
   Directions { drive, plow, plowed } = directions.describe(county, plan.approach, plan.stretch)
@@ -157,62 +160,51 @@ pub fn next_move(county: County, open: County, truck: Truck, now: Reading) -> An
   })
 }
 
-// Says how much salt it takes to get a run, or a driver could be sent back again and again.
-fn refill(county: County, open: County, position: JunctionId, supply: Supply) -> Answer {
+// Sends the truck to its nearest depot, to load this much.
+fn refill(county: County, ways: Ways, load: Int) -> Answer {
+  spec open = ways.county
   proved require every lane in open.lanes { county.lanes.has(lane) }
-  claim result.makes_headway(county, open, position) and result.is_short()
-  claim result is :refill(_, load, _)
-    and load >= 200
-    and if any lane in open.lanes { supply.needs.has(lane.id) } {
-      any lane in open.lanes {
-        supply.needs.has(lane.id) and load == max(lane.salt(supply.rate), 200)
-      }
-    }
+  proved require 0 <= load <= 99_999
+  claim result is :refill(depot, salt, _) and depot == ways.to_nearest_depot().0 and salt == load
+  claim result.makes_headway(county, open, ways.start) and result.is_short()
+  claim if open.has_way_to_depot(ways.start) { result.is_safe(county, open, ways.start) }
 
-  claim if open.has_way_to_depot(position) { result.is_safe(county, open, position) }
-
-  least =
-    open.lanes.filter(lane => supply.needs.has(lane.id)).map(lane => lane.salt(supply.rate)).min()
-  (depot, way) = open.ways_from(position).to_nearest_depot()
-  drive = directions.describe(county, way, []).drive
-  proof nearer_to_depot_has_way(open, position)
-  :refill(depot: depot, salt: max(reserve_salt, least else 0), drive: drive)
+  (depot, way) = ways.to_nearest_depot()
+  proof nearer_to_depot_has_way(open, ways.start)
+  :refill(depot: depot, salt: load, drive: directions.describe(county, way, []).drive)
 }
 
-// Returns a REFILL if any lane is worth one.
-fn refill_for_nearer_work(
-  county: County,
-  open: County,
-  position: JunctionId,
-  supply: Supply,
-) -> Answer? {
-  proved require every lane in open.lanes { county.lanes.has(lane) }
-  claim if result is some(answer) {
-    answer.makes_headway(county, open, position) and answer.is_short()
+// The least load that gets the truck a run, for one that can't work with what it has. A driver who
+// wasn't told this could be sent back again and again.
+fn load_for_any_work(open: County, supply: Supply) -> Int {
+  claim 200 <= result <= 99_999
+  claim if any lane in open.lanes { supply.needs.has(lane.id) } {
+    any lane in open.lanes {
+      supply.needs.has(lane.id) and result == max(lane.salt(supply.rate), 200)
+    }
   }
 
-  claim if result is some(answer) and open.has_way_to_depot(position) {
-    answer.is_safe(county, open, position)
-  }
+  waiting = open.lanes.filter(lane => supply.needs.has(lane.id))
+  max(reserve_salt, waiting.map(lane => lane.salt(supply.rate)).min() else 0)
+}
 
+// The least load for a lane that's worth a refill, for a truck that could work further off. Returns
+// none if there's no such lane.
+fn load_for_nearer_work(ways: Ways, supply: Supply) -> Int? {
+  spec open = ways.county
   claim match result {
-    some(:refill(depot, load, _)) => is_least_load(load, depot, open, position, supply)
-    some(_) => false
-    none => needs_no_refill(open, position, supply)
+    some(load) => is_least_load(load, ways.to_nearest_depot().0, open, ways.start, supply)
+    none => needs_no_refill(open, ways.start, supply)
   }
 
-  heavy =
-    open.lanes.filter(lane => lane.salt(supply.rate) > supply.salt and supply.needs.has(lane.id))
+  lanes = ways.county.lanes
+  heavy = lanes.filter(lane => lane.salt(supply.rate) > supply.salt and supply.needs.has(lane.id))
   if heavy.is_empty() { return none }
-  light = open.lanes.filter(lane => supply.can_salt(lane))
-  ways = open.ways_from(position)
-  (depot, way) = ways.to_nearest_depot()
-  nearer = ways.nearer_via(depot, heavy, light)
-  prove every lane in open.lanes {
-    nearer.has(lane) == is_worth_a_refill(lane, depot, open, position, supply)
+  (depot, _) = ways.to_nearest_depot()
+  nearer = ways.nearer_via(depot, heavy, lanes.filter(lane => supply.can_salt(lane)))
+  prove every lane in lanes {
+    nearer.has(lane) == is_worth_a_refill(lane, depot, open, ways.start, supply)
   }
 
-  proof nearer_to_depot_has_way(open, position)
-  load = (try nearer.min_by(lane => lane.salt(supply.rate))).salt(supply.rate)
-  :refill(depot: depot, salt: load, drive: directions.describe(county, way, []).drive)
+  (try nearer.min_by(lane => lane.salt(supply.rate))).salt(supply.rate)
 }

@@ -4,7 +4,7 @@
 // So it finds a good run quickly, but not always the best one.
 //
 // It sees only `open`, which is the county without its closed roads.
-import ./county { County, JunctionId, Lane, LaneId, SaltRate, Ways, end_of, is_unbroken }
+import ./county { County, Lane, LaneId, SaltRate, Ways, end_of, is_unbroken }
 import ./directions { Turn }
 import ./messages { Kilograms }
 
@@ -84,11 +84,15 @@ spec fn Stretch.is_sound(self, open: County, supply: Supply, first: Lane) -> Boo
     and @lanes[0] == first
 }
 
-// Returns none only if the salt doesn't cover any lane that's in need.
+// Plans for a truck at the start of the `ways`. Returns none only if the salt doesn't cover any
+// lane that's in need.
 //
 // A truck that's on its way to a `goal` keeps to it while it can. The search tries other lanes from
 // each place, so a fresh one could send the truck back and forth between two runs forever.
-pub fn plan(open: County, position: JunctionId, supply: Supply, goal: LaneId? = none) -> Plan? {
+pub fn plan(ways: Ways, supply: Supply, goal: LaneId? = none) -> Plan? {
+  spec open = ways.county
+  spec position = ways.start
+
   claim if result is some(chosen) { is_allowed(chosen.stretch, open, supply) }
   claim if result is some(chosen) {
     open.is_route(chosen.approach, position)
@@ -104,9 +108,8 @@ pub fn plan(open: County, position: JunctionId, supply: Supply, goal: LaneId? = 
 
   claim (result is none) == every lane in open.lanes { not supply.covers(lane) }
 
-  ways = open.ways_from(position)
-  starts = first_lanes(open, ways, supply, goal)
-  stretches = starts.map(lane => best_from(open, ways, supply, lane))
+  starts = first_lanes(ways, supply, goal)
+  stretches = starts.map(lane => best_from(ways, supply, lane))
   var best = try copy stretches.max_by(stretch => stretch.score())
   first = best.lanes[0].id
 
@@ -117,7 +120,7 @@ pub fn plan(open: County, position: JunctionId, supply: Supply, goal: LaneId? = 
     invariant open.is_route(approach, position)
     invariant end_of(approach, position) == best.lanes[0].id.from
 
-    best.begin_with(open, lane, supply)
+    best.begin_with(ways.county, lane, supply)
     approach.truncate(approach.size - 1)
   }
 
@@ -126,7 +129,9 @@ pub fn plan(open: County, position: JunctionId, supply: Supply, goal: LaneId? = 
 
 // The promising lanes may all turn out to be short scraps. So the nearest ones are always tried
 // too, and the one that makes the best run by itself.
-fn first_lanes(open: County, ways: Ways, supply: Supply, goal: LaneId?) -> List<Lane> {
+fn first_lanes(ways: Ways, supply: Supply, goal: LaneId?) -> List<Lane> {
+  spec open = ways.county
+
   claim every lane in result { can_start(lane, open, supply) }
   claim if can_keep_to(goal, open, supply) {
     every lane in result { lane.id == goal }
@@ -136,7 +141,7 @@ fn first_lanes(open: County, ways: Ways, supply: Supply, goal: LaneId?) -> List<
     every lane in open.lanes { not supply.covers(lane) }
   }
 
-  var lanes = open.lanes.filter(lane => supply.can_salt(lane))
+  var lanes = ways.county.lanes.filter(lane => supply.can_salt(lane))
   if lanes.first_where(lane => lane.id == goal) is some(lane) { return [lane] }
   lanes.sort_by_int(lane => ways.meters_to(lane.id.from))
 
@@ -162,9 +167,10 @@ fn promise(ways: Ways, supply: Supply, lane: Lane) -> F64 {
 }
 
 // A beam search: each round adds a lane to each stretch in every way, and keeps the best few.
-fn best_from(open: County, ways: Ways, supply: Supply, first: Lane) -> Stretch {
-  claim if can_start(first, open, supply) { result.is_sound(open, supply, first) }
+fn best_from(ways: Ways, supply: Supply, first: Lane) -> Stretch {
+  claim if can_start(first, ways.county, supply) { result.is_sound(ways.county, supply, first) }
 
+  open = ways.county
   var best =
     Stretch { cost: stop_cost + ways.meters_to(first.id.from) }.followed_by(open, first, supply)
   var beam: List<Stretch> = [best]

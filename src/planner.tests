@@ -1,3 +1,4 @@
+import ./county { JunctionId }
 import ./map_file
 import ./towns { Corner, Street, Town }
 
@@ -17,7 +18,7 @@ fn eastbound(from: JunctionId, to: JunctionId, need: F64) -> List<(LaneId, F64)>
 }
 
 fn plan_at_100(county: County, start: JunctionId, needs: Needs, salt: Kilograms) -> Plan? {
-  plan(county, start, Supply { needs, salt, rate: 100 })
+  plan(county.ways_from(start), Supply { needs, salt, rate: 100 })
 }
 
 // Returns the junctions at which the plowing starts and ends.
@@ -167,7 +168,11 @@ test "a plan is one unbroken route, and there's one whenever a lane in need can 
   }
 
   aboard = Int(salt) * 4
-  Plan { approach, stretch, .. } = plan(county, start, Supply { needs, salt: aboard, rate }) else {
+  Plan { approach, stretch, .. } = plan(county.ways_from(start), Supply {
+    needs,
+    salt: aboard,
+    rate,
+  }) else {
     expect county.lanes.all(lane => not needs.has(lane.id) or lane.salt(rate) > aboard)
     return
   }
