@@ -1,6 +1,7 @@
 import ./map_file
 import ./messages { Kilograms }
 import ./protocol
+import ./towns { zigzag_map }
 
 // A lane takes 300 kg of salt.
 const two_depots = """
@@ -14,18 +15,6 @@ const two_depots = """
   road 2 3 main 5000
   road 3 4 main 5000
   """
-
-// A staircase from the depot at 1 up to 40. Each corner has a dead end, so it takes a turn.
-fn staircase() -> Text {
-  var text = "junction 1 0 0\ndepot 1\n"
-  for id in 2..=40 {
-    (east, north) = (id / 2 * 100, (id - 1) / 2 * 100)
-    text.add("junction {id} {east} {north}\njunction {id + 100} {east + 20} {north - 20}\n")
-    text.add("road {id - 1} {id} local 100\nroad {id} {id + 100} local 30\n")
-  }
-
-  text
-}
 
 // `has_snow` is asked about each lane's start.
 fn answer(map: Str, position: JunctionId, salt: Kilograms, has_snow: fn(Int) -> Bool) -> Text {
@@ -49,13 +38,13 @@ test "a truck that's low on salt refills even when there's no snow" {
 }
 
 test "a long way to a run or a depot is given in parts" {
-  expect answer(staircase(), 1, 900, from => from == 130)
+  zigzag = zigzag_map(last: 40, meters: 100)
+  expect answer(zigzag, 1, 900, from => from == 130)
     == "DRIVE E2 L3 R4 L5 R6 L7 R8 L9 R10 L11 R12 L13 R14 L15 R16 L17"
-  expect answer(staircase(), 27, 900, from => from == 130)
-    == "RUN 1kg DRIVE E28 L29 R30 R130 PLOW U30"
-  expect answer(staircase(), 19, 0, _ => true)
+  expect answer(zigzag, 27, 900, from => from == 130) == "RUN 1kg DRIVE E28 L29 R30 R130 PLOW U30"
+  expect answer(zigzag, 19, 0, _ => true)
     == "REFILL 1 200kg DRIVE S18 R17 L16 R15 L14 R13 L12 R11 L10 R9 L8 R7 L6 R5 L4 R3"
-  expect answer(staircase(), 3, 0, _ => true) == "REFILL 1 200kg DRIVE S2 R1"
+  expect answer(zigzag, 3, 0, _ => true) == "REFILL 1 200kg DRIVE S2 R1"
 }
 
 // The depot is 1 km from junction 2. Of the one-way lanes back to it, that from 3 takes 420 kg,

@@ -1,6 +1,8 @@
 import ./map_file
 import ./protocol
-import ./towns { Corner, Driver, Hundreds, Place, Street, Town, Valley, Way, unreachable }
+import ./towns {
+  Corner, Driver, Hundreds, Place, Street, Town, Valley, Way, unreachable, zigzag_map,
+}
 
 // Four roads of 4 km meet at junction 1. One lane of a main road takes 240 kg of salt.
 //          3
@@ -200,18 +202,12 @@ test "whatever has become of a name, the office can see and take back its run, o
     == if role is some(:truck) { "LANES 8 waiting 0 held" } else { "ERR truck" }
 }
 
-// A zigzag road runs from 1 to 60, and each bend has a dead end. Snow lies only on a long road from
-// 60, a short main one from 1, and a side street of many short lanes from 18. Seen from 2, the long
-// road is the best run. Seen from 18, the short lanes crowd it out of the search if it's in many
-// `pieces`, and the best is the one from 1.
+// A zigzag road runs from 1 to 60. Snow lies only on a long road from 60, a short main one from 1,
+// and a side street of many short lanes from 18. Seen from 2, the long road is the best run. Seen
+// from 18, the short lanes crowd it out of the search if it's in many `pieces`, and the best is the
+// one from 1.
 fn between_two_runs(pieces: Int = 15) -> Desk {
-  var text = "junction 1 0 0\ndepot 1\n"
-  for id in 2..=60 {
-    (east, north) = (id / 2 * 1000, (id - 1) / 2 * 1000)
-    text.add("junction {id} {east} {north}\njunction {id + 100} {east + 20} {north - 20}\n")
-    text.add("road {id - 1} {id} local 1000\nroad {id} {id + 100} local 30\n")
-  }
-
+  var text = zigzag_map(last: 60, meters: 1000)
   for piece in 1..=pieces {
     id = 200 + pieces - piece
     text.add("junction {id} 30000 {29_000 + piece * 15_000 / pieces}\n")

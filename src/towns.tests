@@ -125,6 +125,19 @@ pub fn Town.map_text(self) -> Text {
   text
 }
 
+// The map of a road that zigzags from the depot at 1 up to junction `last`, `meters` at a time.
+// Each bend has a dead end, whose number is 100 higher, so each takes a leg.
+pub fn zigzag_map(last: Int, meters: Int) -> Text {
+  var text = "junction 1 0 0\ndepot 1\n"
+  for id in 2..=last {
+    (east, north) = (id / 2 * meters, (id - 1) / 2 * meters)
+    text.add("junction {id} {east} {north}\njunction {id + 100} {east + 20} {north - 20}\n")
+    text.add("road {id - 1} {id} local {meters}\nroad {id} {id + 100} local 30\n")
+  }
+
+  text
+}
+
 pub const unreachable = 1 << 40
 
 // How far it is by road to each junction, by trying every way until none is a shortcut.
