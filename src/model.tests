@@ -3,7 +3,6 @@
 import ./towns { Driver, Town, unreachable }
 
 pub type Truck = ann | bob | cy
-pub type Percent = Int where 25 <= it <= 300
 
 // What comes of obeying an answer: the lanes that are plowed, and then the truck's place and salt.
 // `goals` are the lanes that a DRIVE could be leading to, since its text doesn't say.

@@ -1,8 +1,11 @@
 // Sends generated series of requests to the real state, and checks each answer against the model.
-import ./model { Cab, Model, Outcome, Percent, Truck, road_of }
+import ./model { Cab, Model, Outcome, Truck, road_of }
 import ./state { Desk, after_snow }
 import ./towns { Corner, Hundreds, Place, Street, Town, Valley, Way }
 
+type Percent = Int where 25 <= it <= 300
+
+// In a road's events, the number picks one of the roads that there are to choose from.
 type Event =
   | ask(Truck, has_finished: Bool, position: Place, extra_salt: u8)
   | obey(Truck)  // It does as it was told, and asks again from there.
@@ -11,14 +14,17 @@ type Event =
   | release(Truck)
   | snow
   | set_rate(Percent)
-
-// Each number picks one of the roads that there are to choose from.
-type Incident =
-  | usual(Event)
   | close(u16)
   | close_ahead(Truck, u8)  // The road is one that the truck was last sent over.
   | block(Truck, u8, names_run: Bool, is_turned: Bool)  // The same, from either end of it.
   | reopen(u8)
+
+// A few closures can strand every truck, after which little else is tried. So a test says how much
+// of each kind it draws.
+type RoadEvent = Event where it is :close(_) | :close_ahead(_, _) | :block(_, _, _, _) | :reopen(_)
+
+type OtherEvent = Event
+  where it is not :close(_) | :close_ahead(_, _) | :block(_, _, _, _) | :reopen(_)
 
 // The real state and the model, side by side. `number` is that of the latest request from anyone.
 type Trial { desk: Desk, model: Model, number: Int = 1 }
@@ -72,6 +78,11 @@ fn Trial.ask_for_work(edit self, truck: Truck, command: Str, last: Cab?, positio
   }
 }
 
+fn Trial.close(edit self, lane: (Int, Int)) {
+  expect @send("office", "CLOSE {lane.0} {lane.1}") == "OK"
+  @model.closed.push_unique(road_of(lane))
+}
+
 fn Trial.play(edit self, event: Event) {
   @desk.now += 10m
   match event {
@@ -106,27 +117,6 @@ fn Trial.play(edit self, event: Event) {
       @model.percent = percent
       expect @desk.state.misfits(@desk.county).is_empty()
     }
-  }
-
-  @check_status()
-}
-
-fn Trial.check_status(edit self) {
-  held = @model.cabs.values().sum(cab => cab.outcome.lanes.size)
-  closed = @model.town.ways.size - @model.open_town().ways.size
-  counts = "LANES {@model.waiting().size} waiting {held} held"
-  expect @send("office", "STATUS").cut_text(" RUN ").0
-    == if closed == 0 { counts } else { "{counts} {closed} closed" }
-}
-
-fn Trial.close(edit self, lane: (Int, Int)) {
-  expect @send("office", "CLOSE {lane.0} {lane.1}") == "OK"
-  @model.closed.push_unique(road_of(lane))
-}
-
-fn Trial.suffer(edit self, incident: Incident) {
-  match incident {
-    :usual(event) => return @play(event)
     :close(pick) => @close(@model.town.ways.keys()[pick % @model.town.ways.size])
     :close_ahead(truck, pick) => @close(@model.lane_ahead(truck, pick) else return)
     :block(truck, pick, names_run, is_turned) => {
@@ -139,17 +129,29 @@ fn Trial.suffer(edit self, incident: Incident) {
     }
   }
 
-  listed = @model.closed.sorted().first_items(10).map(((low, high)) => " {low}-{high}").join("")
-  expect @send("office", "CLOSED") == "CLOSED {@model.closed.size}{listed}"
-  @check_status()
+  @check_reports()
 }
 
-test "the rules hold through any series of requests" (streets: List<Street>, events: List<Event>) {
+fn Trial.check_reports(edit self) {
+  held = @model.cabs.values().sum(cab => cab.outcome.lanes.size)
+  closed = @model.town.ways.size - @model.open_town().ways.size
+  counts = "LANES {@model.waiting().size} waiting {held} held"
+  expect @send("office", "STATUS").cut_text(" RUN ").0
+    == if closed == 0 { counts } else { "{counts} {closed} closed" }
+
+  listed = @model.closed.sorted().first_items(10).map(((low, high)) => " {low}-{high}").join("")
+  expect @send("office", "CLOSED") == "CLOSED {@model.closed.size}{listed}"
+}
+
+test "the rules hold through any series of requests" (
+  streets: List<Street>,
+  events: List<OtherEvent>,
+) {
   var trial = Trial(Town(streets))
   for event in events { trial.play(event) }
 }
 
-type FewEvents = List<Event> where it.size <= 12
+type FewEvents = List<OtherEvent> where it.size <= 12
 
 test "the rules hold where work and depots may be several messages away" (
   streets: List<Street>,
@@ -162,33 +164,41 @@ test "the rules hold where work and depots may be several messages away" (
   for event in events { trial.play(event) }
 }
 
-// After each incident a truck asks from somewhere, so that every set of closures is tried.
+fn both(first: Event, second: Event?) -> List<Event> {
+  if second is some(event) { [first, event] } else { [first] }
+}
+
+// After each event a truck asks from somewhere, so that every set of closures is tried.
 test "the rules hold while roads are closed and opened" (
   streets: List<Street>,
-  steps: List<(Incident, Truck, Place, u8)>,
+  steps: List<(RoadEvent, OtherEvent?, Truck, Place, u8)>,
 ) {
   var trial = Trial(Town(streets))
-  for (incident, truck, position, extra_salt) in steps {
-    trial.suffer(incident)
-    trial.play(:ask(truck, true, position, extra_salt))
+  for (road_event, other, truck, position, extra_salt) in steps {
+    for event in both(road_event, other) {
+      trial.play(event)
+      trial.play(:ask(truck, true, position, extra_salt))
+    }
   }
 }
 
-type FewIncidents = List<Incident> where it.size <= 12
+type FewSteps = List<(RoadEvent, OtherEvent?)> where it.size <= 12
 
 test "the rules hold while roads are closed on a long way" (
   streets: List<Street>,
   valley: Valley,
   snowy: [Place; 3],
   start: Place,
-  incidents: FewIncidents,
+  steps: FewSteps,
 ) {
   var trial = Trial(Town(streets).with_valley(valley))
   trial.leave_snow_at(snowy)
   trial.play(:ask(:ann, false, start, 200))
-  for incident in incidents {
-    trial.suffer(incident)
-    trial.play(:obey(:ann))
+  for (road_event, other) in steps {
+    for event in both(road_event, other) {
+      trial.play(event)
+      trial.play(:obey(:ann))
+    }
   }
 }
 
@@ -202,10 +212,12 @@ test "a lone truck that does as it's told clears the whole county" (
   var trial = Trial(Town(streets).with_valley(valley))
   trial.leave_snow_at(snowy + [136])
   trial.play(:ask(:ann, false, start, 0))
+  var requests = 1
   while trial.model.cabs["ann"].answer != "WAIT" {
     // Each lane may take four messages to a depot, four back and one for the run.
-    expect trial.number < 20 * trial.model.town.ways.size
+    expect requests < 10 * trial.model.town.ways.size
     trial.play(:obey(:ann))
+    requests += 1
   }
 
   expect trial.model.town.ways.keys().all(lane => trial.model.cleared.has(lane))
@@ -220,8 +232,10 @@ test "a lone truck meets each fallen tree at most once, and clears all that it c
   ways = trial.model.town.ways.keys()
   var unseen = Set.of(trees.map(pick => road_of(ways[pick % ways.size])))
   trial.next(:ann, false, start, 500)
+  var requests = 1
   while trial.model.cabs["ann"].answer is not "WAIT" | "STRANDED" {
-    expect trial.number < 20 * ways.size
+    expect requests < 10 * ways.size
+    requests += 1
     outcome = copy trial.model.cabs["ann"].outcome
     route = outcome.driven + outcome.lanes
     expect not route.any(lane => trial.model.closed.has(road_of(lane)))
@@ -301,7 +315,7 @@ test "a truck that's low on salt refills only for work that open roads make near
     Trial(with_heavy_ways(Town(streets), heavy.map(((at, length)) => (Place(at), length))))
   trial.leave_snow_at((snowy + heavy.map(((junction, _)) => junction)).map(at => Place(at)))
   for pick in closed {
-    trial.suffer(:close(pick))
+    trial.play(:close(pick))
     for position in 1..=16 {
       trial.next(:ann, false, position, salt)
       trial.play(:park(:ann, false))
