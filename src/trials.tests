@@ -143,6 +143,8 @@ fn Trial.check_reports(edit self) {
   expect @send("office", "CLOSED") == "CLOSED {@model.closed.size}{listed}"
 }
 
+// ## Series of events
+
 test "the rules hold through any series of requests" (
   streets: List<Street>,
   events: List<OtherEvent>,
@@ -201,6 +203,10 @@ test "the rules hold while roads are closed on a long way" (
     }
   }
 }
+
+// ## One truck at a time
+
+type Capacity = Int where 200 <= it <= 400
 
 // Generated events don't always lead far enough from the work to meet a DRIVE.
 test "a lone truck that does as it's told clears the whole county" (
@@ -270,10 +276,11 @@ test "wherever a driver is in a run, reporting any road there clears only what's
   }
 }
 
-type Capacity = Int where 200 <= it <= 400
+// ## Lanes that a truck may not have the salt for
 
-// The ways out of the `heavy` junctions take 205 to 439 kg, so a truck may never hold enough.
-fn with_heavy_ways(take town: Town, heavy: [(Place, Hundreds)]) -> Town {
+// The ways out of the `heavy` junctions take 205 to 439 kg, so a truck may never hold enough. Snow
+// lies only on those, and on the ways out of the `snowy` ones.
+fn Trial.with_heavy_ways(take town: Town, heavy: [(Place, Hundreds)], snowy: [Place]) -> Trial {
   for (junction, length) in heavy {
     for lane in town.ways.keys() {
       if lane.0 == junction {
@@ -282,7 +289,19 @@ fn with_heavy_ways(take town: Town, heavy: [(Place, Hundreds)]) -> Town {
     }
   }
 
-  town
+  var trial = Trial(town)
+  trial.leave_snow_at(snowy + heavy.map(((junction, _)) => junction))
+  trial
+}
+
+// The same for a town with no valley.
+fn Trial.with_heavy_streets(
+  streets: [Street],
+  heavy: [(Corner, Hundreds)],
+  snowy: [Corner],
+) -> Trial {
+  places = heavy.map(((at, length)) => (Place(at), length))
+  Trial.with_heavy_ways(Town(streets), places, snowy.map(at => Place(at)))
 }
 
 test "a small truck refills only for nearer work, and still clears every lane that it can salt" (
@@ -293,12 +312,10 @@ test "a small truck refills only for nearer work, and still clears every lane th
   start: Place,
   capacity: Capacity,
 ) {
-  town = with_heavy_ways(Town(streets).with_valley(valley), heavy)
-  var trial = Trial(town)
-  trial.leave_snow_at(snowy + heavy.map(((junction, _)) => junction) + [136])
+  var trial = Trial.with_heavy_ways(Town(streets).with_valley(valley), heavy, snowy + [136])
   trial.next(:ann, false, start, 200)
-  while trial.model.waiting().any(lane => town.salt(lane) <= capacity) {
-    expect trial.number < 20 * town.ways.size
+  while trial.model.waiting().any(lane => trial.model.salt(lane) <= capacity) {
+    expect trial.number < 20 * trial.model.town.ways.size
     outcome = copy trial.model.cabs["ann"].outcome
     trial.next(:ann, true, outcome.position, min(outcome.salt, capacity))
   }
@@ -311,9 +328,7 @@ test "a truck that's low on salt refills only for work that open roads make near
   closed: [u16; 3],
   salt: Capacity,
 ) {
-  var trial =
-    Trial(with_heavy_ways(Town(streets), heavy.map(((at, length)) => (Place(at), length))))
-  trial.leave_snow_at((snowy + heavy.map(((junction, _)) => junction)).map(at => Place(at)))
+  var trial = Trial.with_heavy_streets(streets, heavy, snowy)
   for pick in closed {
     trial.play(:close(pick))
     for position in 1..=16 {
@@ -330,14 +345,12 @@ test "a small truck is never sent around in circles while the rate changes" (
   percents: [Percent; 4],
   capacity: Capacity,
 ) {
-  town = with_heavy_ways(Town(streets), heavy.map(((at, length)) => (Place(at), length)))
-  var trial = Trial(town)
-  trial.leave_snow_at((snowy + heavy.map(((junction, _)) => junction)).map(at => Place(at)))
+  var trial = Trial.with_heavy_streets(streets, heavy, snowy)
   trial.next(:ann, false, 1, 200)
   var requests = 0
   while trial.model.waiting().any(lane => trial.model.salt(lane) <= capacity) {
     // Each lane may take a REFILL at each rate, and then a run.
-    expect requests <= (percents.size + 1) * town.ways.size
+    expect requests <= (percents.size + 1) * trial.model.town.ways.size
     trial.play(:set_rate(percents[requests % percents.size]))
     outcome = copy trial.model.cabs["ann"].outcome
     trial.next(:ann, true, outcome.position, min(outcome.salt, capacity))
