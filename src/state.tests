@@ -60,6 +60,8 @@ pub fn Desk.leave_snow_on(edit self, has_snow: fn(LaneId) -> Bool) {
   }
 }
 
+// ## Which lanes come first
+
 test "main roads come first, and local ones last" {
   var desk = after_snow()
   expect desk.ask("ann", "1 NEXT - 1 500") == "RUN 480kg PLOW E2 U1"
@@ -106,6 +108,8 @@ test "however much snow came before, a new side street waits for the main roads 
   expect desk.ask("bob", "1 NEXT - 1 480") == "RUN 480kg PLOW S5 U1"
 }
 
+// ## What a report clears
+
 test "plowing one direction leaves the other to be plowed" {
   var desk = after_snow()
   expect desk.ask("ann", "1 NEXT - 1 240") == "RUN 240kg PLOW E2"
@@ -130,6 +134,43 @@ test "snow that falls during a run is still there after it" {
   expect desk.ask("ann", "3 NEXT 2 1 660") == "WAIT"
 }
 
+test "a truck that parks gets no new run, and its last one counts only if it finished" {
+  (finished, waiting) = each(("1", 6), ("-", 8))
+  var desk = after_snow()
+  expect desk.ask("ann", "1 NEXT - 1 500") == "RUN 480kg PLOW E2 U1"
+  expect desk.ask("ann", "2 PARK {finished}") == "OK"
+  expect desk.ask("office", "2 STATUS") == "LANES {waiting} waiting 0 held"
+}
+
+test "a stranded truck's report counts, and it holds nothing" {
+  var desk = after_snow()
+  expect desk.ask("ann", "1 NEXT - 1 240") == "RUN 240kg PLOW E2"
+  expect desk.ask("office", "2 CLOSE 1 2") == "OK"
+  expect desk.ask("ann", "2 NEXT 1 2 {each(0, 5000)}") == "STRANDED"
+  expect desk.cleared() == ["1>2"]
+  expect desk.ask("office", "3 STATUS") == "LANES 6 waiting 0 held 2 closed"
+}
+
+test "a truck that's blocked on its run clears the lanes before the first from that junction" {
+  (ends, cleared) = each(("1 2", ""), ("2 1", "1>2"), ("1 5", ""), ("1 3", ""))
+  var desk = after_snow()
+  expect desk.ask("ann", "1 NEXT - 1 720") == "RUN 720kg PLOW E2 U1 L5"
+  _ = desk.ask("ann", "2 BLOCKED 1 {ends} 300")
+  expect desk.cleared().join(" ") == cleared
+}
+
+test "snow that fell before a truck was blocked is still on the lanes that it plowed" {
+  var desk = after_snow()
+  expect desk.ask("ann", "1 NEXT - 1 500") == "RUN 480kg PLOW E2 U1"
+  expect desk.ask("office", "2 SNOW 5") == "OK"
+  expect desk.ask("ann", "2 BLOCKED 1 2 1 260") == "STRANDED"
+  expect desk.ask("office", "3 OPEN 1 2") == "OK"
+  expect desk.cleared() == ["1>2"]
+  expect desk.ask("office", "4 STATUS") == "LANES 8 waiting 0 held"
+}
+
+// ## Repeats
+
 test "a repeated snow report is counted once" {
   var desk = after_snow()
   expect desk.ask("office", "1 SNOW 20") == "OK"
@@ -142,13 +183,27 @@ test "a number that's reused with less salt doesn't get the run" {
   expect desk.ask("ann", "1 NEXT - 1 300") == "ERR reused"
 }
 
-test "a truck that parks gets no new run, and its last one counts only if it finished" {
-  (finished, waiting) = each(("1", 6), ("-", 8))
+test "a repeat of a CLOSE or an OPEN doesn't undo what someone else has done since" {
+  (first, second, closed) = each(("CLOSE", "OPEN", "0"), ("OPEN", "CLOSE", "1 1-2"))
   var desk = after_snow()
-  expect desk.ask("ann", "1 NEXT - 1 500") == "RUN 480kg PLOW E2 U1"
-  expect desk.ask("ann", "2 PARK {finished}") == "OK"
-  expect desk.ask("office", "2 STATUS") == "LANES {waiting} waiting 0 held"
+  expect desk.ask("office", "2 {first} 1 2") == "OK"
+  expect desk.ask("night", "1 {second} 1 2") == "OK"
+  expect desk.ask("office", "2 {first} {each("1 2", "2 1")}") == "OK"
+  expect desk.ask("office", "3 CLOSED") == "CLOSED {closed}"
 }
+
+test "a repeat of a RATE neither undoes nor shows what someone else has set since" {
+  (request, answer) = each(("2 RATE 150", "OK"), ("2 RATE", "RATE 100"))
+  var desk = after_snow()
+  expect desk.ask("office", request) == answer
+  expect desk.ask("night", "1 RATE 200") == "OK"
+  expect desk.ask("office", request) == answer
+  expect desk.ask("office", "2 RATE 100") == "ERR reused"
+  expect desk.ask("office", "1 RATE 100") == "ERR stale 2"
+  expect desk.ask("office", "3 RATE") == "RATE 200"
+}
+
+// ## Held runs, and STATUS
 
 test "a run stays with a silent truck until the office takes it back" {
   var desk = after_snow()
@@ -166,6 +221,13 @@ test "a run stays with a silent truck until the office takes it back" {
   expect desk.ask("ann", "2 PARK 1") == "OK"
   expect desk.cleared().is_empty()
   expect desk.ask("office", "5 STATUS ann") == "LANES 4 waiting 4 held"
+}
+
+test "the store itself won't let a second truck hold a lane" {
+  var desk = after_snow()
+  expect desk.ask("ann", "1 NEXT - 1 500") == "RUN 480kg PLOW E2 U1"
+  exchange = desk.state.exchanges.get("ann") else panic("ann has asked")
+  expect desk.state.exchanges.has_conflict("bob", exchange)
 }
 
 test "STATUS names the run that's been out longest, even by a second" {
@@ -201,6 +263,112 @@ test "whatever has become of a name, the office can see and take back its run, o
   expect desk.ask("office", "4 STATUS cy")
     == if role is some(:truck) { "LANES 8 waiting 0 held" } else { "ERR truck" }
 }
+
+// ## Closed roads
+
+test "CLOSED lists ten roads at a time, in order of their junctions' numbers" {
+  var text = "junction 9 0 0\ndepot 9\n"
+  ends = [99999, 256, 10, 1000, 2, 65536, 255, 100, 20, 3, 11]
+  for at, id in ends { text.add("junction {id} {at} 1\nroad {id} 9 local 100\n") }
+  var desk = after_snow(text)
+  for at, id in ends { expect desk.ask("office", "{at + 2} CLOSE 9 {id}") == "OK" }
+
+  middle = "3-9 9-10 9-11 9-20 9-100 9-255 9-256 9-1000 9-65536"
+  expect desk.ask("office", "20 CLOSED") == "CLOSED 11 2-9 {middle}"
+  expect desk.ask("office", "21 CLOSED 1") == "CLOSED 11 {middle} 9-99999"
+  expect desk.ask("office", "22 CLOSED 10") == "CLOSED 11 9-99999"
+  expect desk.ask("office", "23 CLOSED {each(11, 999_999)}") == "CLOSED 11"
+}
+
+test "a closed lane isn't waiting, but keeps gathering snow" {
+  var desk = after_snow()
+  desk.leave_snow_on(_ => false)
+  expect desk.ask("office", "2 CLOSE 4 1") == "OK"
+  expect desk.ask("office", "3 SNOW 5") == "OK"
+  expect desk.ask("office", "4 STATUS") == "LANES 6 waiting 0 held 2 closed"
+  for _ in 0..2 { expect desk.ask("office", "5 OPEN 1 4") == "OK" }
+  expect desk.ask("office", "6 OPEN 1 4") == "OK"
+  expect desk.ask("office", "7 STATUS") == "LANES 8 waiting 0 held"
+}
+
+// ## Refills
+
+test "a truck that has refilled since the rate went up gets what its salt still covers" {
+  (rate, answer) = each((150, "RUN 270kg 150% PLOW N3"), (300, "REFILL 1 540kg"))
+  var desk = after_snow()
+  desk.leave_snow_on(id => id.to == 2 or id.to == 3)
+  expect desk.ask("ann", "1 NEXT - 2 0") == "REFILL 1 200kg DRIVE W1"
+  expect desk.ask("office", "2 RATE {rate}") == "OK"
+  expect desk.ask("ann", "1 NEXT - 2 0") == "REFILL 1 200kg DRIVE W1"
+  expect desk.ask("ann", "2 NEXT - 1 300") == answer
+}
+
+test "a REFILL's load is for a lane within reach" {
+  var desk = after_snow("""
+    junction 1 0 0
+    junction 2 7000 0
+    junction 3 0 100
+    junction 4 0 200
+    depot 1
+    road 1 2 main 7000
+    road 1 3 local 100
+    road 3 4 local 100
+    """)
+  expect desk.ask("ann", "1 NEXT - 1 0") == "REFILL 1 200kg"
+  expect desk.ask("office", "2 CLOSE 1 3") == "OK"
+  expect desk.ask("bob", "1 NEXT - 1 {each(0, 250)}") == "REFILL 1 420kg"
+}
+
+// From 2, one-way roads lead to the depot, to a lane at 3 that takes 300 kg, and to a scrap at 4,
+// which is 9 km off. The only way out of the depot is through 5.
+test "a lane that can't be reached from the depot isn't nearer by way of it" {
+  var desk = after_snow("""
+    junction 1 0 0
+    junction 2 10 0
+    junction 3 10 10
+    junction 4 100 0
+    junction 5 0 -1
+    depot 1
+    oneway 1 5 local 9
+    oneway 5 2 local 1000
+    oneway 2 1 local 1000
+    oneway 2 3 local 1000
+    oneway 3 1 main 5000
+    oneway 2 4 local 9000
+    oneway 4 1 local 100
+    """)
+  desk.leave_snow_on(id => id.from == 3 or id.from == 4)
+  expect desk.ask("ann", "1 NEXT - 2 250") == "REFILL 1 300kg DRIVE W1"
+  expect desk.ask("office", "2 CLOSE 1 5") == "OK"
+  expect desk.ask("bob", "1 NEXT - 2 250") == "RUN 3kg DRIVE E4 PLOW U1"
+
+  // A truck that can salt nothing still has to refill, for the lane that's within its reach.
+  expect desk.ask("cy", "1 NEXT - 2 250") == "REFILL 1 300kg DRIVE W1"
+  expect desk.ask("cy", "2 NEXT - 1 300") == "WAIT"
+}
+
+test "a truck that can load no more at a depot gets only work that it can reach from there" {
+  var desk = after_snow("""
+    junction 1 0 0
+    junction 2 10 0
+    junction 3 100 0
+    junction 4 0 50
+    depot 1
+    oneway 2 1 local 1000
+    oneway 2 3 local 9000
+    oneway 3 1 local 100
+    road 1 4 main 5000
+    oneway 4 2 local 5000
+    """)
+  desk.leave_snow_on(id => id.from == 3 or id.to == 4)
+  expect desk.ask("office", "2 CLOSE 4 2") == "OK"
+  expect desk.ask("ann", "1 NEXT - 2 250") == "REFILL 1 300kg DRIVE W1"
+  expect desk.ask("ann", "2 NEXT - 1 250") == "REFILL 1 300kg"
+  expect desk.ask("office", "3 OPEN 4 2") == "OK"
+  expect desk.ask("ann", "3 NEXT - 1 250").starts_with("RUN 3kg")
+}
+
+// ## On the way to work that's far off
 
 // A zigzag road runs from 1 to 60. Snow lies only on a long road from 60, a short main one from 1,
 // and a side street of many short lanes from 18. Seen from 2, the long road is the best run. Seen
@@ -284,166 +452,12 @@ test "a truck is kept on its way only while it can salt its goal at the latest r
   expect desk.ask("ann", "2 NEXT - 18 1350").ends_with(end)
 }
 
-test "a truck that has refilled since the rate went up gets what its salt still covers" {
-  (rate, answer) = each((150, "RUN 270kg 150% PLOW N3"), (300, "REFILL 1 540kg"))
-  var desk = after_snow()
-  desk.leave_snow_on(id => id.to == 2 or id.to == 3)
-  expect desk.ask("ann", "1 NEXT - 2 0") == "REFILL 1 200kg DRIVE W1"
-  expect desk.ask("office", "2 RATE {rate}") == "OK"
-  expect desk.ask("ann", "1 NEXT - 2 0") == "REFILL 1 200kg DRIVE W1"
-  expect desk.ask("ann", "2 NEXT - 1 300") == answer
-}
-
 test "a DRIVE doesn't have to fit the map, and is repeated as it was" {
   var desk = between_two_runs()
   drive = desk.ask("ann", "1 NEXT - 2 5000")
   desk.county = map_file.parse(map)
   expect drive.starts_with("DRIVE") and desk.state.misfits(desk.county).is_empty()
   expect desk.ask("ann", "1 NEXT - 2 5000") == drive
-}
-
-test "the store itself won't let a second truck hold a lane" {
-  var desk = after_snow()
-  expect desk.ask("ann", "1 NEXT - 1 500") == "RUN 480kg PLOW E2 U1"
-  exchange = desk.state.exchanges.get("ann") else panic("ann has asked")
-  expect desk.state.exchanges.has_conflict("bob", exchange)
-}
-
-test "CLOSED lists ten roads at a time, in order of their junctions' numbers" {
-  var text = "junction 9 0 0\ndepot 9\n"
-  ends = [99999, 256, 10, 1000, 2, 65536, 255, 100, 20, 3, 11]
-  for at, id in ends { text.add("junction {id} {at} 1\nroad {id} 9 local 100\n") }
-  var desk = after_snow(text)
-  for at, id in ends { expect desk.ask("office", "{at + 2} CLOSE 9 {id}") == "OK" }
-
-  middle = "3-9 9-10 9-11 9-20 9-100 9-255 9-256 9-1000 9-65536"
-  expect desk.ask("office", "20 CLOSED") == "CLOSED 11 2-9 {middle}"
-  expect desk.ask("office", "21 CLOSED 1") == "CLOSED 11 {middle} 9-99999"
-  expect desk.ask("office", "22 CLOSED 10") == "CLOSED 11 9-99999"
-  expect desk.ask("office", "23 CLOSED {each(11, 999_999)}") == "CLOSED 11"
-}
-
-test "a closed lane isn't waiting, but keeps gathering snow" {
-  var desk = after_snow()
-  desk.leave_snow_on(_ => false)
-  expect desk.ask("office", "2 CLOSE 4 1") == "OK"
-  expect desk.ask("office", "3 SNOW 5") == "OK"
-  expect desk.ask("office", "4 STATUS") == "LANES 6 waiting 0 held 2 closed"
-  for _ in 0..2 { expect desk.ask("office", "5 OPEN 1 4") == "OK" }
-  expect desk.ask("office", "6 OPEN 1 4") == "OK"
-  expect desk.ask("office", "7 STATUS") == "LANES 8 waiting 0 held"
-}
-
-test "a repeat of a CLOSE or an OPEN doesn't undo what someone else has done since" {
-  (first, second, closed) = each(("CLOSE", "OPEN", "0"), ("OPEN", "CLOSE", "1 1-2"))
-  var desk = after_snow()
-  expect desk.ask("office", "2 {first} 1 2") == "OK"
-  expect desk.ask("night", "1 {second} 1 2") == "OK"
-  expect desk.ask("office", "2 {first} {each("1 2", "2 1")}") == "OK"
-  expect desk.ask("office", "3 CLOSED") == "CLOSED {closed}"
-}
-
-test "a repeat of a RATE neither undoes nor shows what someone else has set since" {
-  (request, answer) = each(("2 RATE 150", "OK"), ("2 RATE", "RATE 100"))
-  var desk = after_snow()
-  expect desk.ask("office", request) == answer
-  expect desk.ask("night", "1 RATE 200") == "OK"
-  expect desk.ask("office", request) == answer
-  expect desk.ask("office", "2 RATE 100") == "ERR reused"
-  expect desk.ask("office", "1 RATE 100") == "ERR stale 2"
-  expect desk.ask("office", "3 RATE") == "RATE 200"
-}
-
-test "a stranded truck's report counts, and it holds nothing" {
-  var desk = after_snow()
-  expect desk.ask("ann", "1 NEXT - 1 240") == "RUN 240kg PLOW E2"
-  expect desk.ask("office", "2 CLOSE 1 2") == "OK"
-  expect desk.ask("ann", "2 NEXT 1 2 {each(0, 5000)}") == "STRANDED"
-  expect desk.cleared() == ["1>2"]
-  expect desk.ask("office", "3 STATUS") == "LANES 6 waiting 0 held 2 closed"
-}
-
-test "a truck that's blocked on its run clears the lanes before the first from that junction" {
-  (ends, cleared) = each(("1 2", ""), ("2 1", "1>2"), ("1 5", ""), ("1 3", ""))
-  var desk = after_snow()
-  expect desk.ask("ann", "1 NEXT - 1 720") == "RUN 720kg PLOW E2 U1 L5"
-  _ = desk.ask("ann", "2 BLOCKED 1 {ends} 300")
-  expect desk.cleared().join(" ") == cleared
-}
-
-test "snow that fell before a truck was blocked is still on the lanes that it plowed" {
-  var desk = after_snow()
-  expect desk.ask("ann", "1 NEXT - 1 500") == "RUN 480kg PLOW E2 U1"
-  expect desk.ask("office", "2 SNOW 5") == "OK"
-  expect desk.ask("ann", "2 BLOCKED 1 2 1 260") == "STRANDED"
-  expect desk.ask("office", "3 OPEN 1 2") == "OK"
-  expect desk.cleared() == ["1>2"]
-  expect desk.ask("office", "4 STATUS") == "LANES 8 waiting 0 held"
-}
-
-test "a REFILL's load is for a lane within reach" {
-  var desk = after_snow("""
-    junction 1 0 0
-    junction 2 7000 0
-    junction 3 0 100
-    junction 4 0 200
-    depot 1
-    road 1 2 main 7000
-    road 1 3 local 100
-    road 3 4 local 100
-    """)
-  expect desk.ask("ann", "1 NEXT - 1 0") == "REFILL 1 200kg"
-  expect desk.ask("office", "2 CLOSE 1 3") == "OK"
-  expect desk.ask("bob", "1 NEXT - 1 {each(0, 250)}") == "REFILL 1 420kg"
-}
-
-// From 2, one-way roads lead to the depot, to a lane at 3 that takes 300 kg, and to a scrap at 4,
-// which is 9 km off. The only way out of the depot is through 5.
-test "a lane that can't be reached from the depot isn't nearer by way of it" {
-  var desk = after_snow("""
-    junction 1 0 0
-    junction 2 10 0
-    junction 3 10 10
-    junction 4 100 0
-    junction 5 0 -1
-    depot 1
-    oneway 1 5 local 9
-    oneway 5 2 local 1000
-    oneway 2 1 local 1000
-    oneway 2 3 local 1000
-    oneway 3 1 main 5000
-    oneway 2 4 local 9000
-    oneway 4 1 local 100
-    """)
-  desk.leave_snow_on(id => id.from == 3 or id.from == 4)
-  expect desk.ask("ann", "1 NEXT - 2 250") == "REFILL 1 300kg DRIVE W1"
-  expect desk.ask("office", "2 CLOSE 1 5") == "OK"
-  expect desk.ask("bob", "1 NEXT - 2 250") == "RUN 3kg DRIVE E4 PLOW U1"
-
-  // A truck that can salt nothing still has to refill, for the lane that's within its reach.
-  expect desk.ask("cy", "1 NEXT - 2 250") == "REFILL 1 300kg DRIVE W1"
-  expect desk.ask("cy", "2 NEXT - 1 300") == "WAIT"
-}
-
-test "a truck that can load no more at a depot gets only work that it can reach from there" {
-  var desk = after_snow("""
-    junction 1 0 0
-    junction 2 10 0
-    junction 3 100 0
-    junction 4 0 50
-    depot 1
-    oneway 2 1 local 1000
-    oneway 2 3 local 9000
-    oneway 3 1 local 100
-    road 1 4 main 5000
-    oneway 4 2 local 5000
-    """)
-  desk.leave_snow_on(id => id.from == 3 or id.to == 4)
-  expect desk.ask("office", "2 CLOSE 4 2") == "OK"
-  expect desk.ask("ann", "1 NEXT - 2 250") == "REFILL 1 300kg DRIVE W1"
-  expect desk.ask("ann", "2 NEXT - 1 250") == "REFILL 1 300kg"
-  expect desk.ask("office", "3 OPEN 4 2") == "OK"
-  expect desk.ask("ann", "3 NEXT - 1 250").starts_with("RUN 3kg")
 }
 
 test "a truck isn't kept on its way to a lane that has been closed or cut off" {
