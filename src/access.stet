@@ -4,12 +4,16 @@ import system
 import server/auth
 import server/config
 import ./messages { Command, Sender }
+import ./protocol
 
 // Names appear in replies, which have to stay short.
 pub const max_name_size = 32
 
-// The longest request, a RELEASE, takes up the rest of a message.
-const max_token_size = 95
+// What follows the token in the longest request, which is a RELEASE of the longest name.
+const longest_request_size = " 9999999999 RELEASE ".size + max_name_size + " 9999999999\r\n".size
+
+// A token has to leave room for that in a message, so it may have 95 bytes.
+const max_token_size = protocol.max_message_size - longest_request_size
 
 // `number` is how the file of tokens writes the role.
 pub table Role | number: Int {
@@ -47,7 +51,7 @@ pub fn load(file: Path) -> Roster {
     fail config.invalid("--tokens", "the file can't be read: {e.reason}")
   }
 
-  check_lines(text)
+  refuse_repeated_names_and_long_tokens(text)
   tokens = with Fs = AlreadyRead { text } { config.tokens_from_file(file) }
   var roles = Roles()
   for name in tokens.names() {
@@ -65,7 +69,7 @@ pub fn load(file: Path) -> Roster {
 
 // A line that's malformed is left for the library to refuse, since its first word may be a token.
 // One that has a token's hash is always short enough.
-fn check_lines(text: Str) {
+fn refuse_repeated_names_and_long_tokens(text: Str) {
   var seen = Set<Sender>()
   for line in text.trim_prefix("\u{feff}").lines() {
     [name, role, token] = line.words().list()[..] else continue

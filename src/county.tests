@@ -40,9 +40,9 @@ fn loop_without(roads: [(JunctionId, JunctionId)]) -> County {
 }
 
 fn lanes_in_reach(county: County, start: JunctionId) -> Text {
-  var lanes = Map.of(county.lanes, lane => (lane.id, 1.0))
-  county.keep_within_reach(start, edit lanes)
-  lanes.keys().map(id => "{id.from}>{id.to}").join(" ")
+  var needs = Map.of(county.lanes, lane => (lane.id, 1.0))
+  county.keep_within_reach(start, edit needs)
+  needs.keys().map(id => "{id.from}>{id.to}").join(" ")
 }
 
 test "a lane is within reach if the truck can get to it, and then to any depot" {

@@ -11,7 +11,8 @@ import ./messages { Answer, Run }
 import ./need { Reading }
 import ./planner { Supply }
 
-// With fewer kilograms than this, a truck could only be sent after scraps.
+// With fewer kilograms than this, a truck could only be sent after scraps. The claims write
+// 200 themselves, as README.md does, so that a slip in this number fails their proofs.
 const reserve_salt = 200
 
 // A truck that asks for work. Its supply has only the lanes that are within its reach.

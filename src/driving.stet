@@ -56,7 +56,7 @@ pub spec fn is_leg(county: County, arrival: Lane?, leg: Leg, lanes: [Lane]) -> B
     and every at, lane in lanes { (lane.id.to == leg.to) == (at == lanes.size - 1) }
 }
 
-// Where two roads fit a leg's letter, it names the very next junction on the right one.
+// Where two roads fit a leg's letter, it names the very next junction on the one to take.
 pub spec fn turns_onto(county: County, arrival: Lane?, leg: Leg, lane: Lane) -> Bool {
   letter_for(county, arrival, lane) == leg.turn
     and (lane.id.to == leg.to or every other in county.lanes {

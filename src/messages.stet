@@ -144,7 +144,8 @@ pub type Answer =
   | rate(SaltRate)
 
 // Whether a DRIVE or a REFILL gets a truck at `position` nearer to where it's being sent. A REFILL
-// sends it to the nearest depot, and ends short of that only if the message is full.
+// sends it to the nearest depot, and ends short of that only if the message is full. That's 16
+// legs, as README.md says. It isn't written as `max_legs`, so that a slip there fails the proof.
 pub spec fn Answer.makes_headway(self, county: County, open: County, position: JunctionId) -> Bool {
   match self {
     :drive_toward(goal, legs) => driving.leads_nearer(county, open, position, legs, [goal.from])

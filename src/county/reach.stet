@@ -32,15 +32,15 @@ pub fn County.can_return_from(self, junction: JunctionId) -> Bool {
   @leads_to_depot[junction]
 }
 
-// Drops the lanes that aren't within reach of a truck at `start`.
-pub fn County.keep_within_reach(self, start: JunctionId, edit lanes: Map<LaneId, F64>) {
+// Drops the needs of the lanes that aren't within reach of a truck at `start`.
+pub fn County.keep_within_reach(self, start: JunctionId, edit needs: Map<LaneId, F64>) {
   claim every id: LaneId {
-    lanes.has(id) == ((old lanes).has(id) and @is_within_reach(id, start))
+    needs.has(id) == ((old needs).has(id) and @is_within_reach(id, start))
   }
 
   is_reached = search(@network.graph, [start])
   prove has_edges_of(@network.graph, @lanes, false)
-  lanes.retain((id, _) => is_reached[id.from] and @can_return_from(id.to))
+  needs.retain((id, _) => is_reached[id.from] and @can_return_from(id.to))
 }
 
 fn mark_ways_to(node_count: Size, lanes: [Lane], goals: [JunctionId]) -> List<Bool> {

@@ -1,7 +1,8 @@
 // The terms that the state's claims are written in. They never run.
 //
 // They read the tables themselves, and don't call the helpers that they resemble, so that one slip
-// can't change both the code and its claims.
+// can't change both the code and its claims. For the same reason they write 200 kg as README.md
+// does, and don't use dispatch.stet's `reserve_salt`.
 part of state
 
 // ## Held runs
