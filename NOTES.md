@@ -17,29 +17,18 @@ None.
 11. The office can always see and take back a held run, even if its truck has left the tokens file.
 
 ## Other rules
-- A run never expires, since a truck that's out of radio range may still be plowing. The office takes it back by hand, and until then nobody else plows its lanes.
-- Only a sender's latest request can be repeated, and it gets its run only until the office takes that back. Any other repeat is told so, and gets no run.
-- The office reports each fall of snow, as one figure for the whole county. Snow never melts: it stays on a lane until that lane is plowed.
-- A radio can't start its numbers over. One that has used 9999999999 needs a new name and a restart.
-- At a rate of 100, a kilometer of lane takes 60 kg of salt on a main road, 45 on a secondary one and 30 on a local one. At another rate, it takes that percentage of them. Each lane is worked out exactly, and then rounded up once, to a whole kilogram.
-- A run keeps the rate that it was given out at. A RATE takes back no run and changes no repeat, and a held run has to fit the map at its own rate.
-- A RATE doesn't end either exemption from refilling. So a truck that loads what its REFILL named, after the rate has gone up, is given whatever that salt now covers, and is told to load more only if it covers nothing.
-- The nearest depot is the nearest by open roads. Of two that tie, it's the one that the map lists first, and only that one counts in deciding whether to refill.
-- A truck is sent to its nearest depot even if closures leave no way back from there to the lanes that it could salt. If it can load no more, it may then get no work until a road is opened.
+- A snowfall is one figure for the whole county, and never melts. A lane is cleared as of when its run was given out, so snow that's reported during a run has to be plowed again.
+- Neglect adds half to a lane's need after 6 hours.
 - A run is at most 15 km and 60 lanes, or 20 km and 80 with what's plowed on the way to it. A single lane that's longer is still given out.
-- A DRIVE reserves nothing, so several far-off trucks can be sent toward the same lane.
-- A truck that asks again where its DRIVE ends is kept on its way to the same lane, even if a better run has come up, unless that lane has been taken, closed or put out of its reach, or the truck can no longer salt it.
 - Trucks may drive over each other's lanes with the blade up, and may turn around at any junction.
-- A pass dates from when its run was given out, so snow that's reported during a run has to be plowed again.
-- A run is finished whole or not at all, unless a BLOCKED cuts it short. A report of a run that the truck no longer holds clears nothing, and is otherwise answered as usual.
-- Neglect adds half to a lane's need after 6 hours, and approaches double.
-- The map may be edited between restarts. A lane keeps its history as long as its two junctions keep their numbers.
-- A run that would now take less salt than it states doesn't fit the map either. One whose lanes have changed in length or priority still fits if their total salt is the same.
-- A run has to fit the map even if its truck has left the tokens file.
-- If a truck's name is given the office's role while it holds a run, its own next request ends that run. So its STATUS for itself isn't refused, but shows no run.
-- A closure is of the road between two junctions, whichever lanes it has. So a lane that a map edit adds to it is closed too, and a truck may report a one-way road from either end.
-- Only the lanes that a run plows count in what a BLOCKED clears, and not its DRIVE. So a driver who hasn't begun to plow has to send `-` for the run, even at a junction that the plowing comes back to.
-- A BLOCKED that names a junction that isn't on the map gets `ERR road`, and not `ERR junction`.
-- `CLOSE 2 1` is the same request as `CLOSE 1 2`, and `CLOSED` as `CLOSED 0`. So under the same number it's a repeat, and not `ERR reused`. The same goes for OPEN.
-- A truck that has under 200 kg, or can salt no waiting lane within its reach, is told to load for the lightest of those lanes, even one that can't be reached from the depot.
+- A report of a run that the truck doesn't hold clears nothing, and is otherwise answered as usual.
+- A DRIVE reserves nothing, so several far-off trucks can be sent toward one lane. Each is kept on its way even if a better run comes up.
+- Of two depots that are as near, only the one that the map lists first counts.
+- A truck that has under 200 kg, or can salt no waiting lane within its reach, is told to load for the lightest of those lanes, even one that can't be reached from the depot. In the rule about nearer work, such a lane isn't nearer. Either way, closures may leave no way back from the depot, and the truck may then get no work until a road is opened.
+- A closure covers whichever lanes its road has, including one that a map edit adds. A truck may report a one-way road from either end. A BLOCKED that names a junction that isn't on the map gets `ERR road`.
+- A held run has to fit the map even if it crosses a closed road, or its truck has left the tokens file. Its lanes may change in length or priority only if their total salt stays exactly the same. A DRIVE or a REFILL needn't fit, and a repeat gets its old legs.
+- A repeat goes by meaning, so `CLOSE 2 1` repeats `CLOSE 1 2`, `CLOSED` repeats `CLOSED 0`, and leading zeros don't count. Commands have to be in capitals.
+- A radio can't start its numbers over. One that has used 9999999999 needs a new name and a restart.
+- If a truck's name is given the office's role, its own next request still ends its run. So its STATUS for itself isn't refused, but shows no run.
+- An error about the map gives the line's number, where one line is at fault. One about a repeated name or a long token gives the name.
 - Opening the data folder compacts its files, even on a start that's then refused. What they record stays the same.
