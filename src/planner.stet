@@ -116,6 +116,7 @@ pub fn plan(ways: Ways, supply: Supply, goal: LaneId? = none) -> Plan? {
   // A truck shouldn't drive up to its run through snow that it could be plowing.
   var approach = ways.lanes_to(first.from)
   while approach.last() is some(lane) and best.can_take(lane, supply, full_extent) {
+    // The stretch stays sound as it grows backward, and the approach still leads to its start.
     invariant best.lanes.size > 0 and best.is_sound(open, supply, best.lanes[0])
     invariant open.is_route(approach, position)
     invariant end_of(approach, position) == best.lanes[0].id.from
